@@ -1,0 +1,3 @@
+# Hold door close server
+
+A TCP server that reconciles hold teams' loading reports against a freighter's load plan.
