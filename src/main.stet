@@ -5,6 +5,9 @@ import net
 import tasks
 import server/config
 import server/listener
+import server/mailbox
+import ./flight { Flight }
+import ./owner { Requests }
 import ./plan { Plan }
 import ./talk
 
@@ -25,18 +28,23 @@ fn read_plan(file: Path) -> Plan {
   }
 }
 
-// The exit code is 2 for a bad setting or plan, and 1 for any other failure.
-fn main() {
-  options = cli.read<Options>("hold-server")
-  load_plan = read_plan(options.plan.path())
-  address = options.listen
-  has_listened = listener.serve(
+fn listen(address: net.Address) -> Bool {
+  listener.serve(
     address.host,
     address.port,
     talk.options,
     port => Console.line("listening on {address.line_with_port(port)}"),
-    connection => talk.handle_connection(edit connection, load_plan),
+    connection => talk.handle_connection(edit connection),
     talk.send_goodbye,
   )
-  if not has_listened { tasks.quit(1) }
+}
+
+// The exit code is 2 for a bad setting or plan, and 1 for any other failure.
+fn main() {
+  options = cli.read<Options>("hold-server")
+  first = Flight.new(read_plan(options.plan.path()))
+  with Requests = mailbox.new() {
+    has_listened = tasks.cancel_when(() => listen(options.listen), () => owner.serve(first))
+    if not has_listened { tasks.quit(1) }
+  }
 }

@@ -1,5 +1,5 @@
 // These tests run the real main on a simulated network, disk and clock.
-import server/scenarios { checkpoint, send_sigterm, start, write_bytes, write_file }
+import server/scenarios { checkpoint, close, send_sigterm, start, write_bytes, write_file }
 import ./samples
 
 fn with_server(scenario: fn()) {
@@ -16,11 +16,68 @@ fn send(connection: Str, line: Str) -> Text {
   write_bytes(connection, "{line}\n", 1s).bytes().utf8_lossy()
 }
 
-test "a query gives the plan's totals" with scenarios {
+test "handhelds share one flight, and a move shows both of its compartments" with scenarios {
   with_server(() => {
-    expect send("a", "query fwd") == "OK 1\nCOMPARTMENT FWD planned 2100\n"
-    expect send("a", "QUERY NOSE") == "ERR unknown-compartment NOSE\n"
-    expect send("a", "QUERY") == "OK 2\nCOMPARTMENT FWD planned 2100\nCOMPARTMENT AFT planned 700\n"
+    expect send("a", "LOAD AKE1 FWD F1 1210") == "OK 1\nCOMPARTMENT FWD total 1210 planned 2100\n"
+    expect send("b", "load ake2 fwd f2 900") == "OK 1\nCOMPARTMENT FWD total 2110 planned 2100\n"
+    expect send("a", "MOVE AKE2 AFT A1 905")
+      == "OK 2\nCOMPARTMENT FWD total 1210 planned 2100\nCOMPARTMENT AFT total 905 planned 700\n"
+    expect send("b", "PULL AKE1 FWD F1 1210") == "OK 1\nCOMPARTMENT FWD total 0 planned 2100\n"
+    expect send("a", "QUERY AFT") == "OK 1\nCOMPARTMENT AFT total 905 planned 700\n"
+  })
+}
+
+test "a report that can't be right is refused with the reason, and changes nothing" with scenarios {
+  with_server(() => {
+    _ = send("a", "LOAD AKE1 FWD F1 1200")
+    before = send("a", "QUERY")
+    for (line, reason) in [
+      ("LOAD AKE1 FWD F2 1200", "already-aboard AKE1 FWD F1 1200"),
+      ("LOAD AKE1 FWD F1 1201", "already-aboard AKE1 FWD F1 1200"),
+      ("MOVE AKE2 FWD F2 900", "not-aboard AKE2"),
+      ("PULL AKE2 FWD F2 900", "not-aboard AKE2"),
+      ("PULL AKE1 FWD F2 1200", "elsewhere AKE1 FWD F1 1200"),
+      ("LOAD AKE2 NOSE F2 900", "unknown-compartment NOSE"),
+      ("MOVE AKE1 FWD A1 900", "unknown-position FWD A1"),
+      ("QUERY NOSE", "unknown-compartment NOSE"),
+      ("LOAD AKE2 FWD F2", "bad-arguments"),
+      ("LOAD AKÉ2 FWD F2 900", "bad-name"),
+      ("LOAD AKE2 FWD F2 -900", "bad-weight"),
+      ("LOAD AKE2 FWD F2 900.5", "bad-weight"),
+      ("LOAD AKE2 FWD F2 99999999999999999999", "bad-weight"),
+    ] {
+      expect send("a", line) == "ERR {reason}\n"
+    }
+
+    expect send("a", "QUERY") == before
+  })
+}
+
+test "a report that's sent twice is weighed once" with scenarios {
+  with_server(() => {
+    first = send("a", "LOAD AKE1 FWD F1 1200")
+    expect first.contains("total 1200")
+    expect send("a", "LOAD AKE1 FWD F1 1200") == first
+  })
+}
+
+test "a report that's cut off by a lost connection isn't applied" with scenarios {
+  with_server(() => {
+    _ = write_bytes("a", "LOAD AKE1 FWD F1 12", 1s)
+    close("a")
+    expect send("b", "QUERY FWD").contains("total 0")
+  })
+}
+
+test "of the teams that load one piece at once, only one is believed" with scenarios {
+  with_server(() => {
+    replies = simulate(only: [], () => {
+      tasks.map_index(3, i => send("team-{i}", "LOAD AKE1 FWD F1 120{i}"))
+    })
+
+    winner = replies.find_where(reply => reply.starts_with("OK")) else panic("nobody loaded it")
+    expect replies.count(reply => reply == "ERR already-aboard AKE1 FWD F1 120{winner}\n") == 2
+    expect send("a", "QUERY FWD").contains("total 120{winner}")
   })
 }
 

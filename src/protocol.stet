@@ -1,8 +1,9 @@
 // Parses a line into a request. README.md lists the commands.
 import ./cargo { BadField, Name }
+import ./flight { Change }
 import ./refusal { Refusal }
 
-pub type Request = query(compartment: Name?)
+pub type Request = change(Change) | query(compartment: Name?)
 
 // Returns none if the line doesn't begin with one of the commands.
 pub fn parse(line: Str) -> Request? fails Refusal {
@@ -16,9 +17,15 @@ pub fn parse(line: Str) -> Request? fails Refusal {
 
 fn parse_words(words: [Str]) -> Request? {
   match words {
+    ["LOAD", piece, compartment, position, kg] =>
+      :change(:load(cargo.parse_name(piece), cargo.parse_placement(compartment, position, kg)))
+    ["MOVE", piece, compartment, position, kg] =>
+      :change(:move(cargo.parse_name(piece), cargo.parse_placement(compartment, position, kg)))
+    ["PULL", piece, compartment, position, kg] =>
+      :change(:pull(cargo.parse_name(piece), cargo.parse_placement(compartment, position, kg).spot))
     ["QUERY"] => :query(none)
     ["QUERY", compartment] => :query(cargo.parse_name(compartment))
-    ["QUERY", ..] => fail Refusal.bad_arguments
+    ["LOAD" | "MOVE" | "PULL" | "QUERY", ..] => fail Refusal.bad_arguments
     else => none
   }
 }

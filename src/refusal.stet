@@ -1,4 +1,13 @@
 // Why a request was refused. A refused request changes nothing.
-import ./cargo { Name }
+import ./cargo { Name, Placement, Spot }
 
-pub type Refusal = bad_arguments | bad_name | bad_weight | unknown_compartment(Name)
+pub type Refusal =
+  | bad_arguments
+  | bad_name
+  | bad_weight
+  | unknown_compartment(Name)
+  | unknown_position(Spot)
+  | already_aboard(piece: Name, known: Placement)
+  | not_aboard(piece: Name)
+  | elsewhere(piece: Name, known: Placement)
+  | too_many_unplanned

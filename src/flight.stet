@@ -1,0 +1,68 @@
+// All that the server knows about one flight, and the changes that can be made to it. Nothing here
+// waits or reaches outside.
+import ./cargo { Name, Placement, Spot }
+import ./plan { Plan }
+import ./refusal { Refusal }
+import ./stowage { Stowage }
+
+// Only pieces that aren't in the plan count toward this, so they can't crowd out a planned one.
+pub const max_unplanned_pieces = 2_000
+
+pub type Change =
+  | load(piece: Name, to: Placement)
+  | move(piece: Name, to: Placement)
+  | pull(piece: Name, from: Spot)
+
+pub type Flight { pub readonly plan: Plan, pub readonly stowage: Stowage = Stowage.new() }
+
+pub fn Flight.new(take load_plan: Plan) -> Flight { Flight { plan: load_plan } }
+
+pub fn Flight.apply(edit self, change: Change) {
+  claim if fails { identical(self, old self) }
+
+  match change {
+    :load(piece, to) => {
+      @check_spot(to.spot)
+      @check_room_for(piece)
+      @stowage.load(piece, to)
+    }
+    :move(piece, to) => {
+      @check_spot(to.spot)
+      @stowage.move(piece, to)
+    }
+    :pull(piece, from) => {
+      @check_spot(from)
+      @stowage.pull(piece, from)
+    }
+  }
+}
+
+// The compartments that a change would touch: the one that it takes a piece from, if that's another
+// one, and the one that it names.
+pub fn Flight.touched_by(self, change: Change) -> List<Name> {
+  match change {
+    :load(_, to) => [to.spot.compartment]
+    :move(piece, to) => {
+      var touched = List<Name>()
+      if @stowage.pieces.get(piece) is some(from) { touched.push(from.spot.compartment) }
+      touched.push_unique(to.spot.compartment)
+      touched
+    }
+    :pull(_, from) => [from.compartment]
+  }
+}
+
+pub fn Flight.check_compartment(self, compartment: Name) {
+  if not @plan.has_compartment(compartment) { fail Refusal.unknown_compartment(compartment) }
+}
+
+fn Flight.check_spot(self, spot: Spot) {
+  @check_compartment(spot.compartment)
+  if not @plan.limits.has(spot) { fail Refusal.unknown_position(spot) }
+}
+
+fn Flight.check_room_for(self, piece: Name) {
+  if @plan.pieces.has(piece) or @stowage.pieces.has(piece) { return }
+  unplanned = @stowage.pieces.count((other, _) => not @plan.pieces.has(other))
+  if unplanned >= max_unplanned_pieces { fail Refusal.too_many_unplanned }
+}
