@@ -1,6 +1,6 @@
 // These tests run the real main on a simulated network, disk and clock.
 import server/scenarios { checkpoint, close, send_sigterm, start, write_bytes, write_file }
-import ./samples
+import ./samples { ok }
 
 fn with_server(scenario: fn()) {
   scenarios.run(
@@ -16,14 +16,52 @@ fn send(connection: Str, line: Str) -> Text {
   write_bytes(connection, "{line}\n", 1s).bytes().utf8_lossy()
 }
 
-test "handhelds share one flight, and a move shows both of its compartments" with scenarios {
+test "a reply says what's in place, misplaced, missing and overloaded" with scenarios {
   with_server(() => {
-    expect send("a", "LOAD AKE1 FWD F1 1210") == "OK 1\nCOMPARTMENT FWD total 1210 planned 2100\n"
-    expect send("b", "load ake2 fwd f2 900") == "OK 1\nCOMPARTMENT FWD total 2110 planned 2100\n"
-    expect send("a", "MOVE AKE2 AFT A1 905")
-      == "OK 2\nCOMPARTMENT FWD total 1210 planned 2100\nCOMPARTMENT AFT total 905 planned 700\n"
-    expect send("b", "PULL AKE1 FWD F1 1210") == "OK 1\nCOMPARTMENT FWD total 0 planned 2100\n"
-    expect send("a", "QUERY AFT") == "OK 1\nCOMPARTMENT AFT total 905 planned 700\n"
+    expect send("a", "LOAD AKE1 FWD F1 1210") == ok("""
+      COMPARTMENT FWD total 1210 planned 2100
+      POSITION FWD F1 1210 limit 1500
+      POSITION FWD F2 0 limit 1500
+      IN-PLACE AKE1 FWD F1 1210 planned FWD F1 1200
+      MISSING AKE2 planned FWD F2 900
+      """)
+    expect send("b", "load ake2 fwd f1 900") == ok("""
+      COMPARTMENT FWD total 2110 planned 2100
+      POSITION FWD F1 2110 limit 1500
+      POSITION FWD F2 0 limit 1500
+      IN-PLACE AKE1 FWD F1 1210 planned FWD F1 1200
+      MISPLACED AKE2 FWD F1 900 planned FWD F2 900
+      OVERLOAD FWD F1 2110 limit 1500
+      """)
+  })
+}
+
+test "a move between compartments shows both, and a pull takes the weight off" with scenarios {
+  with_server(() => {
+    _ = send("a", "LOAD AKE2 FWD F2 900")
+    expect send("b", "MOVE AKE2 AFT A1 905") == ok("""
+      COMPARTMENT FWD total 0 planned 2100
+      POSITION FWD F1 0 limit 1500
+      POSITION FWD F2 0 limit 1500
+      MISSING AKE1 planned FWD F1 1200
+      MISPLACED AKE2 AFT A1 905 planned FWD F2 900
+      COMPARTMENT AFT total 905 planned 700
+      POSITION AFT A1 905 limit 1000
+      MISSING PMC3 planned AFT A1 700
+      STRAY AKE2 AFT A1 905
+      """)
+    expect send("a", "PULL AKE2 AFT A1 905") == ok("""
+      COMPARTMENT AFT total 0 planned 700
+      POSITION AFT A1 0 limit 1000
+      MISSING PMC3 planned AFT A1 700
+      """)
+  })
+}
+
+test "a position may carry its limit, but not a kilogram more" with scenarios {
+  with_server(() => {
+    expect not send("a", "LOAD PMC3 AFT A1 1000").contains("OVERLOAD")
+    expect send("a", "LOAD MAIL AFT A1 1").contains("OVERLOAD AFT A1 1001 limit 1000\n")
   })
 }
 

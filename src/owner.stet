@@ -4,6 +4,7 @@ import server/mailbox
 import ./cargo { Name }
 import ./flight { Change, Flight }
 import ./protocol { Request }
+import ./reconcile { reconcile }
 import ./replies
 
 pub shared port Requests = mailbox.Mailbox<Request, Text>
@@ -34,5 +35,7 @@ fn Owner.make_change(edit self, change: Change) -> Text {
 }
 
 fn Owner.show(self, compartments: [Name]) -> Text {
-  replies.ok(compartments.map(compartment => replies.compartment_line(@flight, compartment)))
+  replies.ok(compartments.flat_map(compartment => {
+    replies.compartment_lines(reconcile(@flight.plan, @flight.stowage, compartment))
+  }))
 }

@@ -19,6 +19,10 @@ pub fn Plan.compartments(self) -> List<Name> {
   Set.of(@limits.map((spot, _) => spot.compartment)).keys()
 }
 
+pub fn Plan.pieces_for(self, compartment: Name) -> Map<Name, Placement> {
+  @pieces.filter((_, planned) => planned.spot.compartment == compartment)
+}
+
 // ## Reading a plan
 
 pub table Fault      | message: Literal {

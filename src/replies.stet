@@ -1,6 +1,6 @@
 // Writes the replies, as README.md describes them.
-import ./cargo { Name, Placement, Spot }
-import ./flight { Flight }
+import ./cargo { Placement, Spot }
+import ./reconcile { PlannedPiece, PositionLoad, Reconciliation }
 import ./refusal { Refusal }
 
 pub fn ok(lines: [Text]) -> Text {
@@ -25,10 +25,25 @@ pub fn refused(refusal: Refusal) -> Text {
   "ERR {reason}\n"
 }
 
-pub fn compartment_line(flight: Flight, compartment: Name) -> Text {
-  total = flight.stowage.contents(compartment).values().sum(piece => piece.kg)
-  planned = flight.plan.pieces.values().filter(piece => piece.spot.compartment == compartment)
-  "COMPARTMENT {compartment} total {total} planned {planned.sum(piece => piece.kg)}"
+pub fn compartment_lines(found: Reconciliation) -> List<Text> {
+  ["COMPARTMENT {found.compartment} total {found.total_kg} planned {found.planned_kg}"]
+    + found.positions.map(position => "POSITION {load_words(position)}")
+    + found.pieces.map(piece_line)
+    + found.strays.map(stray => "STRAY {stray.name} {placement_words(stray.actual)}")
+    + found.overloads.map(position => "OVERLOAD {load_words(position)}")
+}
+
+fn piece_line(piece: PlannedPiece) -> Text {
+  planned = "planned {placement_words(piece.planned)}"
+  match piece.status {
+    :in_place(actual) => "IN-PLACE {piece.name} {placement_words(actual)} {planned}"
+    :misplaced(actual) => "MISPLACED {piece.name} {placement_words(actual)} {planned}"
+    :missing => "MISSING {piece.name} {planned}"
+  }
+}
+
+fn load_words(position: PositionLoad) -> Text {
+  "{spot_words(position.spot)} {position.kg} limit {position.limit}"
 }
 
 fn spot_words(spot: Spot) -> Text { "{spot.compartment} {spot.position}" }

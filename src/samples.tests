@@ -7,3 +7,6 @@ pub const plan_text = """
   PIECE AKE2 FWD F2 900
   PIECE PMC3 AFT A1 700
   """
+
+// Returns a reply that has these lines.
+pub fn ok(lines: Str) -> Text { "OK {lines.lines().size}\n{lines}\n" }
