@@ -9,6 +9,7 @@ import server/mailbox
 import ./flight { Flight }
 import ./owner { Requests }
 import ./plan { Plan }
+import ./staff { Staff }
 import ./talk
 
 const max_plan_bytes = 4 << 20
@@ -28,13 +29,13 @@ fn read_plan(file: Path) -> Plan {
   }
 }
 
-fn listen(address: net.Address) -> Bool {
+fn listen(address: net.Address, users: Staff) -> Bool {
   listener.serve(
     address.host,
     address.port,
     talk.options,
     port => Console.line("listening on {address.line_with_port(port)}"),
-    connection => talk.handle_connection(edit connection),
+    connection => talk.handle_connection(edit connection, users),
     talk.send_goodbye,
   )
 }
@@ -42,9 +43,10 @@ fn listen(address: net.Address) -> Bool {
 // The exit code is 2 for a bad setting or plan, and 1 for any other failure.
 fn main() {
   options = cli.read<Options>("hold-server")
+  users = staff.from_env()
   first = Flight.new(read_plan(options.plan.path()))
   with Requests = mailbox.new() {
-    has_listened = tasks.cancel_when(() => listen(options.listen), () => owner.serve(first))
+    has_listened = tasks.cancel_when(() => listen(options.listen, users), () => owner.serve(first))
     if not has_listened { tasks.quit(1) }
   }
 }

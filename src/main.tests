@@ -1,14 +1,27 @@
 // These tests run the real main on a simulated network, disk and clock.
-import server/scenarios { checkpoint, close, send_sigterm, start, write_bytes, write_file }
+import server/scenarios { checkpoint, close, send_sigterm, start, wait, write_bytes, write_file }
 import ./samples { ok }
 
+fn token_of(name: Str) -> Text { "{name}-Secret-0123456789" }
+
+const names: List<Text> = ["red", "blue", "green"]
+
 fn with_server(scenario: fn()) {
+  tokens = names.map(name => "{name}:{token_of(name)}").join(",")
   scenarios.run(
     main,
-    settings: ["--listen", "127.0.0.1:8090", "--plan", "plan.txt"],
+    settings: ["--listen", "127.0.0.1:8090", "--plan", "plan.txt", "TOKENS={tokens}"],
     files: [("plan.txt", samples.plan_text.bytes)],
-    scenario,
+    () => {
+      for name in names { sign_in(name) }
+      scenario()
+    },
   )
+}
+
+// Each user's connection has that user's name.
+fn sign_in(name: Str) {
+  expect send(name, "HELLO {token_of(name)}").starts_with("OK 1\nWELCOME {name}")
 }
 
 // Sends a line on the named connection, which stays open, and returns the reply.
@@ -16,16 +29,37 @@ fn send(connection: Str, line: Str) -> Text {
   write_bytes(connection, "{line}\n", 1s).bytes().utf8_lossy()
 }
 
+test "nothing is answered without the right token" with scenarios {
+  with_server(() => {
+    (first_line, answer) = each(
+      ("QUERY", "ERR hello-first\n"),
+      ("HELLO", "ERR hello-first\n"),
+      ("HELLO red", "ERR denied\n"),
+      ("HELLO {token_of("red").upper_ascii()}", "ERR denied\n"),
+    )
+    reply = write_bytes("stranger", "{first_line}\nLOAD AKE1 FWD F1 1200\n", 1s)
+    expect reply.bytes() == answer.bytes and reply.is_closed()
+    expect send("red", "QUERY FWD").contains("total 0")
+  })
+}
+
+test "a team stays signed in while it waits for a pallet" with scenarios {
+  with_server(() => {
+    wait(50m)
+    expect send("red", "QUERY").starts_with("OK")
+  })
+}
+
 test "a reply says what's in place, misplaced, missing and overloaded" with scenarios {
   with_server(() => {
-    expect send("a", "LOAD AKE1 FWD F1 1210") == ok("""
+    expect send("red", "LOAD AKE1 FWD F1 1210") == ok("""
       COMPARTMENT FWD total 1210 planned 2100
       POSITION FWD F1 1210 limit 1500
       POSITION FWD F2 0 limit 1500
       IN-PLACE AKE1 FWD F1 1210 planned FWD F1 1200
       MISSING AKE2 planned FWD F2 900
       """)
-    expect send("b", "load ake2 fwd f1 900") == ok("""
+    expect send("blue", "load ake2 fwd f1 900") == ok("""
       COMPARTMENT FWD total 2110 planned 2100
       POSITION FWD F1 2110 limit 1500
       POSITION FWD F2 0 limit 1500
@@ -38,8 +72,8 @@ test "a reply says what's in place, misplaced, missing and overloaded" with scen
 
 test "a move between compartments shows both, and a pull takes the weight off" with scenarios {
   with_server(() => {
-    _ = send("a", "LOAD AKE2 FWD F2 900")
-    expect send("b", "MOVE AKE2 AFT A1 905") == ok("""
+    _ = send("red", "LOAD AKE2 FWD F2 900")
+    expect send("blue", "MOVE AKE2 AFT A1 905") == ok("""
       COMPARTMENT FWD total 0 planned 2100
       POSITION FWD F1 0 limit 1500
       POSITION FWD F2 0 limit 1500
@@ -50,7 +84,7 @@ test "a move between compartments shows both, and a pull takes the weight off" w
       MISSING PMC3 planned AFT A1 700
       STRAY AKE2 AFT A1 905
       """)
-    expect send("a", "PULL AKE2 AFT A1 905") == ok("""
+    expect send("red", "PULL AKE2 AFT A1 905") == ok("""
       COMPARTMENT AFT total 0 planned 700
       POSITION AFT A1 0 limit 1000
       MISSING PMC3 planned AFT A1 700
@@ -60,15 +94,15 @@ test "a move between compartments shows both, and a pull takes the weight off" w
 
 test "a position may carry its limit, but not a kilogram more" with scenarios {
   with_server(() => {
-    expect not send("a", "LOAD PMC3 AFT A1 1000").contains("OVERLOAD")
-    expect send("a", "LOAD MAIL AFT A1 1").contains("OVERLOAD AFT A1 1001 limit 1000\n")
+    expect not send("red", "LOAD PMC3 AFT A1 1000").contains("OVERLOAD")
+    expect send("red", "LOAD MAIL AFT A1 1").contains("OVERLOAD AFT A1 1001 limit 1000\n")
   })
 }
 
 test "a report that can't be right is refused with the reason, and changes nothing" with scenarios {
   with_server(() => {
-    _ = send("a", "LOAD AKE1 FWD F1 1200")
-    before = send("a", "QUERY")
+    _ = send("red", "LOAD AKE1 FWD F1 1200")
+    before = send("red", "QUERY")
     for (line, reason) in [
       ("LOAD AKE1 FWD F2 1200", "already-aboard AKE1 FWD F1 1200"),
       ("LOAD AKE1 FWD F1 1201", "already-aboard AKE1 FWD F1 1200"),
@@ -84,46 +118,46 @@ test "a report that can't be right is refused with the reason, and changes nothi
       ("LOAD AKE2 FWD F2 900.5", "bad-weight"),
       ("LOAD AKE2 FWD F2 99999999999999999999", "bad-weight"),
     ] {
-      expect send("a", line) == "ERR {reason}\n"
+      expect send("red", line) == "ERR {reason}\n"
     }
 
-    expect send("a", "QUERY") == before
+    expect send("red", "QUERY") == before
   })
 }
 
 test "a report that's sent twice is weighed once" with scenarios {
   with_server(() => {
-    first = send("a", "LOAD AKE1 FWD F1 1200")
+    first = send("red", "LOAD AKE1 FWD F1 1200")
     expect first.contains("total 1200")
-    expect send("a", "LOAD AKE1 FWD F1 1200") == first
+    expect send("red", "LOAD AKE1 FWD F1 1200") == first
   })
 }
 
 test "a report that's cut off by a lost connection isn't applied" with scenarios {
   with_server(() => {
-    _ = write_bytes("a", "LOAD AKE1 FWD F1 12", 1s)
-    close("a")
-    expect send("b", "QUERY FWD").contains("total 0")
+    _ = write_bytes("red", "LOAD AKE1 FWD F1 12", 1s)
+    close("red")
+    expect send("blue", "QUERY FWD").contains("total 0")
   })
 }
 
 test "of the teams that load one piece at once, only one is believed" with scenarios {
   with_server(() => {
     replies = simulate(only: [], () => {
-      tasks.map_index(3, i => send("team-{i}", "LOAD AKE1 FWD F1 120{i}"))
+      tasks.map_index(3, i => send(names[i], "LOAD AKE1 FWD F1 120{i}"))
     })
 
     winner = replies.find_where(reply => reply.starts_with("OK")) else panic("nobody loaded it")
     expect replies.count(reply => reply == "ERR already-aboard AKE1 FWD F1 120{winner}\n") == 2
-    expect send("a", "QUERY FWD").contains("total 120{winner}")
+    expect send("red", "QUERY FWD").contains("total 120{winner}")
   })
 }
 
 test "a line that isn't a command, or is too long, closes the connection" with scenarios {
   with_server(() => {
-    reply = write_bytes("a", "EAT PEARS\nQUERY\n", 1s)
+    reply = write_bytes("red", "EAT PEARS\nQUERY\n", 1s)
     expect reply.bytes() == "ERR unknown-command\n" and reply.is_closed()
-    expect send("b", "QUERY {"A".repeat(600)}") == "ERR too-long\n"
+    expect send("blue", "QUERY {"A".repeat(600)}") == "ERR too-long\n"
   })
 }
 
@@ -140,7 +174,7 @@ test "the server won't start with a bad plan, and says which line is wrong" with
 
 test "a shutdown doesn't wait for an idle client" with scenarios {
   with_server(() => {
-    expect send("a", "QUERY").starts_with("OK")
+    expect send("red", "QUERY").starts_with("OK")
     since = checkpoint()
     send_sigterm()
     expect since.exit_codes() == [0]

@@ -5,6 +5,12 @@ import ./refusal { Refusal }
 
 pub type Request = change(Change) | query(compartment: Name?)
 
+// Returns the token in a HELLO, which is the only word of the protocol whose case matters.
+pub fn parse_hello(line: Str) -> Text? {
+  [command, token] = line.words().list() else return none
+  if command.equals_no_case_ascii("HELLO") { token } else { none }
+}
+
 // Returns none if the line doesn't begin with one of the commands.
 pub fn parse(line: Str) -> Request? fails Refusal {
   parse_words(line.upper_ascii().words().list()) catch BadField(field) {

@@ -2,12 +2,15 @@
 import ./cargo { Placement, Spot }
 import ./reconcile { PlannedPiece, PositionLoad, Reconciliation }
 import ./refusal { Refusal }
+import ./staff { User }
 
 pub fn ok(lines: [Text]) -> Text {
   var reply = "OK {lines.size}\n"
   for line in lines { reply.add("{line}\n") }
   reply
 }
+
+pub fn welcome(user: User) -> Text { ok(["WELCOME {user.name}"]) }
 
 pub fn refused(refusal: Refusal) -> Text {
   reason = match refusal {

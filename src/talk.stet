@@ -5,8 +5,12 @@ import server/mailbox
 import ./owner { Requests }
 import ./protocol
 import ./replies
+import ./staff { Staff }
 
 const max_line_size = 512
+
+// A team may wait a long time for its next pallet. Before sign-in, the listener's default applies.
+const signed_in_idle_timeout = 1h
 
 pub const options: listener.Options = listener.Options {
   files_per_connection: 0,
@@ -14,11 +18,29 @@ pub const options: listener.Options = listener.Options {
   shutdown_timeout: 4s,
 }
 
-pub fn handle_connection(edit connection: listener.Connection) {
-  loop {
-    connection.mark_idle()  // A shutdown doesn't wait for a connection that is between requests.
-    line = connection.read_line(max_line_size).utf8_lossy()
+pub fn handle_connection(edit connection: listener.Connection, users: Staff) {
+  token = protocol.parse_hello(next_line(edit connection))
+    else return connection.send("ERR hello-first\n")
+  user = users.sign_in(connection.socket, token) catch failure {
+    return connection.send(match failure {
+      :denied => "ERR denied\n"
+      :try_later => "ERR busy\n"
+    })
+  }
 
+  connection.send(replies.welcome(user))
+  connection.idle_timeout = signed_in_idle_timeout
+  answer_requests(edit connection)
+}
+
+fn next_line(edit connection: listener.Connection) -> Text {
+  connection.mark_idle()  // A shutdown doesn't wait for a connection that is between requests.
+  connection.read_line(max_line_size).utf8_lossy()
+}
+
+fn answer_requests(edit connection: listener.Connection) {
+  loop {
+    line = next_line(edit connection)
     parsed = protocol.parse(line) catch refusal {
       connection.send(replies.refused(refusal))
       continue

@@ -1,0 +1,32 @@
+// Who may use the server. A handheld signs in with a token, which stands for a team or a person.
+import net
+import server/auth_throttle
+import server/config
+import ./cargo
+
+pub type Staff { tokens: config.Tokens }
+
+pub type User { pub readonly name: Text }
+
+pub type SignInFailure = denied | try_later
+
+pub fn from_env() -> Staff {
+  tokens = config.tokens_from_env("TOKENS")
+
+  // A name is one word of a reply.
+  for name in tokens.names() {
+    _ = cargo.parse_name(name) catch _ {
+      fail config.invalid("TOKENS", "a name has to be 1 to 32 letters, digits or hyphens")
+    }
+  }
+
+  Staff { tokens }
+}
+
+pub fn Staff.sign_in(self, socket: net.Conn, token: Str) -> User fails SignInFailure {
+  match auth_throttle.verify_token_text(socket, token, @tokens) {
+    :valid(name) => User { name }
+    :invalid => fail SignInFailure.denied
+    :try_later => fail SignInFailure.try_later
+  }
+}
