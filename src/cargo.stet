@@ -14,6 +14,18 @@ pub data Spot { compartment: Name, position: Name }
 // Where a piece is, or is planned to be, and what it weighs.
 pub data Placement { spot: Spot, kg: Kg }
 
+// Pieces by their names.
+pub type Pieces = Map<Name, Placement>
+
+pub fn pieces_in(pieces: Pieces, compartment: Name) -> Pieces {
+  claim every name: Name {
+    result.get(name)
+      == if pieces.get(name)?.spot.compartment == compartment { pieces.get(name) } else { none }
+  }
+
+  pieces.filter((_, placement) => placement.spot.compartment == compartment)
+}
+
 pub type BadField = name | weight
 
 fn is_name(text: Str) -> Bool {

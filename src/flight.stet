@@ -12,12 +12,21 @@ pub type Change =
   | load(piece: Name, to: Placement)
   | move(piece: Name, to: Placement)
   | pull(piece: Name, from: Spot)
+  | close(compartment: Name)
 
 pub type Flight { pub readonly plan: Plan, pub readonly stowage: Stowage = Stowage.new() }
+  claim every method {
+    stowage.keeps_closed(old @stowage, @stowage) and identical(@plan, old @plan)
+  }
+
+  // Every piece is at one of the plan's positions, so no weight escapes the limits.
+  claim every _, placement in @stowage.pieces { @plan.limits.has(placement.spot) }
 
 pub fn Flight.new(take load_plan: Plan) -> Flight { Flight { plan: load_plan } }
 
 pub fn Flight.apply(edit self, change: Change) {
+  claim if succeeds and change is :close(door) { @stowage.closed.has(door) }
+  claim if change is not :close(_) { identical(@stowage.closed, old @stowage.closed) }
   claim if fails { identical(self, old self) }
 
   match change {
@@ -34,6 +43,10 @@ pub fn Flight.apply(edit self, change: Change) {
       @check_spot(from)
       @stowage.pull(piece, from)
     }
+    :close(compartment) => {
+      @check_compartment(compartment)
+      @stowage.close(compartment)
+    }
   }
 }
 
@@ -49,6 +62,7 @@ pub fn Flight.touched_by(self, change: Change) -> List<Name> {
       touched
     }
     :pull(_, from) => [from.compartment]
+    :close(compartment) => [compartment]
   }
 }
 

@@ -4,13 +4,20 @@ import ./samples { ok }
 
 fn token_of(name: Str) -> Text { "{name}-Secret-0123456789" }
 
-const names: List<Text> = ["red", "blue", "green"]
+const names: List<Text> = ["red", "blue", "green", "sue"]
 
 fn with_server(scenario: fn()) {
   tokens = names.map(name => "{name}:{token_of(name)}").join(",")
   scenarios.run(
     main,
-    settings: ["--listen", "127.0.0.1:8090", "--plan", "plan.txt", "TOKENS={tokens}"],
+    settings: [
+      "--listen",
+      "127.0.0.1:8090",
+      "--plan",
+      "plan.txt",
+      "TOKENS={tokens}",
+      "SUPERVISORS=sue",
+    ],
     files: [("plan.txt", samples.plan_text.bytes)],
     () => {
       for name in names { sign_in(name) }
@@ -53,14 +60,14 @@ test "a team stays signed in while it waits for a pallet" with scenarios {
 test "a reply says what's in place, misplaced, missing and overloaded" with scenarios {
   with_server(() => {
     expect send("red", "LOAD AKE1 FWD F1 1210") == ok("""
-      COMPARTMENT FWD total 1210 planned 2100
+      COMPARTMENT FWD open total 1210 planned 2100
       POSITION FWD F1 1210 limit 1500
       POSITION FWD F2 0 limit 1500
       IN-PLACE AKE1 FWD F1 1210 planned FWD F1 1200
       MISSING AKE2 planned FWD F2 900
       """)
     expect send("blue", "load ake2 fwd f1 900") == ok("""
-      COMPARTMENT FWD total 2110 planned 2100
+      COMPARTMENT FWD open total 2110 planned 2100
       POSITION FWD F1 2110 limit 1500
       POSITION FWD F2 0 limit 1500
       IN-PLACE AKE1 FWD F1 1210 planned FWD F1 1200
@@ -74,18 +81,18 @@ test "a move between compartments shows both, and a pull takes the weight off" w
   with_server(() => {
     _ = send("red", "LOAD AKE2 FWD F2 900")
     expect send("blue", "MOVE AKE2 AFT A1 905") == ok("""
-      COMPARTMENT FWD total 0 planned 2100
+      COMPARTMENT FWD open total 0 planned 2100
       POSITION FWD F1 0 limit 1500
       POSITION FWD F2 0 limit 1500
       MISSING AKE1 planned FWD F1 1200
       MISPLACED AKE2 AFT A1 905 planned FWD F2 900
-      COMPARTMENT AFT total 905 planned 700
+      COMPARTMENT AFT open total 905 planned 700
       POSITION AFT A1 905 limit 1000
       MISSING PMC3 planned AFT A1 700
       STRAY AKE2 AFT A1 905
       """)
     expect send("red", "PULL AKE2 AFT A1 905") == ok("""
-      COMPARTMENT AFT total 0 planned 700
+      COMPARTMENT AFT open total 0 planned 700
       POSITION AFT A1 0 limit 1000
       MISSING PMC3 planned AFT A1 700
       """)
@@ -150,6 +157,57 @@ test "of the teams that load one piece at once, only one is believed" with scena
     winner = replies.find_where(reply => reply.starts_with("OK")) else panic("nobody loaded it")
     expect replies.count(reply => reply == "ERR already-aboard AKE1 FWD F1 120{winner}\n") == 2
     expect send("red", "QUERY FWD").contains("total 120{winner}")
+  })
+}
+
+test "after a door closes, reports that touch it are refused and its figures stay" with scenarios {
+  with_server(() => {
+    _ = send("red", "LOAD AKE1 FWD F1 1600")
+    _ = send("red", "LOAD AKE2 AFT A1 900")
+    figures = send("sue", "CLOSE FWD")
+    expect figures == ok("""
+      COMPARTMENT FWD closed total 1600 planned 2100
+      POSITION FWD F1 1600 limit 1500
+      POSITION FWD F2 0 limit 1500
+      IN-PLACE AKE1 FWD F1 1600 planned FWD F1 1200
+      MISSING AKE2 planned FWD F2 900
+      OVERLOAD FWD F1 1600 limit 1500
+      """)
+    for line in [
+      "LOAD MAIL FWD F2 10",
+      "LOAD AKE1 FWD F1 1600",
+      "LOAD AKE1 AFT A1 1600",
+      "MOVE AKE2 FWD F2 900",
+      "MOVE AKE1 AFT A1 1600",
+      "MOVE AKE1 FWD F1 1200",
+      "PULL AKE1 FWD F1 1600",
+      "PULL AKE1 AFT A1 1600",
+    ] {
+      expect send("red", line) == "ERR closed FWD\n"
+      expect send("sue", line) == "ERR closed FWD\n"
+    }
+
+    // Work goes on in the other compartment, even on a piece that was planned for this one.
+    expect send("red", "PULL AKE2 AFT A1 900").starts_with("OK")
+    expect send("red", "QUERY FWD") == figures
+    expect send("sue", "CLOSE FWD") == figures
+  })
+}
+
+test "only a supervisor can close a door, and only one that's in the plan" with scenarios {
+  with_server(() => {
+    expect send("red", "CLOSE FWD") == "ERR not-supervisor\n"
+    expect send("sue", "CLOSE NOSE") == "ERR unknown-compartment NOSE\n"
+    expect not send("sue", "QUERY").contains("closed")
+  })
+}
+
+test "the server won't start unless its staff make sense" with scenarios {
+  with_server(() => {
+    send_sigterm()
+    since = checkpoint()
+    start([each("SUPERVISORS=", "SUPERVISORS=sue,sam", `TOKENS={"t1":"sue","t2":"red team"}`)])
+    expect since.exit_codes() == [2]
   })
 }
 

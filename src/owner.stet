@@ -5,20 +5,30 @@ import ./cargo { Name }
 import ./flight { Change, Flight }
 import ./protocol { Request }
 import ./reconcile { reconcile }
+import ./refusal { Refusal }
 import ./replies
+import ./staff { User }
 
-pub shared port Requests = mailbox.Mailbox<Request, Text>
+pub data Call { user: User, request: Request }
+
+pub shared port Requests = mailbox.Mailbox<Call, Text>
 
 type Owner { flight: Flight }
 
 // Answers requests until it's canceled.
 pub fn serve(take first: Flight) {
   var owner = Owner { flight: first }
-  mailbox.serve(Requests, request => owner.answer(request) catch e { replies.refused(e) })
+  mailbox.serve(Requests, call => owner.answer(call.user, call.request) catch e {
+    replies.refused(e)
+  })
 }
 
-fn Owner.answer(edit self, request: Request) -> Text {
+fn Owner.answer(edit self, user: User, request: Request) -> Text {
+  // **Supervisors.** Nobody else's request closes a door.
+  claim user.is_supervisor or identical(@flight.stowage.closed, old @flight.stowage.closed)
+
   match request {
+    :change(:close(_)) if not user.is_supervisor => fail Refusal.not_supervisor
     :change(change) => @make_change(change)
     :query(none) => @show(@flight.plan.compartments())
     :query(some(compartment)) => {

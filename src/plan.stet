@@ -1,15 +1,12 @@
 // The planner's load plan: the aircraft's positions, and which piece belongs at each.
-import ./cargo { BadField, Kg, Name, Placement, Spot }
+import ./cargo { BadField, Kg, Name, Pieces, Placement, Spot }
 
 // These are many times what the largest freighter needs.
 pub const max_positions = 500
 pub const max_pieces = 2_000
 
 // Both maps are in the order of the plan's lines.
-pub type Plan {
-  pub readonly limits: Map<Spot, Kg> = Map(),
-  pub readonly pieces: Map<Name, Placement> = Map(),
-}
+pub type Plan { pub readonly limits: Map<Spot, Kg> = Map(), pub readonly pieces: Pieces = Map() }
 
 pub fn Plan.has_compartment(self, compartment: Name) -> Bool {
   @limits.any((spot, _) => spot.compartment == compartment)
@@ -17,10 +14,6 @@ pub fn Plan.has_compartment(self, compartment: Name) -> Bool {
 
 pub fn Plan.compartments(self) -> List<Name> {
   Set.of(@limits.map((spot, _) => spot.compartment)).keys()
-}
-
-pub fn Plan.pieces_for(self, compartment: Name) -> Map<Name, Placement> {
-  @pieces.filter((_, planned) => planned.spot.compartment == compartment)
 }
 
 // ## Reading a plan

@@ -29,9 +29,10 @@ fn parse_words(words: [Str]) -> Request? {
       :change(:move(cargo.parse_name(piece), cargo.parse_placement(compartment, position, kg)))
     ["PULL", piece, compartment, position, kg] =>
       :change(:pull(cargo.parse_name(piece), cargo.parse_placement(compartment, position, kg).spot))
+    ["CLOSE", compartment] => :change(:close(cargo.parse_name(compartment)))
     ["QUERY"] => :query(none)
     ["QUERY", compartment] => :query(cargo.parse_name(compartment))
-    ["LOAD" | "MOVE" | "PULL" | "QUERY", ..] => fail Refusal.bad_arguments
+    ["LOAD" | "MOVE" | "PULL" | "CLOSE" | "QUERY", ..] => fail Refusal.bad_arguments
     else => none
   }
 }

@@ -1,5 +1,5 @@
 // Sets what's in a compartment beside what the plan says should be there.
-import ./cargo { Kg, Name, Placement, Spot }
+import ./cargo { Kg, Name, Pieces, Placement, Spot }
 import ./plan { Plan }
 import ./stowage { Stowage }
 
@@ -14,6 +14,7 @@ pub data PositionLoad { spot: Spot, kg: Int, limit: Kg }
 
 pub data Reconciliation {
   compartment: Name,
+  is_closed: Bool,
   total_kg: Int,
   planned_kg: Int,
   positions: List<PositionLoad>,
@@ -54,27 +55,72 @@ pub fn reconcile(plan: Plan, stowage: Stowage, compartment: Name) -> Reconciliat
       and has_true_status(piece, stowage)
   }
 
-  contents = stowage.contents(compartment)
-  positions = position_loads(plan, stowage, compartment)
+  // Once a door is closed, what happens outside it mustn't change the answer. So a piece that it
+  // closed without is missing, even if it's aboard elsewhere.
+  if stowage.closed.has(compartment) {
+    prove every spot: Spot {
+      if spot.compartment == compartment {
+        kg_at(stowage.contents(compartment), spot) == kg_at(stowage.pieces, spot)
+      }
+    }
+
+    compare(plan, stowage.contents(compartment), compartment, is_closed: true)
+  } else {
+    compare(plan, stowage.pieces, compartment, is_closed: false)
+  }
+}
+
+// **Final figures.** No change that the doors allow alters a closed compartment's reconciliation.
+pub proof fn closed_figures_are_final(plan: Plan, before: Stowage, after: Stowage, door: Name) {
+  require before.closed.has(door), stowage.keeps_closed(before, after)
+  claim identical(reconcile(plan, after, door), reconcile(plan, before, door))
+
+  maps_go_by_entries()
+  prove identical(after.contents(door), before.contents(door))
+}
+
+fn compare(plan: Plan, aboard: Pieces, compartment: Name, is_closed: Bool) -> Reconciliation {
+  claim result.total_kg == kg_in(aboard, compartment)
+  claim result.planned_kg == kg_in(plan.pieces, compartment)
+  claim every overload in result.overloads { overload.kg == kg_at(aboard, overload.spot) }
+  claim every name, planned in plan.pieces {
+    if planned.spot.compartment == compartment {
+      result.pieces.count(piece => piece.name == name) == 1
+    }
+  }
+
+  contents = cargo.pieces_in(aboard, compartment)
+  planned = cargo.pieces_in(plan.pieces, compartment)
+  positions = position_loads(plan, aboard, compartment)
   Reconciliation {
     compartment,
-    total_kg: contents.values().sum(actual => actual.kg),
-    planned_kg: plan.pieces_for(compartment).values().sum(planned => planned.kg),
+    is_closed,
+    total_kg: contents.values().sum(piece => piece.kg),
+    planned_kg: planned.values().sum(piece => piece.kg),
     positions,
-    pieces: planned_pieces(plan, stowage, compartment),
-    strays: strays(plan, contents, compartment),
+    pieces: planned.map((name, placement) => {
+      PlannedPiece { name, planned: placement, status: status_of(name, placement.spot, aboard) }
+    }),
+    strays: contents
+      .filter((name, _) => not planned.has(name))
+      .map((name, actual) => Stray { name, actual }),
     overloads: positions.filter(position => position.kg > position.limit),
   }
 }
 
-fn position_loads(plan: Plan, stowage: Stowage, compartment: Name) -> List<PositionLoad> {
-  loads = loads_by_spot(stowage.pieces)
+fn status_of(piece: Name, planned: Spot, aboard: Pieces) -> Status {
+  actual = aboard.get(piece) else return :missing
+  if actual.spot == planned { :in_place(actual) } else { :misplaced(actual) }
+}
+
+fn position_loads(plan: Plan, aboard: Pieces, compartment: Name) -> List<PositionLoad> {
+  loads = loads_by_spot(aboard)
   limits = plan.limits.filter((spot, _) => spot.compartment == compartment)
   limits.map((spot, limit) => PositionLoad { spot, kg: loads.get(spot) else 0, limit })
 }
 
 // An empty position has no entry.
-fn loads_by_spot(pieces: Map<Name, Placement>) -> Map<Spot, Int> {
+fn loads_by_spot(pieces: Pieces) -> Map<Spot, Int> {
   claim every spot: Spot { (result.get(spot) else 0) == kg_at(pieces, spot) }
 
   placements = pieces.values()
@@ -91,30 +137,13 @@ fn loads_by_spot(pieces: Map<Name, Placement>) -> Map<Spot, Int> {
   loads
 }
 
-fn planned_pieces(plan: Plan, stowage: Stowage, compartment: Name) -> List<PlannedPiece> {
-  plan.pieces_for(compartment).map((name, planned) => {
-    PlannedPiece { name, planned, status: status_of(name, planned.spot, stowage) }
-  })
-}
-
-fn status_of(piece: Name, planned: Spot, stowage: Stowage) -> Status {
-  actual = stowage.pieces.get(piece) else return :missing
-  if actual.spot == planned { :in_place(actual) } else { :misplaced(actual) }
-}
-
-fn strays(plan: Plan, contents: Map<Name, Placement>, compartment: Name) -> List<Stray> {
-  contents
-    .filter((name, _) => plan.pieces.get(name)?.spot.compartment != compartment)
-    .map((name, actual) => Stray { name, actual })
-}
-
 // ## The terms of the claims
 
-spec fn kg_in(pieces: Map<Name, Placement>, compartment: Name) -> Int {
+spec fn kg_in(pieces: Pieces, compartment: Name) -> Int {
   pieces.values().sum(piece => if piece.spot.compartment == compartment { piece.kg } else { 0 })
 }
 
-spec fn kg_at(pieces: Map<Name, Placement>, spot: Spot) -> Int {
+spec fn kg_at(pieces: Pieces, spot: Spot) -> Int {
   pieces.values().sum(piece => if piece.spot == spot { piece.kg } else { 0 })
 }
 
@@ -124,6 +153,10 @@ spec fn has_true_status(piece: PlannedPiece, stowage: Stowage) -> Bool {
       stowage.pieces.get(piece.name) == actual and actual.spot == piece.planned.spot
     :misplaced(actual) =>
       stowage.pieces.get(piece.name) == actual and actual.spot != piece.planned.spot
-    :missing => not stowage.pieces.has(piece.name)
+    :missing => {
+      door = piece.planned.spot.compartment
+      not stowage.pieces.has(piece.name)
+        or (stowage.closed.has(door) and not stowage.contents(door).has(piece.name))
+    }
   }
 }

@@ -7,6 +7,8 @@ pub type Refusal =
   | bad_weight
   | unknown_compartment(Name)
   | unknown_position(Spot)
+  | closed(compartment: Name)
+  | not_supervisor
   | already_aboard(piece: Name, known: Placement)
   | not_aboard(piece: Name)
   | elsewhere(piece: Name, known: Placement)

@@ -10,7 +10,9 @@ pub fn ok(lines: [Text]) -> Text {
   reply
 }
 
-pub fn welcome(user: User) -> Text { ok(["WELCOME {user.name}"]) }
+pub fn welcome(user: User) -> Text {
+  ok(["WELCOME {user.name} {if user.is_supervisor { "supervisor" } else { "team" }}"])
+}
 
 pub fn refused(refusal: Refusal) -> Text {
   reason = match refusal {
@@ -19,6 +21,8 @@ pub fn refused(refusal: Refusal) -> Text {
     :bad_weight => "bad-weight"
     :unknown_compartment(compartment) => "unknown-compartment {compartment}"
     :unknown_position(spot) => "unknown-position {spot_words(spot)}"
+    :closed(compartment) => "closed {compartment}"
+    :not_supervisor => "not-supervisor"
     :already_aboard(piece, known) => "already-aboard {piece} {placement_words(known)}"
     :not_aboard(piece) => "not-aboard {piece}"
     :elsewhere(piece, known) => "elsewhere {piece} {placement_words(known)}"
@@ -29,7 +33,8 @@ pub fn refused(refusal: Refusal) -> Text {
 }
 
 pub fn compartment_lines(found: Reconciliation) -> List<Text> {
-  ["COMPARTMENT {found.compartment} total {found.total_kg} planned {found.planned_kg}"]
+  door = if found.is_closed { "closed" } else { "open" }
+  ["COMPARTMENT {found.compartment} {door} total {found.total_kg} planned {found.planned_kg}"]
     + found.positions.map(position => "POSITION {load_words(position)}")
     + found.pieces.map(piece_line)
     + found.strays.map(stray => "STRAY {stray.name} {placement_words(stray.actual)}")

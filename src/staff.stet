@@ -4,9 +4,9 @@ import server/auth_throttle
 import server/config
 import ./cargo
 
-pub type Staff { tokens: config.Tokens }
+pub type Staff { tokens: config.Tokens, supervisors: List<Text> }
 
-pub type User { pub readonly name: Text }
+pub type User { pub readonly name: Text, pub readonly is_supervisor: Bool }
 
 pub type SignInFailure = denied | try_later
 
@@ -20,12 +20,17 @@ pub fn from_env() -> Staff {
     }
   }
 
-  Staff { tokens }
+  supervisors = config.list("SUPERVISORS")
+  if supervisors.is_empty() or not supervisors.all(name => tokens.has(name)) {
+    fail config.invalid("SUPERVISORS", "it has to list one or more of the names in TOKENS")
+  }
+
+  Staff { tokens, supervisors }
 }
 
 pub fn Staff.sign_in(self, socket: net.Conn, token: Str) -> User fails SignInFailure {
   match auth_throttle.verify_token_text(socket, token, @tokens) {
-    :valid(name) => User { name }
+    :valid(name) => User { name, is_supervisor: @supervisors.has(name) }
     :invalid => fail SignInFailure.denied
     :try_later => fail SignInFailure.try_later
   }

@@ -2,10 +2,10 @@
 import net
 import server/listener
 import server/mailbox
-import ./owner { Requests }
+import ./owner { Call, Requests }
 import ./protocol
 import ./replies
-import ./staff { Staff }
+import ./staff { Staff, User }
 
 const max_line_size = 512
 
@@ -30,7 +30,7 @@ pub fn handle_connection(edit connection: listener.Connection, users: Staff) {
 
   connection.send(replies.welcome(user))
   connection.idle_timeout = signed_in_idle_timeout
-  answer_requests(edit connection)
+  answer_requests(edit connection, user)
 }
 
 fn next_line(edit connection: listener.Connection) -> Text {
@@ -38,7 +38,7 @@ fn next_line(edit connection: listener.Connection) -> Text {
   connection.read_line(max_line_size).utf8_lossy()
 }
 
-fn answer_requests(edit connection: listener.Connection) {
+fn answer_requests(edit connection: listener.Connection, user: User) {
   loop {
     line = next_line(edit connection)
     parsed = protocol.parse(line) catch refusal {
@@ -50,7 +50,10 @@ fn answer_requests(edit connection: listener.Connection) {
     request = parsed else return connection.send("ERR unknown-command\n")
 
     // This only fails as the server stops, and then the handheld is left with no reply.
-    reply = mailbox.call(Requests, request) catch _ { fail listener.EndReason.aborted }
+    reply = mailbox.call(Requests, Call { user, request }) catch _ {
+      fail listener.EndReason.aborted
+    }
+
     connection.send(reply)
   }
 }
