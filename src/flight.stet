@@ -1,8 +1,10 @@
 // All that the server knows about one flight, and the changes that can be made to it. Nothing here
 // waits or reaches outside.
 import ./cargo { Name, Placement, Spot }
+import ./orders { OrderBook }
 import ./plan { Plan }
 import ./refusal { Refusal }
+import ./reloads
 import ./stowage { Stowage }
 
 // Only pieces that aren't in the plan count toward this, so they can't crowd out a planned one.
@@ -14,13 +16,22 @@ pub type Change =
   | pull(piece: Name, from: Spot)
   | close(compartment: Name)
 
-pub type Flight { pub readonly plan: Plan, pub readonly stowage: Stowage = Stowage.new() }
+pub type Flight {
+  pub readonly plan: Plan,
+  pub readonly stowage: Stowage = Stowage.new(),
+  pub readonly orders: OrderBook = OrderBook.new(),
+}
   claim every method {
-    stowage.keeps_closed(old @stowage, @stowage) and identical(@plan, old @plan)
+    stowage.keeps_closed(old @stowage, @stowage)
+      and orders.reuses_no_number(old @orders, @orders)
+      and identical(@plan, old @plan)
   }
 
   // Every piece is at one of the plan's positions, so no weight escapes the limits.
   claim every _, placement in @stowage.pieces { @plan.limits.has(placement.spot) }
+
+  // No open order sends a team to the wrong place, or through a closed door.
+  claim every _, order in @orders.open { reloads.can_be_done(order.reload, @stowage) }
 
 pub fn Flight.new(take load_plan: Plan) -> Flight { Flight { plan: load_plan } }
 
@@ -48,6 +59,8 @@ pub fn Flight.apply(edit self, change: Change) {
       @stowage.close(compartment)
     }
   }
+
+  @orders.update(reloads.needed(@plan, @stowage))
 }
 
 // The compartments that a change would touch: the one that it takes a piece from, if that's another

@@ -73,6 +73,7 @@ test "a reply says what's in place, misplaced, missing and overloaded" with scen
       IN-PLACE AKE1 FWD F1 1210 planned FWD F1 1200
       MISPLACED AKE2 FWD F1 900 planned FWD F2 900
       OVERLOAD FWD F1 2110 limit 1500
+      ORDER 1 MOVE AKE2 FWD F1 to FWD F2
       """)
   })
 }
@@ -90,6 +91,7 @@ test "a move between compartments shows both, and a pull takes the weight off" w
       POSITION AFT A1 905 limit 1000
       MISSING PMC3 planned AFT A1 700
       STRAY AKE2 AFT A1 905
+      ORDER 1 MOVE AKE2 AFT A1 to FWD F2
       """)
     expect send("red", "PULL AKE2 AFT A1 905") == ok("""
       COMPARTMENT AFT open total 0 planned 700
@@ -164,7 +166,8 @@ test "after a door closes, reports that touch it are refused and its figures sta
   with_server(() => {
     _ = send("red", "LOAD AKE1 FWD F1 1600")
     _ = send("red", "LOAD AKE2 AFT A1 900")
-    figures = send("sue", "CLOSE FWD")
+    _ = send("sue", "CLOSE FWD")
+    figures = send("red", "QUERY FWD")
     expect figures == ok("""
       COMPARTMENT FWD closed total 1600 planned 2100
       POSITION FWD F1 1600 limit 1500
@@ -191,6 +194,28 @@ test "after a door closes, reports that touch it are refused and its figures sta
     expect send("red", "PULL AKE2 AFT A1 900").starts_with("OK")
     expect send("red", "QUERY FWD") == figures
     expect send("sue", "CLOSE FWD") == figures
+  })
+}
+
+fn orders_in(reply: Str) -> List<Text> {
+  reply.lines().filter(line => line.starts_with("ORDER ")).map(line => copy line)
+}
+
+test "an order keeps its number while it's needed, and the next one gets a new number"
+    with scenarios {
+  with_server(() => {
+    first = "ORDER 1 MOVE AKE1 AFT A1 to FWD F1"
+    expect orders_in(send("red", "LOAD AKE1 AFT A1 900")) == [first]
+    expect orders_in(send("red", "LOAD MAIL AFT A1 5"))
+      == [first, "ORDER 2 PULL MAIL AFT A1 unplanned"]
+    expect orders_in(send("red", "PULL MAIL AFT A1 5")) == [first]
+    expect orders_in(send("red", "QUERY FWD")) == []
+    expect orders_in(send("red", "MOVE AKE1 FWD F1 900")) == []
+    expect orders_in(send("red", "MOVE AKE1 AFT A1 900")) == ["ORDER 3 MOVE AKE1 AFT A1 to FWD F1"]
+
+    // The piece is in another compartment, but the supervisor is told what the close has caused.
+    expect orders_in(send("sue", "CLOSE FWD")) == ["ORDER 4 PULL AKE1 AFT A1 door-closed"]
+    expect orders_in(send("sue", "CLOSE AFT")) == []
   })
 }
 

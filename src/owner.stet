@@ -30,22 +30,33 @@ fn Owner.answer(edit self, user: User, request: Request) -> Text {
   match request {
     :change(:close(_)) if not user.is_supervisor => fail Refusal.not_supervisor
     :change(change) => @make_change(change)
-    :query(none) => @show(@flight.plan.compartments())
+    :query(none) => show(@flight, @flight.plan.compartments(), @flight.orders.last_number)
     :query(some(compartment)) => {
       @flight.check_compartment(compartment)
-      @show([compartment])
+      show(@flight, [compartment], @flight.orders.last_number)
     }
   }
 }
 
 fn Owner.make_change(edit self, change: Change) -> Text {
   touched = @flight.touched_by(change)
+  last_known_order = @flight.orders.last_number
   @flight.apply(change)
-  @show(touched)
+  show(@flight, touched, last_known_order)
 }
 
-fn Owner.show(self, compartments: [Name]) -> Text {
-  replies.ok(compartments.flat_map(compartment => {
-    replies.compartment_lines(reconcile(@flight.plan, @flight.stowage, compartment))
-  }))
+// Reconciles the compartments, and lists the open orders for the pieces in them. A change can cause
+// an order elsewhere too, so it also lists any that's newer than `last_known_order`.
+fn show(flight: Flight, compartments: [Name], last_known_order: Int) -> Text {
+  var lines = compartments.flat_map(compartment => {
+    replies.compartment_lines(reconcile(flight.plan, flight.stowage, compartment))
+  })
+
+  for number, order in flight.orders.open {
+    if number > last_known_order or compartments.has(order.reload.from.compartment) {
+      lines.push(replies.order_line(number, order))
+    }
+  }
+
+  replies.ok(lines)
 }

@@ -7,6 +7,7 @@ pub const max_pieces = 2_000
 
 // Both maps are in the order of the plan's lines.
 pub type Plan { pub readonly limits: Map<Spot, Kg> = Map(), pub readonly pieces: Pieces = Map() }
+  claim every _, planned in @pieces { @limits.has(planned.spot) }
 
 pub fn Plan.has_compartment(self, compartment: Name) -> Bool {
   @limits.any((spot, _) => spot.compartment == compartment)

@@ -1,5 +1,6 @@
 // Writes the replies, as README.md describes them.
 import ./cargo { Placement, Spot }
+import ./orders { Order }
 import ./reconcile { PlannedPiece, PositionLoad, Reconciliation }
 import ./refusal { Refusal }
 import ./staff { User }
@@ -47,6 +48,14 @@ fn piece_line(piece: PlannedPiece) -> Text {
     :in_place(actual) => "IN-PLACE {piece.name} {placement_words(actual)} {planned}"
     :misplaced(actual) => "MISPLACED {piece.name} {placement_words(actual)} {planned}"
     :missing => "MISSING {piece.name} {planned}"
+  }
+}
+
+pub fn order_line(number: Int, order: Order) -> Text {
+  piece = "{order.reload.piece} {spot_words(order.reload.from)}"
+  match order.reload.action {
+    :move_to(spot) => "ORDER {number} MOVE {piece} to {spot_words(spot)}"
+    :pull(reason) => "ORDER {number} PULL {piece} {reason.word}"
   }
 }
 

@@ -1,0 +1,74 @@
+import ./cargo
+
+// Two pieces share each of F1 and A1.
+const plan_text = """
+  POSITION FWD F1 1000
+  POSITION AFT A1 1000
+  PIECE A FWD F1 400
+  PIECE B FWD F1 400
+  PIECE C AFT A1 400
+  PIECE D AFT A1 400
+  """
+
+const fwd = Spot { compartment: "FWD", position: "F1" }
+const aft = Spot { compartment: "AFT", position: "A1" }
+
+fn stowed(pieces: [(Str, Spot, Int)]) -> Stowage {
+  var aboard = Stowage.new()
+  for (piece, spot, kg) in pieces { aboard.load(piece, cargo.Placement { spot, kg }) }
+  aboard
+}
+
+test "pieces that are in place or missing need nothing, even if they're a little heavy" {
+  expect needed(plan.parse(plan_text), stowed([("A", fwd, 600), ("B", fwd, 400)])).is_empty()
+}
+
+test "an overload is mended by moving a misplaced piece, and not by pulling one that belongs" {
+  aboard = stowed([("C", fwd, 400), ("A", fwd, 400), ("B", fwd, 400)])
+  expect needed(plan.parse(plan_text), aboard)
+    == [Reload { piece: "C", from: fwd, action: :move_to(aft) }]
+}
+
+test "of the pieces that don't fit their position together, the plan's later one comes off" {
+  spot = each(fwd, aft)
+  aboard = stowed([("B", spot, 401), ("A", fwd, 600)])
+  expect needed(plan.parse(plan_text), aboard)
+    == [Reload { piece: "B", from: spot, action: :pull(:overweight) }]
+}
+
+test "a piece whose door has closed comes off, and nothing behind that door is ordered" {
+  var aboard = stowed([("A", aft, 400), ("C", fwd, 400), ("MAIL", fwd, 900), ("BAG", aft, 5)])
+  aboard.close("FWD")
+  expect needed(plan.parse(plan_text), aboard) == [
+    Reload { piece: "A", from: aft, action: :pull(:door_closed) },
+    Reload { piece: "BAG", from: aft, action: :pull(:unplanned) },
+  ]
+}
+
+test "in any stowage, doing the reloads leaves nothing wrong behind an open door" {
+  load_plan = plan.parse(plan_text)
+  var aboard = Stowage.new()
+  for piece in ["A", "B", "C", "MAIL"] {
+    spot = each<Spot?>(none, fwd, aft) else continue
+    aboard.load(piece, cargo.Placement { spot, kg: each(400, 601) })
+  }
+
+  if each(true, false) { aboard.close("FWD") }
+
+  reloads = needed(load_plan, aboard)
+  for done, reload in reloads {
+    expect needed(load_plan, aboard) == reloads[done..]
+    kg = aboard.pieces[reload.piece].kg
+    match reload.action {
+      :move_to(spot) => aboard.move(reload.piece, cargo.Placement { spot, kg })
+      :pull(_) => aboard.pull(reload.piece, reload.from)
+    }
+  }
+
+  for spot in [fwd, aft] {
+    if aboard.closed.has(spot.compartment) { continue }
+    here = aboard.pieces.filter((_, actual) => actual.spot == spot)
+    expect here.all((piece, _) => load_plan.pieces.get(piece)?.spot == spot)
+    expect here.values().sum(actual => actual.kg) <= 1000
+  }
+}
