@@ -15,6 +15,7 @@ pub type Change =
   | move(piece: Name, to: Placement)
   | pull(piece: Name, from: Spot)
   | close(compartment: Name)
+  | acknowledge(order: Int, team: Text)
 
 pub type Flight {
   pub readonly plan: Plan,
@@ -58,6 +59,7 @@ pub fn Flight.apply(edit self, change: Change) {
       @check_compartment(compartment)
       @stowage.close(compartment)
     }
+    :acknowledge(order, team) => @orders.acknowledge(order, team)
   }
 
   @orders.update(reloads.needed(@plan, @stowage))
@@ -76,6 +78,7 @@ pub fn Flight.touched_by(self, change: Change) -> List<Name> {
     }
     :pull(_, from) => [from.compartment]
     :close(compartment) => [compartment]
+    :acknowledge(_, _) => []
   }
 }
 

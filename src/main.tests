@@ -73,7 +73,7 @@ test "a reply says what's in place, misplaced, missing and overloaded" with scen
       IN-PLACE AKE1 FWD F1 1210 planned FWD F1 1200
       MISPLACED AKE2 FWD F1 900 planned FWD F2 900
       OVERLOAD FWD F1 2110 limit 1500
-      ORDER 1 MOVE AKE2 FWD F1 to FWD F2
+      ORDER 1 MOVE AKE2 FWD F1 to FWD F2 waiting
       """)
   })
 }
@@ -91,7 +91,7 @@ test "a move between compartments shows both, and a pull takes the weight off" w
       POSITION AFT A1 905 limit 1000
       MISSING PMC3 planned AFT A1 700
       STRAY AKE2 AFT A1 905
-      ORDER 1 MOVE AKE2 AFT A1 to FWD F2
+      ORDER 1 MOVE AKE2 AFT A1 to FWD F2 waiting
       """)
     expect send("red", "PULL AKE2 AFT A1 905") == ok("""
       COMPARTMENT AFT open total 0 planned 700
@@ -204,18 +204,48 @@ fn orders_in(reply: Str) -> List<Text> {
 test "an order keeps its number while it's needed, and the next one gets a new number"
     with scenarios {
   with_server(() => {
-    first = "ORDER 1 MOVE AKE1 AFT A1 to FWD F1"
+    first = "ORDER 1 MOVE AKE1 AFT A1 to FWD F1 waiting"
     expect orders_in(send("red", "LOAD AKE1 AFT A1 900")) == [first]
     expect orders_in(send("red", "LOAD MAIL AFT A1 5"))
-      == [first, "ORDER 2 PULL MAIL AFT A1 unplanned"]
+      == [first, "ORDER 2 PULL MAIL AFT A1 unplanned waiting"]
     expect orders_in(send("red", "PULL MAIL AFT A1 5")) == [first]
     expect orders_in(send("red", "QUERY FWD")) == []
     expect orders_in(send("red", "MOVE AKE1 FWD F1 900")) == []
-    expect orders_in(send("red", "MOVE AKE1 AFT A1 900")) == ["ORDER 3 MOVE AKE1 AFT A1 to FWD F1"]
+    expect orders_in(send("red", "MOVE AKE1 AFT A1 900"))
+      == ["ORDER 3 MOVE AKE1 AFT A1 to FWD F1 waiting"]
 
     // The piece is in another compartment, but the supervisor is told what the close has caused.
-    expect orders_in(send("sue", "CLOSE FWD")) == ["ORDER 4 PULL AKE1 AFT A1 door-closed"]
+    expect orders_in(send("sue", "CLOSE FWD")) == ["ORDER 4 PULL AKE1 AFT A1 door-closed waiting"]
     expect orders_in(send("sue", "CLOSE AFT")) == []
+  })
+}
+
+test "an acknowledged order stays open, with its team's name, until it's done" with scenarios {
+  with_server(() => {
+    expect send("red", "ORDERS") == "OK 0\n"
+    _ = send("red", "LOAD AKE1 FWD F2 1200")
+    acknowledged = "ORDER 1 MOVE AKE1 FWD F2 to FWD F1 acknowledged blue"
+    expect send("blue", "ACK 1") == ok(acknowledged)
+    expect send("blue", "ACK 1") == ok(acknowledged)
+    expect send("red", "ACK 1") == "ERR order-taken 1 blue\n"
+
+    _ = send("red", "LOAD MAIL AFT A1 5")
+    expect send("red", "ORDERS") == ok("{acknowledged}\nORDER 2 PULL MAIL AFT A1 unplanned waiting")
+
+    _ = send("blue", "MOVE AKE1 FWD F1 1200")
+    expect send("blue", "ACK 1") == "ERR order-ended 1\n"
+    expect send("blue", "ACK 0") == "ERR unknown-order 0\n"
+    expect send("blue", "ACK 3") == "ERR unknown-order 3\n"
+    expect send("blue", "ACK two") == "ERR bad-arguments\n"
+  })
+}
+
+test "of the teams that acknowledge an order at once, only one gets the job" with scenarios {
+  with_server(() => {
+    _ = send("red", "LOAD MAIL AFT A1 5")
+    replies = simulate(only: [], () => tasks.map_index(3, i => send(names[i], "ACK 1")))
+    winner = replies.find_where(reply => reply.starts_with("OK")) else panic("nobody got it")
+    expect replies.count(reply => reply == "ERR order-taken 1 {names[winner]}\n") == 2
   })
 }
 

@@ -1,7 +1,8 @@
 // Gives each reload a number, and keeps the orders that are still open.
+import ./refusal { Refusal }
 import ./reloads { Reload }
 
-pub data Order { reload: Reload }
+pub data Order { reload: Reload, acknowledged_by: Text? = none }
 
 // `open` is keyed by the orders' numbers, lowest first.
 pub type OrderBook { pub readonly open: Map<Int, Order> = Map(), pub readonly last_number: Int = 0 }
@@ -33,4 +34,21 @@ pub fn OrderBook.update(edit self, needed: [Reload]) {
     @last_number += 1
     @open[@last_number] = Order { reload }
   }
+}
+
+// The first team to acknowledge an order has the job. It stays open until reports show it's done.
+pub fn OrderBook.acknowledge(edit self, number: Int, team: Str) {
+  claim if succeeds {
+    @open.get(number) is some(order) and order.acknowledged_by == team
+  }
+
+  claim if fails { identical(self, old self) }
+
+  if not 1 <= number <= @last_number { fail Refusal.unknown_order(number) }
+  edit order = @open.get(number) else fail Refusal.order_ended(number)
+  if order.acknowledged_by is some(other) and other != team {
+    fail Refusal.order_taken(number, other)
+  }
+
+  order.acknowledged_by = team
 }

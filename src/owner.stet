@@ -30,6 +30,11 @@ fn Owner.answer(edit self, user: User, request: Request) -> Text {
   match request {
     :change(:close(_)) if not user.is_supervisor => fail Refusal.not_supervisor
     :change(change) => @make_change(change)
+    :acknowledge(number) => {
+      @flight.apply(:acknowledge(number, user.name))
+      replies.ok([replies.order_line(number, @flight.orders.open[number])])
+    }
+    :orders => replies.ok(@flight.orders.open.map(replies.order_line))
     :query(none) => show(@flight, @flight.plan.compartments(), @flight.orders.last_number)
     :query(some(compartment)) => {
       @flight.check_compartment(compartment)

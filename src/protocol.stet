@@ -3,7 +3,7 @@ import ./cargo { BadField, Name }
 import ./flight { Change }
 import ./refusal { Refusal }
 
-pub type Request = change(Change) | query(compartment: Name?)
+pub type Request = change(Change) | acknowledge(order: Int) | query(compartment: Name?) | orders
 
 // Returns the token in a HELLO, which is the only word of the protocol whose case matters.
 pub fn parse_hello(line: Str) -> Text? {
@@ -30,9 +30,12 @@ fn parse_words(words: [Str]) -> Request? {
     ["PULL", piece, compartment, position, kg] =>
       :change(:pull(cargo.parse_name(piece), cargo.parse_placement(compartment, position, kg).spot))
     ["CLOSE", compartment] => :change(:close(cargo.parse_name(compartment)))
+    ["ACK", order] => :acknowledge(order.parse_digits(10) else fail Refusal.bad_arguments)
+    ["ORDERS"] => :orders
     ["QUERY"] => :query(none)
     ["QUERY", compartment] => :query(cargo.parse_name(compartment))
-    ["LOAD" | "MOVE" | "PULL" | "CLOSE" | "QUERY", ..] => fail Refusal.bad_arguments
+    ["LOAD" | "MOVE" | "PULL" | "CLOSE" | "ACK" | "ORDERS" | "QUERY", ..] =>
+      fail Refusal.bad_arguments
     else => none
   }
 }

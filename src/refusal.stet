@@ -13,3 +13,6 @@ pub type Refusal =
   | not_aboard(piece: Name)
   | elsewhere(piece: Name, known: Placement)
   | too_many_unplanned
+  | unknown_order(number: Int)
+  | order_ended(number: Int)
+  | order_taken(number: Int, team: Text)

@@ -28,6 +28,9 @@ pub fn refused(refusal: Refusal) -> Text {
     :not_aboard(piece) => "not-aboard {piece}"
     :elsewhere(piece, known) => "elsewhere {piece} {placement_words(known)}"
     :too_many_unplanned => "too-many-unplanned"
+    :unknown_order(number) => "unknown-order {number}"
+    :order_ended(number) => "order-ended {number}"
+    :order_taken(number, team) => "order-taken {number} {team}"
   }
 
   "ERR {reason}\n"
@@ -53,10 +56,13 @@ fn piece_line(piece: PlannedPiece) -> Text {
 
 pub fn order_line(number: Int, order: Order) -> Text {
   piece = "{order.reload.piece} {spot_words(order.reload.from)}"
-  match order.reload.action {
-    :move_to(spot) => "ORDER {number} MOVE {piece} to {spot_words(spot)}"
-    :pull(reason) => "ORDER {number} PULL {piece} {reason.word}"
+  job = match order.reload.action {
+    :move_to(spot) => "MOVE {piece} to {spot_words(spot)}"
+    :pull(reason) => "PULL {piece} {reason.word}"
   }
+
+  state = if order.acknowledged_by is some(team) { "acknowledged {team}" } else { "waiting" }
+  "ORDER {number} {job} {state}"
 }
 
 fn load_words(position: PositionLoad) -> Text {
