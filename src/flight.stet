@@ -1,5 +1,6 @@
 // All that the server knows about one flight, and the changes that can be made to it. Nothing here
 // waits or reaches outside.
+import bytes { Bytes }
 import ./cargo { Name, Placement, Spot }
 import ./orders { OrderBook }
 import ./plan { Plan }
@@ -33,6 +34,8 @@ pub type Flight {
 
   // No open order sends a team to the wrong place, or through a closed door.
   claim every _, order in @orders.open { reloads.can_be_done(order.reload, @stowage) }
+
+pub Flight is Bytes
 
 pub fn Flight.new(take load_plan: Plan) -> Flight { Flight { plan: load_plan } }
 

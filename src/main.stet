@@ -2,11 +2,12 @@
 import cli
 import io
 import net
+import system
 import tasks
 import server/config
 import server/listener
 import server/mailbox
-import ./flight { Flight }
+import ./journal
 import ./owner { Requests }
 import ./plan { Plan }
 import ./staff { Staff }
@@ -14,9 +15,13 @@ import ./talk
 
 const max_plan_bytes = 4 << 20
 
+// About a thousand changes, which keeps a restart quick.
+const usual_checkpoint_bytes = 64 << 10
+
 data Options is cli.Cli {
   listen: net.Address,  // where handhelds connect
   plan: cli.File,       // the load plan
+  data: cli.File,       // the folder that holds this flight
 }
 
 fn read_plan(file: Path) -> Plan {
@@ -40,13 +45,20 @@ fn listen(address: net.Address, users: Staff) -> Bool {
   )
 }
 
-// The exit code is 2 for a bad setting or plan, and 1 for any other failure.
-fn main() {
+fn run(checkpoint_bytes: Int) {
+  system.private_file_modes()  // so that this machine's other users can't read what it saves
   options = cli.read<Options>("hold-server")
   users = staff.from_env()
-  first = Flight.new(read_plan(options.plan.path()))
+  load_plan = read_plan(options.plan.path())
+  config.reserve_port(options.listen.host, options.listen.port)
+  var saved = journal.open(options.data.path(), load_plan, checkpoint_bytes)
   with Requests = mailbox.new() {
-    has_listened = tasks.cancel_when(() => listen(options.listen, users), () => owner.serve(first))
+    (_, has_listened) =
+      tasks.race(() => owner.serve(edit saved), () => listen(options.listen, users))
     if not has_listened { tasks.quit(1) }
   }
 }
+
+// The exit code is 2 for a bad setting or plan, 3 if the data is in use, 4 if it's damaged, and 1
+// for any other failure.
+fn main() { run(usual_checkpoint_bytes) }

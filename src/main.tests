@@ -1,5 +1,8 @@
 // These tests run the real main on a simulated network, disk and clock.
-import server/scenarios { checkpoint, close, send_sigterm, start, wait, write_bytes, write_file }
+import server/scenarios {
+  checkpoint, close, kill, power_loss, send_sigterm, set_disk_fault, start, wait, write_bytes,
+  write_file,
+}
 import ./samples { ok }
 
 fn token_of(name: Str) -> Text { "{name}-Secret-0123456789" }
@@ -11,6 +14,8 @@ fn with_server(scenario: fn()) {
   scenarios.run(
     main,
     settings: [
+      "--data",
+      "data",
       "--listen",
       "127.0.0.1:8090",
       "--plan",
@@ -29,6 +34,14 @@ fn with_server(scenario: fn()) {
 // Each user's connection has that user's name.
 fn sign_in(name: Str) {
   expect send(name, "HELLO {token_of(name)}").starts_with("OK 1\nWELCOME {name}")
+}
+
+// Opens new connections, after the server has restarted.
+fn reconnect() {
+  for name in names {
+    close(name)
+    sign_in(name)
+  }
 }
 
 // Sends a line on the named connection, which stays open, and returns the reply.
@@ -293,5 +306,72 @@ test "a shutdown doesn't wait for an idle client" with scenarios {
     expect since.exit_codes() == [0]
     elapsed_ms = checkpoint().at - since.at
     expect elapsed_ms < 1000
+  })
+}
+
+// ## Restarts
+
+test "pieces, doors, orders and their numbers all survive a restart" with scenarios {
+  with_server(() => {
+    _ = send("red", "LOAD AKE1 FWD F1 1200")
+    _ = send("red", "LOAD AKE2 AFT A1 900")
+    _ = send("sue", "CLOSE FWD")
+    _ = send("blue", "ACK 2")
+    _ = send("red", "LOAD MAIL AFT A1 5")
+    _ = send("red", "PULL MAIL AFT A1 5")
+    before = send("red", "QUERY")
+    expect orders_in(before) == ["ORDER 2 PULL AKE2 AFT A1 door-closed acknowledged blue"]
+
+    match each("term", "kill", "power") {
+      "term" => send_sigterm()
+      "kill" => kill()
+      else => power_loss()
+    }
+
+    start([])
+    reconnect()
+    expect send("red", "QUERY") == before
+    expect send("red", "PULL AKE1 FWD F1 1200") == "ERR closed FWD\n"
+    expect send("red", "LOAD MAIL AFT A1 5").contains("ORDER 4 PULL MAIL")
+  })
+}
+
+test "a flight can't be resumed with another plan" with scenarios {
+  with_server(() => {
+    send_sigterm()
+    since = checkpoint()
+    write_file("plan.txt", samples.plan_text.replace("F1 1500", "F1 1600"))
+    start([])
+    expect since.exit_codes() == [2]
+    expect since.was_logged("began with another plan")
+  })
+}
+
+test "a door-close that can't be saved isn't made, and works once there's room" with scenarios {
+  with_server(() => {
+    set_disk_fault(:full)
+    expect send("sue", "CLOSE FWD") == "ERR unavailable\n"
+    expect send("red", "QUERY FWD").contains("FWD open")
+
+    set_disk_fault(:ok)
+    expect send("sue", "CLOSE FWD").contains("FWD closed")
+  })
+}
+
+test "while it isn't known whether a door-close was saved, nothing is answered" with scenarios {
+  with_server(() => {
+    set_disk_fault(:error)
+    expect send("sue", "CLOSE FWD") == "ERR unconfirmed\n"
+    expect send("red", "QUERY FWD") == "ERR unavailable\n"
+
+    set_disk_fault(:ok)
+    wait(2s)
+    figures = send("red", "QUERY FWD")
+    expect figures.contains("FWD open")
+
+    power_loss()
+    start([])
+    reconnect()
+    expect send("red", "QUERY FWD") == figures
   })
 }

@@ -1,4 +1,5 @@
 // Gives each reload a number, and keeps the orders that are still open.
+import bytes { Bytes }
 import ./refusal { Refusal }
 import ./reloads { Reload }
 
@@ -10,6 +11,8 @@ pub type OrderBook { pub readonly open: Map<Int, Order> = Map(), pub readonly la
 
   // **Order numbers.** This covers any method that's added later, too.
   claim every method { reuses_no_number(old self, self) }
+
+pub OrderBook is Bytes
 
 // Each open order either was open before, for the same reload, or has a higher number than any
 // that was ever issued. So a number that has ended can't come back.

@@ -1,53 +1,70 @@
 // The one task that holds the flight. It takes every handheld's requests in order of arrival, and
 // finishes each before it looks at the next.
+import tasks
 import server/mailbox
 import ./cargo { Name }
 import ./flight { Change, Flight }
+import ./journal { Journal, SaveFailure }
 import ./protocol { Request }
 import ./reconcile { reconcile }
 import ./refusal { Refusal }
 import ./replies
 import ./staff { User }
 
+const repair_interval = 1s
+
 pub data Call { user: User, request: Request }
 
 pub shared port Requests = mailbox.Mailbox<Call, Text>
 
-type Owner { flight: Flight }
-
 // Answers requests until it's canceled.
-pub fn serve(take first: Flight) {
-  var owner = Owner { flight: first }
-  mailbox.serve(Requests, call => owner.answer(call.user, call.request) catch e {
-    replies.refused(e)
-  })
+pub fn serve(edit saved: Journal) {
+  while not tasks.is_canceled() {
+    saved.repair()
+    timeout = if saved.is_ok() { forever } else { repair_interval }
+    (ticket, call) = tasks.limit_waits(timeout, () => mailbox.receive(Requests)) else continue
+    reply = answer(edit saved, call.user, call.request) catch e {
+      match e {
+        Refusal(refusal) => replies.refused(refusal)
+        SaveFailure(failure) => replies.error(failure.name)
+      }
+    }
+
+    Requests.reply(ticket, reply)
+  }
+
+  Requests.close()
 }
 
-fn Owner.answer(edit self, user: User, request: Request) -> Text {
+fn answer(edit saved: Journal, user: User, request: Request) -> Text {
   // **Supervisors.** Nobody else's request closes a door.
-  claim user.is_supervisor or identical(@flight.stowage.closed, old @flight.stowage.closed)
+  claim user.is_supervisor
+    or identical(saved.flight.stowage.closed, old saved.flight.stowage.closed)
 
+  if not saved.is_ok() { fail SaveFailure.unavailable }
   match request {
     :change(:close(_)) if not user.is_supervisor => fail Refusal.not_supervisor
-    :change(change) => @make_change(change)
+    :change(change) => make_change(edit saved, change)
     :acknowledge(number) => {
-      @flight.apply(:acknowledge(number, user.name))
-      replies.ok([replies.order_line(number, @flight.orders.open[number])])
+      saved.commit(:acknowledge(number, user.name))
+      replies.ok([replies.order_line(number, saved.flight.orders.open[number])])
     }
-    :orders => replies.ok(@flight.orders.open.map(replies.order_line))
-    :query(none) => show(@flight, @flight.plan.compartments(), @flight.orders.last_number)
-    :query(some(compartment)) => {
-      @flight.check_compartment(compartment)
-      show(@flight, [compartment], @flight.orders.last_number)
-    }
+    :orders => replies.ok(saved.flight.orders.open.map(replies.order_line))
+    :query(compartment) => query(saved.flight, compartment)
   }
 }
 
-fn Owner.make_change(edit self, change: Change) -> Text {
-  touched = @flight.touched_by(change)
-  last_known_order = @flight.orders.last_number
-  @flight.apply(change)
-  show(@flight, touched, last_known_order)
+fn make_change(edit saved: Journal, change: Change) -> Text {
+  touched = saved.flight.touched_by(change)
+  last_known_order = saved.flight.orders.last_number
+  saved.commit(change)
+  show(saved.flight, touched, last_known_order)
+}
+
+fn query(flight: Flight, only: Name?) -> Text {
+  compartment = only else return show(flight, flight.plan.compartments(), flight.orders.last_number)
+  flight.check_compartment(compartment)
+  show(flight, [compartment], flight.orders.last_number)
 }
 
 // Reconciles the compartments, and lists the open orders for the pieces in them. A change can cause

@@ -1,4 +1,5 @@
 // The planner's load plan: the aircraft's positions, and which piece belongs at each.
+import bytes { Bytes }
 import ./cargo { BadField, Kg, Name, Pieces, Placement, Spot }
 
 // These are many times what the largest freighter needs.
@@ -8,6 +9,8 @@ pub const max_pieces = 2_000
 // Both maps are in the order of the plan's lines.
 pub type Plan { pub readonly limits: Map<Spot, Kg> = Map(), pub readonly pieces: Pieces = Map() }
   claim every _, planned in @pieces { @limits.has(planned.spot) }
+
+pub Plan is Bytes
 
 pub fn Plan.has_compartment(self, compartment: Name) -> Bool {
   @limits.any((spot, _) => spot.compartment == compartment)

@@ -33,8 +33,10 @@ pub fn refused(refusal: Refusal) -> Text {
     :order_taken(number, team) => "order-taken {number} {team}"
   }
 
-  "ERR {reason}\n"
+  error(reason)
 }
+
+pub fn error(reason: Str) -> Text { "ERR {reason}\n" }
 
 pub fn compartment_lines(found: Reconciliation) -> List<Text> {
   door = if found.is_closed { "closed" } else { "open" }

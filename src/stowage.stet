@@ -1,5 +1,6 @@
 // What's aboard and where, and which doors are closed. Other modules can only change it through
 // these methods.
+import bytes { Bytes }
 import ./cargo { Name, Pieces, Placement, Spot }
 import ./refusal { Refusal }
 
@@ -7,6 +8,8 @@ import ./refusal { Refusal }
 pub type Stowage { pub readonly pieces: Pieces = Map(), pub readonly closed: Set<Name> = Set() }
   // **Closed doors.** This covers any method that's added later, too.
   claim every method { keeps_closed(old self, self) }
+
+pub Stowage is Bytes
 
 // Every door that was closed still is, with the same pieces behind it, at the same positions and
 // weights.

@@ -20,11 +20,11 @@ pub const options: listener.Options = listener.Options {
 
 pub fn handle_connection(edit connection: listener.Connection, users: Staff) {
   token = protocol.parse_hello(next_line(edit connection))
-    else return connection.send("ERR hello-first\n")
+    else return connection.send(replies.error("hello-first"))
   user = users.sign_in(connection.socket, token) catch failure {
     return connection.send(match failure {
-      :denied => "ERR denied\n"
-      :try_later => "ERR busy\n"
+      :denied => replies.error("denied")
+      :try_later => replies.error("busy")
     })
   }
 
@@ -47,7 +47,7 @@ fn answer_requests(edit connection: listener.Connection, user: User) {
     }
 
     // The client may be speaking another protocol, so its later lines mustn't run as commands.
-    request = parsed else return connection.send("ERR unknown-command\n")
+    request = parsed else return connection.send(replies.error("unknown-command"))
 
     // This only fails as the server stops, and then the handheld is left with no reply.
     reply = mailbox.call(Requests, Call { user, request }) catch _ {
@@ -61,8 +61,8 @@ fn answer_requests(edit connection: listener.Connection, user: User) {
 // The listener calls this whenever a connection ends, unless handle_connection returned normally.
 pub fn send_goodbye(socket: net.Conn, reason: listener.EndReason) {
   match reason {
-    :full => _ = Net.write(socket, "ERR busy\n")
-    :too_long => _ = Net.write(socket, "ERR too-long\n")
+    :full => _ = Net.write(socket, replies.error("busy"))
+    :too_long => _ = Net.write(socket, replies.error("too-long"))
     :draining | :idle | :stopped(_) | :closed | :aborted => {}
   }
 }

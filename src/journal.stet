@@ -1,0 +1,77 @@
+// Keeps the flight on disk, in a write-ahead log. Reports are logged as well as door-closes, since
+// a door that's closed after a restart has to have the pieces that were loaded before it.
+import bytes { Bytes }
+import server/config
+import server/wal
+import ./flight { Change, Flight }
+import ./plan { Plan }
+
+// A log begins with a snapshot. Replaying a change works its orders out again, so `last_order` is
+// there to stop a build whose rules would give the same log other order numbers.
+type Record = snapshot(Flight) | change(change: Change, last_order: Int)
+Record is Bytes { is_saved = true }
+
+// `flight` has only the changes that are safely on disk, so any reply may show it.
+pub unique type Journal { log: wal.BlockingLog, pub readonly flight: Flight }
+
+pub type SaveFailure =
+  | unavailable  // Nothing was changed.
+  | unconfirmed  // The change wasn't made, but a restart may yet find it in the log.
+
+// Brings back the flight that `folder` holds, or begins one there. The log is replaced by a
+// snapshot after it has grown by `checkpoint_bytes`.
+pub fn open(folder: Path, load_plan: Plan, checkpoint_bytes: Int) -> Journal {
+  var saved: Flight? = none
+  var log = wal.open_blocking(folder, "flight", record => replay(edit saved, record))
+  log.set_checkpoint_size(checkpoint_bytes)
+
+  if saved is some(found) {
+    if found.plan != load_plan {
+      fail config.invalid("--plan", "the flight in the --data folder began with another plan")
+    }
+
+    return Journal { log, flight: found }
+  }
+
+  first = Flight.new(load_plan)
+  log.append(bytes.encode(Record.snapshot(first)))
+  Journal { log, flight: first }
+}
+
+// Returns false if the record can't be read, or doesn't follow from those before it.
+fn replay(edit saved: Flight?, record: [u8]) -> Bool {
+  match bytes.try_decode<Record>(record) else return false {
+    :snapshot(snapshot) => {
+      saved = snapshot
+      true
+    }
+    :change(change, last_order) => {
+      edit so_far = saved else return false
+      so_far.apply(change) catch _ { return false }
+      so_far.orders.last_number == last_order
+    }
+  }
+}
+
+// Makes a change, and returns once it's on disk.
+pub fn Journal.commit(edit self, change: Change) {
+  claim if succeeds { wal.BlockingLog.append returned _ }
+  claim if fails { identical(@flight, old @flight) }
+
+  var next = copy @flight
+  next.apply(change)
+  @log.append(bytes.encode(Record.change(change, next.orders.last_number))) catch e {
+    Log.line("can't save a change: {e}")
+    fail if e.had_no_effect() { SaveFailure.unavailable } else { SaveFailure.unconfirmed }
+  }
+
+  @flight = next
+  @log.checkpoint_if_due(put => put(bytes.encode(Record.snapshot(@flight))))
+}
+
+// Returns false while a restart might bring back something other than `flight`. Nothing should be
+// said about the flight until it's true again.
+pub fn Journal.is_ok(self) -> Bool { @log.is_ok() }
+
+// Tries to make `is_ok` true, and costs nothing if it is.
+pub fn Journal.repair(edit self) { _ = @log.repair() }
