@@ -9,10 +9,12 @@ fn token_of(name: Str) -> Text { "{name}-Secret-0123456789" }
 
 const names: List<Text> = ["red", "blue", "green", "sue"]
 
-fn with_server(scenario: fn()) {
+fn with_server(scenario: fn()) { with_program(main, scenario) }
+
+fn with_program(program: concurrent fn() -> u8, scenario: fn()) {
   tokens = names.map(name => "{name}:{token_of(name)}").join(",")
   scenarios.run(
-    main,
+    program,
     settings: [
       "--data",
       "data",
@@ -375,3 +377,51 @@ test "while it isn't known whether a door-close was saved, nothing is answered" 
     expect send("red", "QUERY FWD") == figures
   })
 }
+
+// Runs the server with checkpoints as often as the log allows, so that faults reach those too.
+fn main_with_many_checkpoints() -> u8 {
+  run(checkpoint_bytes: 1) catch _ { return 1 }
+  0
+}
+
+test "whatever fails, what was confirmed is kept, and no order number comes back" with scenarios {
+  with_program(main_with_many_checkpoints, () => {
+    _ = send("red", "LOAD AKE2 AFT A1 900")
+    _ = send("red", "LOAD MAIL AFT A1 5")
+    replies = simulate(() => {
+      [
+        send("red", "PULL MAIL AFT A1 5"),
+        send("red", "LOAD AKE1 FWD F1 1200"),
+        send("sue", "CLOSE FWD"),
+        send("blue", "LOAD BAG AFT A1 5"),
+      ]
+    })
+
+    reconnect()
+    seen = send("red", "QUERY")
+    expect seen.starts_with("OK")
+    if replies[0].starts_with("OK") { expect not seen.contains("MAIL") }
+    if replies[1].starts_with("OK") { expect seen.contains("IN-PLACE AKE1 FWD F1 1200") }
+    if replies[2].starts_with("OK") {
+      expect orders_in(seen).has("ORDER 3 PULL AKE2 AFT A1 door-closed waiting")
+      expect send("red", "QUERY FWD").lines()[1..] == replies[2].lines()[1..6]
+    }
+
+    if replies[3].starts_with("OK") { expect seen.contains("STRAY BAG AFT A1 5") }
+    if replies[2] == "ERR unavailable\n" { expect seen.contains("FWD open") }
+
+    // The newest order is last in a reply.
+    newest = orders_in(send("red", "LOAD CRATE AFT A1 5")).map(order_number).last()
+    earlier = (replies[..] + [seen]).flat_map(reply => orders_in(reply)).map(order_number)
+    expect newest is some(number) and number > 2 and earlier.all(other => other < number)
+
+    // What a query has shown is as safe as what was confirmed.
+    before = send("red", "QUERY")
+    power_loss()
+    start([])
+    reconnect()
+    expect send("red", "QUERY") == before
+  })
+}
+
+fn order_number(line: Text) -> Int { line.words().list()[1].to_int() else panic("no number") }
