@@ -1,4 +1,8 @@
 // These tests run the real main on a simulated network, disk and clock.
+import fake_net
+import sim
+import system { FakeDisk, FakeEnv }
+import test_peers { Client, Step, with_peers }
 import server/scenarios {
   checkpoint, close, kill, power_loss, send_sigterm, set_disk_fault, start, wait, write_bytes,
   write_file,
@@ -9,10 +13,11 @@ fn token_of(name: Str) -> Text { "{name}-Secret-0123456789" }
 
 const names: List<Text> = ["red", "blue", "green", "sue"]
 
+fn tokens() -> Text { names.map(name => "{name}:{token_of(name)}").join(",") }
+
 fn with_server(scenario: fn()) { with_program(main, scenario) }
 
 fn with_program(program: concurrent fn() -> u8, scenario: fn()) {
-  tokens = names.map(name => "{name}:{token_of(name)}").join(",")
   scenarios.run(
     program,
     settings: [
@@ -22,7 +27,7 @@ fn with_program(program: concurrent fn() -> u8, scenario: fn()) {
       "127.0.0.1:8090",
       "--plan",
       "plan.txt",
-      "TOKENS={tokens}",
+      "TOKENS={tokens()}",
       "SUPERVISORS=sue",
     ],
     files: [("plan.txt", samples.plan_text.bytes)],
@@ -425,3 +430,86 @@ test "whatever fails, what was confirmed is kept, and no order number comes back
 }
 
 fn order_number(line: Text) -> Int { line.words().list()[1].to_int() else panic("no number") }
+
+// ## Reports that race a door-close
+
+fn environment() -> FakeEnv {
+  FakeEnv {
+    vars: Map.of_pairs([("TOKENS", tokens()), ("SUPERVISORS", "sue")]),
+    arguments: ["--listen", "127.0.0.1:8090", "--plan", "plan.txt", "--data", "data"],
+    trusts_arguments: true,
+  }
+}
+
+fn disk_with_plan() -> FakeDisk {
+  var disk = FakeDisk.new()
+  disk.files["plan.txt"] = copy samples.plan_text.bytes
+  disk
+}
+
+// A handheld that signs in, and then takes these steps without waiting for its replies.
+fn handheld(name: Str, steps: [Step]) -> Client {
+  dial = Step { after_ms: 5000, action: :dial(8090) }  // The server is listening by then.
+  Client { name, steps: [dial, test_peers.send(0, "HELLO {token_of(name)}\n")][..] + steps }
+}
+
+// Splits all that a handheld received into its replies, leaving out the welcome.
+fn split_replies(received: Str) -> List<Text> {
+  var replies = List<Text>()
+  for line in received.lines() {
+    if line.starts_with("OK ") or line.starts_with("ERR ") { replies.push("") }
+    replies[replies.size - 1].add("{line}\n")
+  }
+
+  replies.split_off(1)
+}
+
+test "a report that races a door-close is either in the closed figures or refused"
+    with fake_net, Env = environment(), Fs, Disk, FileInfo, FileControl = disk_with_plan() {
+  // A longer delay could hold up green's first report until after the close.
+  sim.set_max_delay(2ms)
+  close_ms = each(60, 99, 100, 101, 104, 110, 150)
+  clients = [
+    // This report is half sent when the earlier closes arrive.
+    handheld("red", [test_peers.send(30, "LOAD MAIL FWD F2 1"), test_peers.send(72, "0\n")]),
+    handheld("blue", [test_peers.send(100, "LOAD AKE2 FWD F2 900\n")]),
+    handheld("green", [
+      test_peers.send(10, "LOAD AKE1 FWD F1 1200\n"),
+      test_peers.send(90, "MOVE AKE1 AFT A1 1200\n"),
+    ]),
+    handheld("sue", [
+      test_peers.send(close_ms, "CLOSE FWD\n"),
+      test_peers.send(500, "QUERY FWD\n"),
+    ]),
+  ]
+
+  var received = Map<Text, Text>()
+  outcome = simulate(
+    only: [],
+    () => with_peers(
+      10s,
+      [],
+      clients,
+      (event, bytes) => {
+        received[event.peer] = bytes.utf8_lossy()
+        []
+      },
+      () => main(),
+    ),
+  )
+  expect outcome.unfinished_steps.is_empty()
+
+  [at_close, later] = split_replies(received["sue"]) else panic("the supervisor needs two replies")
+  var total_kg = 1200
+  for (name, change_kg) in [("red", 10), ("blue", 900), ("green", -1200)] {
+    reply = split_replies(received[name]).last() else panic("no reply")
+    if reply.starts_with("OK") { total_kg += change_kg } else { expect reply == "ERR closed FWD\n" }
+  }
+
+  expect later.contains("COMPARTMENT FWD closed total {total_kg} planned 2100\n")
+  expect later.lines()[1..] == at_close.lines()[1..].filter(line => not line.starts_with("ORDER"))
+
+  // Messages that are only a few milliseconds apart may be taken in either order, but these aren't.
+  if close_ms == 60 { expect total_kg == 1200 }
+  if close_ms == 150 { expect total_kg == 910 }
+}

@@ -1,0 +1,140 @@
+// Sends generated lines through the parser to a flight, and checks the rules against a plain list
+// that's written from the spec's words.
+import ./protocol
+import ./reconcile { reconcile }
+import ./replies
+import ./samples
+
+// These match samples.plan_text. MAIL isn't in the plan.
+table Piece | planned: Position? {
+  ake1      | :f1
+  ake2      | :f2
+  pmc3      | :a1
+  mail      | none
+}
+
+table Position | door: Door | limit: Int {
+  f1           | :fwd       | 1500
+  f2           | :fwd       | 1500
+  a1           | :aft       | 1000
+}
+
+type Door = fwd | aft
+
+table Weight | kg: Int {
+  light      | 1
+  half       | 750
+  heavy      | 1000
+}
+
+data Row { piece: Piece, position: Position, weight: Weight }
+type Step = load(Row) | move(Row) | pull(Row) | close(Door)
+type Model { rows: List<Row> = [], closed: List<Door> = [] }
+
+// Returns whether the step is accepted.
+fn Model.take_step(edit self, step: Step) -> Bool {
+  row = match step {
+    :load(row) | :move(row) | :pull(row) => row
+    :close(door) => {
+      @closed.push(door)
+      return true
+    }
+  }
+
+  known: Row? = @rows.first_where(other => other.piece == row.piece)
+  if @closed.any(door => door == row.position.door or door == known?.position.door) { return false }
+  if step is :load(_) and (known else row) != row { return false }
+  if step is :move(_) and known is none { return false }
+  if step is :pull(_) and known?.position != row.position { return false }
+
+  @rows.retain(other => other.piece != row.piece)
+  if step is not :pull(_) { @rows.push(row) }
+  true
+}
+
+fn words(row: Row) -> Text {
+  "{row.piece.name} {row.position.door.name} {row.position.name} {row.weight.kg}"
+}
+
+fn line_for(step: Step) -> Text {
+  match step {
+    :load(row) => "load {words(row)}"
+    :move(row) => "move {words(row)}"
+    :pull(row) => "pull {words(row)}"
+    :close(door) => "close {door.name}"
+  }
+}
+
+fn Flight.accepts(edit self, line: Str) -> Bool {
+  some(:change(change)) = protocol.parse(line) else panic("{line} isn't a change")
+  @apply(change) catch _ { return false }
+  true
+}
+
+// A compartment's lines, as a handheld gets them but in lower case.
+fn Flight.lines(self, door: Door) -> List<Text> {
+  found = reconcile(@plan, @stowage, door.name.upper_ascii())
+  replies.compartment_lines(found).map(line => line.lower_ascii())
+}
+
+fn Model.check_lines(self, door: Door, lines: [Text]) {
+  inside = @rows.filter(row => row.position.door == door)
+  expect lines[0].contains(" total {inside.sum(row => row.weight.kg)} ")
+
+  for position in Position.all {
+    kg = inside.filter(row => row.position == position).sum(row => row.weight.kg)
+    overload = "overload {door.name} {position.name} {kg} limit {position.limit}"
+    expect lines.has(overload) == (kg > position.limit)
+  }
+
+  in_sight = if @closed.has(door) { inside } else { @rows }
+  for piece in Piece.all {
+    row = in_sight.first_where(other => other.piece == piece)
+    mentions = lines
+      .filter(line => line.contains(" {piece.name} "))
+      .map(line => copy line.cut_text(" planned").0)
+    expected: List<Text> = match row {
+      none if piece.planned?.door == door => ["missing {piece.name}"]
+      some(found) if piece.planned?.door == door => [
+        "{if found.position == piece.planned { "in-place" } else { "misplaced" }} {words(found)}",
+      ]
+      some(found) if found.position.door == door => ["stray {words(found)}"]
+      else => []
+    }
+
+    expect mentions == expected
+  }
+}
+
+// `first` is loaded before the steps, so that few of them name a piece that isn't aboard.
+test "a flight agrees with a plain list" (first: List<Row>, steps: List<Step>) {
+  var flight = Flight.new(plan.parse(samples.plan_text)), model = Model {}
+  var final_lines = Map<Door, List<Text>>(), issued = List<Int>()
+  for step in first.map(row => Step.load(row)) + steps {
+    before = copy flight.orders.open
+    expect flight.accepts(line_for(step)) == model.take_step(step)
+
+    for door in Door.all {
+      model.check_lines(door, flight.lines(door))
+      if model.closed.has(door) {
+        expect final_lines.get_or_insert(door, flight.lines(door)) == flight.lines(door)
+      }
+    }
+
+    for number, order in flight.orders.open {
+      if before.get(number) == order { continue }
+      expect issued.all(earlier => earlier < number)
+      issued.push(number)
+    }
+
+    // A piece in the wrong place has exactly one order, unless its door has closed.
+    for row in model.rows {
+      if row.position == row.piece.planned { continue }
+      count =
+        flight.orders.open.count((_, order) => order.reload.piece.lower_ascii() == row.piece.name)
+      expect count == if model.closed.has(row.position.door) { 0 } else { 1 }
+    }
+
+    expect bytes.try_decode<Flight>(bytes.encode(flight)) == flight
+  }
+}
