@@ -41,6 +41,7 @@ pub fn Flight.new(take load_plan: Plan) -> Flight { Flight { plan: load_plan } }
 
 pub fn Flight.apply(edit self, change: Change) {
   claim if succeeds and change is :close(door) { @stowage.closed.has(door) }
+  claim if succeeds and change is :acknowledge(order, _) { @orders.open.has(order) }
   claim if change is not :close(_) { identical(@stowage.closed, old @stowage.closed) }
   claim if fails { identical(self, old self) }
 
@@ -62,7 +63,8 @@ pub fn Flight.apply(edit self, change: Change) {
       @check_compartment(compartment)
       @stowage.close(compartment)
     }
-    :acknowledge(order, team) => @orders.acknowledge(order, team)
+    // No cargo moves, so the orders needn't be worked out again.
+    :acknowledge(order, team) => return @orders.acknowledge(order, team)
   }
 
   @orders.update(reloads.needed(@plan, @stowage))

@@ -4,7 +4,9 @@ import bytes { Bytes }
 import server/config
 import server/wal
 import ./flight { Change, Flight }
+import ./orders
 import ./plan { Plan }
+import ./stowage
 
 // A log begins with a snapshot. Replaying a change works its orders out again, so `last_order` is
 // there to stop a build whose rules would give the same log other order numbers.
@@ -13,6 +15,12 @@ Record is Bytes { is_saved = true }
 
 // `flight` has only the changes that are safely on disk, so any reply may show it.
 pub unique type Journal { log: wal.BlockingLog, pub readonly flight: Flight }
+  // `commit` replaces the whole flight, so the rules on its methods are needed here too.
+  claim every method {
+    stowage.keeps_closed(old @flight.stowage, @flight.stowage)
+      and orders.reuses_no_number(old @flight.orders, @flight.orders)
+      and identical(@flight.plan, old @flight.plan)
+  }
 
 pub type SaveFailure =
   | unavailable  // Nothing was changed.
@@ -56,6 +64,7 @@ fn replay(edit saved: Flight?, record: [u8]) -> Bool {
 // Makes a change, and returns once it's on disk.
 pub fn Journal.commit(edit self, change: Change) {
   claim if succeeds { wal.BlockingLog.append returned _ }
+  claim if succeeds and change is :acknowledge(order, _) { @flight.orders.open.has(order) }
   claim if fails { identical(@flight, old @flight) }
 
   var next = copy @flight

@@ -1,4 +1,6 @@
 // A TCP server that reconciles hold teams' loading reports against a freighter's load plan.
+must only panic explicitly
+
 import cli
 import io
 import net
