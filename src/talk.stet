@@ -14,6 +14,7 @@ const signed_in_idle_timeout = 1h
 
 pub const options: listener.Options = listener.Options {
   files_per_connection: 0,
+  memory_per_connection: 2 << 20,  // room for the longest reply about the largest plan
   request_read_timeout: 30s,
   shutdown_timeout: 4s,
 }

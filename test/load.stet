@@ -1,0 +1,120 @@
+// Runs the built server at its largest size, over real sockets. Two hundred handhelds load every
+// piece at once, a door closes, and the server is killed and started again.
+import conns { Conns }
+import exec
+import io
+import net
+import settings
+import tasks
+
+const positions = 500
+const planned_pieces = 2_000
+const all_pieces = 4_000
+const handhelds = 200
+const kg = 250_000
+const token = "load-test-0123456789"
+
+fn piece_words(piece: Int, position: Int) -> Text { "P{piece} MAIN M{position % positions} {kg}" }
+
+fn write_plan() {
+  var text = ""
+  for position in 0..positions { text.add("POSITION MAIN M{position} 1000000\n") }
+  for piece in 0..planned_pieces { text.add("PIECE {piece_words(piece, piece)}\n") }
+  io.save("plan.txt", text)
+}
+
+fn start_server(port: net.Port) -> exec.Child {
+  program = Env.get("PROGRAM") else panic("PROGRAM isn't set")
+  command = exec.any_program(program, [
+    "--listen",
+    "127.0.0.1:{port}",
+    "--plan",
+    "plan.txt",
+    "--data",
+    "data",
+  ])
+  variables: List<exec.EnvVar> = [
+    exec.any_env("TOKENS", "sue:{token}"),
+    exec.EnvVar { name: "SUPERVISORS", value: "sue" },
+  ]
+  :started(server) = exec.start(command, exec.Start {
+    output: :pipe,
+    error: :inherit,
+    settings: variables,
+  }) else panic("the server didn't start")
+
+  if Exec.stream(server, :output)?.next() is none { panic("the server didn't start") }
+  server
+}
+
+// Sends one request on a new connection, and returns its reply.
+fn ask(port: net.Port, request: Str) -> Text {
+  socket = net.connect("127.0.0.1", port)
+  socket.add("HELLO {token}\n{request}\n")
+  _ = Net.shutdown(socket)
+
+  var received = List<u8>()
+  while socket.next() is some(bytes) { received.extend(bytes) }
+  received.utf8_lossy().strip_prefix("OK 1\nWELCOME sue supervisor\n") else panic("no welcome")
+}
+
+// Each planned piece goes to the wrong position, so that every piece has an order.
+fn load_everything(port: net.Port) {
+  var clients = Conns<Int>.new(conns.Limits {
+    max_unsent_bytes: 1 << 20,
+    max_connections: handhelds,
+    idle_timeout: 2m,
+    write_timeout: 2m,
+  })
+
+  for handheld in 0..handhelds {
+    var requests = "HELLO {token}\n"
+    for piece in handheld..all_pieces by handhelds {
+      requests.add("LOAD {piece_words(piece, piece + 1)}\n")
+    }
+
+    if not clients.add(handheld, net.connect("127.0.0.1", port)) { panic("can't add a handheld") }
+    if clients.send(handheld, requests) is not :queued { panic("can't send the reports") }
+    clients.shutdown(handheld)
+  }
+
+  while not clients.is_empty() and not tasks.is_canceled() {
+    clients.wait()
+    while clients.next() is some(event) {
+      if event is :closed(_, reason) and reason is not :closed { panic("a handheld was cut off") }
+    }
+  }
+}
+
+fn check_lines(reply: Str, prefix: Str, expected: Int) {
+  count = reply.lines().count(line => line.starts_with(prefix))
+  if count != expected {
+    panic("{count} lines begin with `{prefix}`, and not {expected}")
+  }
+}
+
+fn main() {
+  port = settings.port("PORT") else panic("PORT isn't set")
+  write_plan()
+  server = start_server(port)
+  load_everything(port)
+
+  check_lines(ask(port, "ORDERS"), "ORDER ", all_pieces)
+  check_lines(ask(port, "LOAD EXTRA MAIN M0 1"), "ERR too-many-unplanned", 1)
+
+  figures = ask(port, "CLOSE MAIN")
+  check_lines(
+    figures,
+    "COMPARTMENT MAIN closed total {all_pieces * kg} planned {planned_pieces * kg}",
+    1,
+  )
+  check_lines(figures, "MISPLACED ", planned_pieces)
+  check_lines(figures, "STRAY ", all_pieces - planned_pieces)
+  check_lines(figures, "OVERLOAD ", positions)
+
+  _ = exec.stop(server, :kill, 10s)
+  restarted = start_server(port)
+  check_lines(ask(port, "PULL {piece_words(0, 1)}"), "ERR closed MAIN", 1)
+  if ask(port, "QUERY MAIN") != figures { panic("the closed figures changed") }
+  if exec.stop(restarted, :term, 10s) is not :exited(0) { panic("the server didn't stop cleanly") }
+}
