@@ -19,3 +19,26 @@
 5. Reload order numbers only go up, and none is ever used twice.
 6. Nothing that a handheld was told is done is lost in a crash or a power cut.
 7. Only a supervisor can close a door.
+
+## Other rules
+- A report that overloads a position, or names a piece that isn't in the plan, is accepted, since it
+  says what's really aboard.
+- A position may hold several pieces, and its limit is on their sum. Exactly the limit is allowed.
+- The reported weight counts, and not the planned one. A `MOVE` to the same place corrects it.
+- A `PULL` has to name the piece's position. It takes off the weight on record, whatever it gives.
+- Repeating a `LOAD`, a `MOVE`, a `CLOSE` or your own `ACK` succeeds and changes nothing. A repeated
+  `PULL` gets `not-aboard`. Once the door has closed, a repeated report gets `closed`.
+- A piece has at most one open order. It ends when it's no longer needed, acknowledged or not. If
+  the job changes, as when the piece goes to another wrong place, the new job has a new number.
+- If the pieces planned for a position turn out too heavy for it, each is kept in the plan's order
+  if it still fits, and the others are ordered off.
+- Orders hold for when they're all done. Two pieces that have to swap places may overload a position
+  in between, and the reply shows that.
+- Closing a door ends the orders for the pieces behind it.
+- Orders come in replies, and aren't pushed to idle handhelds.
+- A plan is refused if it overloads a position, repeats a piece or a position, or puts a piece at a
+  position that no earlier line gives.
+- The server won't start if the data folder's flight began with another plan.
+- A plan may have 500 positions and 2,000 pieces, and 2,000 more pieces may be aboard unplanned. A
+  request may have 512 bytes.
+- A handheld is disconnected after an hour of silence, or after a minute if it hasn't signed in.

@@ -1,3 +1,122 @@
 # Hold door close server
 
-A TCP server that reconciles hold teams' loading reports against a freighter's load plan.
+A TCP server for loading a freighter. Hold teams report each piece from their handhelds, and the
+server reconciles its compartment against the load plan and issues numbered reload orders. Once a
+supervisor closes a compartment's door, its figures are final, even through a restart.
+
+## Running it
+
+    stet build
+    TOKENS=red:red-example-token,sue:sue-example-token SUPERVISORS=sue \
+      tmp/main --listen 127.0.0.1:9000 --plan example-plan.txt --data data
+
+- `--plan` is the load plan. [example-plan.txt](example-plan.txt) shows its two kinds of line.
+- `--data` is the folder that holds the flight. Use a new one for each flight.
+- `TOKENS` has a `name:token` pair for each team or person, and `SUPERVISORS` lists the names that
+  may close a door. Make each real token from 16 random bytes. Connections aren't encrypted, so keep
+  the server on a private network.
+
+It exits with 2 for a bad setting or plan, 3 if the data is in use, and 4 if it's damaged.
+
+Here `>` marks what a supervisor's handheld sends:
+
+    > HELLO sue-example-token
+    OK 1
+    WELCOME sue supervisor
+    > LOAD AKE2 FWD F1 900
+    OK 6
+    COMPARTMENT FWD open total 900 planned 2100
+    POSITION FWD F1 900 limit 1500
+    POSITION FWD F2 0 limit 1500
+    MISSING AKE1 planned FWD F1 1200
+    MISPLACED AKE2 FWD F1 900 planned FWD F2 900
+    ORDER 1 MOVE AKE2 FWD F1 to FWD F2 waiting
+    > ACK 1
+    OK 1
+    ORDER 1 MOVE AKE2 FWD F1 to FWD F2 acknowledged sue
+    > MOVE AKE2 FWD F2 900
+    OK 5
+    COMPARTMENT FWD open total 900 planned 2100
+    POSITION FWD F1 0 limit 1500
+    POSITION FWD F2 900 limit 1500
+    MISSING AKE1 planned FWD F1 1200
+    IN-PLACE AKE2 FWD F2 900 planned FWD F2 900
+    > CLOSE FWD
+    OK 5
+    COMPARTMENT FWD closed total 900 planned 2100
+    POSITION FWD F1 0 limit 1500
+    POSITION FWD F2 900 limit 1500
+    MISSING AKE1 planned FWD F1 1200
+    IN-PLACE AKE2 FWD F2 900 planned FWD F2 900
+    > LOAD AKE1 FWD F1 1200
+    ERR closed FWD
+
+## The protocol
+
+A request is one line. Its reply is `OK n` followed by n lines, or one `ERR` line. A name is 1 to 32
+letters, digits or hyphens, and a weight is 1 to 1,000,000 whole kilograms. Case only matters in a
+token.
+
+| Request | What it does |
+|-|-|
+| `HELLO token` | Signs in. It has to be the first line |
+| `LOAD piece compartment position kg` | Reports a piece put aboard |
+| `MOVE piece compartment position kg` | Reports where a piece now is, and what it weighs |
+| `PULL piece compartment position kg` | Reports a piece taken off, from that position |
+| `CLOSE compartment` | Closes the door, for a supervisor |
+| `QUERY [compartment]` | Reconciles one compartment, or all of them |
+| `ORDERS` | Lists the open reload orders |
+| `ACK number` | Acknowledges an order |
+
+A report or a `CLOSE` is answered with the reconciliation of each compartment that it touched. The
+open orders for the pieces there follow, with any others that it caused. Below, *place* stands for
+`compartment position`.
+
+| Line | What it means |
+|-|-|
+| `COMPARTMENT name open\|closed total kg planned kg` | Begins a compartment's reconciliation |
+| `POSITION place kg limit kg` | What a position carries |
+| `IN-PLACE piece place kg planned place kg` | A planned piece is where it belongs |
+| `MISPLACED piece place kg planned place kg` | It's somewhere else aboard |
+| `MISSING piece planned place kg` | It isn't aboard, or the door closed without it |
+| `STRAY piece place kg` | A piece is here, but is planned for another compartment or for none |
+| `OVERLOAD place kg limit kg` | A position is over its limit |
+| `ORDER number MOVE piece place to place state` | Move the piece. The state is `waiting` or `acknowledged name` |
+| `ORDER number PULL piece place reason state` | Take it off, as it's `unplanned`, `overweight` or its planned compartment's `door-closed` |
+
+| `ERR` | Why |
+|-|-|
+| `closed compartment` | The report names a closed compartment, or a piece that's in one |
+| `already-aboard piece place kg`, `elsewhere piece place kg`, `not-aboard piece` | The report contradicts what's known of the piece |
+| `unknown-compartment name`, `unknown-position place` | It isn't in the plan |
+| `unknown-order n`, `order-ended n`, `order-taken n name` | The order can't be acknowledged |
+| `not-supervisor`, `bad-arguments`, `bad-name`, `bad-weight`, `too-many-unplanned` | As each says |
+| `unavailable` | The disk is full or failing. Try again |
+| `unconfirmed` | The disk failed, and the change may or may not have been saved |
+| `hello-first`, `denied`, `unknown-command`, `too-long`, `busy` | These also close the connection |
+
+After `unconfirmed` or no reply, send the request again, which never counts a piece twice. Any other
+`ERR` means that nothing changed.
+
+## What's proved
+
+These are about the flight that the server holds, and the figures that it works out.
+- No request reopens a door, or changes the pieces, positions or weights behind a closed one. A
+  closed compartment's reconciliation stays the same too.
+- A compartment's total is the exact sum of its pieces' weights. Every position over its limit is
+  listed as an overload, and no other is.
+- A reconciliation lists each of the compartment's planned pieces exactly once, with its true status.
+- A new order's number is higher than any issued before, and a number never comes to mean another job.
+- No open order sends a team through a closed door, or to a place where its piece isn't.
+- Only a supervisor's request closes a door. Checking tokens and who is a supervisor is only tested.
+
+The rest is only tested. That includes reading the plan and the requests, writing the figures as
+lines, which reports are accepted, which reloads are ordered, and that confirmed changes, closed
+doors and order numbers survive a crash, a power cut or a failing disk.
+
+## How it's built
+
+In src/, **talk** handles each connection, and passes its requests to **owner**, the one task that
+holds the flight. **journal** puts each change on disk before it takes effect. The rules never wait:
+**flight** joins **plan**, **stowage** (pieces and doors) and **orders**, **reloads** decides what to
+order, and **reconcile** works out the figures.
