@@ -76,7 +76,6 @@ pub proof fn closed_figures_are_final(plan: Plan, before: Stowage, after: Stowag
   claim identical(reconcile(plan, after, door), reconcile(plan, before, door))
 
   maps_go_by_entries()
-  prove identical(after.contents(door), before.contents(door))
 }
 
 fn compare(plan: Plan, aboard: Pieces, compartment: Name, is_closed: Bool) -> Reconciliation {
@@ -98,14 +97,20 @@ fn compare(plan: Plan, aboard: Pieces, compartment: Name, is_closed: Bool) -> Re
     total_kg: contents.values().sum(piece => piece.kg),
     planned_kg: planned.values().sum(piece => piece.kg),
     positions,
-    pieces: planned.map((name, placement) => {
-      PlannedPiece { name, planned: placement, status: status_of(name, placement.spot, aboard) }
-    }),
+    pieces: with_statuses(planned, aboard),
     strays: contents
       .filter((name, _) => not planned.has(name))
       .map((name, actual) => Stray { name, actual }),
     overloads: positions.filter(position => position.kg > position.limit),
   }
+}
+
+fn with_statuses(planned: Pieces, aboard: Pieces) -> List<PlannedPiece> {
+  claim every name, _ in planned { result.count(piece => piece.name == name) == 1 }
+
+  planned.map((name, placement) => {
+    PlannedPiece { name, planned: placement, status: status_of(name, placement.spot, aboard) }
+  })
 }
 
 fn status_of(piece: Name, planned: Spot, aboard: Pieces) -> Status {

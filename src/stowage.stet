@@ -108,6 +108,7 @@ spec fn same_apart_from(piece: Name, before: Stowage, after: Stowage) -> Bool {
   }
 }
 
+// Removing a piece that isn't behind a door leaves the list of those that are as it was.
 proof fn removal_elsewhere(entries: [MapEntry<Name, Placement>], piece: Name, door: Name) {
   require every entry in entries { entry.key != piece or entry.value.spot.compartment != door }
   claim identical(
