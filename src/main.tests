@@ -61,6 +61,7 @@ test "nothing is answered without the right token" with scenarios {
     (first_line, answer) = each(
       ("QUERY", "ERR hello-first\n"),
       ("HELLO", "ERR hello-first\n"),
+      ("QUERY {token_of("red")}", "ERR hello-first\n"),
       ("HELLO red", "ERR denied\n"),
       ("HELLO {token_of("red").upper_ascii()}", "ERR denied\n"),
     )
@@ -274,6 +275,21 @@ test "only a supervisor can close a door, and only one that's in the plan" with 
     expect send("red", "CLOSE FWD") == "ERR not-supervisor\n"
     expect send("sue", "CLOSE NOSE") == "ERR unknown-compartment NOSE\n"
     expect not send("sue", "QUERY").contains("closed")
+  })
+}
+
+test "each name in SUPERVISORS can close a door, and no other can" with scenarios {
+  with_server(() => {
+    start(["SUPERVISORS=sue, green,red"])
+    name = each(names)
+    close(name)
+    welcome = send(name, "HELLO {token_of(name)}")
+    reply = send(name, "CLOSE FWD")
+    if name == "blue" {
+      expect welcome == ok("WELCOME blue team") and reply == "ERR not-supervisor\n"
+    } else {
+      expect welcome == ok("WELCOME {name} supervisor") and reply.contains("FWD closed")
+    }
   })
 }
 

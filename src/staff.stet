@@ -29,6 +29,13 @@ pub fn from_env() -> Staff {
 }
 
 pub fn Staff.sign_in(self, socket: net.Conn, token: Str) -> User fails SignInFailure {
+  // **Sign-in.** The user is the token's owner, and is a supervisor exactly if that name is listed.
+  // - Looking the token up is only tested.
+  claim if succeeds {
+    auth_throttle.verify_token_text(_, token, _) returned :valid(result.name)
+      and result.is_supervisor == any name in @supervisors { name == result.name }
+  }
+
   match auth_throttle.verify_token_text(socket, token, @tokens) {
     :valid(name) => User { name, is_supervisor: @supervisors.has(name) }
     :invalid => fail SignInFailure.denied
