@@ -48,6 +48,12 @@ pub fn open(folder: Path, load_plan: Plan, checkpoint_bytes: Int) -> Journal {
 
 // Returns false if the record can't be read, or doesn't follow from those before it.
 fn replay(edit saved: Flight?, record: [u8]) -> Bool {
+  // **Restarts.** A logged change is only accepted if it leaves the last order number that was
+  // logged with it.
+  claim if result and bytes.try_decode<Record>(record) is some(:change(_, last_order)) {
+    saved?.orders.last_number == last_order
+  }
+
   match bytes.try_decode<Record>(record) else return false {
     :snapshot(snapshot) => {
       saved = snapshot

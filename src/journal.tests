@@ -1,0 +1,62 @@
+// Opens logs that were written by hand, as another build might have left them.
+import error
+import system { FakeDisk }
+import ./cargo
+import ./samples
+
+with Fs, Disk, FileInfo, FileControl = FakeDisk.new()
+
+fn sample_plan() -> Plan { plan.parse(samples.plan_text) }
+
+fn first_record() -> List<u8> { bytes.encode(Record.snapshot(Flight.new(sample_plan()))) }
+
+fn record_of(change: Change, last_order: Int) -> List<u8> {
+  bytes.encode(Record.change(change, last_order))
+}
+
+// Writes a log that has these records, and then opens it as a restart would.
+fn reopen(records: [List<u8>]) -> Journal {
+  var log = wal.open_blocking("data", "flight", _ => true)
+  for record in records { log.append(record) }
+  wal.ended(log)
+  open("data", sample_plan(), checkpoint_bytes: 1 << 20)
+}
+
+fn is_refused_as_damaged(records: [List<u8>]) -> Bool {
+  _ = reopen(records) catch error.Error(e) { return e.exit_code() == 4 }
+  false
+}
+
+// MAIL isn't in the plan, so loading it issues an order, and pulling it ends that order.
+fn load_mail() -> Change { :load("MAIL", cargo.parse_placement("AFT", "A1", "5")) }
+
+fn pull_mail() -> Change { :pull("MAIL", cargo.parse_spot("AFT", "A1")) }
+
+test "a log's order numbers carry on, even if its orders have all ended" {
+  var saved = reopen([first_record(), record_of(load_mail(), 1), record_of(pull_mail(), 1)])
+  expect saved.flight.orders.open.is_empty()
+
+  saved.commit(load_mail())
+  expect saved.flight.orders.open.keys() == [2]
+}
+
+// If the build that wrote it had issued order 2, this one would go on to issue that number again.
+test "a log is refused if its order numbers aren't the ones that this build works out" {
+  (after_load, after_pull) = each((1, 2), (2, 2), (1, 0), (0, 0), (2, 1), (0, 1))
+  expect is_refused_as_damaged([
+    first_record(),
+    record_of(load_mail(), after_load),
+    record_of(pull_mail(), after_pull),
+  ])
+}
+
+test "a log is refused if a record can't be read, or doesn't follow from those before it" {
+  expect is_refused_as_damaged(
+    each<List<List<u8>>>(
+      [first_record(), copy "not a record".bytes],
+      [record_of(:close("FWD"), 0)],
+      [first_record(), record_of(pull_mail(), 0)],
+      [first_record(), record_of(:close("AFT"), 0), record_of(load_mail(), 0)],
+    )
+  )
+}
