@@ -71,6 +71,33 @@ test "nothing is answered without the right token" with scenarios {
   })
 }
 
+// Returns all that a team and a stranger are sent, if `sue` has this token.
+fn seen_by_others(sue_token: Str) -> List<Text> {
+  send_sigterm()
+  since = checkpoint()
+  start(["TOKENS=red:{token_of("red")},sue:{sue_token}"])
+  for name in ["red", "sue"] { close(name) }
+  expect send("sue", "HELLO {sue_token}") == ok("WELCOME sue supervisor")
+
+  seen = [
+    send("stranger", "HELLO sue-Secret-one"),
+    send("red", "HELLO {token_of("red")}"),
+    send("red", "CLOSE FWD"),
+    send("red", "QUERY"),
+    send("red", "ORDERS"),
+  ]
+  close("stranger")
+  expect since.places_reached(sue_token).is_empty()
+  seen[..]
+}
+
+test "nothing that others are sent depends on a supervisor's token, and it isn't logged"
+    with scenarios {
+  with_server(() => {
+    expect seen_by_others("sue-Secret-one-0123456789") == seen_by_others("another-0123456789")
+  })
+}
+
 test "a team stays signed in while it waits for a pallet" with scenarios {
   with_server(() => {
     wait(50m)
