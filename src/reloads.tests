@@ -29,6 +29,19 @@ test "an overload is mended by moving a misplaced piece, and not by pulling one 
     == [Reload { piece: "C", from: fwd, action: :move_to(aft) }]
 }
 
+test "positions of the same name in two compartments are different places" {
+  load_plan = plan.parse("""
+    POSITION FWD P1 1000
+    POSITION AFT P1 1000
+    PIECE A FWD P1 900
+    PIECE B AFT P1 900
+    """)
+  (fwd_p1, aft_p1) = (cargo.parse_spot("FWD", "P1"), cargo.parse_spot("AFT", "P1"))
+  expect needed(load_plan, stowed([("A", fwd_p1, 900), ("B", aft_p1, 900)])).is_empty()
+  expect needed(load_plan, stowed([("A", aft_p1, 900), ("B", aft_p1, 900)]))
+    == [Reload { piece: "A", from: aft_p1, action: :move_to(fwd_p1) }]
+}
+
 test "of the pieces that don't fit their position together, the plan's later one comes off" {
   spot = each(fwd, aft)
   aboard = stowed([("B", spot, 401), ("A", fwd, 600)])
