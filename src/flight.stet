@@ -29,6 +29,12 @@ pub type Flight {
       and identical(@plan, old @plan)
   }
 
+  // The open orders stay the ones that are needed. It's not a claim on each value, since a restart
+  // would have to test that against its snapshot.
+  claim every method {
+    if (old self).has_right_orders() { @has_right_orders() }
+  }
+
   // Every piece is at one of the plan's positions, so no weight escapes the limits.
   claim every _, placement in @stowage.pieces { @plan.limits.has(placement.spot) }
 
@@ -37,7 +43,11 @@ pub type Flight {
 
 pub Flight is Bytes
 
-pub fn Flight.new(take load_plan: Plan) -> Flight { Flight { plan: load_plan } }
+pub fn Flight.new(take load_plan: Plan) -> Flight {
+  claim result.has_right_orders()
+
+  Flight { plan: load_plan }
+}
 
 pub fn Flight.apply(edit self, change: Change) {
   claim if succeeds and change is :close(door) { @stowage.closed.has(door) }
@@ -100,4 +110,19 @@ fn Flight.check_room_for(self, piece: Name) {
   if @plan.pieces.has(piece) or @stowage.pieces.has(piece) { return }
   unplanned = @stowage.pieces.count((other, _) => not @plan.pieces.has(other))
   if unplanned >= max_unplanned_pieces { fail Refusal.too_many_unplanned }
+}
+
+// ## The terms of the claims
+
+// Each piece that can't stay has one open order, for its reload, and there's no other.
+pub spec fn Flight.has_right_orders(self) -> Bool {
+  @orders.has_no_repeats()
+    and every _, order in @orders.open {
+      reloads.reload_for(@plan, @stowage, order.reload.piece) == order.reload
+    }
+    and every piece, _ in @stowage.pieces {
+      if reloads.reload_for(@plan, @stowage, piece) is some(reload) {
+        @orders.has_order_for(reload)
+      }
+    }
 }
