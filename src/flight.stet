@@ -50,8 +50,10 @@ pub fn Flight.new(take load_plan: Plan) -> Flight {
 }
 
 pub fn Flight.apply(edit self, change: Change) {
-  claim if succeeds and change is :close(door) { @stowage.closed.has(door) }
-  claim if succeeds and change is :acknowledge(order, _) { @orders.open.has(order) }
+  // **Changes.** Every valid change is accepted, and does just what it says. No other does
+  // anything.
+  claim succeeds == (old self).allows(change)
+  claim if succeeds { took_effect(change, old self, self) }
   claim if change is not :close(_) { identical(@stowage.closed, old @stowage.closed) }
   claim if fails { identical(self, old self) }
 
@@ -113,6 +115,52 @@ fn Flight.check_room_for(self, piece: Name) {
 }
 
 // ## The terms of the claims
+
+pub spec fn Flight.allows(self, change: Change) -> Bool {
+  match change {
+    :load(piece, to) => @is_within_reach(piece, to.spot) and match @stowage.pieces.get(piece) {
+      some(known) => known == to
+      none => @plan.pieces.has(piece)
+        or @stowage.pieces.keys().count(other => not @plan.pieces.has(other)) < 2_000
+    }
+    :move(piece, to) => @is_within_reach(piece, to.spot) and @stowage.pieces.has(piece)
+    :pull(piece, from) => @is_within_reach(piece, from) and @stowage.pieces.get(piece)?.spot == from
+    :close(door) => any spot, _ in @plan.limits { spot.compartment == door }
+    :acknowledge(number, team) => @orders.is_free_for(number, team)
+  }
+}
+
+spec fn Flight.is_within_reach(self, piece: Name, spot: Spot) -> Bool {
+  @plan.limits.has(spot) and @stowage.is_open_to(piece, spot)
+}
+
+pub spec fn took_effect(change: Change, before: Flight, after: Flight) -> Bool {
+  has_orders = orders.keeps_jobs(before.orders, after.orders)
+    and (after.has_right_orders() or not before.has_right_orders())
+  match change {
+    :load(piece, to) | :move(piece, to) => after.stowage.pieces.get(piece) == to
+      and only_piece_changed(piece, before.stowage, after.stowage)
+      and has_orders
+    :pull(piece, _) => not after.stowage.pieces.has(piece)
+      and only_piece_changed(piece, before.stowage, after.stowage)
+      and has_orders
+    :close(door) => after.stowage.closed.has(door)
+      and only_door_changed(door, before.stowage, after.stowage)
+      and has_orders
+    :acknowledge(number, team) => orders.gives_job(before.orders, after.orders, number, team)
+      and identical(after.stowage, before.stowage)
+  }
+}
+
+spec fn only_piece_changed(piece: Name, before: Stowage, after: Stowage) -> Bool {
+  stowage.same_apart_from(piece, before, after) and identical(after.closed, before.closed)
+}
+
+spec fn only_door_changed(door: Name, before: Stowage, after: Stowage) -> Bool {
+  identical(after.pieces, before.pieces) and every other: Name {
+    other == door or after.closed.has(other) == before.closed.has(other)
+  }
+}
 
 // Each piece that can't stay has one open order, for its reload, and there's no other.
 pub spec fn Flight.has_right_orders(self) -> Bool {

@@ -138,3 +138,24 @@ test "a flight agrees with a plain list" (first: List<Row>, steps: List<Step>) {
     expect bytes.try_decode<Flight>(bytes.encode(flight)) == flight
   }
 }
+
+test "unplanned pieces have a limit, which keeps out nothing but another of them" {
+  // These skip `apply`, which would work out every order again for each one.
+  var aboard = Stowage.new()
+  for i in 1..2_000 {
+    aboard.load("BAG{i}", cargo.parse_placement("AFT", "A1", "1"))
+  }
+
+  var flight = Flight { plan: plan.parse(samples.plan_text), stowage: aboard }
+
+  expect flight.accepts("LOAD AKE1 FWD F1 1200")
+  expect flight.accepts("LOAD BAG2000 AFT A1 1")
+  expect flight.apply(
+    :load("EXTRA", cargo.parse_placement("AFT", "A1", "1"))
+  ) fails :too_many_unplanned
+
+  expect flight.accepts("LOAD AKE2 FWD F2 900")
+  expect flight.accepts("LOAD BAG1 AFT A1 1")
+  expect flight.accepts("PULL BAG1 AFT A1 1")
+  expect flight.accepts("LOAD EXTRA AFT A1 1")
+}

@@ -98,11 +98,11 @@ fn Stowage.check_open(self, piece: Name, named: Spot) {
   }
 }
 
-spec fn Stowage.is_open_to(self, piece: Name, named: Spot) -> Bool {
+pub spec fn Stowage.is_open_to(self, piece: Name, named: Spot) -> Bool {
   every door in @closed { door != named.compartment and not @contents(door).has(piece) }
 }
 
-spec fn same_apart_from(piece: Name, before: Stowage, after: Stowage) -> Bool {
+pub spec fn same_apart_from(piece: Name, before: Stowage, after: Stowage) -> Bool {
   every other: Name {
     other == piece or after.pieces.get(other) == before.pieces.get(other)
   }

@@ -102,6 +102,11 @@ fn main() {
   check_lines(ask(port, "ORDERS"), "ORDER ", all_pieces)
   check_lines(ask(port, "LOAD EXTRA MAIN M0 1"), "ERR too-many-unplanned", 1)
 
+  // The unplanned pieces are at their limit, which doesn't keep a planned one out.
+  check_lines(ask(port, "PULL {piece_words(0, 1)}"), "MISSING P0 ", 1)
+  check_lines(ask(port, "LOAD EXTRA MAIN M0 1"), "ERR too-many-unplanned", 1)
+  check_lines(ask(port, "LOAD {piece_words(0, 1)}"), "MISPLACED P0 ", 1)
+
   figures = ask(port, "CLOSE MAIN")
   check_lines(
     figures,
