@@ -6,6 +6,7 @@ import server/wal
 import ./flight { Change, Flight }
 import ./orders
 import ./plan { Plan }
+import ./refusal { Refusal }
 import ./stowage
 
 // A log begins with a snapshot. Replaying a change works its orders out again, so `last_order` is
@@ -20,6 +21,10 @@ pub unique type Journal { log: wal.BlockingLog, pub readonly flight: Flight }
     stowage.keeps_closed(old @flight.stowage, @flight.stowage)
       and orders.reuses_no_number(old @flight.orders, @flight.orders)
       and identical(@flight.plan, old @flight.plan)
+  }
+
+  claim every method {
+    if (old @flight).has_right_orders() { @flight.has_right_orders() }
   }
 
 pub type SaveFailure =
@@ -69,8 +74,23 @@ fn replay(edit saved: Flight?, record: [u8]) -> Bool {
 
 // Makes a change, and returns once it's on disk.
 pub fn Journal.commit(edit self, change: Change) {
-  claim if succeeds { wal.BlockingLog.append returned _ }
-  claim if succeeds and change is :acknowledge(order, _) { @flight.orders.open.has(order) }
+  // **Saving.** A change that succeeds has been made, and the log has accepted its record.
+  claim if succeeds { flight.took_effect(change, old @flight, @flight) }
+  claim if succeeds {
+    any wal.BlockingLog.append(_, record) returned _ {
+      bytes.spells(record, Record.change(change, @flight.orders.last_number))
+    }
+  }
+
+  // Only a valid change is logged, and only the disk can stop one.
+  claim before wal.BlockingLog.append(_, _) { (old @flight).allows(change) }
+  claim wal.BlockingLog.append.calls.size <= 1
+  claim if (old @flight).allows(change) {
+    succeeds or (fails SaveFailure and wal.BlockingLog.append failed _)
+  } else {
+    fails Refusal
+  }
+
   claim if fails { identical(@flight, old @flight) }
 
   var next = copy @flight

@@ -2,6 +2,7 @@
 // finishes each before it looks at the next.
 import tasks
 import server/mailbox
+import server/wal
 import ./cargo { Name }
 import ./flight { Change, Flight }
 import ./journal { Journal, SaveFailure }
@@ -40,6 +41,21 @@ fn answer(edit saved: Journal, user: User, request: Request) -> Text {
   // **Supervisors.** Nobody else's request closes a door.
   claim user.is_supervisor
     or identical(saved.flight.stowage.closed, old saved.flight.stowage.closed)
+
+  // **Requests.** One that's answered with OK has done just what it says, and has been logged. Any
+  // other leaves the flight as it was.
+  claim if succeeds and change_in(request, user) is some(change) {
+    flight.took_effect(change, old saved.flight, saved.flight)
+      and Journal.commit(_, change) returned _
+  } else {
+    identical(saved.flight, old saved.flight)
+  }
+
+  // A request is answered with OK exactly if it's valid, unless the disk is failing.
+  claim if succeeds { is_valid(request, user, old saved.flight) }
+  claim if is_valid(request, user, old saved.flight) {
+    succeeds or Journal.is_ok returned false or wal.BlockingLog.append failed _
+  }
 
   if not saved.is_ok() { fail SaveFailure.unavailable }
   match request {
@@ -81,4 +97,25 @@ fn show(flight: Flight, compartments: [Name], last_known_order: Int) -> Text {
   }
 
   replies.ok(lines)
+}
+
+// ## The terms of the claims
+
+spec fn change_in(request: Request, user: User) -> Change? {
+  match request {
+    :change(change) => change
+    :acknowledge(number) => :acknowledge(number, user.name)
+    :orders | :query(_) => none
+  }
+}
+
+spec fn is_valid(request: Request, user: User, flight: Flight) -> Bool {
+  match request {
+    :change(change) => flight.allows(change) and (user.is_supervisor or change is not :close(_))
+    :acknowledge(number) => flight.allows(:acknowledge(number, user.name))
+    :query(some(compartment)) => any spot, _ in flight.plan.limits {
+      spot.compartment == compartment
+    }
+    :query(none) | :orders => true
+  }
 }
