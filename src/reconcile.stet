@@ -24,9 +24,25 @@ pub data Reconciliation {
 }
 
 pub fn reconcile(plan: Plan, stowage: Stowage, compartment: Name) -> Reconciliation {
+  // **Doors.** It says that it's closed exactly if the compartment's door is.
+  claim result.compartment == compartment and result.is_closed == stowage.closed.has(compartment)
+
   // **Totals.** The total is the exact sum of the weights of the pieces in the compartment.
   claim result.total_kg == kg_in(stowage.pieces, compartment)
   claim result.planned_kg == kg_in(plan.pieces, compartment)
+
+  // **Positions.** Each is listed exactly once, with its limit and its exact load, and no other is.
+  claim every spot, _ in plan.limits {
+    if spot.compartment == compartment {
+      result.positions.count(position => position.spot == spot) == 1
+    }
+  }
+
+  claim every position in result.positions {
+    position.spot.compartment == compartment
+      and plan.limits.get(position.spot) == position.limit
+      and position.kg == kg_at(stowage.pieces, position.spot)
+  }
 
   // **Overloads.** Every position over its limit is listed, with its exact load, and no other is.
   claim every spot, limit in plan.limits {
@@ -53,6 +69,18 @@ pub fn reconcile(plan: Plan, stowage: Stowage, compartment: Name) -> Reconciliat
     plan.pieces.get(piece.name) == piece.planned
       and piece.planned.spot.compartment == compartment
       and has_true_status(piece, stowage)
+  }
+
+  // **Strays.** Each other piece in the compartment is listed exactly once, and nothing else is.
+  claim every name, actual in stowage.pieces {
+    if is_stray(name, actual, plan, compartment) {
+      result.strays.count(stray => stray.name == name) == 1
+    }
+  }
+
+  claim every stray in result.strays {
+    stowage.pieces.get(stray.name) == stray.actual
+      and is_stray(stray.name, stray.actual, plan, compartment)
   }
 
   // Once a door is closed, what happens outside it mustn't change the answer. So a piece that it
@@ -88,6 +116,22 @@ fn compare(plan: Plan, aboard: Pieces, compartment: Name, is_closed: Bool) -> Re
     }
   }
 
+  claim every spot, limit in plan.limits {
+    if spot.compartment == compartment and kg_at(aboard, spot) > limit {
+      any overload in result.overloads { overload.spot == spot }
+    }
+  }
+
+  claim every name, actual in aboard {
+    if is_stray(name, actual, plan, compartment) {
+      result.strays.count(stray => stray.name == name) == 1
+    }
+  }
+
+  claim every stray in result.strays {
+    aboard.get(stray.name) == stray.actual and is_stray(stray.name, stray.actual, plan, compartment)
+  }
+
   contents = cargo.pieces_in(aboard, compartment)
   planned = cargo.pieces_in(plan.pieces, compartment)
   positions = position_loads(plan, aboard, compartment)
@@ -98,9 +142,7 @@ fn compare(plan: Plan, aboard: Pieces, compartment: Name, is_closed: Bool) -> Re
     planned_kg: planned.values().sum(piece => piece.kg),
     positions,
     pieces: with_statuses(planned, aboard),
-    strays: contents
-      .filter((name, _) => not planned.has(name))
-      .map((name, actual) => Stray { name, actual }),
+    strays: strays_among(contents, planned),
     overloads: positions.filter(position => position.kg > position.limit),
   }
 }
@@ -118,7 +160,31 @@ fn status_of(piece: Name, planned: Spot, aboard: Pieces) -> Status {
   if actual.spot == planned { :in_place(actual) } else { :misplaced(actual) }
 }
 
+fn strays_among(contents: Pieces, planned: Pieces) -> List<Stray> {
+  claim every name, _ in contents {
+    planned.has(name) or result.count(stray => stray.name == name) == 1
+  }
+
+  claim every stray in result {
+    contents.get(stray.name) == stray.actual and not planned.has(stray.name)
+  }
+
+  strays = contents.filter((name, _) => not planned.has(name))
+  prove every name, _ in contents { planned.has(name) or strays.has(name) }
+  strays.map((name, actual) => Stray { name, actual })
+}
+
 fn position_loads(plan: Plan, aboard: Pieces, compartment: Name) -> List<PositionLoad> {
+  claim every spot, _ in plan.limits {
+    if spot.compartment == compartment { result.count(position => position.spot == spot) == 1 }
+  }
+
+  claim every position in result {
+    position.spot.compartment == compartment
+      and plan.limits.get(position.spot) == position.limit
+      and position.kg == kg_at(aboard, position.spot)
+  }
+
   loads = loads_by_spot(aboard)
   limits = plan.limits.filter((spot, _) => spot.compartment == compartment)
   limits.map((spot, limit) => PositionLoad { spot, kg: loads.get(spot) else 0, limit })
@@ -152,16 +218,20 @@ spec fn kg_at(pieces: Pieces, spot: Spot) -> Int {
   pieces.values().sum(piece => if piece.spot == spot { piece.kg } else { 0 })
 }
 
+spec fn is_stray(name: Name, actual: Placement, plan: Plan, compartment: Name) -> Bool {
+  actual.spot.compartment == compartment and plan.pieces.get(name)?.spot.compartment != compartment
+}
+
 spec fn has_true_status(piece: PlannedPiece, stowage: Stowage) -> Bool {
+  door = piece.planned.spot.compartment
+  is_shut_out =
+    stowage.closed.has(door) and stowage.pieces.get(piece.name)?.spot.compartment != door
   match piece.status {
     :in_place(actual) =>
       stowage.pieces.get(piece.name) == actual and actual.spot == piece.planned.spot
-    :misplaced(actual) =>
-      stowage.pieces.get(piece.name) == actual and actual.spot != piece.planned.spot
-    :missing => {
-      door = piece.planned.spot.compartment
-      not stowage.pieces.has(piece.name)
-        or (stowage.closed.has(door) and not stowage.contents(door).has(piece.name))
-    }
+    :misplaced(actual) => stowage.pieces.get(piece.name) == actual
+      and actual.spot != piece.planned.spot
+      and not is_shut_out
+    :missing => not stowage.pieces.has(piece.name) or is_shut_out
   }
 }
