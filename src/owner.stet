@@ -10,6 +10,7 @@ import ./protocol { Request }
 import ./reconcile { reconcile }
 import ./refusal { Refusal }
 import ./replies
+import ./reply_rules
 import ./staff { User }
 
 const repair_interval = 1s
@@ -86,9 +87,7 @@ fn query(flight: Flight, only: Name?) -> Text {
 // Reconciles the compartments, and lists the open orders for the pieces in them. A change can cause
 // an order elsewhere too, so it also lists any that's newer than `last_known_order`.
 fn show(flight: Flight, compartments: [Name], last_known_order: Int) -> Text {
-  var lines = compartments.flat_map(compartment => {
-    replies.compartment_lines(reconcile(flight.plan, flight.stowage, compartment))
-  })
+  var lines = compartments.flat_map(compartment => lines_about(flight, compartment))
 
   for number, order in flight.orders.open {
     if number > last_known_order or compartments.has(order.reload.from.compartment) {
@@ -97,6 +96,13 @@ fn show(flight: Flight, compartments: [Name], last_known_order: Int) -> Text {
   }
 
   replies.ok(lines)
+}
+
+fn lines_about(flight: Flight, compartment: Name) -> List<Text> {
+  claim reply_rules.shows_all_of(result, flight, compartment)
+  claim every line in result { reply_rules.is_true_of(line, flight, compartment) }
+
+  replies.compartment_lines(reconcile(flight.plan, flight.stowage, compartment))
 }
 
 // ## The terms of the claims

@@ -210,15 +210,15 @@ fn loads_by_spot(pieces: Pieces) -> Map<Spot, Int> {
 
 // ## The terms of the claims
 
-spec fn kg_in(pieces: Pieces, compartment: Name) -> Int {
+pub spec fn kg_in(pieces: Pieces, compartment: Name) -> Int {
   pieces.values().sum(piece => if piece.spot.compartment == compartment { piece.kg } else { 0 })
 }
 
-spec fn kg_at(pieces: Pieces, spot: Spot) -> Int {
+pub spec fn kg_at(pieces: Pieces, spot: Spot) -> Int {
   pieces.values().sum(piece => if piece.spot == spot { piece.kg } else { 0 })
 }
 
-spec fn is_stray(name: Name, actual: Placement, plan: Plan, compartment: Name) -> Bool {
+pub spec fn is_stray(name: Name, actual: Placement, plan: Plan, compartment: Name) -> Bool {
   actual.spot.compartment == compartment and plan.pieces.get(name)?.spot.compartment != compartment
 }
 

@@ -1,9 +1,10 @@
 // Writes the replies, as README.md describes them.
 import ./cargo { Placement, Spot }
 import ./orders { Order }
-import ./reconcile { PlannedPiece, PositionLoad, Reconciliation }
+import ./reconcile { PlannedPiece, PositionLoad, Reconciliation, Stray }
 import ./refusal { Refusal }
 import ./staff { User }
+import ./wording { has_line }
 
 pub fn ok(lines: [Text]) -> Text {
   var reply = "OK {lines.size}\n"
@@ -39,15 +40,68 @@ pub fn refused(refusal: Refusal) -> Text {
 pub fn error(reason: Str) -> Text { "ERR {reason}\n" }
 
 pub fn compartment_lines(found: Reconciliation) -> List<Text> {
-  door = if found.is_closed { "closed" } else { "open" }
-  ["COMPARTMENT {found.compartment} {door} total {found.total_kg} planned {found.planned_kg}"]
-    + found.positions.map(position => "POSITION {load_words(position)}")
+  spec heading =
+    wording.heading(found.compartment, found.is_closed, found.total_kg, found.planned_kg)
+  claim has_line(result, heading)
+  claim every load in found.positions {
+    has_line(result, wording.position(load.spot, load.kg, load.limit))
+  }
+
+  claim every piece in found.pieces {
+    has_line(result, wording.planned_piece(piece.name, piece.planned, piece.status))
+  }
+
+  claim every stray in found.strays { has_line(result, wording.stray(stray.name, stray.actual)) }
+  claim every load in found.overloads {
+    has_line(result, wording.overload(load.spot, load.kg, load.limit))
+  }
+
+  claim every line in result {
+    line == heading
+      or any load in found.positions { line == wording.position(load.spot, load.kg, load.limit) }
+      or any piece in found.pieces {
+        line == wording.planned_piece(piece.name, piece.planned, piece.status)
+      }
+      or any stray in found.strays { line == wording.stray(stray.name, stray.actual) }
+      or any load in found.overloads { line == wording.overload(load.spot, load.kg, load.limit) }
+  }
+
+  [heading_line(found)]
+    + found.positions.map(position_line)
     + found.pieces.map(piece_line)
-    + found.strays.map(stray => "STRAY {stray.name} {placement_words(stray.actual)}")
-    + found.overloads.map(position => "OVERLOAD {load_words(position)}")
+    + found.strays.map(stray_line)
+    + found.overloads.map(overload_line)
+}
+
+fn heading_line(found: Reconciliation) -> Text {
+  claim result
+    == wording.heading(found.compartment, found.is_closed, found.total_kg, found.planned_kg)
+
+  door = if found.is_closed { "closed" } else { "open" }
+  "COMPARTMENT {found.compartment} {door} total {found.total_kg} planned {found.planned_kg}"
+}
+
+fn position_line(load: PositionLoad) -> Text {
+  claim result == wording.position(load.spot, load.kg, load.limit)
+
+  "POSITION {load_words(load)}"
+}
+
+fn overload_line(load: PositionLoad) -> Text {
+  claim result == wording.overload(load.spot, load.kg, load.limit)
+
+  "OVERLOAD {load_words(load)}"
+}
+
+fn stray_line(stray: Stray) -> Text {
+  claim result == wording.stray(stray.name, stray.actual)
+
+  "STRAY {stray.name} {placement_words(stray.actual)}"
 }
 
 fn piece_line(piece: PlannedPiece) -> Text {
+  claim result == wording.planned_piece(piece.name, piece.planned, piece.status)
+
   planned = "planned {placement_words(piece.planned)}"
   match piece.status {
     :in_place(actual) => "IN-PLACE {piece.name} {placement_words(actual)} {planned}"

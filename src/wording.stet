@@ -1,0 +1,50 @@
+// The lines of a reply as README.md gives them, for claims. This is kept apart from `replies`, so
+// that one slip can't change both.
+import ./cargo { Name, Placement, Spot }
+import ./reconcile { Status }
+
+pub spec fn heading(compartment: Name, is_closed: Bool, total_kg: Int, planned_kg: Int) -> [u8] {
+  opaque
+  door = if is_closed { "closed" } else { "open" }
+  "COMPARTMENT {compartment} {door} total {total_kg} planned {planned_kg}"
+}
+
+pub spec fn position(spot: Spot, kg: Int, limit: Int) -> [u8] {
+  opaque
+  "POSITION {spot.compartment} {spot.position} {kg} limit {limit}"
+}
+
+pub spec fn overload(spot: Spot, kg: Int, limit: Int) -> [u8] {
+  opaque
+  "OVERLOAD {spot.compartment} {spot.position} {kg} limit {limit}"
+}
+
+pub spec fn planned_piece(piece: Name, planned: Placement, status: Status) -> [u8] {
+  opaque
+  match status {
+    :in_place(actual) => "IN-PLACE {piece} " + words(actual) + " planned " + words(planned)
+    :misplaced(actual) => "MISPLACED {piece} " + words(actual) + " planned " + words(planned)
+    :missing => "MISSING {piece} planned " + words(planned)
+  }
+}
+
+pub spec fn stray(piece: Name, actual: Placement) -> [u8] {
+  opaque
+  "STRAY {piece} " + words(actual)
+}
+
+spec fn words(placement: Placement) -> [u8] {
+  "{placement.spot.compartment} {placement.spot.position} {placement.kg}"
+}
+
+pub spec fn has_line(lines: [Text], wanted: [u8]) -> Bool {
+  any line in lines { line == wanted }
+}
+
+// Whether a line lists this piece as in place, misplaced or missing.
+pub spec fn gives_status(line: [u8], piece: Name) -> Bool {
+  opaque
+  line.starts_with("IN-PLACE {piece} ")
+    or line.starts_with("MISPLACED {piece} ")
+    or line.starts_with("MISSING {piece} ")
+}
