@@ -12,6 +12,7 @@ import ./refusal { Refusal }
 import ./replies
 import ./reply_rules
 import ./staff { User }
+import ./wording
 
 const repair_interval = 1s
 
@@ -101,6 +102,10 @@ fn show(flight: Flight, compartments: [Name], last_known_order: Int) -> Text {
 fn lines_about(flight: Flight, compartment: Name) -> List<Text> {
   claim reply_rules.shows_all_of(result, flight, compartment)
   claim every line in result { reply_rules.is_true_of(line, flight, compartment) }
+  claim every piece, planned in flight.plan.pieces {
+    result.count(line => wording.gives_status(line, piece))
+      == Int(planned.spot.compartment == compartment)
+  }
 
   replies.compartment_lines(reconcile(flight.plan, flight.stowage, compartment))
 }

@@ -1,5 +1,5 @@
 // Writes the replies, as README.md describes them.
-import ./cargo { Placement, Spot }
+import ./cargo { Name, Placement, Spot }
 import ./orders { Order }
 import ./reconcile { PlannedPiece, PositionLoad, Reconciliation, Stray }
 import ./refusal { Refusal }
@@ -56,6 +56,11 @@ pub fn compartment_lines(found: Reconciliation) -> List<Text> {
     has_line(result, wording.overload(load.spot, load.kg, load.limit))
   }
 
+  claim every name: Name {
+    result.count(line => wording.gives_status(line, name))
+      == found.pieces.count(piece => piece.name == name)
+  }
+
   claim every line in result {
     line == heading
       or any load in found.positions { line == wording.position(load.spot, load.kg, load.limit) }
@@ -66,11 +71,23 @@ pub fn compartment_lines(found: Reconciliation) -> List<Text> {
       or any load in found.overloads { line == wording.overload(load.spot, load.kg, load.limit) }
   }
 
-  [heading_line(found)]
-    + found.positions.map(position_line)
-    + found.pieces.map(piece_line)
-    + found.strays.map(stray_line)
-    + found.overloads.map(overload_line)
+  before = [heading_line(found)] + found.positions.map(position_line)
+  after = found.strays.map(stray_line) + found.overloads.map(overload_line)
+  prove every name: Name {
+    before.count(line => wording.gives_status(line, name)) == 0
+      and after.count(line => wording.gives_status(line, name)) == 0
+  }
+
+  before + piece_lines(found.pieces) + after
+}
+
+fn piece_lines(pieces: [PlannedPiece]) -> List<Text> {
+  claim every name: Name {
+    result.count(line => wording.gives_status(line, name))
+      == pieces.count(piece => piece.name == name)
+  }
+
+  pieces.map(piece_line)
 }
 
 fn heading_line(found: Reconciliation) -> Text {

@@ -5,22 +5,36 @@ import ./reconcile { Status }
 
 pub spec fn heading(compartment: Name, is_closed: Bool, total_kg: Int, planned_kg: Int) -> [u8] {
   opaque
+
+  claim every other: Name { not gives_status(result, other) }
+
   door = if is_closed { "closed" } else { "open" }
   "COMPARTMENT {compartment} {door} total {total_kg} planned {planned_kg}"
 }
 
 pub spec fn position(spot: Spot, kg: Int, limit: Int) -> [u8] {
   opaque
+
+  claim every other: Name { not gives_status(result, other) }
+
   "POSITION {spot.compartment} {spot.position} {kg} limit {limit}"
 }
 
 pub spec fn overload(spot: Spot, kg: Int, limit: Int) -> [u8] {
   opaque
+
+  claim every other: Name { not gives_status(result, other) }
+
   "OVERLOAD {spot.compartment} {spot.position} {kg} limit {limit}"
 }
 
 pub spec fn planned_piece(piece: Name, planned: Placement, status: Status) -> [u8] {
   opaque
+
+  claim every other: Name { gives_status(result, other) == (other == piece) } by {
+    names_end_at_a_space(piece, other)
+  }
+
   match status {
     :in_place(actual) => "IN-PLACE {piece} " + words(actual) + " planned " + words(planned)
     :misplaced(actual) => "MISPLACED {piece} " + words(actual) + " planned " + words(planned)
@@ -30,6 +44,9 @@ pub spec fn planned_piece(piece: Name, planned: Placement, status: Status) -> [u
 
 pub spec fn stray(piece: Name, actual: Placement) -> [u8] {
   opaque
+
+  claim every other: Name { not gives_status(result, other) }
+
   "STRAY {piece} " + words(actual)
 }
 
@@ -47,4 +64,10 @@ pub spec fn gives_status(line: [u8], piece: Name) -> Bool {
   line.starts_with("IN-PLACE {piece} ")
     or line.starts_with("MISPLACED {piece} ")
     or line.starts_with("MISSING {piece} ")
+}
+
+// A name has no space in it, so a line about one piece can't be taken for a line about another.
+proof fn names_end_at_a_space(piece: Name, other: Name) {
+  claim piece == other
+    or any i in 0..=min(piece.size, other.size) { "{piece} "[i] != "{other} "[i] }
 }
