@@ -26,6 +26,12 @@ pub fn pieces_in(pieces: Pieces, compartment: Name) -> Pieces {
   pieces.filter((_, placement) => placement.spot.compartment == compartment)
 }
 
+pub spec fn has_no_repeats(names: [Name]) -> Bool {
+  every j in 0..names.size {
+    every i in 0..j { names[i] != names[j] }
+  }
+}
+
 pub type BadField = name | weight
 
 fn is_name(text: Str) -> Bool {

@@ -85,6 +85,19 @@ pub fn Flight.apply(edit self, change: Change) {
 // The compartments that a change would touch: the one that it takes a piece from, if that's another
 // one, and the one that it names.
 pub fn Flight.touched_by(self, change: Change) -> List<Name> {
+  claim every door: Name {
+    result.has(door) == match change {
+      :load(_, to) => door == to.spot.compartment
+      :move(piece, to) =>
+        door == to.spot.compartment or door == @stowage.pieces.get(piece)?.spot.compartment
+      :pull(_, from) => door == from.compartment
+      :close(compartment) => door == compartment
+      :acknowledge(_, _) => false
+    }
+  }
+
+  claim cargo.has_no_repeats(result)
+
   match change {
     :load(_, to) => [to.spot.compartment]
     :move(piece, to) => {

@@ -12,6 +12,7 @@ import ./refusal { Refusal }
 import ./replies
 import ./reply_rules
 import ./staff { User }
+import ./stowage
 import ./wording
 
 const repair_interval = 1s
@@ -26,7 +27,7 @@ pub fn serve(edit saved: Journal) {
     saved.repair()
     timeout = if saved.is_ok() { forever } else { repair_interval }
     (ticket, call) = tasks.limit_waits(timeout, () => mailbox.receive(Requests)) else continue
-    reply = answer(edit saved, call.user, call.request) catch e {
+    reply = replies.ok(answer(edit saved, call.user, call.request)) catch e {
       match e {
         Refusal(refusal) => replies.refused(refusal)
         SaveFailure(failure) => replies.error(failure.name)
@@ -39,7 +40,7 @@ pub fn serve(edit saved: Journal) {
   Requests.close()
 }
 
-fn answer(edit saved: Journal, user: User, request: Request) -> Text {
+fn answer(edit saved: Journal, user: User, request: Request) -> List<Text> {
   // **Supervisors.** Nobody else's request closes a door.
   claim user.is_supervisor
     or identical(saved.flight.stowage.closed, old saved.flight.stowage.closed)
@@ -59,27 +60,36 @@ fn answer(edit saved: Journal, user: User, request: Request) -> Text {
     succeeds or Journal.is_ok returned false or wal.BlockingLog.append failed _
   }
 
+  // **Replies.** The lines are a full and true account of the flight as the request left it.
+  claim if succeeds { is_reply_to(request, result, old saved.flight, saved.flight) }
+
+  // **Final figures.** A query about a closed compartment gets its lines and nothing else, and
+  // `closed_lines_are_final` says that those never change.
+  claim if succeeds and request is :query(some(door)) and saved.flight.stowage.closed.has(door) {
+    result == lines_about(saved.flight, door)
+  }
+
   if not saved.is_ok() { fail SaveFailure.unavailable }
   match request {
     :change(:close(_)) if not user.is_supervisor => fail Refusal.not_supervisor
     :change(change) => make_change(edit saved, change)
     :acknowledge(number) => {
       saved.commit(:acknowledge(number, user.name))
-      replies.ok([replies.order_line(number, saved.flight.orders.open[number])])
+      [replies.order_line(number, saved.flight.orders.open[number])]
     }
-    :orders => replies.ok(saved.flight.orders.open.map(replies.order_line))
+    :orders => saved.flight.orders.open.map(replies.order_line)
     :query(compartment) => query(saved.flight, compartment)
   }
 }
 
-fn make_change(edit saved: Journal, change: Change) -> Text {
+fn make_change(edit saved: Journal, change: Change) -> List<Text> {
   touched = saved.flight.touched_by(change)
   last_known_order = saved.flight.orders.last_number
   saved.commit(change)
   show(saved.flight, touched, last_known_order)
 }
 
-fn query(flight: Flight, only: Name?) -> Text {
+fn query(flight: Flight, only: Name?) -> List<Text> {
   compartment = only else return show(flight, flight.plan.compartments(), flight.orders.last_number)
   flight.check_compartment(compartment)
   show(flight, [compartment], flight.orders.last_number)
@@ -87,16 +97,83 @@ fn query(flight: Flight, only: Name?) -> Text {
 
 // Reconciles the compartments, and lists the open orders for the pieces in them. A change can cause
 // an order elsewhere too, so it also lists any that's newer than `last_known_order`.
-fn show(flight: Flight, compartments: [Name], last_known_order: Int) -> Text {
-  var lines = compartments.flat_map(compartment => lines_about(flight, compartment))
+fn show(flight: Flight, compartments: [Name], last_known_order: Int) -> List<Text> {
+  proved require cargo.has_no_repeats(compartments)
+  claim reply_rules.reconciles(result, flight, compartments, last_known_order)
+  claim if compartments is [door]
+      and flight.stowage.closed.has(door)
+      and last_known_order == flight.orders.last_number {
+    result == lines_about(flight, door)
+  }
 
+  figures = lines_about_each(flight, compartments)
+  orders = order_lines(flight, compartments, last_known_order)
+  proof reply_rules.more_lines_hide_nothing(figures, orders, flight)
+  figures + orders
+}
+
+fn order_lines(flight: Flight, compartments: [Name], last_known_order: Int) -> List<Text> {
+  claim every number, order in flight.orders.open {
+    if reply_rules.is_due(number, order, compartments, last_known_order) {
+      wording.has_line(result, wording.order_line(number, order))
+    }
+  }
+
+  claim every line in result {
+    any number, order in flight.orders.open {
+      reply_rules.is_due(number, order, compartments, last_known_order)
+        and line == wording.order_line(number, order)
+    }
+  }
+
+  claim every piece: Name { result.count(line => wording.gives_status(line, piece)) == 0 }
+
+  var lines = List<Text>()
   for number, order in flight.orders.open {
     if number > last_known_order or compartments.has(order.reload.from.compartment) {
       lines.push(replies.order_line(number, order))
     }
   }
 
-  replies.ok(lines)
+  lines
+}
+
+fn lines_about_each(flight: Flight, compartments: [Name]) -> List<Text> {
+  proved require cargo.has_no_repeats(compartments)
+  claim if compartments is [only] { result == lines_about(flight, only) }
+  claim every compartment in compartments { reply_rules.shows_all_of(result, flight, compartment) }
+  claim every line in result {
+    any compartment in compartments { reply_rules.is_true_of(line, flight, compartment) }
+  }
+
+  claim every piece, planned in flight.plan.pieces {
+    result.count(line => wording.gives_status(line, piece))
+      == Int(compartments.has(planned.spot.compartment))
+  }
+
+  var lines = List<Text>()
+  for done, compartment in compartments {
+    invariant done > 0 or lines.is_empty()
+    invariant if done == 1 { lines == lines_about(flight, compartments[0]) }
+    invariant every earlier in compartments[..done] {
+      reply_rules.shows_all_of(lines, flight, earlier)
+    }
+
+    invariant every line in lines {
+      any earlier in compartments { reply_rules.is_true_of(line, flight, earlier) }
+    }
+
+    invariant every piece, planned in flight.plan.pieces {
+      lines.count(line => wording.gives_status(line, piece))
+        == Int(compartments[..done].has(planned.spot.compartment))
+    }
+
+    more = lines_about(flight, compartment)
+    proof reply_rules.more_lines_hide_nothing(lines, more, flight)
+    lines.append(more)
+  }
+
+  lines
 }
 
 fn lines_about(flight: Flight, compartment: Name) -> List<Text> {
@@ -108,6 +185,15 @@ fn lines_about(flight: Flight, compartment: Name) -> List<Text> {
   }
 
   replies.compartment_lines(reconcile(flight.plan, flight.stowage, compartment))
+}
+
+// No change that the doors allow alters a closed compartment's lines.
+pub proof fn closed_lines_are_final(before: Flight, after: Flight, door: Name) {
+  require before.stowage.closed.has(door)
+  require stowage.keeps_closed(before.stowage, after.stowage), identical(after.plan, before.plan)
+  claim lines_about(after, door) == lines_about(before, door)
+
+  reconcile.closed_figures_are_final(before.plan, before.stowage, after.stowage, door)
 }
 
 // ## The terms of the claims
@@ -128,5 +214,24 @@ spec fn is_valid(request: Request, user: User, flight: Flight) -> Bool {
       spot.compartment == compartment
     }
     :query(none) | :orders => true
+  }
+}
+
+spec fn is_reply_to(request: Request, lines: [Text], before: Flight, after: Flight) -> Bool {
+  last_known_order = before.orders.last_number
+  match request {
+    :change(change) =>
+      reply_rules.reconciles(lines, after, before.touched_by(change), last_known_order)
+    :query(some(compartment)) =>
+      reply_rules.reconciles(lines, after, [compartment], last_known_order)
+    :query(none) =>
+      reply_rules.reconciles(lines, after, after.plan.compartments(), last_known_order)
+    :acknowledge(number) => after.orders.open.get(number) is some(order)
+      and lines.size == 1
+      and lines[0] == wording.order_line(number, order)
+    :orders => lines.size == after.orders.open.size
+      and every i, entry in after.orders.open.entry_list() {
+        lines[i] == wording.order_line(entry.key, entry.value)
+      }
   }
 }

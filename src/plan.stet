@@ -17,6 +17,12 @@ pub fn Plan.has_compartment(self, compartment: Name) -> Bool {
 }
 
 pub fn Plan.compartments(self) -> List<Name> {
+  claim every name: Name {
+    result.has(name) == any spot, _ in @limits { spot.compartment == name }
+  }
+
+  claim cargo.has_no_repeats(result)
+
   Set.of(@limits.map((spot, _) => spot.compartment)).keys()
 }
 

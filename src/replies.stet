@@ -128,6 +128,8 @@ fn piece_line(piece: PlannedPiece) -> Text {
 }
 
 pub fn order_line(number: Int, order: Order) -> Text {
+  claim result == wording.order_line(number, order)
+
   piece = "{order.reload.piece} {spot_words(order.reload.from)}"
   job = match order.reload.action {
     :move_to(spot) => "MOVE {piece} to {spot_words(spot)}"

@@ -1,8 +1,40 @@
 // The spec's rules as a handheld sees them, in the lines of a reply. Only claims use this module.
 import ./cargo { Name, Placement }
 import ./flight { Flight }
+import ./orders { Order }
 import ./reconcile { Status, is_stray, kg_at, kg_in }
 import ./wording { has_line }
+
+// The lines are a full and true account of these compartments, with the orders for the pieces in
+// them and any that's newer than `last_known_order`.
+pub spec fn reconciles(
+  lines: [Text],
+  flight: Flight,
+  compartments: [Name],
+  last_known_order: Int,
+) -> Bool {
+  every compartment in compartments { shows_all_of(lines, flight, compartment) }
+    and every piece, planned in flight.plan.pieces {
+      lines.count(line => wording.gives_status(line, piece))
+        == Int(compartments.has(planned.spot.compartment))
+    }
+    and every number, order in flight.orders.open {
+      if is_due(number, order, compartments, last_known_order) {
+        has_line(lines, wording.order_line(number, order))
+      }
+    }
+    and every line in lines {
+      any compartment in compartments { is_true_of(line, flight, compartment) }
+        or any number, order in flight.orders.open {
+          is_due(number, order, compartments, last_known_order)
+            and line == wording.order_line(number, order)
+        }
+    }
+}
+
+pub spec fn is_due(number: Int, order: Order, compartments: [Name], last_known_order: Int) -> Bool {
+  number > last_known_order or compartments.has(order.reload.from.compartment)
+}
 
 // The lines give the compartment's total, and leave out no position, overload or piece.
 pub spec fn shows_all_of(lines: [Text], flight: Flight, compartment: Name) -> Bool {
@@ -63,4 +95,12 @@ pub spec fn true_status(flight: Flight, piece: Name, planned: Placement) -> Stat
   door = planned.spot.compartment
   if flight.stowage.closed.has(door) and actual.spot.compartment != door { return :missing }
   if actual.spot == planned.spot { :in_place(actual) } else { :misplaced(actual) }
+}
+
+pub proof fn more_lines_hide_nothing(first: [Text], second: [Text], flight: Flight) {
+  claim every compartment: Name {
+    if shows_all_of(first, flight, compartment) or shows_all_of(second, flight, compartment) {
+      shows_all_of(first + second, flight, compartment)
+    }
+  }
 }

@@ -1,6 +1,7 @@
 // The lines of a reply as README.md gives them, for claims. This is kept apart from `replies`, so
 // that one slip can't change both.
 import ./cargo { Name, Placement, Spot }
+import ./orders { Order }
 import ./reconcile { Status }
 
 pub spec fn heading(compartment: Name, is_closed: Bool, total_kg: Int, planned_kg: Int) -> [u8] {
@@ -48,6 +49,25 @@ pub spec fn stray(piece: Name, actual: Placement) -> [u8] {
   claim every other: Name { not gives_status(result, other) }
 
   "STRAY {piece} " + words(actual)
+}
+
+pub spec fn order_line(number: Int, order: Order) -> [u8] {
+  opaque
+
+  claim every other: Name { not gives_status(result, other) }
+
+  (piece, from) = (order.reload.piece, order.reload.from)
+  job = match order.reload.action {
+    :move_to(to) =>
+      "MOVE {piece} {from.compartment} {from.position} to {to.compartment} {to.position}"
+    :pull(:unplanned) => "PULL {piece} {from.compartment} {from.position} unplanned"
+    :pull(:overweight) => "PULL {piece} {from.compartment} {from.position} overweight"
+    :pull(:door_closed) => "PULL {piece} {from.compartment} {from.position} door-closed"
+  }
+
+  "ORDER {number} "
+    + job
+    + if order.acknowledged_by is some(team) { " acknowledged {team}" } else { " waiting" }
 }
 
 spec fn words(placement: Placement) -> [u8] {
