@@ -15,6 +15,9 @@ import ./plan { Plan }
 import ./staff { Staff }
 import ./talk
 
+// Every change goes through the function that decides who may make it.
+claim never uses journal.Journal.commit except [owner.answer]
+
 const max_plan_bytes = 4 << 20
 
 // About a thousand changes, which keeps a restart quick.

@@ -23,21 +23,37 @@ pub shared port Requests = mailbox.Mailbox<Call, Text>
 
 // Answers requests until it's canceled.
 pub fn serve(edit saved: Journal) {
+  // Each caller gets the reply to its own request.
+  claim before Requests.reply(ticket, reply) {
+    last mailbox.receive<Call, Text> returned some((asker, call))
+      and asker == ticket
+      and last reply_to(_, call) returned reply
+  }
+
   while not tasks.is_canceled() {
     saved.repair()
     timeout = if saved.is_ok() { forever } else { repair_interval }
     (ticket, call) = tasks.limit_waits(timeout, () => mailbox.receive(Requests)) else continue
-    reply = replies.ok(answer(edit saved, call.user, call.request)) catch e {
-      match e {
-        Refusal(refusal) => replies.refused(refusal)
-        SaveFailure(failure) => replies.error(failure.name)
-      }
-    }
-
-    Requests.reply(ticket, reply)
+    Requests.reply(ticket, reply_to(edit saved, call))
   }
 
   Requests.close()
+}
+
+fn reply_to(edit saved: Journal, call: Call) -> Text {
+  // The request is answered once. The reply has all of that answer's lines, or is an ERR if it
+  // failed.
+  claim answer.calls.size == 1
+  claim before answer(_, user, request) { user == call.user and request == call.request }
+  claim every answer returned lines { result == wording.ok(lines) }
+  claim answer never failed or result.starts_with("ERR ")
+
+  replies.ok(answer(edit saved, call.user, call.request)) catch e {
+    match e {
+      Refusal(refusal) => replies.refused(refusal)
+      SaveFailure(failure) => replies.error(failure.name)
+    }
+  }
 }
 
 fn answer(edit saved: Journal, user: User, request: Request) -> List<Text> {

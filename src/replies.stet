@@ -7,6 +7,8 @@ import ./staff { User }
 import ./wording { has_line }
 
 pub fn ok(lines: [Text]) -> Text {
+  claim result == wording.ok(lines)
+
   var reply = "OK {lines.size}\n"
   for line in lines { reply.add("{line}\n") }
   reply

@@ -40,6 +40,17 @@ fn next_line(edit connection: listener.Connection) -> Text {
 }
 
 fn answer_requests(edit connection: listener.Connection, user: User) {
+  // The owner is asked what the line said, in this user's name.
+  claim before mailbox.call<Call, Text>(_, call, _) {
+    call.user == user and last protocol.parse returned some(call.request)
+  }
+
+  // What's sent is an ERR, or the owner's reply as it came.
+  claim before listener.Connection.send(_, sent) {
+    sent.starts_with("ERR ")
+      or (last mailbox.call<Call, Text> returned answered and sent == answered)
+  }
+
   loop {
     line = next_line(edit connection)
     parsed = protocol.parse(line) catch refusal {

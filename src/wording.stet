@@ -4,6 +4,10 @@ import ./cargo { Name, Placement, Spot }
 import ./orders { Order }
 import ./reconcile { Status }
 
+pub spec fn ok(lines: [Text]) -> [u8] {
+  "OK {lines.size}\n" + lines.flat_map(line => "{line}\n".bytes)
+}
+
 pub spec fn heading(compartment: Name, is_closed: Bool, total_kg: Int, planned_kg: Int) -> [u8] {
   opaque
 
