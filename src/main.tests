@@ -1,5 +1,6 @@
 // These tests run the real main on a simulated network, disk and clock.
 import fake_net
+import random
 import sim
 import system { FakeDisk, FakeEnv }
 import test_peers { Client, Step, with_peers }
@@ -7,6 +8,7 @@ import server/scenarios {
   checkpoint, close, kill, power_loss, send_sigterm, set_disk_fault, start, wait, write_bytes,
   write_file,
 }
+import ./deck_model { Model }
 import ./samples { ok }
 
 fn token_of(name: Str) -> Text { "{name}-Secret-0123456789" }
@@ -15,9 +17,9 @@ const names: List<Text> = ["red", "blue", "green", "sue"]
 
 fn tokens() -> Text { names.map(name => "{name}:{token_of(name)}").join(",") }
 
-fn with_server(scenario: fn()) { with_program(main, scenario) }
+fn with_server(scenario: fn()) { with_program(main, samples.plan_text, scenario) }
 
-fn with_program(program: concurrent fn() -> u8, scenario: fn()) {
+fn with_program(program: concurrent fn() -> u8, plan_text: Str, scenario: fn()) {
   scenarios.run(
     program,
     settings: [
@@ -30,7 +32,7 @@ fn with_program(program: concurrent fn() -> u8, scenario: fn()) {
       "TOKENS={tokens()}",
       "SUPERVISORS=sue",
     ],
-    files: [("plan.txt", samples.plan_text.bytes)],
+    files: [("plan.txt", plan_text.bytes)],
     () => {
       for name in names { sign_in(name) }
       scenario()
@@ -433,7 +435,7 @@ fn main_with_many_checkpoints() -> u8 {
 }
 
 test "whatever fails, what was confirmed is kept, and no order number comes back" with scenarios {
-  with_program(main_with_many_checkpoints, () => {
+  with_program(main_with_many_checkpoints, samples.plan_text, () => {
     _ = send("red", "LOAD AKE2 AFT A1 900")
     _ = send("red", "LOAD MAIL AFT A1 5")
     replies = simulate(() => {
@@ -473,6 +475,37 @@ test "whatever fails, what was confirmed is kept, and no order number comes back
 }
 
 fn order_number(line: Text) -> Int { line.words().list()[1].to_int() else panic("no number") }
+
+// ## A whole freighter
+
+// A reply about the main deck has 48 lines or more. Doors only close late, so that it fills up.
+fn check_loading(seed: u64) {
+  var rng = random.new(seed), model = Model {}
+  for turn in 1..=150 {
+    step = model.draw_step(edit rng, may_close: turn > 90)
+    user = if step is :close(_) and rng.below(4) > 0 { "sue" } else { names[rng.below(3)] }
+    expect send(user, step.line()) == model.reply(user, step)
+
+    if turn % 50 == 0 {
+      power_loss()
+      start([])
+      reconnect()
+      expect send("red", "QUERY") == model.reply("red", :query(none))
+    }
+  }
+}
+
+test "every reply about a freighter is the model's, as restarts replay its log" (seed: u64)
+    with scenarios {
+  set_time_limit(120s)
+  with_program(main, deck_model.plan_text(), () => check_loading(seed))
+}
+
+test "every reply about a freighter is the model's, as restarts read its snapshots" (seed: u64)
+    with scenarios {
+  set_time_limit(120s)
+  with_program(main_with_many_checkpoints, deck_model.plan_text(), () => check_loading(seed))
+}
 
 // ## Reports that race a door-close
 

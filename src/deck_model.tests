@@ -1,0 +1,199 @@
+// A freighter of a real size, and a plain model of the replies to each request about it. It's
+// written from README.md and NOTES.md, and uses none of the program's code.
+import random
+
+pub data Place { door: Text, position: Text }
+pub data Row { piece: Text, place: Place, kg: Int }
+pub type Step = load(Row) | move(Row) | pull(Row) | close(Text) | ack(Int) | query(Text?) | orders
+
+pub data Job { from: Place, words: Text }
+pub data OpenOrder { number: Int, job: Job, team: Text? = none }
+
+const limit = 3000
+const doors: List<Text> = ["FWD", "MAIN", "AFT"]
+
+// Each compartment has a P1, a P2 and a P3.
+const places: List<Place> = doors.flat_map(door => {
+  List.filled_by(if door == "MAIN" { 22 } else { 3 }, i => Place { door, position: "P{i + 1}" })
+})
+
+// The first six positions have two pieces each.
+const planned: List<Row> = List.filled_by(places.size + 6, i => Row {
+  piece: "U{i}",
+  place: places[i % places.size],
+  kg: 1200,
+})
+
+fn Place.words(self) -> Text { "{@door} {@position}" }
+
+fn Row.words(self) -> Text { "{@piece} {@place.words()} {@kg}" }
+
+pub fn plan_text() -> Text {
+  (
+    places.map(place => "POSITION {place.words()} {limit}")
+      + planned.map(row => "PIECE {row.words()}")
+  ).join("\n")
+}
+
+pub fn Step.line(self) -> Text {
+  match self {
+    :load(row) => "LOAD {row.words()}"
+    :move(row) => "MOVE {row.words()}"
+    :pull(row) => "PULL {row.words()}"
+    :close(door) => "CLOSE {door}"
+    :ack(number) => "ACK {number}"
+    :query(door) => "QUERY {door else ""}"
+    :orders => "ORDERS"
+  }
+}
+
+pub data Model {
+  aboard: List<Row> = [],
+  closed: List<Text> = [],
+  open_orders: List<OpenOrder> = [],
+  last_order: Int = 0,
+}
+
+// Mostly reports that can be accepted, of which about half put a piece in its planned place.
+pub fn Model.draw_step(self, edit rng: random.Rng, may_close: Bool) -> Step {
+  index = rng.below(planned.size + 4)  // The last four aren't in the plan.
+  piece = "U{index}"
+  place = places[if rng.below(2) == 0 { index % places.size } else { rng.below(places.size) }]
+  row = Row { piece, place, kg: [1200, 1500, 1501, 3001][rng.below(4)] }
+  door = doors[rng.below(doors.size)]
+  known = @aboard.first_where(other => other.piece == piece)
+  match rng.below(20) {
+    0 if may_close => :close(door)
+    1 | 2 => :ack(@last_order + 1 - rng.below(min(@last_order + 2, 6)))
+    3 => :query(door)
+    4 => :query(none)
+    5 => :orders
+    6 => :load(row)
+    7 => :move(row)
+    8 => :pull(row)
+    9 | 10 => if known is some(same) { :pull(same) } else { :load(row) }
+    else => if known is none { :load(row) } else { :move(row) }
+  }
+}
+
+// Takes the step, and returns the exact reply.
+pub fn Model.reply(edit self, user: Str, step: Step) -> Text {
+  match step {
+    :load(row) | :move(row) | :pull(row) => @report(step, row)
+    :close(_) if user != "sue" => "ERR not-supervisor\n"
+    :close(door) => {
+      @closed.push(door)
+      @after_change([door])
+    }
+    :ack(number) => @acknowledge(user, number)
+    :query(some(door)) => @account([door], @last_order)
+    :query(none) => @account(doors, @last_order)
+    :orders => ok(@open_orders.map(order_line))
+  }
+}
+
+fn Model.report(edit self, step: Step, row: Row) -> Text {
+  if @closed.has(row.place.door) { return "ERR closed {row.place.door}\n" }
+  at = @aboard.find_where(other => other.piece == row.piece) else {
+    if step is not :load(_) { return "ERR not-aboard {row.piece}\n" }
+    @aboard.push(row)
+    return @after_change([row.place.door])
+  }
+
+  known = @aboard[at]
+  if @closed.has(known.place.door) { return "ERR closed {known.place.door}\n" }
+  if step is :load(_) and known != row { return "ERR already-aboard {known.words()}\n" }
+  if step is :pull(_) and known.place != row.place { return "ERR elsewhere {known.words()}\n" }
+
+  if step is :pull(_) { @aboard.remove(at) } else { @aboard[at] = row }
+  @after_change(Set.of([known.place.door, row.place.door]).keys())
+}
+
+fn Model.acknowledge(edit self, user: Str, number: Int) -> Text {
+  if number < 1 or number > @last_order { return "ERR unknown-order {number}\n" }
+  edit order = @open_orders.first_where(other => other.number == number)
+    else return "ERR order-ended {number}\n"
+  if order.team is some(team) and team != user { return "ERR order-taken {number} {team}\n" }
+  order.team = user
+  ok([order_line(order)])
+}
+
+fn Model.after_change(edit self, touched: [Text]) -> Text {
+  (jobs, last_known) = (@jobs(), @last_order)
+  @open_orders.retain(order => jobs.has(order.job))
+  for job in jobs {
+    if @open_orders.any(order => order.job == job) { continue }
+    @last_order += 1
+    @open_orders.push(OpenOrder { number: @last_order, job })
+  }
+
+  @account(touched, last_known)
+}
+
+fn Model.jobs(self) -> List<Job> {
+  reachable = @aboard.filter(row => not @closed.has(row.place.door))
+  var jobs = List<Job>(), kept = List<Row>()
+  for wanted in planned {
+    row = reachable.first_where(other => other.piece == wanted.piece) else continue
+    if @closed.has(wanted.place.door) {
+      jobs.push(job_for(row, "PULL", "door-closed"))
+    } else if kg_at(kept, wanted.place) + row.kg > limit {
+      jobs.push(job_for(row, "PULL", "overweight"))
+    } else {
+      kept.push(Row { ..row, place: wanted.place })
+      if row.place != wanted.place { jobs.push(job_for(row, "MOVE", "to {wanted.place.words()}")) }
+    }
+  }
+
+  unplanned = reachable.filter(row => planned.all(wanted => wanted.piece != row.piece))
+  jobs + unplanned.map(row => job_for(row, "PULL", "unplanned"))
+}
+
+fn job_for(row: Row, verb: Str, ending: Str) -> Job {
+  Job { from: row.place, words: "{verb} {row.piece} {row.place.words()} {ending}" }
+}
+
+fn Model.account(self, shown: [Text], last_known: Int) -> Text {
+  orders = @open_orders.filter(order => order.number > last_known or shown.has(order.job.from.door))
+  ok(shown.flat_map(door => @lines(door)) + orders.map(order_line))
+}
+
+fn Model.lines(self, door: Text) -> List<Text> {
+  inside = @aboard.filter(row => row.place.door == door)
+  wanted = planned.filter(row => row.place.door == door)
+  here = places.filter(place => place.door == door)
+  (state, in_sight) = if @closed.has(door) { ("closed", inside) } else { ("open", @aboard) }
+  [
+    "COMPARTMENT {door} {state} total {inside.sum(row => row.kg)} planned {wanted.sum(row => row.kg)}",
+  ]
+    + here.map(place => "POSITION {load_words(inside, place)}")
+    + wanted.map(row => status_line(row, in_sight))
+    + inside
+      .filter(row => wanted.all(other => other.piece != row.piece))
+      .map(row => "STRAY {row.words()}")
+    + here
+      .filter(place => kg_at(inside, place) > limit)
+      .map(place => "OVERLOAD {load_words(inside, place)}")
+}
+
+fn status_line(wanted: Row, in_sight: [Row]) -> Text {
+  ending = "planned {wanted.place.words()} {wanted.kg}"
+  row = in_sight.first_where(other => other.piece == wanted.piece)
+    else return "MISSING {wanted.piece} {ending}"
+  "{if row.place == wanted.place { "IN-PLACE" } else { "MISPLACED" }} {row.words()} {ending}"
+}
+
+fn kg_at(rows: [Row], place: Place) -> Int {
+  rows.filter(row => row.place == place).sum(row => row.kg)
+}
+
+fn load_words(rows: [Row], place: Place) -> Text {
+  "{place.words()} {kg_at(rows, place)} limit {limit}"
+}
+
+fn order_line(order: OpenOrder) -> Text {
+  state = if order.team is some(team) { "acknowledged {team}" } else { "waiting" }
+  "ORDER {order.number} {order.job.words} {state}"
+}
+
+fn ok(lines: [Text]) -> Text { "OK {lines.size}\n" + lines.map(line => "{line}\n").join("") }
