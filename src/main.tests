@@ -107,6 +107,32 @@ test "a team stays signed in while it waits for a pallet" with scenarios {
   })
 }
 
+test "a silent handheld is disconnected after an hour, or a minute if it hasn't signed in"
+    with scenarios {
+  with_server(() => {
+    expect not write_bytes("stranger", "", 55s).is_closed()
+    expect write_bytes("stranger", "", 10s).is_closed()
+
+    wait(57m)
+    expect not write_bytes("red", "", 1s).is_closed()
+    wait(3m)
+    expect write_bytes("red", "", 1s).is_closed()
+  })
+}
+
+test "a request may have 512 bytes, a name 32 and a weight 1,000,000 kg, but no more"
+    with scenarios {
+  with_server(() => {
+    name = "N".repeat(32)
+    expect send("red", "LOAD {name} AFT A1 1000000").contains("STRAY {name} AFT A1 1000000\n")
+    expect send("red", "LOAD {name}N AFT A1 1") == "ERR bad-name\n"
+    expect send("red", "LOAD MAIL AFT A1 1000001") == "ERR bad-weight\n"
+    expect send("red", "LOAD MAIL AFT A1 0") == "ERR bad-weight\n"
+    expect send("red", "QUERY".pad_end(512)).starts_with("OK")
+    expect send("red", "QUERY".pad_end(513)) == "ERR too-long\n"
+  })
+}
+
 test "a reply says what's in place, misplaced, missing and overloaded" with scenarios {
   with_server(() => {
     expect send("red", "LOAD AKE1 FWD F1 1210") == ok("""
@@ -347,6 +373,16 @@ test "the server won't start with a bad plan, and says which line is wrong" with
     start([])
     expect since.exit_codes() == [2]
     expect since.was_logged("line 2: no earlier line has that position")
+  })
+}
+
+test "the server won't start if its plan is missing or empty" with scenarios {
+  with_server(() => {
+    send_sigterm()
+    since = checkpoint()
+    if each(true, false) { scenarios.remove_file("plan.txt") } else { write_file("plan.txt", "") }
+    start([])
+    expect since.exit_codes() == [2]
   })
 }
 
