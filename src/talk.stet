@@ -45,6 +45,9 @@ fn answer_requests(edit connection: listener.Connection, user: User) {
     call.user == user and last protocol.parse returned some(call.request)
   }
 
+  // Each line has had one reply by the time that the next is read.
+  claim before next_line(_) { listener.Connection.send.calls.size == next_line.calls.size }
+
   // What's sent is an ERR, or the owner's reply as it came.
   claim before listener.Connection.send(_, sent) {
     sent.starts_with("ERR ")
