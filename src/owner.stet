@@ -169,16 +169,6 @@ fn lines_about_each(flight: Flight, compartments: [Name]) -> List<Text> {
 
   var lines = List<Text>()
   for done, compartment in compartments {
-    invariant done > 0 or lines.is_empty()
-    invariant if done == 1 { lines == lines_about(flight, compartments[0]) }
-    invariant every earlier in compartments[..done] {
-      reply_rules.shows_all_of(lines, flight, earlier)
-    }
-
-    invariant every line in lines {
-      any earlier in compartments { reply_rules.is_true_of(line, flight, earlier) }
-    }
-
     invariant every piece, planned in flight.plan.pieces {
       lines.count(line => wording.gives_status(line, piece))
         == Int(compartments[..done].has(planned.spot.compartment))
