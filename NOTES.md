@@ -28,17 +28,22 @@
 - A `PULL` has to name the piece's position. It takes off the weight on record, whatever it gives.
 - Repeating a `LOAD`, a `MOVE`, a `CLOSE` or your own `ACK` succeeds and changes nothing. A repeated
   `PULL` gets `not-aboard`. Once the door has closed, a repeated report gets `closed`.
+- A report that's wrong in two ways gets one reason. `unknown-position` and `too-many-unplanned`
+  come before `closed`.
 - A piece has at most one open order. It ends when it's no longer needed, acknowledged or not. If
   the job changes, as when the piece goes to another wrong place, the new job has a new number.
 - If the pieces planned for a position turn out too heavy for it, each is kept in the plan's order
   if it still fits, and the others are ordered off.
 - Orders hold for when they're all done. Two pieces that have to swap places may overload a position
   in between, and the reply shows that.
+- Orders that are issued together are numbered in the plan's order, and then unplanned pieces' in
+  the order of loading.
 - Closing a door ends the orders for the pieces behind it.
 - Orders come in replies, and aren't pushed to idle handhelds.
 - A plan is refused if it overloads a position, repeats a piece or a position, or puts a piece at a
   position that no earlier line gives.
-- The server won't start if the data folder's flight began with another plan.
+- The server won't start if the data folder's flight began with another plan. The same lines in
+  another order count as the same plan, and the flight keeps the order that it began with.
 - A plan may have 500 positions and 2,000 pieces, and 2,000 more pieces may be aboard unplanned. A
   request may have 512 bytes.
 - A handheld is disconnected after an hour of silence, or after a minute if it hasn't signed in.

@@ -100,23 +100,58 @@ After `unconfirmed` or no reply, send the request again, which never counts a pi
 
 ## What's proved
 
-These are about the flight that the server holds, and the figures that it works out.
-- No request reopens a door, or changes the pieces, positions or weights behind a closed one. A
-  closed compartment's reconciliation stays the same too.
-- A compartment's total is the exact sum of its pieces' weights. Every position over its limit is
-  listed as an overload, and no other is.
-- A reconciliation lists each of the compartment's planned pieces exactly once, with its true status.
-- A new order's number is higher than any issued before, and a number never comes to mean another job.
-- No open order sends a team through a closed door, or to a place where its piece isn't.
-- Only a supervisor's request closes a door. Checking tokens and who is a supervisor is only tested.
+These hold for every plan and request. They begin once a line has been parsed, and end where the
+reply is handed to the connection.
 
-The rest is only tested. That includes reading the plan and the requests, writing the figures as
-lines, which reports are accepted, which reloads are ordered, and that confirmed changes, closed
-doors and order numbers survive a crash, a power cut or a failing disk.
+**Requests**
+- Every valid request is answered with `OK`, unless the disk is failing, and no other is. That
+  includes loading a planned piece, however many unplanned ones are aboard.
+- A report, `CLOSE` or `ACK` that's answered with `OK` has done what it says, and the log has
+  accepted its record. It changes no other piece or door. Any other request leaves the flight in
+  memory as it was.
+- No request reopens a door, or changes the pieces, positions or weights behind a closed one. A
+  `QUERY` of that compartment gets the same lines from then on.
+- Only a supervisor's request closes a door, and a user is one exactly if their name is in the list
+  of supervisors. Reading that list and finding a token's owner are only tested.
+
+**Replies,** down to their wording, however long they are
+- A report or a `CLOSE` is answered about each compartment that it touched, and a `QUERY` about
+  those that it asked for. Every line is true, and `OK n` is followed by all n of them.
+- A compartment's total is the exact sum of its pieces' weights, and it says `closed` exactly if its
+  door is. Each position is listed with its exact load, and each stray is listed.
+- Every position over its limit is listed as an overload, and no other is.
+- Each of the compartment's planned pieces is listed exactly once, with its true status.
+- The reply lists each open order for a piece there, and each that the request caused. `ORDERS`
+  lists them all.
+
+**Orders**
+- Each piece that's out of place in an open compartment has exactly one open order. A piece that's
+  in place has one only if it's overweight.
+- An order only moves a piece to its planned compartment and position, and only takes it off for a
+  reason that's true. The pieces that aren't ordered off fit their planned positions.
+- No open order sends a team through a closed door, or to a place where its piece isn't.
+- A new order's number is higher than any issued before, and a number never comes to mean another
+  job. An order keeps its number and its team while it's needed.
+- A restart refuses a logged change that gives another last order number than it did at first.
+
+**Where the proofs stop.** They're about one run of the server, and take the flight that it starts
+with on trust. They assume Stet's libraries, such as its log, its mailbox and its Maps. A snapshot
+is checked as it's read, for pieces at unknown positions and orders that can't be done.
+
+**Only tested**
+- Reading the plan, the settings and the requests, and the limits on their sizes.
+- Which reason an `ERR` gives, and the order of a reconciliation's lines.
+- That confirmed changes, closed doors, orders and their numbers survive a crash, a power cut or a
+  failing disk.
+- Handhelds that act at the same time, timeouts, and that no reply or log line gives a token away.
+
+One test checks every reply in a freighter's loading against a plain model, through power cuts.
+test/load.stet runs the built server at its largest size, with 200 handhelds.
 
 ## How it's built
 
 In src/, **talk** handles each connection, and passes its requests to **owner**, the one task that
 holds the flight. **journal** puts each change on disk before it takes effect. The rules never wait:
 **flight** joins **plan**, **stowage** (pieces and doors) and **orders**, **reloads** decides what to
-order, and **reconcile** works out the figures.
+order, and **reconcile** works out the figures. **replies** writes them as lines. Only claims use
+**wording** and **reply_rules**, which say what those lines have to be.
