@@ -128,11 +128,12 @@ reply is handed to the connection.
 - Each piece that's out of place in an open compartment has exactly one open order. A piece that's
   in place has one only if it's overweight.
 - An order only moves a piece to its planned compartment and position, and only takes it off for a
-  reason that's true. The pieces that aren't ordered off fit their planned positions.
+  reason that's true. The planned pieces that the orders leave at an open position fit its limit.
 - No open order sends a team through a closed door, or to a place where its piece isn't.
 - A new order's number is higher than any issued before, and a number never comes to mean another
   job. An order keeps its number and its team while it's needed.
-- A restart refuses a logged change that gives another last order number than it did at first.
+- Replay rejects a logged change that gives another last order number than it did at first. That the
+  server then won't start is only tested.
 
 **Where the proofs stop.** They're about one run of the server, and take the flight that it starts
 with on trust. They assume Stet's libraries, such as its log, its mailbox and its Maps. A snapshot
@@ -143,7 +144,8 @@ is checked as it's read, for pieces at unknown positions and orders that can't b
 - Which reason an `ERR` gives, and the order of a reconciliation's lines.
 - That confirmed changes, closed doors, orders and their numbers survive a crash, a power cut or a
   failing disk.
-- Handhelds that act at the same time, timeouts, and that no reply or log line gives a token away.
+- That every request gets its turn when handhelds act at the same time, and the timeouts.
+- That no reply or log line gives a token away.
 
 One test checks every reply in a freighter's loading against a plain model, through power cuts.
 test/load.stet runs the built server at its largest size, with 200 handhelds.
