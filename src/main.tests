@@ -424,6 +424,21 @@ test "pieces, doors, orders and their numbers all survive a restart" with scenar
   })
 }
 
+test "the server won't start on a log that has lost a door-close from its end" with scenarios {
+  with_server(() => {
+    _ = send("red", "LOAD AKE1 FWD F1 1200")
+    _ = send("red", "LOAD AKE2 AFT A1 900")
+    before_close = scenarios.read_file_bytes("data/flight.0") else panic("there's no log")
+    expect send("sue", "CLOSE FWD").contains("FWD closed")
+    if each(true, false) { send_sigterm() } else { power_loss() }
+
+    write_file("data/flight.0", before_close)
+    since = checkpoint()
+    start([])
+    expect since.exit_codes() == [4]
+  })
+}
+
 test "a flight can't be resumed with another plan" with scenarios {
   with_server(() => {
     send_sigterm()
