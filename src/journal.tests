@@ -1,5 +1,6 @@
-// Opens logs that were written by hand, as another build might have left them.
+// Opens logs that another build might have left, and ones that have lost some of their bytes.
 import error
+import io
 import system { FakeDisk }
 import ./cargo
 import ./samples
@@ -59,4 +60,74 @@ test "a log is refused if a record can't be read, or doesn't follow from those b
       [first_record(), record_of(:close("AFT"), 0), record_of(load_mail(), 0)],
     )
   )
+}
+
+// ## Files that have lost something
+
+// Every kind of change. Some issue no order, and some move no cargo.
+fn changes() -> List<Change> {
+  [
+    load_mail(),
+    pull_mail(),
+    :load("AKE1", cargo.parse_placement("FWD", "F2", "1200")),
+    :move("AKE1", cargo.parse_placement("FWD", "F1", "1200")),
+    load_mail(),
+    :acknowledge(3, "red"),
+    :close("FWD"),
+  ]
+}
+
+// Commits the changes in one run, and returns the flight as it was last confirmed.
+fn confirm(to_make: [Change], checkpoint_bytes: Int) -> Flight {
+  var saved = open("data", sample_plan(), checkpoint_bytes)
+  for change in to_make { saved.commit(change) }
+  wal.ended(saved.log)
+  saved.flight
+}
+
+fn expect_whole_or_refused(confirmed: Flight) {
+  saved = open("data", sample_plan(), checkpoint_bytes: 1 << 20) catch error.Error(e) {
+    expect e.exit_code() == 4
+    return
+  }
+
+  expect saved.flight == confirmed
+}
+
+type Checkpoints = often | none_due
+
+fn Checkpoints.bytes(self) -> Int {
+  if self is :often { 1 } else { 1 << 20 }
+}
+
+test "whichever file loses its end, a restart has every confirmed change or is refused" {
+  confirmed = confirm(changes()[..each(1..=changes().size)], each(Checkpoints.all).bytes())
+  name = each(Fs.files.keys())
+  var contents = copy Fs.files[name]
+  size = contents.size
+  used = (contents.find_last_where(byte => byte != 0) else 0) + 1
+  contents.truncate(each(0..used))
+  if each(true, false) { contents.grow_to(size, 0) }
+  Fs.files[name] = contents
+  expect_whole_or_refused(confirmed)
+}
+
+test "if the log is an older copy or is gone, a restart has every confirmed change or is refused" {
+  checkpoint_bytes = each(Checkpoints.all).bytes()
+  count = each(1..=changes().size)
+  copied_at = each(0..count)
+  if copied_at > 0 { _ = confirm(changes()[..copied_at], checkpoint_bytes) }
+  older = copy Fs.files
+  confirmed = confirm(changes()[copied_at..count], checkpoint_bytes)
+
+  for name in ["flight.0", "flight.1"] {
+    file: Path = "data/{name}"
+    if older.get("data/{name}") is some(contents) {
+      io.save(file, contents)
+    } else {
+      io.remove(file)
+    }
+  }
+
+  expect_whole_or_refused(confirmed)
 }
