@@ -17,7 +17,8 @@
 4. Reconciling a compartment lists each piece planned for it exactly once: as in place, misplaced
    or missing.
 5. Reload order numbers only go up, and none is ever used twice.
-6. Nothing that a handheld was told is done is lost in a crash or a power cut.
+6. Nothing that a handheld was told is done is lost in a crash or a power cut. If the log has lost
+   some of it in another way, the server won't start.
 7. Only a supervisor can close a door.
 
 ## Other rules
@@ -44,6 +45,9 @@
   position that no earlier line gives.
 - The server won't start if the data folder's flight began with another plan. The same lines in
   another order count as the same plan, and the flight keeps the order that it began with.
+- A change still gets `OK` if it's in the log but the file `confirmed` can't be saved. The next change
+  or start brings that count up to date, and until then the loss of that change wouldn't be noticed.
+  Nor is it noticed if the whole folder, with its count, is replaced by an older copy.
 - A plan may have 500 positions and 2,000 pieces, and 2,000 more pieces may be aboard unplanned. A
   request may have 512 bytes.
 - A handheld is disconnected after an hour of silence, or after a minute if it hasn't signed in.

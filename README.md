@@ -16,7 +16,10 @@ supervisor closes a compartment's door, its figures are final, even through a re
   may close a door. Make each real token from 16 random bytes. Connections aren't encrypted, so keep
   the server on a private network.
 
-It exits with 2 for a bad setting or plan, 3 if the data is in use, and 4 if it's damaged.
+It exits with 2 for a bad setting or plan, 3 if the data is in use, and 4 if it's damaged. That
+includes a log that has lost its end, as after an unfinished copy, which the server can tell from the
+count of changes in the folder's file `confirmed`. Put a whole copy back if there is one. Removing
+that file lets it start on what's left, but doors may then be open again and order numbers reused.
 
 Here `>` marks what a supervisor's handheld sends:
 
@@ -143,7 +146,7 @@ is checked as it's read, for pieces at unknown positions and orders that can't b
 - Reading the plan, the settings and the requests, and the limits on their sizes.
 - Which reason an `ERR` gives, and the order of a reconciliation's lines.
 - That confirmed changes, closed doors, orders and their numbers survive a crash, a power cut or a
-  failing disk.
+  failing disk, and that the server won't start on a log that has lost some of them.
 - That every request gets its turn when handhelds act at the same time, and the timeouts.
 - That no reply or log line gives a token away.
 
@@ -153,7 +156,8 @@ test/load.stet runs the built server at its largest size, with 200 handhelds.
 ## How it's built
 
 In src/, **talk** handles each connection, and passes its requests to **owner**, the one task that
-holds the flight. **journal** puts each change on disk before it takes effect. The rules never wait:
-**flight** joins **plan**, **stowage** (pieces and doors) and **orders**, **reloads** decides what to
-order, and **reconcile** works out the figures. **replies** writes them as lines. Only claims use
-**wording** and **reply_rules**, which say what those lines have to be.
+holds the flight. **journal** puts each change on disk before it takes effect, and **tally**
+keeps count of them. The rules never wait: **flight** joins **plan**, **stowage** (pieces and doors)
+and **orders**, **reloads** decides what to order, and **reconcile** works out the figures.
+**replies** writes them as lines. Only claims use **wording** and **reply_rules**, which say what
+those lines have to be.

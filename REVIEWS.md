@@ -17,6 +17,7 @@ I ran the built server over real sockets, and tried:
    start it. It should exit with 4, as README.md says of damaged data, since the door has to stay
    closed. It starts with no warning, FWD is open, and the next order is number 2. Of the 308 cuts
    that lose a confirmed change, it started after 293, and 4 of those logged nothing.
+   *Fixed: all 308 are now refused.*
 
 ### For the owner to decide
 The spec doesn't settle these, so they're as they were built. I saw each one.

@@ -8,14 +8,21 @@ import ./orders
 import ./plan { Plan }
 import ./refusal { Refusal }
 import ./stowage
+import ./tally
 
 // A log begins with a snapshot. Replaying a change works its orders out again, so `last_order` is
-// there to stop a build whose rules would give the same log other order numbers.
-type Record = snapshot(Flight) | change(change: Change, last_order: Int)
+// there to stop a build whose rules would give the same log other order numbers. A checkpoint
+// follows its snapshot with the number of changes that it stands for.
+type Record = snapshot(Flight) | change_count(Int) | change(change: Change, last_order: Int)
 Record is Bytes { is_saved = true }
 
 // `flight` has only the changes that are safely on disk, so any reply may show it.
-pub unique type Journal { log: wal.BlockingLog, pub readonly flight: Flight }
+pub unique type Journal {
+  folder: Path,
+  log: wal.BlockingLog,
+  change_count: Int,
+  pub readonly flight: Flight,
+}
   // `commit` replaces the whole flight, so the rules on its methods are needed here too.
   claim every method {
     stowage.keeps_closed(old @flight.stowage, @flight.stowage)
@@ -34,25 +41,29 @@ pub type SaveFailure =
 // Brings back the flight that `folder` holds, or begins one there. The log is replaced by a
 // snapshot after it has grown by `checkpoint_bytes`.
 pub fn open(folder: Path, load_plan: Plan, checkpoint_bytes: Int) -> Journal {
-  var saved: Flight? = none
-  var log = wal.open_blocking(folder, "flight", record => replay(edit saved, record))
+  var saved: Flight? = none, change_count = 0
+  var log =
+    wal.open_blocking(folder, "flight", record => replay(edit saved, edit change_count, record))
   log.set_checkpoint_size(checkpoint_bytes)
+  tally.check(folder, change_count)
 
   if saved is some(found) {
     if found.plan != load_plan {
       fail config.invalid("--plan", "the flight in the --data folder began with another plan")
     }
 
-    return Journal { log, flight: found }
+    // A crash may have left a change in the log that isn't in the tally, and replies will show it.
+    if log.is_ok() { tally.save(folder, change_count) }
+    return Journal { folder, log, change_count, flight: found }
   }
 
   first = Flight.new(load_plan)
   log.append(bytes.encode(Record.snapshot(first)))
-  Journal { log, flight: first }
+  Journal { folder, log, change_count, flight: first }
 }
 
 // Returns false if the record can't be read, or doesn't follow from those before it.
-fn replay(edit saved: Flight?, record: [u8]) -> Bool {
+fn replay(edit saved: Flight?, edit change_count: Int, record: [u8]) -> Bool {
   // **Restarts.** A logged change is only accepted if it leaves the last order number that was
   // logged with it.
   claim if result and bytes.try_decode<Record>(record) is some(:change(_, last_order)) {
@@ -64,7 +75,12 @@ fn replay(edit saved: Flight?, record: [u8]) -> Bool {
       saved = snapshot
       true
     }
+    :change_count(count) => {
+      change_count = count
+      true
+    }
     :change(change, last_order) => {
+      change_count += 1
       edit so_far = saved else return false
       so_far.apply(change) catch _ { return false }
       so_far.orders.last_number == last_order
@@ -101,7 +117,12 @@ pub fn Journal.commit(edit self, change: Change) {
   }
 
   @flight = next
-  @log.checkpoint_if_due(put => put(bytes.encode(Record.snapshot(@flight))))
+  @change_count += 1
+  tally.save(@folder, @change_count)
+  @log.checkpoint_if_due(put => {
+    put(bytes.encode(Record.snapshot(@flight)))
+    put(bytes.encode(Record.change_count(@change_count)))
+  })
 }
 
 // Returns false while a restart might bring back something other than `flight`. Nothing should be

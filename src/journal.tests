@@ -94,6 +94,17 @@ fn expect_whole_or_refused(confirmed: Flight) {
   expect saved.flight == confirmed
 }
 
+fn put_log_back(older: Map<Text, List<u8>>) {
+  for name in ["flight.0", "flight.1"] {
+    file: Path = "data/{name}"
+    if older.get("data/{name}") is some(contents) {
+      io.save(file, contents)
+    } else {
+      io.remove(file)
+    }
+  }
+}
+
 type Checkpoints = often | none_due
 
 fn Checkpoints.bytes(self) -> Int {
@@ -119,15 +130,31 @@ test "if the log is an older copy or is gone, a restart has every confirmed chan
   if copied_at > 0 { _ = confirm(changes()[..copied_at], checkpoint_bytes) }
   older = copy Fs.files
   confirmed = confirm(changes()[copied_at..count], checkpoint_bytes)
-
-  for name in ["flight.0", "flight.1"] {
-    file: Path = "data/{name}"
-    if older.get("data/{name}") is some(contents) {
-      io.save(file, contents)
-    } else {
-      io.remove(file)
-    }
-  }
-
+  put_log_back(older)
   expect_whole_or_refused(confirmed)
+}
+
+test "a change stands if its tally can't be saved, and the next start counts it" {
+  var saved = open("data", sample_plan(), checkpoint_bytes: 1 << 20)
+  older = copy Fs.files
+  Fs.denied.push("data/confirmed")
+  saved.commit(:close("FWD"))
+  wal.ended(saved.log)
+  expect not Fs.files.has("data/confirmed")
+
+  Fs.denied.clear()
+  expect confirm([], checkpoint_bytes: 1 << 20).stowage.closed.has("FWD")
+  put_log_back(older)
+  expect is_refused_as_damaged([])
+}
+
+test "a log that has lost its end is refused at each start, until its tally is removed" {
+  kept = confirm([load_mail()], checkpoint_bytes: 1 << 20)
+  older = copy Fs.files
+  _ = confirm([pull_mail()], checkpoint_bytes: 1 << 20)
+  put_log_back(older)
+
+  for _ in 0..2 { expect is_refused_as_damaged([]) }
+  io.remove("data/confirmed")
+  expect confirm([], checkpoint_bytes: 1 << 20) == kept
 }
