@@ -20,7 +20,8 @@ claim never uses journal.Journal.commit except [owner.answer]
 
 const max_plan_bytes = 4 << 20
 
-// About a thousand changes, which keeps a restart quick.
+// About a thousand changes. The log also waits until it has grown by the size of its last snapshot,
+// so a very large flight has many more to replay at a restart.
 const usual_checkpoint_bytes = 64 << 10
 
 data Options is cli.Cli {
