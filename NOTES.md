@@ -8,6 +8,9 @@
   that's read at startup, and a flight keeps the plan that it began with.
 - **When is a reload ordered?** The spec doesn't say. One is ordered for each piece that's aboard
   and can't stay where it is. A missing piece gets none, since it may just not be loaded yet.
+- **Should a late repeat be able to undo another team's work?** Reports have no numbers, so a `LOAD`
+  or a `MOVE` that's sent again is believed, even if the piece has been pulled or moved since.
+- REVIEWS.md has more questions for the owner, each with an example.
 
 ## Rules that must always hold
 1. Once a compartment's door is closed, it stays closed, and its pieces, their positions and its

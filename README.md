@@ -13,8 +13,8 @@ supervisor closes a compartment's door, its figures are final, even through a re
 - `--plan` is the load plan. [example-plan.txt](example-plan.txt) shows its two kinds of line.
 - `--data` is the folder that holds the flight. Use a new one for each flight.
 - `TOKENS` has a `name:token` pair for each team or person, and `SUPERVISORS` lists the names that
-  may close a door. Make each real token from 16 random bytes. Connections aren't encrypted, so keep
-  the server on a private network.
+  may close a door. Make each real token from 16 random bytes, written in hex, since one with a space
+  in it can't sign in. Connections aren't encrypted, so keep the server on a private network.
 
 It exits with 2 for a bad setting or plan, 3 if the data is in use, and 4 if it's damaged. That
 includes a log that has lost its end, as after an unfinished copy, which the server can tell from the
@@ -98,8 +98,9 @@ open orders for the pieces there follow, with any others that it caused. Below, 
 | `unconfirmed` | The disk failed, and the change may or may not have been saved |
 | `hello-first`, `denied`, `unknown-command`, `too-long`, `busy` | These also close the connection |
 
-After `unconfirmed` or no reply, send the request again, which never counts a piece twice. Any other
-`ERR` means that nothing changed.
+After `unconfirmed` or no reply, send the request again, which never counts a piece twice. It's taken
+as a new report, though, so `QUERY` first if another team may have moved or pulled the piece since.
+Any other `ERR` means that nothing changed.
 
 ## What's proved
 
