@@ -104,48 +104,51 @@ Any other `ERR` means that nothing changed.
 
 ## What's proved
 
-These hold for every plan and request. They begin once a line has been parsed, and end where the
-reply is handed to the connection.
+These hold for every plan, and every request from a handheld that has signed in. They begin once its
+line has been understood, and end where the reply is handed to the connection.
 
 **Requests**
 - Every valid request is answered with `OK`, unless the disk is failing, and no other is. That
   includes loading a planned piece, however many unplanned ones are aboard.
-- A report, `CLOSE` or `ACK` that's answered with `OK` has done what it says, and the log has
-  accepted its record. It changes no other piece or door. Any other request leaves the flight in
-  memory as it was.
+- A report, `CLOSE` or `ACK` that's answered with `OK` has done what it says, and has been written
+  to the log. It changes no other piece or door. No other request changes anything in the running
+  server, though one that got `unconfirmed` may take effect at a restart.
 - No request reopens a door, or changes the pieces, positions or weights behind a closed one. A
   `QUERY` of that compartment gets the same lines from then on.
 - Only a supervisor's request closes a door, and a user is one exactly if their name is in the list
   of supervisors. Reading that list and finding a token's owner are only tested.
 
-**Replies,** down to their wording, however long they are
+**`OK` replies,** down to their wording, however long they are
 - A report or a `CLOSE` is answered about each compartment that it touched, and a `QUERY` about
   those that it asked for. Every line is true, and `OK n` is followed by all n of them.
 - A compartment's total is the exact sum of its pieces' weights, and it says `closed` exactly if its
   door is. Each position is listed with its exact load, and each stray is listed.
 - Every position over its limit is listed as an overload, and no other is.
-- Each of the compartment's planned pieces is listed exactly once, with its true status.
+- Each of the compartment's planned pieces is listed exactly once, with its true status. Once the
+  door is closed, one that's aboard in another compartment counts as missing.
 - The reply lists each open order for a piece there, and each that the request caused. `ORDERS`
   lists them all.
 
 **Orders**
 - Each piece that's out of place in an open compartment has exactly one open order. A piece that's
-  in place has one only if it's overweight.
+  in place can only be ordered off as `overweight`.
 - An order only moves a piece to its planned compartment and position, and only takes it off for a
-  reason that's true. The planned pieces that the orders leave at an open position fit its limit.
+  reason that's true. `overweight` means that the pieces planned for its position are too heavy
+  together, wherever they are now. The one that's ordered off may itself weigh just what was planned.
+- The planned pieces that the orders leave at an open position fit its limit.
 - No open order sends a team through a closed door, or to a place where its piece isn't.
 - A new order's number is higher than any issued before, and a number never comes to mean another
   job. An order keeps its number and its team while it's needed.
-- Replay rejects a logged change that gives another last order number than it did at first. That the
-  server then won't start is only tested.
+- As a restart reads the log, it rejects any change that would now issue more or fewer orders than
+  it first did. That the server then won't start is only tested.
 
-**Where the proofs stop.** They're about one run of the server, and take the flight that it starts
-with on trust. They assume Stet's libraries, such as its log, its mailbox and its Maps. A snapshot
-is checked as it's read, for pieces at unknown positions and orders that can't be done.
+**Where the proofs stop.** They cover one run of the server. That a restart brings back the same
+flight, with its doors still closed and its order numbers still used, is only tested. They also
+assume that Stet's libraries work, such as its log and its mailbox.
 
 **Only tested**
 - Reading the plan, the settings and the requests, and the limits on their sizes.
-- Which reason an `ERR` gives, and the order of a reconciliation's lines.
+- Signing in, what an `ERR` says, and the order of a reconciliation's lines.
 - That confirmed changes, closed doors, orders and their numbers survive a crash, a power cut or a
   failing disk, and that the server won't start on a log that has lost some of them.
 - That every request gets its turn when handhelds act at the same time, and the timeouts.
