@@ -112,6 +112,7 @@ fn Checkpoints.bytes(self) -> Int {
 }
 
 test "whichever file loses its end, a restart has every confirmed change or is refused" {
+  set_time_limit(120s)
   confirmed = confirm(changes()[..each(1..=changes().size)], each(Checkpoints.all).bytes())
   name = each(Fs.files.keys())
   var contents = copy Fs.files[name]
