@@ -111,8 +111,8 @@ line has been understood, and end where the reply is handed to the connection.
 - Every valid request is answered with `OK`, unless the disk is failing, and no other is. That
   includes loading a planned piece, however many unplanned ones are aboard.
 - A report, `CLOSE` or `ACK` that's answered with `OK` has done what it says, and has been written
-  to the log. It changes no other piece or door. No other request changes anything in the running
-  server, though one that got `unconfirmed` may take effect at a restart.
+  to the log. It changes no other piece or door. No other request changes the running server's
+  flight, though one that got `unconfirmed` may take effect at a restart.
 - No request reopens a door, or changes the pieces, positions or weights behind a closed one. A
   `QUERY` of that compartment gets the same lines from then on.
 - Only a supervisor's request closes a door, and a user is one exactly if their name is in the list
@@ -143,7 +143,7 @@ line has been understood, and end where the reply is handed to the connection.
   it first did. That the server then won't start is only tested.
 
 **Where the proofs stop.** They cover one run of the server. That a restart brings back the same
-flight, with its doors still closed and its order numbers still used, is only tested. They also
+flight, with its doors still closed and its order numbers still used, is only tested. The proofs also
 assume that Stet's libraries work, such as its log and its mailbox.
 
 **Only tested**
