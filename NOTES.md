@@ -1,16 +1,8 @@
 # Notes
 
 ## Open questions
-- **Should a door close over an overload, or with pieces missing or misplaced?** The spec says that
-  the supervisor's message makes the figures final, and gives no exception. So it always closes, and
-  the reply lists what's wrong. There's no way to reopen it.
-- **Can the plan be revised during loading?** The spec has no message for it. So the plan is a file
-  that's read at startup, and a flight keeps the plan that it began with.
-- **When is a reload ordered?** The spec doesn't say. One is ordered for each piece that's aboard
-  and can't stay where it is. A missing piece gets none, since it may just not be loaded yet.
 - **Should a late repeat be able to undo another team's work?** Reports have no numbers, so a `LOAD`
   or a `MOVE` that's sent again is believed, even if the piece has been pulled or moved since.
-- REVIEWS.md has more questions for the owner, each with an example.
 
 ## Rules that must always hold
 1. Once a compartment's door is closed, it stays closed, and its pieces, their positions and its
@@ -34,6 +26,8 @@
   `PULL` gets `not-aboard`. Once the door has closed, a repeated report gets `closed`.
 - A report that's wrong in two ways gets one reason. `unknown-position` and `too-many-unplanned`
   come before `closed`.
+- A reload is ordered for each piece that's aboard and can't stay where it is. A missing piece gets
+  no order.
 - A piece has at most one open order. It ends when it's no longer needed, acknowledged or not. If
   the job changes, as when the piece goes to another wrong place, the new job has a new number.
 - If the pieces planned for a position turn out too heavy for it, each is kept in the plan's order
@@ -42,15 +36,19 @@
   in between, and the reply shows that.
 - Orders that are issued together are numbered in the plan's order, and then unplanned pieces' in
   the order of loading.
-- Closing a door ends the orders for the pieces behind it.
+- A door closes whatever is wrong behind it, and never reopens. Closing it ends the orders for the
+  pieces there.
+- A closed compartment's lines speak only of what's behind its door, so a piece that's aboard
+  elsewhere is `MISSING` there.
 - Orders come in replies, and aren't pushed to idle handhelds.
 - A plan is refused if it overloads a position, repeats a piece or a position, or puts a piece at a
   position that no earlier line gives.
-- The server won't start if the data folder's flight began with another plan. The same lines in
-  another order count as the same plan, and the flight keeps the order that it began with.
+- The plan is fixed for the flight, so the server won't start if the data folder's flight began with
+  another. The same lines in another order count as the same plan, and the flight keeps the order
+  that it began with. The file needs no last line to say that it's whole.
 - A change still gets `OK` if it's in the log but the file `confirmed` can't be saved. The next change
   or start brings that count up to date, and until then the loss of that change wouldn't be noticed.
   Nor is it noticed if the whole folder, with its count, is replaced by an older copy.
-- A plan may have 500 positions and 2,000 pieces, and 2,000 more pieces may be aboard unplanned. A
-  request may have 512 bytes.
+- A plan may have 500 positions and 2,000 pieces, and 2,000 more pieces may be aboard unplanned,
+  counting those behind closed doors. A request may have 512 bytes.
 - A handheld is disconnected after an hour of silence, or after a minute if it hasn't signed in.
