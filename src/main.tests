@@ -527,6 +527,43 @@ test "whatever fails, what was confirmed is kept, and no order number comes back
 
 fn order_number(line: Text) -> Int { line.words().list()[1].to_int() else panic("no number") }
 
+// ## Numbered reports
+
+fn expect_fwd_total(reply: Str, kg: Int) {
+  expect reply.starts_with("OK") and reply.contains("COMPARTMENT FWD open total {kg} planned")
+}
+
+test "a late repeat of a numbered report undoes nothing, even after a crash or a door-close"
+    with scenarios {
+  with_server(() => {
+    expect_fwd_total(send("red", "LOAD AKE1 FWD F1 1200 #1"), 1200)
+    expect_fwd_total(send("blue", "PULL AKE1 FWD F1 1200 #1"), 0)
+    reconnect()
+    expect send("red", "LOAD AKE1 FWD F1 1200 #1") == "ERR old-number 1\n"
+    expect_fwd_total(send("red", "QUERY FWD"), 0)
+
+    // A refused report leaves its number free, and one that changes no piece uses its number up.
+    expect send("red", "MOVE AKE1 FWD F1 1200 #5") == "ERR not-aboard AKE1\n"
+    expect_fwd_total(send("red", "LOAD AKE1 FWD F1 1200 #5"), 1200)
+    expect_fwd_total(send("red", "LOAD AKE1 FWD F1 1200 #9"), 1200)
+    kill()
+    start([])
+    reconnect()
+    expect send("red", "PULL AKE1 FWD F1 1200 #7") == "ERR old-number 9\n"
+    expect_fwd_total(send("red", "QUERY FWD"), 1200)
+
+    expect send("sue", "CLOSE FWD").contains("FWD closed total 1200")
+    expect send("red", "LOAD AKE1 FWD F1 1200 #9") == "ERR old-number 9\n"
+    expect send("red", "LOAD AKE2 FWD F2 900 #10") == "ERR closed FWD\n"
+
+    expect send("red", "LOAD PMC3 AFT A1 700 #0") == "ERR bad-arguments\n"
+    expect send("red", "LOAD PMC3 AFT A1 700 10") == "ERR bad-arguments\n"
+    expect send("red", "LOAD PMC3 AFT A1 0 #1") == "ERR bad-weight\n"
+    expect send("red", "LOAD PMC3 AFT A1 700").starts_with("OK")
+    expect send("red", "LOAD PMC3 AFT A1 700 #9") == "ERR old-number 9\n"
+  })
+}
+
 // ## A whole freighter
 
 // A reply about the main deck has 48 lines or more. Doors only close late, so that it fills up.
