@@ -52,6 +52,7 @@ pub data Model {
   closed: List<Text> = [],
   open_orders: List<OpenOrder> = [],
   last_order: Int = 0,
+  accepted_numbers: List<(Text, Int)> = [],
 }
 
 // Mostly reports that can be accepted, of which about half put a piece in its planned place.
@@ -90,6 +91,15 @@ pub fn Model.reply(edit self, user: Str, step: Step) -> Text {
     :query(none) => @account(doors, @last_order)
     :orders => ok(@open_orders.map(order_line))
   }
+}
+
+// The same, for a report that ends with a number.
+pub fn Model.reply_to_numbered(edit self, user: Str, step: Step, number: Int) -> Text {
+  highest = @accepted_numbers.filter(used => used.0 == user).map(used => used.1).max() else 0
+  if number <= highest { return "ERR old-number {highest}\n" }
+  reply = @reply(user, step)
+  if reply.starts_with("OK") { @accepted_numbers.push((user, number)) }
+  reply
 }
 
 fn Model.report(edit self, step: Step, row: Row) -> Text {

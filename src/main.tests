@@ -564,15 +564,92 @@ test "a late repeat of a numbered report undoes nothing, even after a crash or a
   })
 }
 
+test "of the copies of a numbered report that arrive at once, only one is accepted" with scenarios {
+  with_server(() => {
+    for i in 0..3 {
+      expect send("red{i}", "HELLO {token_of("red")}").starts_with("OK")
+    }
+
+    replies = simulate(only: [], () => {
+      tasks.map_index(3, i => send("red{i}", "LOAD AKE1 FWD F1 1200 #4"))
+    })
+
+    expect replies.count(reply => reply.starts_with("OK")) == 1
+    expect replies.count(reply => reply == "ERR old-number 4\n") == 2
+  })
+}
+
+test "whatever fails, a report and its number are saved together or not at all" with scenarios {
+  with_program(main_with_many_checkpoints, samples.plan_text, () => {
+    // Only the last report that was saved can have left this piece with its weight.
+    _ = send("red", "LOAD AKE1 FWD F1 1 #1")
+    replies = simulate(() => [2, 3, 4].map(n => send("red", "MOVE AKE1 FWD F1 {n} #{n}")))
+
+    reconnect()
+    repeat = send("red", "LOAD AKE1 FWD F1 1 #1")
+    highest = repeat.strip_prefix("ERR old-number ")?.trim().to_int() else panic("it's not refused")
+    expect_fwd_total(send("red", "QUERY FWD"), highest)
+    for i, reply in replies {
+      if reply.starts_with("OK") { expect highest >= i + 2 }
+    }
+  })
+}
+
+test "an unconfirmed report takes effect once, whether or not a restart finds it" with scenarios {
+  with_server(() => {
+    _ = send("red", "LOAD MAIL AFT A1 5 #1")
+    line = "LOAD AKE1 FWD F1 1200 #2"
+    set_disk_fault(:error)
+    expect send("red", line) == "ERR unconfirmed\n"
+    expect send("red", "LOAD MAIL AFT A1 5 #1") == "ERR unavailable\n"
+
+    ending = each("repair", "kill", "power")
+    if ending == "kill" { kill() }
+    if ending == "power" { power_loss() }
+    set_disk_fault(:ok)
+    if ending == "repair" { wait(2s) } else { start([]) }
+    reconnect()
+
+    was_saved = send("blue", "PULL AKE1 FWD F1 1200").starts_with("OK")
+    expect (send("red", line) == "ERR old-number 2\n") == was_saved
+    expect_fwd_total(send("red", "QUERY FWD"), if was_saved { 0 } else { 1200 })
+  })
+}
+
+test "a report that finds the disk full leaves its number free" with scenarios {
+  with_server(() => {
+    set_disk_fault(:full)
+    expect send("red", "LOAD AKE1 FWD F1 1200 #1") == "ERR unavailable\n"
+    set_disk_fault(:ok)
+    expect_fwd_total(send("red", "LOAD AKE1 FWD F1 1200 #1"), 1200)
+  })
+}
+
 // ## A whole freighter
 
+data NumberedReport { user: Text, step: deck_model.Step, number: Int }
+
+fn check_numbered(edit model: Model, report: NumberedReport) {
+  expect send(report.user, "{report.step.line()} #{report.number}")
+    == model.reply_to_numbered(report.user, report.step, report.number)
+}
+
 // A reply about the main deck has 48 lines or more. Doors only close late, so that it fills up.
+// Half of the reports have numbers, and any of those may come again at any later time.
 fn check_loading(seed: u64) {
-  var rng = random.new(seed), model = Model {}
+  var rng = random.new(seed), model = Model {}, sent = List<NumberedReport>()
   for turn in 1..=150 {
     step = model.draw_step(edit rng, may_close: turn > 90)
     user = if step is :close(_) and rng.below(4) > 0 { "sue" } else { names[rng.below(3)] }
-    expect send(user, step.line()) == model.reply(user, step)
+    if step is :load(_) | :move(_) | :pull(_) and rng.below(2) == 0 {
+      report = NumberedReport { user, step, number: turn + rng.below(4) }
+      check_numbered(edit model, report)
+      sent.push(report)
+    } else {
+      expect send(user, step.line()) == model.reply(user, step)
+    }
+
+    if rng.below(4) == 0 and rng.choice(sent) is some(repeat) { check_numbered(edit model, repeat) }
 
     if turn % 50 == 0 {
       power_loss()
