@@ -1,8 +1,7 @@
 # Notes
 
 ## Open questions
-- **Should a late repeat be able to undo another team's work?** Reports have no numbers, so a `LOAD`
-  or a `MOVE` that's sent again is believed, even if the piece has been pulled or moved since.
+None.
 
 ## Rules that must always hold
 1. Once a compartment's door is closed, it stays closed, and its pieces, their positions and its
@@ -15,6 +14,8 @@
 6. Nothing that a handheld was told is done is lost in a crash or a power cut. If the log has lost
    some of it in another way, the server won't start.
 7. Only a supervisor can close a door.
+8. A numbered report takes effect at most once, however often it's sent and whenever the server
+   restarts. A report and its number are saved together or not at all.
 
 ## Other rules
 - A report that overloads a position, or names a piece that isn't in the plan, is accepted, since it
@@ -22,10 +23,14 @@
 - A position may hold several pieces, and its limit is on their sum. Exactly the limit is allowed.
 - The reported weight counts, and not the planned one. A `MOVE` to the same place corrects it.
 - A `PULL` has to name the piece's position. It takes off the weight on record, whatever it gives.
-- Repeating a `LOAD`, a `MOVE`, a `CLOSE` or your own `ACK` succeeds and changes nothing. A repeated
-  `PULL` gets `not-aboard`. Once the door has closed, a repeated report gets `closed`.
-- A report that's wrong in two ways gets one reason. `unknown-position` and `too-many-unplanned`
-  come before `closed`.
+- Repeating a `CLOSE` or your own `ACK` succeeds and changes nothing. So does repeating a `LOAD` or
+  a `MOVE` that has no number, if the piece is as it left it. Such a `PULL` gets `not-aboard`, and
+  once the door has closed, such a report gets `closed`.
+- A report that's wrong in two ways gets one reason. Only `bad-arguments`, `bad-name`, `bad-weight`
+  and a failing disk come before `old-number`. `unknown-position` and `too-many-unplanned` come
+  before `closed`.
+- A report's number may begin with zeros, which count toward its 15 digits. Numbers belong to a name
+  exactly as `TOKENS` spells it, whichever of its tokens signed in, and begin again with each flight.
 - A reload is ordered for each piece that's aboard and can't stay where it is. A missing piece gets
   no order.
 - A piece has at most one open order. It ends when it's no longer needed, acknowledged or not. If

@@ -63,9 +63,9 @@ token.
 | Request | What it does |
 |-|-|
 | `HELLO token` | Signs in. It has to be the first line |
-| `LOAD piece compartment position kg` | Reports a piece put aboard |
-| `MOVE piece compartment position kg` | Reports where a piece now is, and what it weighs |
-| `PULL piece compartment position kg` | Reports a piece taken off, from that position |
+| `LOAD piece compartment position kg [#number]` | Reports a piece put aboard |
+| `MOVE piece compartment position kg [#number]` | Reports where a piece now is, and what it weighs |
+| `PULL piece compartment position kg [#number]` | Reports a piece taken off, from that position |
 | `CLOSE compartment` | Closes the door, for a supervisor |
 | `QUERY [compartment]` | Reconciles one compartment, or all of them |
 | `ORDERS` | Lists the open reload orders |
@@ -89,6 +89,7 @@ open orders for the pieces there follow, with any others that it caused. Below, 
 
 | `ERR` | Why |
 |-|-|
+| `old-number n` | The report's number isn't higher than n, the highest that's been accepted from this name |
 | `closed compartment` | The report names a closed compartment, or a piece that's in one |
 | `already-aboard piece place kg`, `elsewhere piece place kg`, `not-aboard piece` | The report contradicts what's known of the piece |
 | `unknown-compartment name`, `unknown-position place` | It isn't in the plan |
@@ -98,9 +99,22 @@ open orders for the pieces there follow, with any others that it caused. Below, 
 | `unconfirmed` | The disk failed, and the change may or may not have been saved |
 | `hello-first`, `denied`, `unknown-command`, `too-long`, `busy` | These also close the connection |
 
-After `unconfirmed` or no reply, send the request again, which never counts a piece twice. It's taken
-as a new report, though, so `QUERY` first if another team may have moved or pulled the piece since.
-Any other `ERR` means that nothing changed.
+After `unconfirmed` or no reply, send the same line again. Any other `ERR` means that nothing changed.
+
+### Numbering reports
+
+A report may end with `#` and 1 to 15 digits, worth 1 or more, as in `LOAD AKE1 FWD F1 1200 #7`. For
+each signed-in name, the server remembers the highest number that it has accepted, on any connection
+and through any restart. A report whose number isn't higher changes nothing and gets `old-number`,
+even if the door has closed since. So a late repeat can't undo another team's work. Numbers may skip.
+An accepted report uses its number up even if it changed no piece, and a refused one doesn't.
+
+A handheld that numbers its reports **needs a name of its own, and should wait for each reply** before
+it sends the next. Then `old-number` with a repeat's own number means that it was counted the first
+time. Otherwise a higher number could be accepted first, and shut out a report that never was.
+
+**A report without a number isn't protected.** Sending it again never counts a piece twice, but it's
+taken as a new report, so `QUERY` first if another team may have moved or pulled the piece since.
 
 ## What's proved
 
@@ -113,6 +127,11 @@ line has been understood, and end where the reply is handed to the connection.
 - A report, `CLOSE` or `ACK` that's answered with `OK` has done what it says, and has been written
   to the log. It changes no other piece or door. No other request changes the running server's
   flight, though one that got `unconfirmed` may take effect at a restart.
+- A numbered report is only accepted if its number is higher than any accepted from that name, so it
+  takes effect at most once. Otherwise it's refused as an old number, unless the disk is failing.
+  Only an accepted report uses a number up, and only its own sender's.
+- A report and its number are written to the log as one record, and a restart that reads that record
+  uses the number up again.
 - No request reopens a door, or changes the pieces, positions or weights behind a closed one. A
   `QUERY` of that compartment gets the same lines from then on.
 - Only a supervisor's request closes a door, and a user is one exactly if their name is in the list
@@ -143,14 +162,15 @@ line has been understood, and end where the reply is handed to the connection.
   it first did. That the server then won't start is only tested.
 
 **Where the proofs stop.** They cover one run of the server. That a restart brings back the same
-flight, with its doors still closed and its order numbers still used, is only tested. The proofs also
-assume that Stet's libraries work, such as its log and its mailbox.
+flight, with its doors still closed and its order and report numbers still used, is only tested. The
+proofs also assume that Stet's libraries work, such as its log and its mailbox.
 
 **Only tested**
 - Reading the plan, the settings and the requests, and the limits on their sizes.
 - Signing in, what an `ERR` says, and the order of a reconciliation's lines.
-- That confirmed changes, closed doors, orders and their numbers survive a crash, a power cut or a
-  failing disk, and that the server won't start on a log that has lost some of them.
+- That confirmed changes, closed doors, orders, and the numbers of orders and reports survive a
+  crash, a power cut or a failing disk, and that the server won't start on a log that has lost some
+  of them.
 - That every request gets its turn when handhelds act at the same time, and the timeouts.
 - That no reply or log line gives a token away.
 
@@ -161,7 +181,7 @@ test/load.stet runs the built server at its largest size, with 200 handhelds.
 
 In src/, **talk** handles each connection, and passes its requests to **owner**, the one task that
 holds the flight. **journal** puts each change on disk before it takes effect, and **tally**
-keeps count of them. The rules never wait: **flight** joins **plan**, **stowage** (pieces and doors)
-and **orders**, **reloads** decides what to order, and **reconcile** works out the figures.
-**replies** writes them as lines. Only claims use **wording** and **reply_rules**, which say what
-those lines have to be.
+keeps count of them. The rules never wait: **flight** joins **plan**, **stowage** (pieces and doors),
+**orders** and **numbering** (reports' numbers), **reloads** decides what to order, and **reconcile**
+works out the figures. **replies** writes them as lines. Only claims use **wording** and
+**reply_rules**, which say what those lines have to be.

@@ -2,6 +2,7 @@
 // waits or reaches outside.
 import bytes { Bytes }
 import ./cargo { Name, Placement, Spot }
+import ./numbering { ReportId, UsedNumbers }
 import ./orders { OrderBook }
 import ./plan { Plan }
 import ./refusal { Refusal }
@@ -22,10 +23,12 @@ pub type Flight {
   pub readonly plan: Plan,
   pub readonly stowage: Stowage = Stowage.new(),
   pub readonly orders: OrderBook = OrderBook.new(),
+  pub readonly numbers: UsedNumbers = UsedNumbers.new(),
 }
   claim every method {
     stowage.keeps_closed(old @stowage, @stowage)
       and orders.reuses_no_number(old @orders, @orders)
+      and numbering.frees_no_number(old @numbers, @numbers)
       and identical(@plan, old @plan)
   }
 
@@ -49,14 +52,23 @@ pub fn Flight.new(take load_plan: Plan) -> Flight {
   Flight { plan: load_plan }
 }
 
-pub fn Flight.apply(edit self, change: Change) {
-  // **Changes.** Every valid change is accepted, and does just what it says. No other does
-  // anything.
-  claim succeeds == (old self).allows(change)
+// `id` is given if the change is a report that has a number.
+pub fn Flight.apply(edit self, change: Change, id: ReportId? = none) {
+  // **Changes.** Every valid change that isn't a repeat is accepted, and does just what it says. No
+  // other does anything.
+  claim succeeds == ((old @numbers).is_new(id) and (old self).allows(change))
   claim if succeeds { took_effect(change, old self, self) }
+  claim if succeeds { numbering.uses_just(id, old @numbers, @numbers) }
   claim if change is not :close(_) { identical(@stowage.closed, old @stowage.closed) }
   claim if fails { identical(self, old self) }
 
+  given = id else return @make(change)
+  @numbers.check_new(given)
+  @make(change)
+  @numbers.add(given)
+}
+
+fn Flight.make(edit self, change: Change) {
   match change {
     :load(piece, to) => {
       @check_spot(to.spot)

@@ -4,6 +4,7 @@ import bytes { Bytes }
 import server/config
 import server/wal
 import ./flight { Change, Flight }
+import ./numbering { ReportId }
 import ./orders
 import ./plan { Plan }
 import ./refusal { Refusal }
@@ -12,8 +13,14 @@ import ./tally
 
 // A log begins with a snapshot. Replaying a change works its orders out again, so `last_order` is
 // there to stop a build whose rules would give the same log other order numbers. A checkpoint
-// follows its snapshot with the number of changes that it stands for.
-type Record = snapshot(Flight) | change_count(Int) | change(change: Change, last_order: Int)
+// follows its snapshot with the number of changes that it stands for. A report's number is in the
+// same record as its change, so neither can be saved without the other.
+type Record =
+  | snapshot(Flight)
+  | change_count(Int)
+  | change(change: Change, last_order: Int)
+  | numbered_change(change: Change, last_order: Int, id: ReportId)
+
 Record is Bytes { is_saved = true }
 
 // `flight` has only the changes that are safely on disk, so any reply may show it.
@@ -27,6 +34,7 @@ pub unique type Journal {
   claim every method {
     stowage.keeps_closed(old @flight.stowage, @flight.stowage)
       and orders.reuses_no_number(old @flight.orders, @flight.orders)
+      and numbering.frees_no_number(old @flight.numbers, @flight.numbers)
       and identical(@flight.plan, old @flight.plan)
   }
 
@@ -65,9 +73,15 @@ pub fn open(folder: Path, load_plan: Plan, checkpoint_bytes: Int) -> Journal {
 // Returns false if the record can't be read, or doesn't follow from those before it.
 fn replay(edit saved: Flight?, edit change_count: Int, record: [u8]) -> Bool {
   // **Restarts.** A logged change is only accepted if it leaves the last order number that was
-  // logged with it.
-  claim if result and bytes.try_decode<Record>(record) is some(:change(_, last_order)) {
-    saved?.orders.last_number == last_order
+  // logged with it. If it had a number, that's used up again.
+  claim if result {
+    match bytes.try_decode<Record>(record) {
+      some(:change(_, last_order)) => saved?.orders.last_number == last_order
+      some(:numbered_change(_, last_order, id)) => saved is some(found)
+        and found.orders.last_number == last_order
+        and found.numbers.highest_from(id.sender) == id.number
+      else => true
+    }
   }
 
   match bytes.try_decode<Record>(record) else return false {
@@ -81,27 +95,44 @@ fn replay(edit saved: Flight?, edit change_count: Int, record: [u8]) -> Bool {
     }
     :change(change, last_order) => {
       change_count += 1
-      edit so_far = saved else return false
-      so_far.apply(change) catch _ { return false }
-      so_far.orders.last_number == last_order
+      redo(edit saved, change, last_order, none)
+    }
+    :numbered_change(change, last_order, id) => {
+      change_count += 1
+      redo(edit saved, change, last_order, id)
     }
   }
 }
 
+fn redo(edit saved: Flight?, change: Change, last_order: Int, id: ReportId?) -> Bool {
+  edit so_far = saved else return false
+  so_far.apply(change, id) catch _ { return false }
+  so_far.orders.last_number == last_order
+}
+
 // Makes a change, and returns once it's on disk.
-pub fn Journal.commit(edit self, change: Change) {
+pub fn Journal.commit(edit self, change: Change, id: ReportId? = none) {
   // **Saving.** A change that succeeds has been made, and the log has accepted its record.
   claim if succeeds { flight.took_effect(change, old @flight, @flight) }
   claim if succeeds {
+    numbering.uses_just(id, old @flight.numbers, @flight.numbers)
+  }
+
+  claim if succeeds {
     any wal.BlockingLog.append(_, record) returned _ {
-      bytes.spells(record, Record.change(change, @flight.orders.last_number))
+      match id {
+        none => bytes.spells(record, Record.change(change, @flight.orders.last_number))
+        some(given) =>
+          bytes.spells(record, Record.numbered_change(change, @flight.orders.last_number, given))
+      }
     }
   }
 
-  // Only a valid change is logged, and only the disk can stop one.
-  claim before wal.BlockingLog.append(_, _) { (old @flight).allows(change) }
+  // Only a valid change that isn't a repeat is logged, and only the disk can stop one.
+  spec is_valid = (old @flight).numbers.is_new(id) and (old @flight).allows(change)
+  claim before wal.BlockingLog.append(_, _) { is_valid }
   claim wal.BlockingLog.append.calls.size <= 1
-  claim if (old @flight).allows(change) {
+  claim if is_valid {
     succeeds or (fails SaveFailure and wal.BlockingLog.append failed _)
   } else {
     fails Refusal
@@ -110,8 +141,13 @@ pub fn Journal.commit(edit self, change: Change) {
   claim if fails { identical(@flight, old @flight) }
 
   var next = copy @flight
-  next.apply(change)
-  @log.append(bytes.encode(Record.change(change, next.orders.last_number))) catch e {
+  next.apply(change, id)
+  record: Record = match id {
+    none => :change(change, next.orders.last_number)
+    some(given) => :numbered_change(change, next.orders.last_number, given)
+  }
+
+  @log.append(bytes.encode(record)) catch e {
     Log.line("can't save a change: {e}")
     fail if e.had_no_effect() { SaveFailure.unavailable } else { SaveFailure.unconfirmed }
   }

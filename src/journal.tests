@@ -15,6 +15,10 @@ fn record_of(change: Change, last_order: Int) -> List<u8> {
   bytes.encode(Record.change(change, last_order))
 }
 
+fn numbered_record_of(change: Change, last_order: Int, number: Int) -> List<u8> {
+  bytes.encode(Record.numbered_change(change, last_order, ReportId { sender: "red", number }))
+}
+
 // Writes a log that has these records, and then opens it as a restart would.
 fn reopen(records: [List<u8>]) -> Journal {
   var log = wal.open_blocking("data", "flight", _ => true)
@@ -57,6 +61,12 @@ test "a log is refused if a record can't be read, or doesn't follow from those b
       [first_record(), copy "not a record".bytes],
       [record_of(:close("FWD"), 0)],
       [first_record(), record_of(pull_mail(), 0)],
+      [first_record(), numbered_record_of(load_mail(), 0, 1)],
+      [
+        first_record(),
+        numbered_record_of(load_mail(), 1, 1),
+        numbered_record_of(pull_mail(), 1, 1),
+      ],
       [first_record(), record_of(:close("AFT"), 0), record_of(load_mail(), 0)],
     )
   )
@@ -133,6 +143,18 @@ test "if the log is an older copy or is gone, a restart has every confirmed chan
   confirmed = confirm(changes()[copied_at..count], checkpoint_bytes)
   put_log_back(older)
   expect_whole_or_refused(confirmed)
+}
+
+test "a log that has lost a numbered report is refused, even if that changed no piece" {
+  var first = open("data", sample_plan(), checkpoint_bytes: 1 << 20)
+  first.commit(load_mail(), ReportId { sender: "red", number: 1 })
+  older = copy Fs.files
+  first.commit(load_mail(), ReportId { sender: "red", number: 2 })
+  wal.ended(first.log)
+
+  expect confirm([], checkpoint_bytes: 1 << 20).numbers.highest_from("red") == 2
+  put_log_back(older)
+  expect is_refused_as_damaged([])
 }
 
 test "a change stands if its tally can't be saved, and the next start counts it" {

@@ -564,6 +564,43 @@ test "a late repeat of a numbered report undoes nothing, even after a crash or a
   })
 }
 
+test "a report's number is # and 1 to 15 digits, and only the line's own faults come before it"
+    with scenarios {
+  with_server(() => {
+    expect send("red", "LOAD AKE1 FWD F1 1200 #000000000000007").starts_with("OK")
+    for (line, reason) in [
+      ("MOVE AKE1 FWD F2 1200 #", "bad-arguments"),
+      ("MOVE AKE1 FWD F2 1200 #00", "bad-arguments"),
+      ("MOVE AKE1 FWD F2 1200 #+8", "bad-arguments"),
+      ("MOVE AKE1 FWD F2 1200 #-8", "bad-arguments"),
+      ("MOVE AKE1 FWD F2 1200 #8A", "bad-arguments"),
+      ("MOVE AKE1 FWD F2 1200 ##8", "bad-arguments"),
+      ("MOVE AKE1 FWD F2 1200 # 8", "bad-arguments"),
+      ("MOVE AKE1 FWD F2 1200 #8 #9", "bad-arguments"),
+      ("MOVE AKE1 FWD F2 1200 #0000000000000008", "bad-arguments"),
+      ("MOVE AKE1 FWD F2 1200 #99999999999999999999", "bad-arguments"),
+      ("MOVE AKÉ1 FWD F2 0 #0", "bad-arguments"),
+      ("CLOSE FWD #8", "bad-arguments"),
+      ("ACK 1 #8", "bad-arguments"),
+      ("QUERY FWD #8", "bad-arguments"),
+      ("ORDERS #8", "bad-arguments"),
+      ("MOVE AKÉ1 FWD F2 1200 #7", "bad-name"),
+      ("MOVE AKE1 FWD F2 #7", "bad-weight"),
+      ("MOVE AKE1 NOSE F2 1200 #7", "old-number 7"),
+      ("MOVE AKE1 FWD A1 1200 #7", "old-number 7"),
+      ("MOVE AKE2 FWD F2 900 #7", "old-number 7"),
+      ("LOAD AKE1 FWD F2 1200 #6", "old-number 7"),
+      ("PULL AKE1 FWD F2 1200 #1", "old-number 7"),
+    ] {
+      expect send("red", line) == "ERR {reason}\n"
+    }
+
+    last = "pull ake1 fwd f1 1200 #999999999999999"
+    expect_fwd_total(send("red", last), 0)
+    expect send("red", last) == "ERR old-number 999999999999999\n"
+  })
+}
+
 test "of the copies of a numbered report that arrive at once, only one is accepted" with scenarios {
   with_server(() => {
     for i in 0..3 {

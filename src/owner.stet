@@ -6,6 +6,7 @@ import server/wal
 import ./cargo { Name }
 import ./flight { Change, Flight }
 import ./journal { Journal, SaveFailure }
+import ./numbering { ReportId }
 import ./protocol { Request }
 import ./reconcile { reconcile }
 import ./refusal { Refusal }
@@ -65,9 +66,17 @@ fn answer(edit saved: Journal, user: User, request: Request) -> List<Text> {
   // other leaves the flight as it was.
   claim if succeeds and change_in(request, user) is some(change) {
     flight.took_effect(change, old saved.flight, saved.flight)
-      and Journal.commit(_, change) returned _
+      and numbering.uses_just(id_in(request, user), old saved.flight.numbers, saved.flight.numbers)
+      and Journal.commit(_, change, id_in(request, user)) returned _
   } else {
     identical(saved.flight, old saved.flight)
+  }
+
+  // **Repeats.** Only a failing disk comes before an old number as the reason for a refusal.
+  spec highest = (old saved).flight.numbers.highest_from(user.name)
+  claim if request is :change(:load(_, _) | :move(_, _) | :pull(_, _), some(number))
+      and number <= highest {
+    fails Refusal.old_number(highest) or Journal.is_ok returned false
   }
 
   // A request is answered with OK exactly if it's valid, unless the disk is failing.
@@ -87,8 +96,10 @@ fn answer(edit saved: Journal, user: User, request: Request) -> List<Text> {
 
   if not saved.is_ok() { fail SaveFailure.unavailable }
   match request {
-    :change(:close(_)) if not user.is_supervisor => fail Refusal.not_supervisor
-    :change(change) => make_change(edit saved, change)
+    :change(:close(_), _) if not user.is_supervisor => fail Refusal.not_supervisor
+    :change(change, none) => make_change(edit saved, change, none)
+    :change(change, some(number)) =>
+      make_change(edit saved, change, ReportId { sender: user.name, number })
     :acknowledge(number) => {
       saved.commit(:acknowledge(number, user.name))
       [replies.order_line(number, saved.flight.orders.open[number])]
@@ -98,10 +109,10 @@ fn answer(edit saved: Journal, user: User, request: Request) -> List<Text> {
   }
 }
 
-fn make_change(edit saved: Journal, change: Change) -> List<Text> {
+fn make_change(edit saved: Journal, change: Change, id: ReportId?) -> List<Text> {
   touched = saved.flight.touched_by(change)
   last_known_order = saved.flight.orders.last_number
-  saved.commit(change)
+  saved.commit(change, id)
   show(saved.flight, touched, last_known_order)
 }
 
@@ -206,15 +217,21 @@ pub proof fn closed_lines_are_final(before: Flight, after: Flight, door: Name) {
 
 spec fn change_in(request: Request, user: User) -> Change? {
   match request {
-    :change(change) => change
+    :change(change, _) => change
     :acknowledge(number) => :acknowledge(number, user.name)
     :orders | :query(_) => none
   }
 }
 
+spec fn id_in(request: Request, user: User) -> ReportId? {
+  if request is :change(_, some(number)) { ReportId { sender: user.name, number } } else { none }
+}
+
 spec fn is_valid(request: Request, user: User, flight: Flight) -> Bool {
   match request {
-    :change(change) => flight.allows(change) and (user.is_supervisor or change is not :close(_))
+    :change(change, _) => flight.allows(change)
+      and flight.numbers.is_new(id_in(request, user))
+      and (user.is_supervisor or change is not :close(_))
     :acknowledge(number) => flight.allows(:acknowledge(number, user.name))
     :query(some(compartment)) => any spot, _ in flight.plan.limits {
       spot.compartment == compartment
@@ -226,7 +243,7 @@ spec fn is_valid(request: Request, user: User, flight: Flight) -> Bool {
 spec fn is_reply_to(request: Request, lines: [Text], before: Flight, after: Flight) -> Bool {
   last_known_order = before.orders.last_number
   match request {
-    :change(change) =>
+    :change(change, _) =>
       reply_rules.reconciles(lines, after, before.touched_by(change), last_known_order)
     :query(some(compartment)) =>
       reply_rules.reconciles(lines, after, [compartment], last_known_order)

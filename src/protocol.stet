@@ -3,7 +3,13 @@ import ./cargo { BadField, Name }
 import ./flight { Change }
 import ./refusal { Refusal }
 
-pub type Request = change(Change) | acknowledge(order: Int) | query(compartment: Name?) | orders
+const max_number_digits = 15
+
+pub type Request =
+  | change(change: Change, number: Int?)  // Only a LOAD, a MOVE or a PULL may have a number.
+  | acknowledge(order: Int)
+  | query(compartment: Name?)
+  | orders
 
 // Returns the token in a HELLO, which is the only word of the protocol whose case matters.
 pub fn parse_hello(line: Str) -> Text? {
@@ -23,19 +29,35 @@ pub fn parse(line: Str) -> Request? fails Refusal {
 
 fn parse_words(words: [Str]) -> Request? {
   match words {
-    ["LOAD", piece, compartment, position, kg] =>
-      :change(:load(cargo.parse_name(piece), cargo.parse_placement(compartment, position, kg)))
-    ["MOVE", piece, compartment, position, kg] =>
-      :change(:move(cargo.parse_name(piece), cargo.parse_placement(compartment, position, kg)))
-    ["PULL", piece, compartment, position, kg] =>
-      :change(:pull(cargo.parse_name(piece), cargo.parse_placement(compartment, position, kg).spot))
-    ["CLOSE", compartment] => :change(:close(cargo.parse_name(compartment)))
+    ["LOAD" | "MOVE" | "PULL", _, _, _, _, last] => {
+      number = parse_number(last) else fail Refusal.bad_arguments
+      :change(parse_report(words[..5]), number)
+    }
+    ["LOAD" | "MOVE" | "PULL", ..] => :change(parse_report(words), none)
+    ["CLOSE", compartment] => :change(:close(cargo.parse_name(compartment)), none)
     ["ACK", order] => :acknowledge(order.parse_digits(10) else fail Refusal.bad_arguments)
     ["ORDERS"] => :orders
     ["QUERY"] => :query(none)
     ["QUERY", compartment] => :query(cargo.parse_name(compartment))
-    ["LOAD" | "MOVE" | "PULL" | "CLOSE" | "ACK" | "ORDERS" | "QUERY", ..] =>
-      fail Refusal.bad_arguments
+    ["CLOSE" | "ACK" | "ORDERS" | "QUERY", ..] => fail Refusal.bad_arguments
     else => none
   }
+}
+
+fn parse_report(words: [Str]) -> Change {
+  match words {
+    ["LOAD", piece, compartment, position, kg] =>
+      :load(cargo.parse_name(piece), cargo.parse_placement(compartment, position, kg))
+    ["MOVE", piece, compartment, position, kg] =>
+      :move(cargo.parse_name(piece), cargo.parse_placement(compartment, position, kg))
+    ["PULL", piece, compartment, position, kg] =>
+      :pull(cargo.parse_name(piece), cargo.parse_placement(compartment, position, kg).spot)
+    else => fail Refusal.bad_arguments
+  }
+}
+
+fn parse_number(word: Str) -> Int? {
+  digits = try word.strip_prefix("#")
+  number = try digits.parse_digits(10)
+  if digits.size <= max_number_digits and number >= 1 { number } else { none }
 }

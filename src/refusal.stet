@@ -5,6 +5,7 @@ pub type Refusal =
   | bad_arguments
   | bad_name
   | bad_weight
+  | old_number(highest: Int)
   | unknown_compartment(Name)
   | unknown_position(Spot)
   | closed(compartment: Name)

@@ -23,6 +23,7 @@ pub fn refused(refusal: Refusal) -> Text {
     :bad_arguments => "bad-arguments"
     :bad_name => "bad-name"
     :bad_weight => "bad-weight"
+    :old_number(highest) => "old-number {highest}"
     :unknown_compartment(compartment) => "unknown-compartment {compartment}"
     :unknown_position(spot) => "unknown-position {spot_words(spot)}"
     :closed(compartment) => "closed {compartment}"

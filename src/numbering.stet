@@ -1,0 +1,49 @@
+// The numbers that handhelds put on their reports, which tell a late repeat from a new report.
+import bytes { Bytes }
+import ./refusal { Refusal }
+
+// `sender` is the name that the handheld signed in with.
+pub data ReportId { sender: Text, number: Int }
+
+// The highest number among the reports that have been accepted from each sender.
+pub type UsedNumbers { highest: Map<Text, Int> = Map() }
+  // **Report numbers.** This covers any method that's added later, too.
+  claim every method { frees_no_number(old self, self) }
+
+pub UsedNumbers is Bytes
+
+pub spec fn frees_no_number(before: UsedNumbers, after: UsedNumbers) -> Bool {
+  every sender: Text { after.highest_from(sender) >= before.highest_from(sender) }
+}
+
+pub fn UsedNumbers.new() -> UsedNumbers { UsedNumbers {} }
+
+// Numbers begin at 1, so this is 0 until the sender has used one.
+pub fn UsedNumbers.highest_from(self, sender: Str) -> Int { @highest.get(sender) else 0 }
+
+pub fn UsedNumbers.check_new(self, id: ReportId) {
+  highest = @highest_from(id.sender)
+  if id.number <= highest { fail Refusal.old_number(highest) }
+}
+
+pub fn UsedNumbers.add(edit self, id: ReportId) {
+  proved require @is_new(id)
+  claim uses_just(id, old self, self)
+
+  @highest[id.sender] = id.number
+}
+
+// ## The terms of the claims
+
+// A report that has no number is always taken as new.
+pub spec fn UsedNumbers.is_new(self, id: ReportId?) -> Bool {
+  if id is some(given) { given.number > @highest_from(given.sender) }
+}
+
+// The report's number, if it has one, is now its sender's highest, and nothing else has changed.
+pub spec fn uses_just(id: ReportId?, before: UsedNumbers, after: UsedNumbers) -> Bool {
+  given = id else return identical(after, before)
+  after.highest_from(given.sender) == given.number and every other: Text {
+    other == given.sender or after.highest_from(other) == before.highest_from(other)
+  }
+}
