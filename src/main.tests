@@ -296,6 +296,37 @@ test "an order keeps its number while it's needed, and the next one gets a new n
   })
 }
 
+const bulk_plan = """
+  POSITION BULK B1 1000
+  POSITION BULK B2 1000
+  PIECE A BULK B1 300
+  PIECE B BULK B1 300
+  PIECE C BULK B1 300
+  """
+
+test "a heavy piece is ordered off, and not its neighbor that weighs what was planned"
+    with scenarios {
+  with_program(main, bulk_plan, () => {
+    _ = send("red", "LOAD B BULK B1 300")
+    expect orders_in(send("red", "LOAD A BULK B2 800"))
+      == ["ORDER 1 PULL A BULK B2 overweight waiting"]
+    expect orders_in(send("red", "MOVE A BULK B2 700"))
+      == ["ORDER 2 MOVE A BULK B2 to BULK B1 waiting"]
+  })
+}
+
+test "heavy pieces share the room that the others leave, in the plan's order" with scenarios {
+  with_program(main, bulk_plan, () => {
+    expect orders_in(send("red", "LOAD A BULK B1 500")) == []
+    expect orders_in(send("red", "LOAD B BULK B1 400")) == []
+    reply = send("red", "LOAD C BULK B1 300")
+    expect reply.contains("OVERLOAD BULK B1 1200 limit 1000\n")
+    expect orders_in(reply) == ["ORDER 1 PULL B BULK B1 overweight waiting"]
+    expect orders_in(send("red", "MOVE A BULK B1 750"))
+      == ["ORDER 2 PULL A BULK B1 overweight waiting"]
+  })
+}
+
 test "an acknowledged order stays open, with its team's name, until it's done" with scenarios {
   with_server(() => {
     expect send("red", "ORDERS") == "OK 0\n"
