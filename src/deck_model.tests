@@ -60,7 +60,7 @@ pub fn Model.draw_step(self, edit rng: random.Rng, may_close: Bool) -> Step {
   index = rng.below(planned.size + 4)  // The last four aren't in the plan.
   piece = "U{index}"
   place = places[if rng.below(2) == 0 { index % places.size } else { rng.below(places.size) }]
-  row = Row { piece, place, kg: [1200, 1500, 1501, 3001][rng.below(4)] }
+  row = Row { piece, place, kg: [1199, 1200, 1500, 1501, 1801, 3001][rng.below(6)] }
   door = doors[rng.below(doors.size)]
   known = @aboard.first_where(other => other.piece == piece)
   match rng.below(20) {
@@ -145,12 +145,17 @@ fn Model.jobs(self) -> List<Job> {
   var jobs = List<Job>(), kept = List<Row>()
   for wanted in planned {
     row = reachable.first_where(other => other.piece == wanted.piece) else continue
+    if row.kg <= wanted.kg { kept.push(Row { ..row, place: wanted.place }) }
+  }
+
+  for wanted in planned {
+    row = reachable.first_where(other => other.piece == wanted.piece) else continue
     if @closed.has(wanted.place.door) {
       jobs.push(job_for(row, "PULL", "door-closed"))
-    } else if kg_at(kept, wanted.place) + row.kg > limit {
+    } else if row.kg > wanted.kg and kg_at(kept, wanted.place) + row.kg > limit {
       jobs.push(job_for(row, "PULL", "overweight"))
     } else {
-      kept.push(Row { ..row, place: wanted.place })
+      if row.kg > wanted.kg { kept.push(Row { ..row, place: wanted.place }) }
       if row.place != wanted.place { jobs.push(job_for(row, "MOVE", "to {wanted.place.words()}")) }
     }
   }

@@ -85,3 +85,35 @@ test "in any stowage, doing the reloads leaves nothing wrong behind an open door
     expect here.values().sum(actual => actual.kg) <= 1000
   }
 }
+
+test "whatever three neighbors weigh, only a heavy one comes off, and only if it has to" {
+  load_plan = plan.parse("""
+    POSITION FWD F1 1000
+    POSITION AFT A1 1000
+    PIECE A FWD F1 300
+    PIECE B FWD F1 300
+    PIECE C FWD F1 300
+    """)
+  var aboard = Stowage.new()
+  for piece in ["A", "B", "C"] {
+    kg = each<Int?>(none, 1, 300, 301, 400, 700, 1001) else continue
+    aboard.load(piece, cargo.Placement { spot: each(fwd, aft), kg })
+  }
+
+  if each(true, false) { aboard.close("AFT") }
+
+  off = needed(load_plan, aboard)
+    .filter(reload => reload.action is :pull(_))
+    .map(reload => reload.piece)
+  kept_kg = aboard.pieces
+    .filter(
+      (piece, actual) => not off.has(piece) and not aboard.closed.has(actual.spot.compartment)
+    )
+    .values()
+    .sum(actual => actual.kg)
+  expect kept_kg <= 1000
+  for piece in off {
+    kg = aboard.pieces[piece].kg
+    expect kg > 300 and kept_kg + kg > 1000
+  }
+}

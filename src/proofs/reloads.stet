@@ -24,6 +24,13 @@ pub proof fn reasons_are_true(plan: Plan, stowage: Stowage, reload: Reload) {
   }
 }
 
+// **No piece pays for another's weight.** One that's ordered off as overweight is heavier than
+// planned.
+pub proof fn only_heavy_pieces_are_overweight(plan: Plan, stowage: Stowage, piece: Name) {
+  require reload_for(plan, stowage, piece)?.action == :pull(:overweight)
+  claim stowage.pieces[piece].kg > plan.pieces[piece].kg
+}
+
 // **No overload is left.** The planned pieces that are to stay at an open position, or be moved
 // there, are within its limit.
 pub proof fn kept_pieces_fit(plan: Plan, stowage: Stowage, spot: Spot) {
