@@ -16,6 +16,8 @@ None.
 7. Only a supervisor can close a door.
 8. A numbered report takes effect at most once, however often it's sent and whenever the server
    restarts. A report and its number are saved together or not at all.
+9. A piece that weighs no more than planned is never ordered off as `overweight`.
+10. The planned pieces that the orders leave at an open position fit its limit.
 
 ## Other rules
 - A report that overloads a position, or names a piece that isn't in the plan, is accepted, since it
@@ -35,8 +37,9 @@ None.
   no order.
 - A piece has at most one open order. It ends when it's no longer needed, acknowledged or not. If
   the job changes, as when the piece goes to another wrong place, the new job has a new number.
-- If the pieces planned for a position turn out too heavy for it, each is kept in the plan's order
-  if it still fits, and the others are ordered off.
+- A planned piece counts toward its position if it's aboard in any open compartment. Of those, every
+  one that weighs no more than planned is kept. Then each heavier one is kept, in the plan's order,
+  if it still fits with all those kept, and the rest are ordered off.
 - Orders hold for when they're all done. Two pieces that have to swap places may overload a position
   in between, and the reply shows that.
 - Orders that are issued together are numbered in the plan's order, and then unplanned pieces' in

@@ -152,8 +152,10 @@ line has been understood, and end where the reply is handed to the connection.
 - Each piece that's out of place in an open compartment has exactly one open order. A piece that's
   in place can only be ordered off as `overweight`.
 - An order only moves a piece to its planned compartment and position, and only takes it off for a
-  reason that's true. `overweight` means that the pieces planned for its position are too heavy
-  together, wherever they are now. The one that's ordered off may itself weigh just what was planned.
+  reason that's true. `overweight` means that the piece is heavier than planned, and that the pieces
+  planned for its position are too heavy together, wherever they are now.
+- At each position, the pieces that weigh no more than planned are all kept, and then each heavier
+  one that still fits, in the plan's order.
 - The planned pieces that the orders leave at an open position fit its limit.
 - No open order sends a team through a closed door, or to a place where its piece isn't.
 - A new order's number is higher than any issued before, and a number never comes to mean another

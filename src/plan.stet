@@ -10,6 +10,12 @@ pub const max_pieces = 2_000
 pub type Plan { pub readonly limits: Map<Spot, Kg> = Map(), pub readonly pieces: Pieces = Map() }
   claim every _, planned in @pieces { @limits.has(planned.spot) }
 
+  // No position is overloaded, so there's always room for the pieces that weigh what was planned.
+  claim every spot, limit in @limits {
+    @pieces.entry_list().sum(entry => if entry.value.spot == spot { entry.value.kg } else { 0 })
+      <= limit
+  }
+
 pub Plan is Bytes
 
 pub fn Plan.has_compartment(self, compartment: Name) -> Bool {

@@ -6,8 +6,8 @@ import ./plan { Plan }
 import ./stowage { Stowage }
 
 pub table PullReason | word: Str {
-  unplanned          | "unplanned"    // It isn't in the plan.
-  overweight         | "overweight"   // It would take its planned position over the limit.
+  unplanned          | "unplanned"  // It isn't in the plan.
+  overweight         | "overweight"  // It's heavier than planned, and its position has no room for it.
   door_closed        | "door-closed"  // Its planned compartment has closed without it.
 }
 
@@ -28,12 +28,12 @@ pub fn needed(plan: Plan, stowage: Stowage) -> List<Reload> {
   claim every reload in result { reload_for(plan, stowage, reload.piece) == reload }
   claim has_one_per_piece(result)
 
-  var reloads = List<Reload>(), kept_kg = Map<Spot, Int>()
+  var reloads = List<Reload>(), kept_kg = light_loads(plan, stowage)
   spec entries = plan.pieces.entry_list()
   spec var done = 0
 
-  // Going by the plan's order, and not by where pieces are now, means that doing one reload never
-  // changes the others.
+  // The light pieces all stay, and the heavy ones share the room that's left. Going by the plan's
+  // order, and not by where pieces are now, means that doing one reload never changes the others.
   for piece, planned in plan.pieces {
     invariant covers(
       reloads,
@@ -45,31 +45,45 @@ pub fn needed(plan: Plan, stowage: Stowage) -> List<Reload> {
     invariant every i in 0..entries.size { _rest.has(entries[i].key) == (i >= done) }
     invariant every spot, limit in plan.limits {
       stowage.closed.has(spot.compartment)
-        or (kept_kg.get(spot) else 0) == kg_kept(entries[..done], stowage, spot, limit)
+        or (kept_kg.get(spot) else 0)
+          == light_kg(entries, stowage, spot) + heavy_kg_kept(
+            entries[..done],
+            stowage,
+            spot,
+            limit - light_kg(entries, stowage, spot),
+          )
     }
 
     prove done < entries.size and entries[done].key == piece
     prove plan.pieces.position(piece) == done
     prove stowage.closed.has(planned.spot.compartment)
       or fits(plan, stowage, piece)
-        == ((kept_kg.get(planned.spot) else 0) + reachable_kg(stowage, piece)
-          <= plan.limits[planned.spot])
+        == (reachable_kg(stowage, piece) <= planned.kg
+          or (kept_kg.get(planned.spot) else 0) + reachable_kg(stowage, piece)
+            <= plan.limits[planned.spot])
     spec done += 1
 
     actual = stowage.pieces.get(piece) else continue
     from = actual.spot
     if stowage.closed.has(from.compartment) { continue }
 
-    kg_if_kept = (kept_kg.get(planned.spot) else 0) + actual.kg
     if stowage.closed.has(planned.spot.compartment) {
       reloads.push(Reload { piece, from, action: :pull(:door_closed) })
-    } else if kg_if_kept > plan.limits[planned.spot] {
-      reloads.push(Reload { piece, from, action: :pull(:overweight) })
-    } else {
-      kept_kg[planned.spot] = kg_if_kept
-      if from != planned.spot {
-        reloads.push(Reload { piece, from, action: :move_to(planned.spot) })
+      continue
+    }
+
+    if actual.kg > planned.kg {
+      kg_if_kept = (kept_kg.get(planned.spot) else 0) + actual.kg
+      if kg_if_kept > plan.limits[planned.spot] {
+        reloads.push(Reload { piece, from, action: :pull(:overweight) })
+        continue
       }
+
+      kept_kg[planned.spot] = kg_if_kept
+    }
+
+    if from != planned.spot {
+      reloads.push(Reload { piece, from, action: :move_to(planned.spot) })
     }
   }
 
@@ -86,6 +100,34 @@ pub fn needed(plan: Plan, stowage: Stowage) -> List<Reload> {
   }
 
   reloads
+}
+
+// What each position gets from its light pieces, which are those that weigh no more than planned.
+fn light_loads(plan: Plan, stowage: Stowage) -> Map<Spot, Int> {
+  claim every spot: Spot {
+    (result.get(spot) else 0) == light_kg(plan.pieces.entry_list(), stowage, spot)
+  }
+
+  var loads = Map<Spot, Int>()
+  spec entries = plan.pieces.entry_list()
+  spec var done = 0
+  for piece, planned in plan.pieces {
+    invariant 0 <= done <= entries.size
+    invariant every i in 0..entries.size { _rest.has(entries[i].key) == (i >= done) }
+    invariant every spot: Spot {
+      (loads.get(spot) else 0) == light_kg(entries[..done], stowage, spot)
+    }
+
+    prove done < entries.size and entries[done].key == piece
+    spec done += 1
+
+    actual = stowage.pieces.get(piece) else continue
+    if actual.kg <= planned.kg and not stowage.closed.has(actual.spot.compartment) {
+      loads.get_or_insert(planned.spot, 0) += actual.kg
+    }
+  }
+
+  loads
 }
 
 // ## The terms of the claims
@@ -114,26 +156,41 @@ pub spec fn reload_for(plan: Plan, stowage: Stowage, piece: Name) -> Reload? {
   }
 }
 
-// Whether a piece fits its planned position, beside those that the plan puts there before it.
+// Whether a piece is light, or fits its planned position beside all the light ones and the heavy
+// ones that the plan puts there before it.
 spec fn fits(plan: Plan, stowage: Stowage, piece: Name) -> Bool {
   at = plan.pieces.position(piece) else return false
   entries = plan.pieces.entry_list()
-  spot = entries[at].value.spot
-  limit = plan.limits.get(spot) else return false
-  kg_kept(entries[..at], stowage, spot, limit) + reachable_kg(stowage, piece) <= limit
+  planned = entries[at].value
+  limit = plan.limits.get(planned.spot) else return false
+  room = limit - light_kg(entries, stowage, planned.spot)
+  kg = reachable_kg(stowage, piece)
+  kg <= planned.kg or heavy_kg_kept(entries[..at], stowage, planned.spot, room) + kg <= room
 }
 
-// What a position carries if each of these pieces that's planned for it is kept while it fits.
-spec fn kg_kept(
+// What a position gets from those of these pieces that are planned for it, and are light.
+spec fn light_kg(planned: [MapEntry<Name, Placement>], stowage: Stowage, spot: Spot) -> Int {
+  planned.sum(entry => {
+    kg = reachable_kg(stowage, entry.key)
+    if entry.value.spot == spot and kg <= entry.value.kg { kg } else { 0 }
+  })
+}
+
+// What it gets from the heavy ones, if each is kept while it fits in `room`.
+spec fn heavy_kg_kept(
   planned: [MapEntry<Name, Placement>],
   stowage: Stowage,
   spot: Spot,
-  limit: Int,
+  room: Int,
 ) -> Int {
   last = planned.last() else return 0
-  before = kg_kept(planned[..planned.size - 1], stowage, spot, limit)
-  with_last = before + reachable_kg(stowage, last.key)
-  if last.value.spot == spot and with_last <= limit { with_last } else { before }
+  before = heavy_kg_kept(planned[..planned.size - 1], stowage, spot, room)
+  kg = reachable_kg(stowage, last.key)
+  if last.value.spot == spot and kg > last.value.kg and before + kg <= room {
+    before + kg
+  } else {
+    before
+  }
 }
 
 // A piece that isn't aboard, or is behind a closed door, can't be brought to its position.

@@ -42,7 +42,7 @@ test "positions of the same name in two compartments are different places" {
     == [Reload { piece: "A", from: aft_p1, action: :move_to(fwd_p1) }]
 }
 
-test "of the pieces that don't fit their position together, the plan's later one comes off" {
+test "of the heavy pieces that don't fit their position together, the plan's later one comes off" {
   spot = each(fwd, aft)
   aboard = stowed([("B", spot, 401), ("A", fwd, 600)])
   expect needed(plan.parse(plan_text), aboard)

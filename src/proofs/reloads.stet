@@ -46,9 +46,11 @@ proof fn kept_so_far(plan: Plan, stowage: Stowage, spot: Spot, count: Int) {
   require 0 <= count <= plan.pieces.size
 
   spec entries = plan.pieces.entry_list()[..count]
-  spec kept = kg_kept(entries, stowage, spot, plan.limits[spot])
-  claim entries.sum(entry => kg_left_at(spot, plan, stowage, entry.key)) == kept
-  claim kept <= plan.limits[spot]
+  spec room = plan.limits[spot] - light_kg(plan.pieces.entry_list(), stowage, spot)
+  spec heavy_kg = heavy_kg_kept(entries, stowage, spot, room)
+  claim entries.sum(entry => kg_left_at(spot, plan, stowage, entry.key))
+    == light_kg(entries, stowage, spot) + heavy_kg
+  claim heavy_kg <= room
 
   if count > 0 { kept_so_far(plan, stowage, spot, count - 1) }
 }
