@@ -54,6 +54,8 @@ None.
 - The plan is fixed for the flight, so the server won't start if the data folder's flight began with
   another. The same lines in another order count as the same plan, and the flight keeps the order
   that it began with. The file needs no last line to say that it's whole.
+- A data folder from a build that had other rules for orders is refused, with exit code 2 and the
+  reason, since an order's number could come to mean another job. That build can still finish it.
 - A change still gets `OK` if it's in the log but the file `confirmed` can't be saved. The next change
   or start brings that count up to date, and until then the loss of that change wouldn't be noticed.
   Nor is it noticed if the whole folder, with its count, is replaced by an older copy.

@@ -11,7 +11,8 @@ supervisor closes a compartment's door, its figures are final, even through a re
       tmp/main --listen 127.0.0.1:9000 --plan example-plan.txt --data data
 
 - `--plan` is the load plan. [example-plan.txt](example-plan.txt) shows its two kinds of line.
-- `--data` is the folder that holds the flight. Use a new one for each flight.
+- `--data` is the folder that holds the flight. Use a new one for each flight, and finish a flight
+  before you upgrade: a folder from a build with other rules for orders is refused as a bad setting.
 - `TOKENS` has a `name:token` pair for each team or person, and `SUPERVISORS` lists the names that
   may close a door. Make each real token from 16 random bytes, written in hex, since one with a space
   in it can't sign in. Connections aren't encrypted, so keep the server on a private network.
@@ -172,7 +173,7 @@ proofs also assume that Stet's libraries work, such as its log and its mailbox.
 - Signing in, what an `ERR` says, and the order of a reconciliation's lines.
 - That confirmed changes, closed doors, orders, and the numbers of orders and reports survive a
   crash, a power cut or a failing disk, and that the server won't start on a log that has lost some
-  of them.
+  of them, or that began under other rules for orders.
 - That every request gets its turn when handhelds act at the same time, and the timeouts.
 - That no reply or log line gives a token away.
 

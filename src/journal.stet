@@ -16,12 +16,19 @@ import ./tally
 // follows its snapshot with the number of changes that it stands for. A report's number is in the
 // same record as its change, so neither can be saved without the other.
 type Record =
-  | snapshot(Flight)
+  | snapshot_2(Flight)
   | change_count(Int)
   | change(change: Change, last_order: Int)
   | numbered_change(change: Change, last_order: Int, id: ReportId)
+  | outdated_snapshot(Flight)
 
-Record is Bytes { is_saved = true }
+// Other rules can also give the same numbers to other jobs, which `last_order` wouldn't show. So a
+// snapshot needs a case with a new name whenever the rules for orders change, and no build reads a
+// log that began under another's.
+Record is Bytes {
+  is_saved = true
+  outdated_snapshot as "snapshot"
+}
 
 // `flight` has only the changes that are safely on disk, so any reply may show it.
 pub unique type Journal {
@@ -49,9 +56,19 @@ pub type SaveFailure =
 // Brings back the flight that `folder` holds, or begins one there. The log is replaced by a
 // snapshot after it has grown by `checkpoint_bytes`.
 pub fn open(folder: Path, load_plan: Plan, checkpoint_bytes: Int) -> Journal {
-  var saved: Flight? = none, change_count = 0
-  var log =
-    wal.open_blocking(folder, "flight", record => replay(edit saved, edit change_count, record))
+  var saved: Flight? = none, change_count = 0, is_outdated = false
+  var log = wal.open_blocking(folder, "flight", record => {
+    if replay(edit saved, edit change_count, record) { return true }
+    is_outdated = bytes.try_decode<Record>(record) is some(:outdated_snapshot(_))
+    false
+  }) catch e {
+    if not is_outdated { fail e }
+    fail config.invalid(
+      "--data",
+      "an earlier build began this flight, and chose overweight pieces by another rule, so its order numbers could mean other jobs here. Finish the flight with that build",
+    )
+  }
+
   log.set_checkpoint_size(checkpoint_bytes)
   tally.check(folder, change_count)
 
@@ -66,7 +83,7 @@ pub fn open(folder: Path, load_plan: Plan, checkpoint_bytes: Int) -> Journal {
   }
 
   first = Flight.new(load_plan)
-  log.append(bytes.encode(Record.snapshot(first)))
+  log.append(bytes.encode(Record.snapshot_2(first)))
   Journal { folder, log, change_count, flight: first }
 }
 
@@ -85,7 +102,7 @@ fn replay(edit saved: Flight?, edit change_count: Int, record: [u8]) -> Bool {
   }
 
   match bytes.try_decode<Record>(record) else return false {
-    :snapshot(snapshot) => {
+    :snapshot_2(snapshot) => {
       saved = snapshot
       true
     }
@@ -101,6 +118,7 @@ fn replay(edit saved: Flight?, edit change_count: Int, record: [u8]) -> Bool {
       change_count += 1
       redo(edit saved, change, last_order, id)
     }
+    :outdated_snapshot(_) => false
   }
 }
 
@@ -156,7 +174,7 @@ pub fn Journal.commit(edit self, change: Change, id: ReportId? = none) {
   @change_count += 1
   tally.save(@folder, @change_count)
   @log.checkpoint_if_due(put => {
-    put(bytes.encode(Record.snapshot(@flight)))
+    put(bytes.encode(Record.snapshot_2(@flight)))
     put(bytes.encode(Record.change_count(@change_count)))
   })
 }

@@ -1,4 +1,5 @@
 // Opens logs that another build might have left, and ones that have lost some of their bytes.
+import codec
 import error
 import io
 import system { FakeDisk }
@@ -9,7 +10,7 @@ with Fs, Disk, FileInfo, FileControl = FakeDisk.new()
 
 fn sample_plan() -> Plan { plan.parse(samples.plan_text) }
 
-fn first_record() -> List<u8> { bytes.encode(Record.snapshot(Flight.new(sample_plan()))) }
+fn first_record() -> List<u8> { bytes.encode(Record.snapshot_2(Flight.new(sample_plan()))) }
 
 fn record_of(change: Change, last_order: Int) -> List<u8> {
   bytes.encode(Record.change(change, last_order))
@@ -70,6 +71,30 @@ test "a log is refused if a record can't be read, or doesn't follow from those b
       [first_record(), record_of(:close("AFT"), 0), record_of(load_mail(), 0)],
     )
   )
+}
+
+// The first record of a flight whose plan was `POSITION FWD F1 1500`, as the builds wrote it that
+// chose overweight pieces by the plan's order alone.
+const outdated_record =
+  "c12ea183d970c392b2a482df30415f60628273b345dd4346574442463119dc0582df302bbb6060827f1097170060"
+
+test "a log from a build with other rules for orders is refused with the reason, and is kept" {
+  records: List<List<u8>> = [
+    codec.from_hex(outdated_record) else panic("it isn't hex"),
+    record_of(:close("FWD"), 0),
+  ]
+  var log = wal.open_blocking("data", "flight", _ => true)
+  for record in records { log.append(record) }
+  wal.ended(log)
+  before = copy Fs.files
+
+  _ = open("data", plan.parse("POSITION FWD F1 1500"), 1 << 20) catch error.Error(e) {
+    expect e.exit_code() == 2 and "{e}".contains("an earlier build began this flight")
+    expect Fs.files == before
+    return
+  }
+
+  panic("it opened")
 }
 
 // ## Files that have lost something
