@@ -388,6 +388,28 @@ test "the server won't start unless its staff make sense" with scenarios {
   })
 }
 
+test "the server won't start with a token that has a space or 507 bytes, and doesn't print it"
+    with scenarios {
+  with_server(() => {
+    token = each<Text>("sue example-token-0123456789", "a".repeat(507))
+    send_sigterm()
+    since = checkpoint()
+    start(["TOKENS=red:{token_of("red")},sue:{token}"])
+    expect since.exit_codes() == [2]
+    expect since.places_reached(token).is_empty()
+    expect since.places_reached(token_of("red")).is_empty()
+  })
+}
+
+test "a token of 506 bytes signs in, with either line ending" with scenarios {
+  with_server(() => {
+    token = "a".repeat(506)
+    start(["TOKENS=sue:{token}"])
+    close("sue")
+    expect send("sue", "HELLO {token}{each("", "\r")}") == ok("WELCOME sue supervisor")
+  })
+}
+
 test "a line that isn't a command, or is too long, closes the connection" with scenarios {
   with_server(() => {
     reply = write_bytes("red", "EAT PEARS\nQUERY\n", 1s)
