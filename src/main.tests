@@ -1,5 +1,6 @@
 // These tests run the real main on a simulated network, disk and clock.
 import fake_net
+import json
 import random
 import sim
 import system { FakeDisk, FakeEnv }
@@ -407,6 +408,40 @@ test "a token of 506 bytes signs in, with either line ending" with scenarios {
     start(["TOKENS=sue:{token}"])
     close("sue")
     expect send("sue", "HELLO {token}{each("", "\r")}") == ok("WELCOME sue supervisor")
+  })
+}
+
+// Tokens with each kind of character at the start, in the middle and at the end, and ones on both
+// sides of the longest that a line has room for.
+fn odd_tokens() -> List<Text> {
+  marks: List<Text> = [" ", "\t", "\r", "\n", "\u{c}", ":", ": ", "#", "\\", "\{", "é", "\u{a0}"]
+  half = "Secret-01234"
+  marks.flat_map(mark => List.filled_by(3, at => half.repeat(at) + mark + half.repeat(2 - at)))
+    + ["a".repeat(506), "a".repeat(507), "é".repeat(253), "é".repeat(253) + "a", "a".repeat(5000)]
+}
+
+test "however a token is given, either it signs in or the server won't start" with scenarios {
+  set_time_limit(120s)
+  token = each(odd_tokens())
+  sue = token_of("sue")
+  setting = each<Text>(
+    "red:{token},sue:{sue}",
+    "sue:{sue},red:{token_of("red")},red:{token}",
+    " " + json.encode(Map<Text, Text>.of_pairs([(sue, "sue"), (token, "red")])),
+  )
+
+  with_server(() => {
+    send_sigterm()
+    since = checkpoint()
+    start(["TOKENS={setting}"])
+    expect since.places_reached(token).is_empty()
+
+    if token.size <= 506 and not token.bytes.any(byte => byte <= ' ') {
+      close("red")
+      expect send("red", "HELLO {token}") == ok("WELCOME red team")
+    } else {
+      expect since.exit_codes() == [2]
+    }
   })
 }
 
