@@ -14,8 +14,9 @@ supervisor closes a compartment's door, its figures are final, even through a re
 - `--data` is the folder that holds the flight. Use a new one for each flight, and finish a flight
   before you upgrade: a folder from a build with other rules for orders is refused as a bad setting.
 - `TOKENS` has a `name:token` pair for each team or person, and `SUPERVISORS` lists the names that
-  may close a door. Make each real token from 16 random bytes, written in hex, since one with a space
-  in it can't sign in. Connections aren't encrypted, so keep the server on a private network.
+  may close a door. Make each real token from 16 random bytes, written in hex. The server won't start
+  with one that a `HELLO` can't carry, such as one with a space or over 506 bytes. Connections aren't
+  encrypted, so keep the server on a private network.
 
 It exits with 2 for a bad setting or plan, 3 if the data is in use, and 4 if it's damaged. That
 includes a log that has lost its end, as after an unfinished copy, which the server can tell from the
@@ -170,6 +171,7 @@ proofs also assume that Stet's libraries work, such as its log and its mailbox.
 
 **Only tested**
 - Reading the plan, the settings and the requests, and the limits on their sizes.
+- That the server only starts if every token can sign in.
 - Signing in, what an `ERR` says, and the order of a reconciliation's lines.
 - That confirmed changes, closed doors, orders, and the numbers of orders and reports survive a
   crash, a power cut or a failing disk, and that the server won't start on a log that has lost some

@@ -20,7 +20,7 @@ I ran the built server over real sockets, and tried:
    *Fixed: all 308 are now refused.*
 
 ### For the owner to decide
-*The owner has since decided these: 1, 4 and 8 are faults, and the rest stay as they are. NOTES.md
+*The owner has since decided these: 1, 4 and 8 are mended, and the rest stay as they are. NOTES.md
 has the rules that hold today.*
 
 The spec doesn't settle these, so they're as they were built. I saw each one.

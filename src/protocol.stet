@@ -3,6 +3,7 @@ import ./cargo { BadField, Name }
 import ./flight { Change }
 import ./refusal { Refusal }
 
+pub const max_line_size = 512
 const max_number_digits = 15
 
 pub type Request =
@@ -15,6 +16,11 @@ pub type Request =
 pub fn parse_hello(line: Str) -> Text? {
   [command, token] = line.words().list() else return none
   if command.equals_no_case_ascii("HELLO") { token } else { none }
+}
+
+pub fn hello_can_carry(token: Str) -> Bool {
+  line = "HELLO {token}"
+  line.size <= max_line_size and parse_hello(line) == token
 }
 
 // Returns none if the line doesn't begin with one of the commands.

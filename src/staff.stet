@@ -1,8 +1,11 @@
 // Who may use the server. A handheld signs in with a token, which stands for a team or a person.
+import json
 import net
+import settings
 import server/auth_throttle
 import server/config
 import ./cargo
+import ./protocol
 
 pub type Staff { tokens: config.Tokens, supervisors: List<Text> }
 
@@ -12,6 +15,13 @@ pub type SignInFailure = denied | try_later
 
 pub fn from_env() -> Staff {
   tokens = config.tokens_from_env("TOKENS")
+
+  if not given_tokens().all(token => protocol.hello_can_carry(token)) {
+    fail config.invalid(
+      "TOKENS",
+      "a token has to be one word of at most 506 bytes, to fit in a HELLO",
+    )
+  }
 
   // A name is one word of a reply.
   for name in tokens.names() {
@@ -26,6 +36,21 @@ pub fn from_env() -> Staff {
   }
 
   Staff { tokens, supervisors }
+}
+
+// A `config.Tokens` only keeps hashes, so this reads the tokens again, from a setting that it has
+// accepted. That's either a JSON object whose keys are the tokens, or `name:token` pairs.
+fn given_tokens() -> List<Text> {
+  secret = settings.secret("TOKENS") else panic("TOKENS has already been read")
+  setting: Str = secret.expose()
+  if not setting.trim().starts_with("\{") {
+    return setting.split(',').map(pair => copy (pair.cut(':').1 else panic("a pair has a colon")))
+  }
+
+  // The reader's own message could quote a token.
+  owners = json.try_decode<Map<Text, Text>>(setting)
+    else fail config.invalid("TOKENS", "it isn't a JSON object of tokens and their names")
+  owners.keys()
 }
 
 pub fn Staff.sign_in(self, socket: net.Conn, token: Str) -> User fails SignInFailure {

@@ -7,8 +7,6 @@ import ./protocol
 import ./replies
 import ./staff { Staff, User }
 
-const max_line_size = 512
-
 // A team may wait a long time for its next pallet. Before sign-in, the listener's default applies.
 const signed_in_idle_timeout = 1h
 
@@ -36,7 +34,7 @@ pub fn handle_connection(edit connection: listener.Connection, users: Staff) {
 
 fn next_line(edit connection: listener.Connection) -> Text {
   connection.mark_idle()  // A shutdown doesn't wait for a connection that is between requests.
-  connection.read_line(max_line_size).utf8_lossy()
+  connection.read_line(protocol.max_line_size).utf8_lossy()
 }
 
 fn answer_requests(edit connection: listener.Connection, user: User) {
