@@ -105,7 +105,11 @@ fn main() {
   // The unplanned pieces are at their limit, which doesn't keep a planned one out.
   check_lines(ask(port, "PULL {piece_words(0, 1)}"), "MISSING P0 ", 1)
   check_lines(ask(port, "LOAD EXTRA MAIN M0 1"), "ERR too-many-unplanned", 1)
-  check_lines(ask(port, "LOAD {piece_words(0, 1)}"), "MISPLACED P0 ", 1)
+  check_lines(ask(port, "LOAD {piece_words(0, 1)} #1"), "MISPLACED P0 ", 1)
+
+  // P0 is first in the plan, and its three neighbors leave no room for another kilogram.
+  check_lines(ask(port, "MOVE P0 MAIN M1 {kg + 1} #2"), "ORDER {all_pieces + 2} PULL P0 ", 1)
+  check_lines(ask(port, "MOVE {piece_words(0, 1)} #3"), "ORDER {all_pieces + 3} MOVE P0 ", 1)
 
   figures = ask(port, "CLOSE MAIN")
   check_lines(
@@ -120,6 +124,7 @@ fn main() {
   _ = exec.stop(server, :kill, 10s)
   restarted = start_server(port)
   check_lines(ask(port, "PULL {piece_words(0, 1)}"), "ERR closed MAIN", 1)
+  check_lines(ask(port, "PULL {piece_words(0, 1)} #3"), "ERR old-number 3", 1)
   if ask(port, "QUERY MAIN") != figures { panic("the closed figures changed") }
   if exec.stop(restarted, :term, 10s) is not :exited(0) { panic("the server didn't stop cleanly") }
 }
