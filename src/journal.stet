@@ -138,11 +138,7 @@ pub fn Journal.commit(edit self, change: Change, id: ReportId? = none) {
 
   claim if succeeds {
     any wal.BlockingLog.append(_, record) returned _ {
-      match id {
-        none => bytes.spells(record, Record.change(change, @flight.orders.last_number))
-        some(given) =>
-          bytes.spells(record, Record.numbered_change(change, @flight.orders.last_number, given))
-      }
+      bytes.spells(record, change_record(change, @flight.orders.last_number, id))
     }
   }
 
@@ -160,12 +156,7 @@ pub fn Journal.commit(edit self, change: Change, id: ReportId? = none) {
 
   var next = copy @flight
   next.apply(change, id)
-  record: Record = match id {
-    none => :change(change, next.orders.last_number)
-    some(given) => :numbered_change(change, next.orders.last_number, given)
-  }
-
-  @log.append(bytes.encode(record)) catch e {
+  @log.append(bytes.encode(change_record(change, next.orders.last_number, id))) catch e {
     Log.line("can't save a change: {e}")
     fail if e.had_no_effect() { SaveFailure.unavailable } else { SaveFailure.unconfirmed }
   }
@@ -177,6 +168,21 @@ pub fn Journal.commit(edit self, change: Change, id: ReportId? = none) {
     put(bytes.encode(Record.snapshot_2(@flight)))
     put(bytes.encode(Record.change_count(@change_count)))
   })
+}
+
+fn change_record(change: Change, last_order: Int, id: ReportId?) -> Record {
+  // The record holds all three, as they were given.
+  claim match result {
+    :change(logged, order) => logged == change and order == last_order and id is none
+    :numbered_change(logged, order, given) =>
+      logged == change and order == last_order and id == given
+    else => false
+  }
+
+  match id {
+    none => :change(change, last_order)
+    some(given) => :numbered_change(change, last_order, given)
+  }
 }
 
 // Returns false while a restart might bring back something other than `flight`. Nothing should be
