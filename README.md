@@ -130,8 +130,8 @@ line has been understood, and end where the reply is handed to the connection.
   to the log. It changes no other piece or door. No other request changes the running server's
   flight, though one that got `unconfirmed` may take effect at a restart.
 - A numbered report is only accepted if its number is higher than any accepted from that name, so it
-  takes effect at most once. Otherwise it's refused as an old number, unless the disk is failing.
-  Only an accepted report uses a number up, and only its own sender's.
+  takes effect at most once in a run. Otherwise it's refused as an old number, unless the disk is
+  failing. Only an accepted report uses a number up, and only its own sender's.
 - A report and its number are written to the log as one record, and a restart that reads that record
   uses the number up again.
 - No request reopens a door, or changes the pieces, positions or weights behind a closed one. A
@@ -156,8 +156,8 @@ line has been understood, and end where the reply is handed to the connection.
 - An order only moves a piece to its planned compartment and position, and only takes it off for a
   reason that's true. `overweight` means that the piece is heavier than planned, and that the pieces
   planned for its position are too heavy together, wherever they are now.
-- At each position, the pieces that weigh no more than planned are all kept, and then each heavier
-  one that still fits, in the plan's order.
+- Of the pieces that are planned for an open position and are aboard behind open doors, all that
+  weigh no more than planned are kept, and then each heavier one that still fits, in the plan's order.
 - The planned pieces that the orders leave at an open position fit its limit.
 - No open order sends a team through a closed door, or to a place where its piece isn't.
 - A new order's number is higher than any issued before, and a number never comes to mean another
