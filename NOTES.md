@@ -1,7 +1,9 @@
 # Notes
 
 ## Open questions
-None.
+- Should a `RECALL` be kept anywhere? It's only in the revision's reply. If that's lost, a repeat
+  gets `old-number` or changes nothing, and `REVISIONS` has no recalls, so the supervisor isn't told
+  which team to stop. It's built as the ticket says.
 
 ## Rules that must always hold
 1. Once a compartment's door is closed, it stays closed, and its pieces, their positions and its
@@ -9,15 +11,18 @@ None.
 2. A compartment's total is the exact sum of the weights of the pieces in it.
 3. Every position that's over its limit is shown as an overload.
 4. Reconciling a compartment lists each piece planned for it exactly once: as in place, misplaced
-   or missing.
+   or missing. A closed compartment goes by the plan as it stood when its door closed.
 5. Reload order numbers only go up, and none is ever used twice.
 6. Nothing that a handheld was told is done is lost in a crash or a power cut. If the log has lost
    some of it in another way, the server won't start.
-7. Only a supervisor can close a door.
-8. A numbered report takes effect at most once, however often it's sent and whenever the server
-   restarts. A report and its number are saved together or not at all.
+7. Only a supervisor can close a door or revise the plan.
+8. A numbered report or revision takes effect at most once, however often it's sent and whenever the
+   server restarts. It and its number are saved together or not at all.
 9. A piece that weighs no more than planned is never ordered off as `overweight`.
-10. The planned pieces that the orders leave at an open position fit its limit.
+10. The planned pieces that the orders leave at an open position fit its limit, after any revision
+    too.
+11. The plan in force is the first plan with the listed revisions applied in order, each one whole.
+12. No revision changes what's aboard, or any line of a closed compartment.
 
 ## Other rules
 - A report that overloads a position, or names a piece that isn't in the plan, is accepted, since it
@@ -31,6 +36,11 @@ None.
 - A report that's wrong in two ways gets one reason. Only `bad-arguments`, `bad-name`, `bad-weight`
   and a failing disk come before `old-number`. `unknown-position` and `too-many-unplanned` come
   before `closed`.
+- In a `PLAN` of several pieces, a piece that's named twice comes before any bad name, and a bad name
+  anywhere on the line before any bad weight. The first piece with an unknown place gives the reason,
+  whether it's the compartment or the position that's unknown.
+- A `PLAN` that would change nothing is refused like any other, as when its door has closed. If it's
+  accepted it uses its number up, and its reply still reconciles its pieces' compartments.
 - A report's number may begin with zeros, which count toward its 15 digits. Numbers belong to a name
   exactly as `TOKENS` spells it, whichever of its tokens signed in, and begin again with each flight.
 - A reload is ordered for each piece that's aboard and can't stay where it is. A missing piece gets
@@ -44,6 +54,8 @@ None.
   in between, and the reply shows that.
 - Orders that are issued together are numbered in the plan's order, and then unplanned pieces' in
   the order of loading.
+- Orders follow the plan in force. A revised piece keeps its turn in the plan's order, and an added
+  one goes last, even if it was in the plan before an `UNPLAN`.
 - A door closes whatever is wrong behind it, and never reopens. Closing it ends the orders for the
   pieces there.
 - A closed compartment's lines speak only of what's behind its door, so a piece that's aboard
@@ -51,14 +63,16 @@ None.
 - Orders come in replies, and aren't pushed to idle handhelds.
 - A plan is refused if it overloads a position, repeats a piece or a position, or puts a piece at a
   position that no earlier line gives.
-- The plan is fixed for the flight, so the server won't start if the data folder's flight began with
-  another. The same lines in another order count as the same plan, and the flight keeps the order
-  that it began with. The file needs no last line to say that it's whole.
+- The plan file is fixed for the flight, so the server won't start if the data folder's flight began
+  with another, even one that matches the revised plan. The same lines in another order count as the
+  same plan, and the flight keeps its own order. The file needs no last line to say that it's whole.
+- A revision stays in force if its author is later taken out of `SUPERVISORS`.
 - A data folder from a build that had other rules for orders is refused, with exit code 2 and the
   reason, since an order's number could come to mean another job. That build can still finish it.
 - A change still gets `OK` if it's in the log but the file `confirmed` can't be saved. The next change
   or start brings that count up to date, and until then the loss of that change wouldn't be noticed.
   Nor is it noticed if the whole folder, with its count, is replaced by an older copy.
 - A plan may have 500 positions and 2,000 pieces, and 2,000 more pieces may be aboard unplanned,
-  counting those behind closed doors. A request may have 512 bytes.
+  counting those behind closed doors. Both counts go by the plan in force, and not by what a closed
+  compartment still lists. A flight may have 2,000 `REVISION` lines, and a request 512 bytes.
 - A handheld is disconnected after an hour of silence, or after a minute if it hasn't signed in.
