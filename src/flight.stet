@@ -4,9 +4,10 @@ import bytes { Bytes }
 import ./cargo { Name, Placement, Spot }
 import ./numbering { ReportId, UsedNumbers }
 import ./orders { OrderBook }
-import ./plan { Plan }
+import ./plan { Entry, Plan }
 import ./refusal { Refusal }
 import ./reloads
+import ./revisions { Entries, Revisions }
 import ./stowage { Stowage }
 
 // Only pieces that aren't in the plan count toward this, so they can't crowd out a planned one.
@@ -18,18 +19,21 @@ pub type Change =
   | pull(piece: Name, from: Spot)
   | close(compartment: Name)
   | acknowledge(order: Int, team: Text)
+  | revise(entries: Entries, supervisor: Text)
 
 pub type Flight {
-  pub readonly plan: Plan,
+  pub readonly plan: Plan,  // the plan in force
   pub readonly stowage: Stowage = Stowage.new(),
   pub readonly orders: OrderBook = OrderBook.new(),
   pub readonly numbers: UsedNumbers = UsedNumbers.new(),
+  pub readonly revisions: Revisions = Revisions.new(),
+  replaced_plan: Plan? = none,  // the plan that the flight began with, once it has been revised
 }
   claim every method {
     stowage.keeps_closed(old @stowage, @stowage)
       and orders.reuses_no_number(old @orders, @orders)
       and numbering.frees_no_number(old @numbers, @numbers)
-      and identical(@plan, old @plan)
+      and identical(@first_plan(), (old self).first_plan())
   }
 
   // The open orders stay the ones that are needed. It's not a claim on each value, since a restart
@@ -41,18 +45,24 @@ pub type Flight {
   // Every piece is at one of the plan's positions, so no weight escapes the limits.
   claim every _, placement in @stowage.pieces { @plan.limits.has(placement.spot) }
 
+  // There's always room for the pieces that weigh what was planned, which `kept_pieces_fit` needs.
+  claim reloads.has_room(@plan, @stowage)
+
   // No open order sends a team to the wrong place, or through a closed door.
   claim every _, order in @orders.open { reloads.can_be_done(order.reload, @stowage) }
 
 pub Flight is Bytes
 
 pub fn Flight.new(take load_plan: Plan) -> Flight {
+  proved require load_plan.overloads_nothing()
   claim result.has_right_orders()
 
   Flight { plan: load_plan }
 }
 
-// `id` is given if the change is a report that has a number.
+pub fn Flight.first_plan(self) -> read Plan { @replaced_plan else @plan }
+
+// `id` is given if the change is a report or a revision that has a number.
 pub fn Flight.apply(edit self, change: Change, id: ReportId? = none) {
   // **Changes.** Every valid change that isn't a repeat is accepted, and does just what it says. No
   // other does anything.
@@ -87,6 +97,7 @@ fn Flight.make(edit self, change: Change) {
       @check_compartment(compartment)
       @stowage.close(compartment)
     }
+    :revise(entries, supervisor) => @revise(entries, supervisor)
     // No cargo moves, so the orders needn't be worked out again.
     :acknowledge(order, team) => return @orders.acknowledge(order, team)
   }
@@ -94,8 +105,32 @@ fn Flight.make(edit self, change: Change) {
   @orders.update(reloads.needed(@plan, @stowage))
 }
 
+// Each kind of refusal is looked for in every entry before the next kind is.
+fn Flight.revise(edit self, entries: Entries, supervisor: Str) {
+  for entry in entries { @check_known(entry) }
+  for entry in entries { @stowage.check_open(entry.piece, entry.to?.spot) }
+
+  changes = entries.filter(entry => @plan.pieces.get(entry.piece) != entry.to)
+  var revised = copy @plan
+  for entry in changes { revised.set(entry) }
+
+  for entry in entries {
+    if entry.to is some(to) { check_room_at(to.spot, revised, @stowage) }
+  }
+
+  if revised.pieces.size > plan.max_pieces { fail Refusal.too_many_planned }
+  if count_unplanned(revised, @stowage) > max_unplanned_pieces { fail Refusal.too_many_unplanned }
+  if @revisions.lines.size + changes.size > revisions.max_lines { fail Refusal.too_many_revisions }
+  if changes.is_empty() { return }
+
+  @revisions.add(changes, @plan, supervisor)
+  if @replaced_plan is none { @replaced_plan = @plan }
+  @plan = revised
+}
+
 // The compartments that a change would touch: the one that it takes a piece from, if that's another
-// one, and the one that it names.
+// one, and the one that it names. A revision touches each open one where a piece that it names was
+// planned, is to be planned or is aboard.
 pub fn Flight.touched_by(self, change: Change) -> List<Name> {
   claim every door: Name {
     result.has(door) == match change {
@@ -105,6 +140,11 @@ pub fn Flight.touched_by(self, change: Change) -> List<Name> {
       :pull(_, from) => door == from.compartment
       :close(compartment) => door == compartment
       :acknowledge(_, _) => false
+      :revise(entries, _) => not @stowage.closed.has(door) and any entry in entries {
+        door == @plan.pieces.get(entry.piece)?.spot.compartment
+          or (door == entry.to?.spot.compartment and @plan.has_compartment(door))
+          or door == @stowage.pieces.get(entry.piece)?.spot.compartment
+      }
     }
   }
 
@@ -121,7 +161,16 @@ pub fn Flight.touched_by(self, change: Change) -> List<Name> {
     :pull(_, from) => [from.compartment]
     :close(compartment) => [compartment]
     :acknowledge(_, _) => []
+    :revise(entries, _) => @plan.compartments().filter(door => {
+      not @stowage.closed.has(door) and entries.any(entry => @concerns(entry, door))
+    })
   }
+}
+
+fn Flight.concerns(self, entry: Entry, door: Name) -> Bool {
+  @plan.pieces.get(entry.piece)?.spot.compartment == door
+    or entry.to?.spot.compartment == door
+    or @stowage.pieces.get(entry.piece)?.spot.compartment == door
 }
 
 pub fn Flight.check_compartment(self, compartment: Name) {
@@ -135,8 +184,26 @@ fn Flight.check_spot(self, spot: Spot) {
 
 fn Flight.check_room_for(self, piece: Name) {
   if @plan.pieces.has(piece) or @stowage.pieces.has(piece) { return }
-  unplanned = @stowage.pieces.count((other, _) => not @plan.pieces.has(other))
-  if unplanned >= max_unplanned_pieces { fail Refusal.too_many_unplanned }
+  if count_unplanned(@plan, @stowage) >= max_unplanned_pieces { fail Refusal.too_many_unplanned }
+}
+
+fn count_unplanned(load_plan: Plan, aboard: Stowage) -> Int {
+  aboard.pieces.count((piece, _) => not load_plan.pieces.has(piece))
+}
+
+fn Flight.check_known(self, entry: Entry) {
+  if entry.to is some(to) { return @check_spot(to.spot) }
+  if not @plan.pieces.has(entry.piece) { fail Refusal.not_planned(entry.piece) }
+}
+
+// A piece that's behind a closed door can't come, so it takes up no room.
+fn check_room_at(spot: Spot, revised: Plan, aboard: Stowage) {
+  limit = revised.limits.get(spot) else panic("the position has been checked")
+  kg = revised.pieces
+    .filter((piece, planned) => planned.spot == spot and aboard.closed_door_of(piece) is none)
+    .values()
+    .sum(planned => planned.kg)
+  if kg > limit { fail Refusal.no_room(spot, kg, limit) }
 }
 
 // ## The terms of the claims
@@ -152,7 +219,24 @@ pub spec fn Flight.allows(self, change: Change) -> Bool {
     :pull(piece, from) => @is_within_reach(piece, from) and @stowage.pieces.get(piece)?.spot == from
     :close(door) => any spot, _ in @plan.limits { spot.compartment == door }
     :acknowledge(number, team) => @orders.is_free_for(number, team)
+    :revise(entries, _) => @allows_revision(entries)
   }
+}
+
+spec fn Flight.allows_revision(self, entries: [Entry]) -> Bool {
+  changes = revisions.changes_among(entries, @plan)
+  revised = plan.applied(@plan.pieces.entry_list(), changes)
+  every entry in entries {
+    match entry.to {
+      some(to) => @is_within_reach(entry.piece, to.spot)
+        and reloads.kg_due_at(to.spot, revised, @stowage) <= (@plan.limits.get(to.spot) else 0)
+      none => @plan.pieces.has(entry.piece)
+        and every door in @stowage.closed { not @stowage.contents(door).has(entry.piece) }
+    }
+  }
+    and revised.size <= 2_000
+    and @stowage.pieces.keys().count(piece => map_get(revised, piece) is none) <= 2_000
+    and @revisions.lines.size + changes.size <= 2_000
 }
 
 spec fn Flight.is_within_reach(self, piece: Name, spot: Spot) -> Bool {
@@ -174,11 +258,22 @@ pub spec fn took_effect(change: Change, before: Flight, after: Flight) -> Bool {
       and has_orders
     :acknowledge(number, team) => orders.gives_job(before.orders, after.orders, number, team)
       and identical(after.stowage, before.stowage)
+    :revise(entries, supervisor) => identical(after.stowage, before.stowage)
+      and only_entries_changed(entries, before.plan, after.plan)
+      and revisions.records(entries, before.plan, supervisor, before.revisions, after.revisions)
+      and has_orders
   }
 }
 
 spec fn only_piece_changed(piece: Name, before: Stowage, after: Stowage) -> Bool {
   stowage.same_apart_from(piece, before, after) and identical(after.closed, before.closed)
+}
+
+spec fn only_entries_changed(entries: [Entry], before: Plan, after: Plan) -> Bool {
+  every entry in entries { after.pieces.get(entry.piece) == entry.to } and every other: Name {
+    entries.any(entry => entry.piece == other)
+      or after.pieces.get(other) == before.pieces.get(other)
+  }
 }
 
 spec fn only_door_changed(door: Name, before: Stowage, after: Stowage) -> Bool {

@@ -159,3 +159,59 @@ test "unplanned pieces have a limit, which keeps out nothing but another of them
   expect flight.accepts("PULL BAG1 AFT A1 1")
   expect flight.accepts("LOAD EXTRA AFT A1 1")
 }
+
+// ## Revisions
+
+fn entry(piece: Str, compartment: Str, position: Str, kg: Str) -> Entry {
+  Entry { piece: cargo.parse_name(piece), to: cargo.parse_placement(compartment, position, kg) }
+}
+
+fn removal(piece: Str) -> Entry { Entry { piece: cargo.parse_name(piece), to: none } }
+
+fn Flight.sue_revises(edit self, entries: List<Entry>) { @apply(:revise(entries, "sue")) }
+
+test "a revised piece keeps its turn, and an added one goes last, even if it was there before" {
+  var flight = Flight.new(plan.parse(samples.plan_text))
+  flight.sue_revises([entry("NEW", "AFT", "A1", "1"), entry("AKE2", "FWD", "F1", "300")])
+  expect flight.plan.pieces.keys() == ["AKE1", "AKE2", "PMC3", "NEW"]
+
+  flight.sue_revises([removal("AKE1")])
+  flight.sue_revises([entry("AKE1", "FWD", "F1", "1200")])
+  expect flight.plan.pieces.keys() == ["AKE2", "PMC3", "NEW", "AKE1"]
+  expect flight.revisions.lines.map(line => line.number) == [1, 1, 2, 3]
+  expect flight.first_plan() == plan.parse(samples.plan_text)
+}
+
+test "a revision may take a flight to each of its limits, but not past one" {
+  // These skip `apply`, which would work out every order again for each one.
+  var aboard = Stowage.new(), pieces = "", record = Revisions.new()
+  bag = cargo.parse_placement("AFT", "A1", "1")
+  for i in 1..2_000 {
+    aboard.load("BAG{i}", bag)
+    pieces.add("PIECE P{i} AFT A1 1\n")
+  }
+
+  for piece in ["P1", "P2"] { aboard.load(piece, bag) }
+  first = plan.parse("POSITION AFT A1 9000\n{pieces}")
+  record.add(List.filled(1_996, entry("P3", "AFT", "A1", "1")), first, "sue")
+  var flight = Flight { plan: first, stowage: aboard, revisions: record }
+
+  (one, two) = (entry("ONE", "AFT", "A1", "1"), entry("TWO", "AFT", "A1", "1"))
+  expect flight.sue_revises([one, two]) fails :too_many_planned
+  flight.sue_revises([one])
+  flight.sue_revises([removal("P1")])
+  expect flight.sue_revises([removal("P2")]) fails :too_many_unplanned
+  flight.sue_revises([two])
+
+  // There's room for one more line, and a piece that doesn't change needs none.
+  (heavy_3, heavy_4) = (entry("P3", "AFT", "A1", "2"), entry("P4", "AFT", "A1", "2"))
+  expect flight.sue_revises([heavy_3, heavy_4]) fails :too_many_revisions
+  flight.sue_revises([one, heavy_3])
+  flight.sue_revises([one])
+  expect flight.revisions.lines.size == 2_000
+
+  expect flight.sue_revises([entry("SIX", "AFT", "A1", "7000")]) fails :no_room(_, 9001, 9000)
+  expect flight.sue_revises([entry("SIX", "AFT", "A1", "1")]) fails :too_many_planned
+  expect flight.sue_revises([removal("P2")]) fails :too_many_unplanned
+  expect flight.sue_revises([removal("P4")]) fails :too_many_revisions
+}

@@ -42,7 +42,7 @@ pub unique type Journal {
     stowage.keeps_closed(old @flight.stowage, @flight.stowage)
       and orders.reuses_no_number(old @flight.orders, @flight.orders)
       and numbering.frees_no_number(old @flight.numbers, @flight.numbers)
-      and identical(@flight.plan, old @flight.plan)
+      and identical(@flight.first_plan(), (old @flight).first_plan())
   }
 
   claim every method {
@@ -56,6 +56,8 @@ pub type SaveFailure =
 // Brings back the flight that `folder` holds, or begins one there. The log is replaced by a
 // snapshot after it has grown by `checkpoint_bytes`.
 pub fn open(folder: Path, load_plan: Plan, checkpoint_bytes: Int) -> Journal {
+  proved require load_plan.overloads_nothing()
+
   var saved: Flight? = none, change_count = 0, is_outdated = false
   var log = wal.open_blocking(folder, "flight", record => {
     if replay(edit saved, edit change_count, record) { return true }
@@ -73,7 +75,7 @@ pub fn open(folder: Path, load_plan: Plan, checkpoint_bytes: Int) -> Journal {
   tally.check(folder, change_count)
 
   if saved is some(found) {
-    if found.plan != load_plan {
+    if found.first_plan() != load_plan {
       fail config.invalid("--plan", "the flight in the --data folder began with another plan")
     }
 

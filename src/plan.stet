@@ -6,15 +6,9 @@ import ./cargo { BadField, Kg, Name, Pieces, Placement, Spot }
 pub const max_positions = 500
 pub const max_pieces = 2_000
 
-// Both maps are in the order of the plan's lines.
+// Both maps are in the order of the plan's lines, and a piece that's added later goes last.
 pub type Plan { pub readonly limits: Map<Spot, Kg> = Map(), pub readonly pieces: Pieces = Map() }
   claim every _, planned in @pieces { @limits.has(planned.spot) }
-
-  // No position is overloaded, so there's always room for the pieces that weigh what was planned.
-  claim every spot, limit in @limits {
-    @pieces.entry_list().sum(entry => if entry.value.spot == spot { entry.value.kg } else { 0 })
-      <= limit
-  }
 
 pub Plan is Bytes
 
@@ -30,6 +24,34 @@ pub fn Plan.compartments(self) -> List<Name> {
   claim cargo.has_no_repeats(result)
 
   Set.of(@limits.map((spot, _) => spot.compartment)).keys()
+}
+
+// ## Revising a plan
+
+// What the plan is to say about a piece. `to` is none to take the piece out.
+pub data Entry { piece: Name, to: Placement? }
+
+pub fn Plan.set(edit self, entry: Entry) {
+  require entry.to is not some(to) or @limits.has(to.spot)
+
+  match entry.to {
+    some(to) => @pieces[entry.piece] = to
+    none => @pieces.retain((other, _) => other != entry.piece)
+  }
+}
+
+// The planned pieces, in their order, once these entries have been set one after another. A piece
+// keeps its turn, and a new one goes last.
+pub spec fn applied(
+  pieces: [MapEntry<Name, Placement>],
+  entries: [Entry],
+) -> [MapEntry<Name, Placement>] {
+  last = entries.last() else return pieces
+  before = applied(pieces, entries[..entries.size - 1])
+  match last.to {
+    some(to) => map_with_entry(before, last.piece, to)
+    none => before.filter(other => other.key != last.piece)
+  }
 }
 
 // ## Reading a plan
@@ -48,7 +70,17 @@ pub table Fault      | message: Literal {
 
 pub type Invalid = line(number: Int, fault: Fault) | no_positions
 
+// A revised plan needn't keep to this, since it may give away the room of a piece that can't come.
+pub spec fn Plan.overloads_nothing(self) -> Bool {
+  every spot, limit in @limits {
+    @pieces.entry_list().sum(entry => if entry.value.spot == spot { entry.value.kg } else { 0 })
+      <= limit
+  }
+}
+
 pub fn parse(text: Str) -> Plan fails Invalid {
+  claim if succeeds { result.overloads_nothing() }
+
   var plan = Plan {}
   for index, line in text.lines() {
     plan.add_line(line.cut('#').0) catch e {

@@ -13,7 +13,11 @@ pub type Refusal =
   | already_aboard(piece: Name, known: Placement)
   | not_aboard(piece: Name)
   | elsewhere(piece: Name, known: Placement)
+  | not_planned(piece: Name)
+  | no_room(spot: Spot, kg: Int, limit: Int)
+  | too_many_planned
   | too_many_unplanned
+  | too_many_revisions
   | unknown_order(number: Int)
   | order_ended(number: Int)
   | order_taken(number: Int, team: Text)

@@ -139,6 +139,23 @@ pub spec fn can_be_done(reload: Reload, stowage: Stowage) -> Bool {
     and not (reload.action is :move_to(to) and stowage.closed.has(to.compartment))
 }
 
+// The planned weight of the pieces that are to go at a position, apart from any behind a closed
+// door.
+pub spec fn kg_due_at(spot: Spot, planned: [MapEntry<Name, Placement>], stowage: Stowage) -> Int {
+  planned.sum(entry => {
+    if entry.value.spot == spot and not is_shut_in(stowage, entry.key) { entry.value.kg } else { 0 }
+  })
+}
+
+spec fn is_shut_in(stowage: Stowage, piece: Name) -> Bool {
+  stowage.pieces.get(piece) is some(actual) and stowage.closed.has(actual.spot.compartment)
+}
+
+// Every position has room for the pieces that can still come, if they weigh what was planned.
+pub spec fn has_room(plan: Plan, stowage: Stowage) -> Bool {
+  every spot, limit in plan.limits { kg_due_at(spot, plan.pieces.entry_list(), stowage) <= limit }
+}
+
 // What has to be done with a piece, or none if it can stay where it is.
 pub spec fn reload_for(plan: Plan, stowage: Stowage, piece: Name) -> Reload? {
   from = (try stowage.pieces.get(piece)).spot

@@ -31,7 +31,11 @@ pub fn refused(refusal: Refusal) -> Text {
     :already_aboard(piece, known) => "already-aboard {piece} {placement_words(known)}"
     :not_aboard(piece) => "not-aboard {piece}"
     :elsewhere(piece, known) => "elsewhere {piece} {placement_words(known)}"
+    :not_planned(piece) => "not-planned {piece}"
+    :no_room(spot, kg, limit) => "no-room {spot_words(spot)} {kg} limit {limit}"
+    :too_many_planned => "too-many-planned"
     :too_many_unplanned => "too-many-unplanned"
+    :too_many_revisions => "too-many-revisions"
     :unknown_order(number) => "unknown-order {number}"
     :order_ended(number) => "order-ended {number}"
     :order_taken(number, team) => "order-taken {number} {team}"

@@ -27,6 +27,12 @@ pub fn Stowage.new() -> Stowage { Stowage {} }
 
 pub fn Stowage.contents(self, compartment: Name) -> Pieces { cargo.pieces_in(@pieces, compartment) }
 
+// The compartment that a piece is in, if its door has closed.
+pub fn Stowage.closed_door_of(self, piece: Name) -> read Name? {
+  actual = try @pieces.get(piece)
+  if @closed.has(actual.spot.compartment) { actual.spot.compartment } else { none }
+}
+
 // The same report may come twice, from a handheld that didn't get its reply.
 pub fn Stowage.load(edit self, piece: Name, placement: Placement) {
   claim succeeds
@@ -90,12 +96,10 @@ pub fn Stowage.close(edit self, compartment: Name) {
   @closed.add(compartment)
 }
 
-// A report touches the compartment that it names, and the one that its piece is in.
-fn Stowage.check_open(self, piece: Name, named: Spot) {
-  if @closed.has(named.compartment) { fail Refusal.closed(named.compartment) }
-  if @pieces.get(piece) is some(known) and @closed.has(known.spot.compartment) {
-    fail Refusal.closed(known.spot.compartment)
-  }
+// A request touches the compartment that it names, if any, and the one that its piece is in.
+pub fn Stowage.check_open(self, piece: Name, named: read Spot?) {
+  if named is some(spot) and @closed.has(spot.compartment) { fail Refusal.closed(spot.compartment) }
+  if @closed_door_of(piece) is some(door) { fail Refusal.closed(door) }
 }
 
 pub spec fn Stowage.is_open_to(self, piece: Name, named: Spot) -> Bool {

@@ -34,7 +34,7 @@ pub proof fn only_heavy_pieces_are_overweight(plan: Plan, stowage: Stowage, piec
 // **No overload is left.** The planned pieces that are to stay at an open position, or be moved
 // there, are within its limit.
 pub proof fn kept_pieces_fit(plan: Plan, stowage: Stowage, spot: Spot) {
-  require plan.limits.has(spot), not stowage.closed.has(spot.compartment)
+  require has_room(plan, stowage), plan.limits.has(spot), not stowage.closed.has(spot.compartment)
   claim plan.pieces.entry_list().sum(entry => kg_left_at(spot, plan, stowage, entry.key))
     <= plan.limits[spot]
 
@@ -42,7 +42,7 @@ pub proof fn kept_pieces_fit(plan: Plan, stowage: Stowage, spot: Spot) {
 }
 
 proof fn kept_so_far(plan: Plan, stowage: Stowage, spot: Spot, count: Int) {
-  require plan.limits.has(spot), not stowage.closed.has(spot.compartment)
+  require has_room(plan, stowage), plan.limits.has(spot), not stowage.closed.has(spot.compartment)
   require 0 <= count <= plan.pieces.size
 
   spec entries = plan.pieces.entry_list()[..count]
