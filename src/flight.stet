@@ -1,7 +1,7 @@
 // All that the server knows about one flight, and the changes that can be made to it. Nothing here
 // waits or reaches outside.
 import bytes { Bytes }
-import ./cargo { Name, Placement, Spot }
+import ./cargo { Name, Pieces, Placement, Spot }
 import ./numbering { ReportId, UsedNumbers }
 import ./orders { OrderBook }
 import ./plan { Entry, Plan }
@@ -28,9 +28,11 @@ pub type Flight {
   pub readonly numbers: UsedNumbers = UsedNumbers.new(),
   pub readonly revisions: Revisions = Revisions.new(),
   replaced_plan: Plan? = none,  // the plan that the flight began with, once it has been revised
+  closed_plans: Map<Name, Pieces> = Map(),  // what was planned for each compartment as it closed
 }
   claim every method {
     stowage.keeps_closed(old @stowage, @stowage)
+      and keeps_closed_plans(old self, self)
       and orders.reuses_no_number(old @orders, @orders)
       and numbering.frees_no_number(old @numbers, @numbers)
       and identical(@first_plan(), (old self).first_plan())
@@ -61,6 +63,17 @@ pub fn Flight.new(take load_plan: Plan) -> Flight {
 }
 
 pub fn Flight.first_plan(self) -> read Plan { @replaced_plan else @plan }
+
+// The plan's pieces that a compartment is reconciled against. Other compartments' may be among
+// them.
+pub fn Flight.plan_for(self, compartment: Name) -> read Pieces {
+  claim @stowage.closed.has(compartment) or identical(result, @plan.pieces)
+
+  if not @stowage.closed.has(compartment) { return @plan.pieces }
+
+  // A door has no entry if it was closed by a build that couldn't revise a plan.
+  @closed_plans.get(compartment) else @first_plan().pieces
+}
 
 // `id` is given if the change is a report or a revision that has a number.
 pub fn Flight.apply(edit self, change: Change, id: ReportId? = none) {
@@ -95,6 +108,10 @@ fn Flight.make(edit self, change: Change) {
     }
     :close(compartment) => {
       @check_compartment(compartment)
+      if not @stowage.closed.has(compartment) {
+        @closed_plans[compartment] = cargo.pieces_in(@plan.pieces, compartment)
+      }
+
       @stowage.close(compartment)
     }
     :revise(entries, supervisor) => @revise(entries, supervisor)
@@ -255,6 +272,7 @@ pub spec fn took_effect(change: Change, before: Flight, after: Flight) -> Bool {
       and has_orders
     :close(door) => after.stowage.closed.has(door)
       and only_door_changed(door, before.stowage, after.stowage)
+      and (before.stowage.closed.has(door) or is_part_for(door, after.plan_for(door), before.plan))
       and has_orders
     :acknowledge(number, team) => orders.gives_job(before.orders, after.orders, number, team)
       and identical(after.stowage, before.stowage)
@@ -279,6 +297,20 @@ spec fn only_entries_changed(entries: [Entry], before: Plan, after: Plan) -> Boo
 spec fn only_door_changed(door: Name, before: Stowage, after: Stowage) -> Bool {
   identical(after.pieces, before.pieces) and every other: Name {
     other == door or after.closed.has(other) == before.closed.has(other)
+  }
+}
+
+spec fn is_part_for(door: Name, part: Pieces, whole: Plan) -> Bool {
+  every piece: Name {
+    planned = whole.pieces.get(piece)
+    part.get(piece) == if planned?.spot.compartment == door { planned } else { none }
+  }
+}
+
+// Every compartment that was closed is still reconciled against the same positions and pieces.
+pub spec fn keeps_closed_plans(before: Flight, after: Flight) -> Bool {
+  identical(after.plan.limits, before.plan.limits) and every door in before.stowage.closed {
+    identical(after.plan_for(door), before.plan_for(door))
   }
 }
 

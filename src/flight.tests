@@ -73,7 +73,8 @@ fn Flight.accepts(edit self, line: Str) -> Bool {
 
 // A compartment's lines, as a handheld gets them but in lower case.
 fn Flight.lines(self, door: Door) -> List<Text> {
-  found = reconcile(@plan, @stowage, door.name.upper_ascii())
+  compartment = cargo.parse_name(door.name)
+  found = reconcile(@plan.limits, @plan_for(compartment), @stowage, compartment)
   replies.compartment_lines(found).map(line => line.lower_ascii())
 }
 
@@ -180,6 +181,20 @@ test "a revised piece keeps its turn, and an added one goes last, even if it was
   expect flight.plan.pieces.keys() == ["AKE2", "PMC3", "NEW", "AKE1"]
   expect flight.revisions.lines.map(line => line.number) == [1, 1, 2, 3]
   expect flight.first_plan() == plan.parse(samples.plan_text)
+}
+
+test "a closed compartment keeps the plan that it closed with, even if it's closed again" {
+  var flight = Flight.new(plan.parse(samples.plan_text))
+  flight.sue_revises([entry("NEW", "FWD", "F1", "300")])
+  flight.apply(:close("FWD"))
+  as_closed = flight.lines(:fwd)
+  expect as_closed.has("missing new planned fwd f1 300")
+
+  flight.sue_revises([removal("AKE1"), entry("NEW", "AFT", "A1", "200")])
+  expect flight.lines(:fwd) == as_closed
+  expect flight.lines(:aft).has("missing new planned aft a1 200")
+  flight.apply(:close("FWD"))
+  expect flight.lines(:fwd) == as_closed
 }
 
 test "a revision may take a flight to each of its limits, but not past one" {

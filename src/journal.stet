@@ -40,6 +40,7 @@ pub unique type Journal {
   // `commit` replaces the whole flight, so the rules on its methods are needed here too.
   claim every method {
     stowage.keeps_closed(old @flight.stowage, @flight.stowage)
+      and flight.keeps_closed_plans(old @flight, @flight)
       and orders.reuses_no_number(old @flight.orders, @flight.orders)
       and numbering.frees_no_number(old @flight.numbers, @flight.numbers)
       and identical(@flight.first_plan(), (old @flight).first_plan())

@@ -97,6 +97,31 @@ test "a log from a build with other rules for orders is refused with the reason,
   panic("it opened")
 }
 
+// A snapshot of the sample plan, with AKE2 at AFT A1 and FWD closed, as the builds wrote it that
+// couldn't revise a plan.
+const unrevisable_snapshot = """
+  c1763c84ba39d970c392b2a481a6856082df30415f6644414b453182ca4f78d519b0048273b345dd434657444246314441
+  4b453282ca4f78d51984038273b345dd4346574442463244504d433382ca4f78d519bc028273b345dd4341465442413166
+  8273b345dd4346574442463119dc058273b345dd4346574442463219dc058273b345dd4341465442413119e80382df302b
+  bb6244414b453282ca4f78d51984038273b345dd434146544241316143465744827f10971702620282f030985e834006b8
+  159bea44414b45328273b345dd43414654424131c15391c00404e0
+  """
+
+test "a door that an earlier build closed keeps the first plan, through revisions and restarts" {
+  snapshot = codec.from_hex(unrevisable_snapshot.replace("\n", "")) else panic("it isn't hex")
+  var saved = reopen([snapshot])
+  to = cargo.parse_placement("AFT", "A1", "300")
+  saved.commit(:revise([plan.Entry { piece: "AKE2", to }], "sue"))
+  saved.commit(:close("FWD"))
+  wal.ended(saved.log)
+
+  checkpoint_bytes = each(Checkpoints.all).bytes()
+  _ = confirm([load_mail(), pull_mail()], checkpoint_bytes)
+  found = confirm([], checkpoint_bytes)
+  expect found.plan.pieces["AKE2"] == to
+  expect found.plan_for("FWD").entry_list() == sample_plan().pieces.entry_list()
+}
+
 // ## Files that have lost something
 
 // Every kind of change. Some issue no order, and some move no cargo.

@@ -173,16 +173,16 @@ fn lines_about_each(flight: Flight, compartments: [Name]) -> List<Text> {
     any compartment in compartments { reply_rules.is_true_of(line, flight, compartment) }
   }
 
-  claim every piece, planned in flight.plan.pieces {
+  claim every piece: Name {
     result.count(line => wording.gives_status(line, piece))
-      == Int(compartments.has(planned.spot.compartment))
+      == compartments.count(door => reply_rules.is_planned_for(flight, piece, door))
   }
 
   var lines = List<Text>()
   for done, compartment in compartments {
-    invariant every piece, planned in flight.plan.pieces {
+    invariant every piece: Name {
       lines.count(line => wording.gives_status(line, piece))
-        == Int(compartments[..done].has(planned.spot.compartment))
+        == compartments[..done].count(door => reply_rules.is_planned_for(flight, piece, door))
     }
 
     more = lines_about(flight, compartment)
@@ -196,21 +196,29 @@ fn lines_about_each(flight: Flight, compartments: [Name]) -> List<Text> {
 fn lines_about(flight: Flight, compartment: Name) -> List<Text> {
   claim reply_rules.shows_all_of(result, flight, compartment)
   claim every line in result { reply_rules.is_true_of(line, flight, compartment) }
-  claim every piece, planned in flight.plan.pieces {
+  claim every piece: Name {
     result.count(line => wording.gives_status(line, piece))
-      == Int(planned.spot.compartment == compartment)
+      == Int(reply_rules.is_planned_for(flight, piece, compartment))
   }
 
-  replies.compartment_lines(reconcile(flight.plan, flight.stowage, compartment))
+  planned = flight.plan_for(compartment)
+  replies.compartment_lines(reconcile(flight.plan.limits, planned, flight.stowage, compartment))
 }
 
-// No change that the doors allow alters a closed compartment's lines.
+// No change that a flight allows, not even a revision, alters a closed compartment's lines.
 pub proof fn closed_lines_are_final(before: Flight, after: Flight, door: Name) {
   require before.stowage.closed.has(door)
-  require stowage.keeps_closed(before.stowage, after.stowage), identical(after.plan, before.plan)
+  require stowage.keeps_closed(before.stowage, after.stowage),
+    flight.keeps_closed_plans(before, after)
   claim lines_about(after, door) == lines_about(before, door)
 
-  reconcile.closed_figures_are_final(before.plan, before.stowage, after.stowage, door)
+  reconcile.closed_figures_are_final(
+    before.plan.limits,
+    before.plan_for(door),
+    before.stowage,
+    after.stowage,
+    door,
+  )
 }
 
 // ## The terms of the claims

@@ -1,7 +1,8 @@
 // Sets what's in a compartment beside what the plan says should be there.
 import ./cargo { Kg, Name, Pieces, Placement, Spot }
-import ./plan { Plan }
 import ./stowage { Stowage }
+
+type Limits = Map<Spot, Kg>
 
 pub type Status = in_place(Placement) | misplaced(Placement) | missing
 
@@ -23,16 +24,22 @@ pub data Reconciliation {
   overloads: List<PositionLoad>,
 }
 
-pub fn reconcile(plan: Plan, stowage: Stowage, compartment: Name) -> Reconciliation {
+// `plan` has the planned pieces, and may include other compartments'.
+pub fn reconcile(
+  limits: Limits,
+  plan: Pieces,
+  stowage: Stowage,
+  compartment: Name,
+) -> Reconciliation {
   // **Doors.** It says that it's closed exactly if the compartment's door is.
   claim result.compartment == compartment and result.is_closed == stowage.closed.has(compartment)
 
   // **Totals.** The total is the exact sum of the weights of the pieces in the compartment.
   claim result.total_kg == kg_in(stowage.pieces, compartment)
-  claim result.planned_kg == kg_in(plan.pieces, compartment)
+  claim result.planned_kg == kg_in(plan, compartment)
 
   // **Positions.** Each is listed exactly once, with its limit and its exact load, and no other is.
-  claim every spot, _ in plan.limits {
+  claim every spot, _ in limits {
     if spot.compartment == compartment {
       result.positions.count(position => position.spot == spot) == 1
     }
@@ -40,12 +47,12 @@ pub fn reconcile(plan: Plan, stowage: Stowage, compartment: Name) -> Reconciliat
 
   claim every position in result.positions {
     position.spot.compartment == compartment
-      and plan.limits.get(position.spot) == position.limit
+      and limits.get(position.spot) == position.limit
       and position.kg == kg_at(stowage.pieces, position.spot)
   }
 
   // **Overloads.** Every position over its limit is listed, with its exact load, and no other is.
-  claim every spot, limit in plan.limits {
+  claim every spot, limit in limits {
     if spot.compartment == compartment and kg_at(stowage.pieces, spot) > limit {
       any overload in result.overloads { overload.spot == spot }
     }
@@ -53,20 +60,20 @@ pub fn reconcile(plan: Plan, stowage: Stowage, compartment: Name) -> Reconciliat
 
   claim every overload in result.overloads {
     overload.spot.compartment == compartment
-      and plan.limits.get(overload.spot) == overload.limit
+      and limits.get(overload.spot) == overload.limit
       and overload.kg == kg_at(stowage.pieces, overload.spot)
       and overload.kg > overload.limit
   }
 
   // **Planned pieces.** Each is listed exactly once, with its true status, and no other piece is.
-  claim every name, planned in plan.pieces {
+  claim every name, planned in plan {
     if planned.spot.compartment == compartment {
       result.pieces.count(piece => piece.name == name) == 1
     }
   }
 
   claim every piece in result.pieces {
-    plan.pieces.get(piece.name) == piece.planned
+    plan.get(piece.name) == piece.planned
       and piece.planned.spot.compartment == compartment
       and has_true_status(piece, stowage)
   }
@@ -92,31 +99,43 @@ pub fn reconcile(plan: Plan, stowage: Stowage, compartment: Name) -> Reconciliat
       }
     }
 
-    compare(plan, stowage.contents(compartment), compartment, is_closed: true)
+    compare(limits, plan, stowage.contents(compartment), compartment, is_closed: true)
   } else {
-    compare(plan, stowage.pieces, compartment, is_closed: false)
+    compare(limits, plan, stowage.pieces, compartment, is_closed: false)
   }
 }
 
 // **Final figures.** No change that the doors allow alters a closed compartment's reconciliation.
-pub proof fn closed_figures_are_final(plan: Plan, before: Stowage, after: Stowage, door: Name) {
+pub proof fn closed_figures_are_final(
+  limits: Limits,
+  plan: Pieces,
+  before: Stowage,
+  after: Stowage,
+  door: Name,
+) {
   require before.closed.has(door), stowage.keeps_closed(before, after)
-  claim identical(reconcile(plan, after, door), reconcile(plan, before, door))
+  claim identical(reconcile(limits, plan, after, door), reconcile(limits, plan, before, door))
 
   maps_go_by_entries()
 }
 
-fn compare(plan: Plan, aboard: Pieces, compartment: Name, is_closed: Bool) -> Reconciliation {
+fn compare(
+  limits: Limits,
+  plan: Pieces,
+  aboard: Pieces,
+  compartment: Name,
+  is_closed: Bool,
+) -> Reconciliation {
   claim result.total_kg == kg_in(aboard, compartment)
-  claim result.planned_kg == kg_in(plan.pieces, compartment)
+  claim result.planned_kg == kg_in(plan, compartment)
   claim every overload in result.overloads { overload.kg == kg_at(aboard, overload.spot) }
-  claim every name, planned in plan.pieces {
+  claim every name, planned in plan {
     if planned.spot.compartment == compartment {
       result.pieces.count(piece => piece.name == name) == 1
     }
   }
 
-  claim every spot, limit in plan.limits {
+  claim every spot, limit in limits {
     if spot.compartment == compartment and kg_at(aboard, spot) > limit {
       any overload in result.overloads { overload.spot == spot }
     }
@@ -133,8 +152,8 @@ fn compare(plan: Plan, aboard: Pieces, compartment: Name, is_closed: Bool) -> Re
   }
 
   contents = cargo.pieces_in(aboard, compartment)
-  planned = cargo.pieces_in(plan.pieces, compartment)
-  positions = position_loads(plan, aboard, compartment)
+  planned = cargo.pieces_in(plan, compartment)
+  positions = position_loads(limits, aboard, compartment)
   Reconciliation {
     compartment,
     is_closed,
@@ -174,20 +193,20 @@ fn strays_among(contents: Pieces, planned: Pieces) -> List<Stray> {
   strays.map((name, actual) => Stray { name, actual })
 }
 
-fn position_loads(plan: Plan, aboard: Pieces, compartment: Name) -> List<PositionLoad> {
-  claim every spot, _ in plan.limits {
+fn position_loads(limits: Limits, aboard: Pieces, compartment: Name) -> List<PositionLoad> {
+  claim every spot, _ in limits {
     if spot.compartment == compartment { result.count(position => position.spot == spot) == 1 }
   }
 
   claim every position in result {
     position.spot.compartment == compartment
-      and plan.limits.get(position.spot) == position.limit
+      and limits.get(position.spot) == position.limit
       and position.kg == kg_at(aboard, position.spot)
   }
 
   loads = loads_by_spot(aboard)
-  limits = plan.limits.filter((spot, _) => spot.compartment == compartment)
-  limits.map((spot, limit) => PositionLoad { spot, kg: loads.get(spot) else 0, limit })
+  here = limits.filter((spot, _) => spot.compartment == compartment)
+  here.map((spot, limit) => PositionLoad { spot, kg: loads.get(spot) else 0, limit })
 }
 
 // An empty position has no entry.
@@ -218,8 +237,8 @@ pub spec fn kg_at(pieces: Pieces, spot: Spot) -> Int {
   pieces.values().sum(piece => if piece.spot == spot { piece.kg } else { 0 })
 }
 
-pub spec fn is_stray(name: Name, actual: Placement, plan: Plan, compartment: Name) -> Bool {
-  actual.spot.compartment == compartment and plan.pieces.get(name)?.spot.compartment != compartment
+pub spec fn is_stray(name: Name, actual: Placement, plan: Pieces, compartment: Name) -> Bool {
+  actual.spot.compartment == compartment and plan.get(name)?.spot.compartment != compartment
 }
 
 spec fn has_true_status(piece: PlannedPiece, stowage: Stowage) -> Bool {

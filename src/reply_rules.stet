@@ -14,9 +14,9 @@ pub spec fn reconciles(
   last_known_order: Int,
 ) -> Bool {
   every compartment in compartments { shows_all_of(lines, flight, compartment) }
-    and every piece, planned in flight.plan.pieces {
+    and every piece: Name {
       lines.count(line => wording.gives_status(line, piece))
-        == Int(compartments.has(planned.spot.compartment))
+        == compartments.count(compartment => is_planned_for(flight, piece, compartment))
     }
     and every number, order in flight.orders.open {
       if is_due(number, order, compartments, last_known_order) {
@@ -30,6 +30,11 @@ pub spec fn reconciles(
             and line == wording.order_line(number, order)
         }
     }
+}
+
+// This may be so of several compartments, if all but one of them closed without the piece.
+pub spec fn is_planned_for(flight: Flight, piece: Name, compartment: Name) -> Bool {
+  flight.plan_for(compartment).get(piece)?.spot.compartment == compartment
 }
 
 pub spec fn is_due(number: Int, order: Order, compartments: [Name], last_known_order: Int) -> Bool {
@@ -47,13 +52,13 @@ pub spec fn shows_all_of(lines: [Text], flight: Flight, compartment: Name) -> Bo
           and (kg <= limit or has_line(lines, wording.overload(spot, kg, limit)))
       }
     }
-    and every piece, planned in flight.plan.pieces {
+    and every piece, planned in flight.plan_for(compartment) {
       if planned.spot.compartment == compartment {
         has_line(lines, status_line(flight, piece, planned))
       }
     }
     and every piece, actual in aboard {
-      if is_stray(piece, actual, flight.plan, compartment) {
+      if is_stray(piece, actual, flight.plan_for(compartment), compartment) {
         has_line(lines, wording.stray(piece, actual))
       }
     }
@@ -69,11 +74,12 @@ pub spec fn is_true_of(line: [u8], flight: Flight, compartment: Name) -> Bool {
         and (line == wording.position(spot, kg, limit)
           or (line == wording.overload(spot, kg, limit) and kg > limit))
     }
-    or any piece, planned in flight.plan.pieces {
+    or any piece, planned in flight.plan_for(compartment) {
       planned.spot.compartment == compartment and line == status_line(flight, piece, planned)
     }
     or any piece, actual in aboard {
-      is_stray(piece, actual, flight.plan, compartment) and line == wording.stray(piece, actual)
+      is_stray(piece, actual, flight.plan_for(compartment), compartment)
+        and line == wording.stray(piece, actual)
     }
 }
 
@@ -82,7 +88,7 @@ pub spec fn heading(flight: Flight, compartment: Name) -> [u8] {
     compartment,
     flight.stowage.closed.has(compartment),
     kg_in(flight.stowage.pieces, compartment),
-    kg_in(flight.plan.pieces, compartment),
+    kg_in(flight.plan_for(compartment), compartment),
   )
 }
 
