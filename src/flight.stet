@@ -83,6 +83,7 @@ pub fn Flight.apply(edit self, change: Change, id: ReportId? = none) {
   claim if succeeds { took_effect(change, old self, self) }
   claim if succeeds { numbering.uses_just(id, old @numbers, @numbers) }
   claim if change is not :close(_) { identical(@stowage.closed, old @stowage.closed) }
+  claim if change is not :revise(_, _) { is_unrevised(old self, self) }
   claim if fails { identical(self, old self) }
 
   given = id else return @make(change)
@@ -281,6 +282,10 @@ pub spec fn took_effect(change: Change, before: Flight, after: Flight) -> Bool {
       and revisions.records(entries, before.plan, supervisor, before.revisions, after.revisions)
       and has_orders
   }
+}
+
+pub spec fn is_unrevised(before: Flight, after: Flight) -> Bool {
+  identical(after.plan, before.plan) and identical(after.revisions, before.revisions)
 }
 
 spec fn only_piece_changed(piece: Name, before: Stowage, after: Stowage) -> Bool {

@@ -750,6 +750,152 @@ test "a report that finds the disk full leaves its number free" with scenarios {
   })
 }
 
+// ## Revisions
+
+const roomy_plan = """
+  POSITION FWD F1 1500
+  POSITION FWD F2 1500
+  POSITION AFT A1 1000
+  POSITION AFT A2 1000
+  PIECE AKE1 FWD F1 1200
+  PIECE AKE2 FWD F2 900
+  PIECE PMC3 AFT A1 700
+  """
+
+// What the four steps below leave in each compartment, under FWD's heading.
+const swapped_fwd = """
+  POSITION FWD F1 0 limit 1500
+  POSITION FWD F2 1200 limit 1500
+  IN-PLACE AKE1 FWD F2 1200 planned FWD F2 1200
+  MISSING AKE2 planned FWD F1 900
+  """
+const replanned_aft = """
+  COMPARTMENT AFT open total 900 planned 1600
+  POSITION AFT A1 0 limit 1000
+  POSITION AFT A2 900 limit 1000
+  IN-PLACE AKE2 AFT A2 900 planned AFT A2 900
+  MISSING PMC3 planned AFT A1 700
+  """
+
+fn accept_a_late_pallet() {
+  _ = send("red", "LOAD LATE4 AFT A2 800")
+  _ = send("red", "ACK 1")
+  expect send("red", "PLAN LATE4 AFT A2 800") == "ERR not-supervisor\n"
+  expect send("sue", "PLAN LATE4 AFT A2 800 #1") == ok("""
+    REVISION 1 LATE4 from none to AFT A2 800 by sue
+    RECALL 1 red
+    COMPARTMENT AFT open total 800 planned 1500
+    POSITION AFT A1 0 limit 1000
+    POSITION AFT A2 800 limit 1000
+    MISSING PMC3 planned AFT A1 700
+    IN-PLACE LATE4 AFT A2 800 planned AFT A2 800
+    """)
+}
+
+fn swap_two_pieces() {
+  expect orders_in(send("red", "LOAD AKE1 FWD F2 1200")).map(order_number) == [2]
+  expect send("sue", "PLAN AKE1 FWD F2 1200") == "ERR no-room FWD F2 2100 limit 1500\n"
+  line = "PLAN AKE1 FWD F2 1200 AKE2 FWD F1 900"
+  expect send("sue", "{line} #2") == ok("""
+    REVISION 2 AKE1 from FWD F1 1200 to FWD F2 1200 by sue
+    REVISION 2 AKE2 from FWD F2 900 to FWD F1 900 by sue
+    COMPARTMENT FWD open total 1200 planned 2100
+    {swapped_fwd}
+    """)
+  expect send("sue", "{line} #2") == "ERR old-number 2\n"
+  expect send("sue", "{line} #3")
+    == ok("COMPARTMENT FWD open total 1200 planned 2100\n{swapped_fwd}")
+}
+
+fn offload_a_pallet() {
+  expect send("sue", "UNPLAN LATE4") == ok("""
+    REVISION 3 LATE4 from AFT A2 800 to none by sue
+    COMPARTMENT AFT open total 800 planned 700
+    POSITION AFT A1 0 limit 1000
+    POSITION AFT A2 800 limit 1000
+    MISSING PMC3 planned AFT A1 700
+    STRAY LATE4 AFT A2 800
+    ORDER 3 PULL LATE4 AFT A2 unplanned waiting
+    """)
+  expect send("sue", "UNPLAN LATE4") == "ERR not-planned LATE4\n"
+  expect send("red", "PULL LATE4 AFT A2 800").starts_with("OK")
+}
+
+fn replan_after_a_missed_door() {
+  as_closed = send("sue", "CLOSE FWD")
+  expect as_closed == ok("COMPARTMENT FWD closed total 1200 planned 2100\n{swapped_fwd}")
+  expect orders_in(send("red", "LOAD AKE2 AFT A2 900"))
+    == ["ORDER 4 PULL AKE2 AFT A2 door-closed waiting"]
+  expect send("sue", "PLAN AKE2 AFT A2 900")
+    == ok("REVISION 4 AKE2 from FWD F1 900 to AFT A2 900 by sue\n{replanned_aft}")
+  expect send("red", "ORDERS") == "OK 0\n"
+  expect send("red", "QUERY FWD") == as_closed
+}
+
+fn revise_four_times() {
+  accept_a_late_pallet()
+  swap_two_pieces()
+  offload_a_pallet()
+  replan_after_a_missed_door()
+}
+
+test "a supervisor adds, swaps, offloads and replans pieces, and a refusal changes nothing"
+    with scenarios {
+  with_program(main, roomy_plan, () => {
+    revise_four_times()
+    for (line, reason) in [
+      ("UNPLAN AKE1", "closed FWD"),
+      ("PLAN PMC3 FWD F1 700", "closed FWD"),
+      ("PLAN PMC3 AFT A1 600 NEW5 AFT A9 100", "unknown-position AFT A9"),
+      ("PLAN PMC3 AFT A1 600 PMC3 AFT A2 50", "bad-arguments"),
+      ("PLAN PMC3 AFT A1 600 NEW5 AFT A2 101", "no-room AFT A2 1001 limit 1000"),
+    ] {
+      expect send("sue", line) == "ERR {reason}\n"
+    }
+
+    expect send("red", "QUERY AFT") == ok(replanned_aft)
+  })
+}
+
+test "a piece that's shut in the wrong hold frees its position" with scenarios {
+  with_program(main, roomy_plan, () => {
+    _ = send("red", "LOAD PMC3 FWD F2 700")
+    expect send("sue", "PLAN NEW5 AFT A1 1000") == "ERR no-room AFT A1 1700 limit 1000\n"
+    _ = send("sue", "CLOSE FWD")
+    expect send("sue", "PLAN NEW5 AFT A1 1000") == ok("""
+      REVISION 1 NEW5 from none to AFT A1 1000 by sue
+      COMPARTMENT AFT open total 0 planned 1700
+      POSITION AFT A1 0 limit 1000
+      POSITION AFT A2 0 limit 1000
+      MISPLACED PMC3 FWD F2 700 planned AFT A1 700
+      MISSING NEW5 planned AFT A1 1000
+      """)
+  })
+}
+
+test "orders follow the revised plan, and one that's still needed isn't recalled" with scenarios {
+  with_program(main, roomy_plan, () => {
+    _ = send("red", "LOAD AKE2 AFT A2 900")
+    _ = send("blue", "ACK 1")
+    _ = send("red", "LOAD PMC3 AFT A1 950")
+    _ = send("sue", "PLAN NEW5 AFT A1 300")
+    expect orders_in(send("red", "LOAD NEW5 AFT A1 300"))
+      .has("ORDER 2 PULL PMC3 AFT A1 overweight waiting")
+    expect send("sue", "PLAN NEW5 AFT A2 300") == ok("""
+      REVISION 2 NEW5 from AFT A1 300 to AFT A2 300 by sue
+      COMPARTMENT AFT open total 2150 planned 1000
+      POSITION AFT A1 1250 limit 1000
+      POSITION AFT A2 900 limit 1000
+      IN-PLACE PMC3 AFT A1 950 planned AFT A1 700
+      MISPLACED NEW5 AFT A1 300 planned AFT A2 300
+      STRAY AKE2 AFT A2 900
+      OVERLOAD AFT A1 1250 limit 1000
+      ORDER 1 MOVE AKE2 AFT A2 to FWD F2 acknowledged blue
+      ORDER 3 MOVE NEW5 AFT A1 to AFT A2 waiting
+      """)
+  })
+}
+
 // ## A whole freighter
 
 data NumberedReport { user: Text, step: deck_model.Step, number: Int }

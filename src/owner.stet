@@ -7,11 +7,13 @@ import ./cargo { Name }
 import ./flight { Change, Flight }
 import ./journal { Journal, SaveFailure }
 import ./numbering { ReportId }
+import ./orders { OrderBook }
 import ./protocol { Request }
 import ./reconcile { reconcile }
 import ./refusal { Refusal }
 import ./replies
 import ./reply_rules
+import ./revisions { Entries }
 import ./staff { User }
 import ./stowage
 import ./wording
@@ -58,9 +60,10 @@ fn reply_to(edit saved: Journal, call: Call) -> Text {
 }
 
 fn answer(edit saved: Journal, user: User, request: Request) -> List<Text> {
-  // **Supervisors.** Nobody else's request closes a door.
+  // **Supervisors.** Nobody else's request closes a door or revises the plan.
   claim user.is_supervisor
     or identical(saved.flight.stowage.closed, old saved.flight.stowage.closed)
+  claim user.is_supervisor or flight.is_unrevised(old saved.flight, saved.flight)
 
   // **Requests.** One that's answered with OK has done just what it says, and has been logged. Any
   // other leaves the flight as it was.
@@ -75,6 +78,7 @@ fn answer(edit saved: Journal, user: User, request: Request) -> List<Text> {
   // **Repeats.** Only a failing disk comes before an old number as the reason for a refusal.
   spec highest = (old saved).flight.numbers.highest_from(user.name)
   claim if request is :change(:load(_, _) | :move(_, _) | :pull(_, _), some(number))
+        | :revise(_, some(number))
       and number <= highest {
     fails Refusal.old_number(highest) or Journal.is_ok returned false
   }
@@ -86,7 +90,9 @@ fn answer(edit saved: Journal, user: User, request: Request) -> List<Text> {
   }
 
   // **Replies.** The lines are a full and true account of the flight as the request left it.
-  claim if succeeds { is_reply_to(request, result, old saved.flight, saved.flight) }
+  claim if succeeds {
+    is_reply_to(request, user, result, old saved.flight, saved.flight)
+  }
 
   // **Final figures.** A query about a closed compartment gets its lines and nothing else, and
   // `closed_lines_are_final` says that those never change.
@@ -100,6 +106,9 @@ fn answer(edit saved: Journal, user: User, request: Request) -> List<Text> {
     :change(change, none) => make_change(edit saved, change, none)
     :change(change, some(number)) =>
       make_change(edit saved, change, ReportId { sender: user.name, number })
+    :revise(entries, none) => revise(edit saved, user, entries, none)
+    :revise(entries, some(number)) =>
+      revise(edit saved, user, entries, ReportId { sender: user.name, number })
     :acknowledge(number) => {
       saved.commit(:acknowledge(number, user.name))
       [replies.order_line(number, saved.flight.orders.open[number])]
@@ -114,6 +123,27 @@ fn make_change(edit saved: Journal, change: Change, id: ReportId?) -> List<Text>
   last_known_order = saved.flight.orders.last_number
   saved.commit(change, id)
   show(saved.flight, touched, last_known_order)
+}
+
+fn revise(edit saved: Journal, user: User, entries: Entries, id: ReportId?) -> List<Text> {
+  if id is some(given) { saved.flight.numbers.check_new(given) }
+  if not user.is_supervisor { fail Refusal.not_supervisor }
+
+  known_lines = saved.flight.revisions.lines.size
+  orders_before = copy saved.flight.orders
+  figures = make_change(edit saved, :revise(entries, user.name), id)
+  saved.flight.revisions.lines[known_lines..].map(replies.revision_line)
+    + recall_lines(orders_before, saved.flight.orders)
+    + figures
+}
+
+fn recall_lines(before: OrderBook, after: OrderBook) -> List<Text> {
+  claim reply_rules.lists_recalls(result, reply_rules.recalled(before, after))
+
+  before.open.filter_map((number, order) => {
+    team = try order.acknowledged_by
+    if after.open.has(number) { none } else { replies.recall_line(number, team) }
+  })
 }
 
 fn query(flight: Flight, only: Name?) -> List<Text> {
@@ -226,13 +256,18 @@ pub proof fn closed_lines_are_final(before: Flight, after: Flight, door: Name) {
 spec fn change_in(request: Request, user: User) -> Change? {
   match request {
     :change(change, _) => change
+    :revise(entries, _) => :revise(entries, user.name)
     :acknowledge(number) => :acknowledge(number, user.name)
     :orders | :query(_) => none
   }
 }
 
 spec fn id_in(request: Request, user: User) -> ReportId? {
-  if request is :change(_, some(number)) { ReportId { sender: user.name, number } } else { none }
+  if request is :change(_, some(number)) | :revise(_, some(number)) {
+    ReportId { sender: user.name, number }
+  } else {
+    none
+  }
 }
 
 spec fn is_valid(request: Request, user: User, flight: Flight) -> Bool {
@@ -240,6 +275,9 @@ spec fn is_valid(request: Request, user: User, flight: Flight) -> Bool {
     :change(change, _) => flight.allows(change)
       and flight.numbers.is_new(id_in(request, user))
       and (user.is_supervisor or change is not :close(_))
+    :revise(entries, _) => flight.allows(:revise(entries, user.name))
+      and flight.numbers.is_new(id_in(request, user))
+      and user.is_supervisor
     :acknowledge(number) => flight.allows(:acknowledge(number, user.name))
     :query(some(compartment)) => any spot, _ in flight.plan.limits {
       spot.compartment == compartment
@@ -248,11 +286,19 @@ spec fn is_valid(request: Request, user: User, flight: Flight) -> Bool {
   }
 }
 
-spec fn is_reply_to(request: Request, lines: [Text], before: Flight, after: Flight) -> Bool {
+spec fn is_reply_to(
+  request: Request,
+  user: User,
+  lines: [Text],
+  before: Flight,
+  after: Flight,
+) -> Bool {
   last_known_order = before.orders.last_number
   match request {
     :change(change, _) =>
       reply_rules.reconciles(lines, after, before.touched_by(change), last_known_order)
+    :revise(entries, _) =>
+      tells_of_revision(lines, before.touched_by(:revise(entries, user.name)), before, after)
     :query(some(compartment)) =>
       reply_rules.reconciles(lines, after, [compartment], last_known_order)
     :query(none) =>
@@ -265,4 +311,16 @@ spec fn is_reply_to(request: Request, lines: [Text], before: Flight, after: Flig
         lines[i] == wording.order_line(entry.key, entry.value)
       }
   }
+}
+
+// The revision's lines come first, then the recalls, and then what a report's reply would have.
+spec fn tells_of_revision(lines: [Text], touched: [Name], before: Flight, after: Flight) -> Bool {
+  if before.revisions.lines.size > after.revisions.lines.size { return false }
+  made = after.revisions.lines[before.revisions.lines.size..]
+  ended = reply_rules.recalled(before.orders, after.orders)
+  figures_at = made.size + ended.size
+  figures_at <= lines.size
+    and reply_rules.lists_revisions(lines[..made.size], made)
+    and reply_rules.lists_recalls(lines[made.size..figures_at], ended)
+    and reply_rules.reconciles(lines[figures_at..], after, touched, before.orders.last_number)
 }

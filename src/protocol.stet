@@ -1,13 +1,19 @@
 // Parses a line into a request. README.md lists the commands.
 import ./cargo { BadField, Name }
 import ./flight { Change }
+import ./plan { Entry }
 import ./refusal { Refusal }
+import ./revisions { Entries }
 
 pub const max_line_size = 512
 const max_number_digits = 15
 
+// A revision has its supervisor's name, which comes from the sign-in and never from the line.
+type HoldChange = Change where it is not :revise(_, _)
+
 pub type Request =
-  | change(change: Change, number: Int?)  // Only a LOAD, a MOVE or a PULL may have a number.
+  | change(change: HoldChange, number: Int?)  // Only a LOAD, a MOVE or a PULL may have a number.
+  | revise(entries: Entries, number: Int?)
   | acknowledge(order: Int)
   | query(compartment: Name?)
   | orders
@@ -40,17 +46,27 @@ fn parse_words(words: [Str]) -> Request? {
       :change(parse_report(words[..5]), number)
     }
     ["LOAD" | "MOVE" | "PULL", ..] => :change(parse_report(words), none)
+    ["PLAN", _, _, _, _, ..] if words.size % 4 == 2 => {
+      number = parse_number(words[words.size - 1]) else fail Refusal.bad_arguments
+      :revise(parse_entries(words[1..words.size - 1]), number)
+    }
+    ["PLAN", _, _, _, _, ..] if words.size % 4 == 1 => :revise(parse_entries(words[1..]), none)
+    ["UNPLAN", piece, last] => {
+      number = parse_number(last) else fail Refusal.bad_arguments
+      :revise(parse_removal(piece), number)
+    }
+    ["UNPLAN", piece] => :revise(parse_removal(piece), none)
     ["CLOSE", compartment] => :change(:close(cargo.parse_name(compartment)), none)
     ["ACK", order] => :acknowledge(order.parse_digits(10) else fail Refusal.bad_arguments)
     ["ORDERS"] => :orders
     ["QUERY"] => :query(none)
     ["QUERY", compartment] => :query(cargo.parse_name(compartment))
-    ["CLOSE" | "ACK" | "ORDERS" | "QUERY", ..] => fail Refusal.bad_arguments
+    ["PLAN" | "UNPLAN" | "CLOSE" | "ACK" | "ORDERS" | "QUERY", ..] => fail Refusal.bad_arguments
     else => none
   }
 }
 
-fn parse_report(words: [Str]) -> Change {
+fn parse_report(words: [Str]) -> HoldChange {
   match words {
     ["LOAD", piece, compartment, position, kg] =>
       :load(cargo.parse_name(piece), cargo.parse_placement(compartment, position, kg))
@@ -61,6 +77,25 @@ fn parse_report(words: [Str]) -> Change {
     else => fail Refusal.bad_arguments
   }
 }
+
+// Each piece has four words. As in a report, a bad name comes before a bad weight, wherever it is.
+fn parse_entries(words: [Str]) -> Entries {
+  pieces = List.filled_by(words.size / 4, i => words[4 * i])
+  if pieces.any(piece => pieces.count(other => other == piece) > 1) { fail Refusal.bad_arguments }
+
+  for i, word in words {
+    if i % 4 != 3 { _ = cargo.parse_name(word) }
+  }
+
+  entries = words.chunks(4).map(part => {
+    [piece, compartment, position, kg] = part else fail Refusal.bad_arguments
+    Entry { piece: cargo.parse_name(piece), to: cargo.parse_placement(compartment, position, kg) }
+  })
+
+  Entries.of(entries) else panic("no piece is named twice")
+}
+
+fn parse_removal(piece: Str) -> Entries { [Entry { piece: cargo.parse_name(piece), to: none }] }
 
 fn parse_number(word: Str) -> Int? {
   digits = try word.strip_prefix("#")

@@ -3,6 +3,7 @@ import ./cargo { Name, Placement, Spot }
 import ./orders { Order }
 import ./reconcile { PlannedPiece, PositionLoad, Reconciliation, Stray }
 import ./refusal { Refusal }
+import ./revisions { RevisionLine }
 import ./staff { User }
 import ./wording { has_line }
 
@@ -146,6 +147,21 @@ pub fn order_line(number: Int, order: Order) -> Text {
   state = if order.acknowledged_by is some(team) { "acknowledged {team}" } else { "waiting" }
   "ORDER {number} {job} {state}"
 }
+
+pub fn revision_line(line: RevisionLine) -> Text {
+  claim result == wording.revision_line(line)
+
+  change = "from {entry_words(line.from)} to {entry_words(line.entry.to)}"
+  "REVISION {line.number} {line.entry.piece} {change} by {line.supervisor}"
+}
+
+pub fn recall_line(number: Int, team: Str) -> Text {
+  claim result == wording.recall(number, team)
+
+  "RECALL {number} {team}"
+}
+
+fn entry_words(planned: Placement?) -> Text { placement_words(planned else return "none") }
 
 fn load_words(position: PositionLoad) -> Text {
   "{spot_words(position.spot)} {position.kg} limit {position.limit}"

@@ -1,8 +1,9 @@
 // The spec's rules as a handheld sees them, in the lines of a reply. Only claims use this module.
 import ./cargo { Name, Placement }
 import ./flight { Flight }
-import ./orders { Order }
+import ./orders { Order, OrderBook }
 import ./reconcile { Status, is_stray, kg_at, kg_in }
+import ./revisions { RevisionLine }
 import ./wording { has_line }
 
 // The lines are a full and true account of these compartments, with the orders for the pieces in
@@ -101,6 +102,22 @@ pub spec fn true_status(flight: Flight, piece: Name, planned: Placement) -> Stat
   door = planned.spot.compartment
   if flight.stowage.closed.has(door) and actual.spot.compartment != door { return :missing }
   if actual.spot == planned.spot { :in_place(actual) } else { :misplaced(actual) }
+}
+
+pub spec fn lists_revisions(lines: [Text], made: [RevisionLine]) -> Bool {
+  lines.size == made.size and every i, line in made { lines[i] == wording.revision_line(line) }
+}
+
+// The orders that a team had acknowledged and that are no longer open.
+pub spec fn recalled(before: OrderBook, after: OrderBook) -> [MapEntry<Int, Order>] {
+  before.open.entry_list()
+    .filter(entry => entry.value.acknowledged_by is not none and not after.open.has(entry.key))
+}
+
+pub spec fn lists_recalls(lines: [Text], ended: [MapEntry<Int, Order>]) -> Bool {
+  lines.size == ended.size and every i, entry in ended {
+    entry.value.acknowledged_by is some(team) and lines[i] == wording.recall(entry.key, team)
+  }
 }
 
 pub proof fn more_lines_hide_nothing(first: [Text], second: [Text], flight: Flight) {

@@ -3,6 +3,7 @@
 import ./cargo { Name, Placement, Spot }
 import ./orders { Order }
 import ./reconcile { Status }
+import ./revisions { RevisionLine }
 
 pub spec fn ok(lines: [Text]) -> [u8] {
   "OK {lines.size}\n" + lines.flat_map(line => "{line}\n".bytes)
@@ -72,6 +73,24 @@ pub spec fn order_line(number: Int, order: Order) -> [u8] {
   "ORDER {number} "
     + job
     + if order.acknowledged_by is some(team) { " acknowledged {team}" } else { " waiting" }
+}
+
+pub spec fn revision_line(line: RevisionLine) -> [u8] {
+  opaque
+  "REVISION {line.number} {line.entry.piece} from "
+    + words_or_none(line.from)
+    + " to "
+    + words_or_none(line.entry.to)
+    + " by {line.supervisor}"
+}
+
+pub spec fn recall(number: Int, team: Str) -> [u8] {
+  opaque
+  "RECALL {number} {team}"
+}
+
+spec fn words_or_none(planned: Placement?) -> [u8] {
+  if planned is some(placement) { words(placement) } else { "none" }
 }
 
 spec fn words(placement: Placement) -> [u8] {
