@@ -857,6 +857,37 @@ test "a supervisor adds, swaps, offloads and replans pieces, and a refusal chang
   })
 }
 
+test "revisions and their numbers survive a restart, which still needs the first plan"
+    with scenarios {
+  with_program(main, roomy_plan, () => {
+    expect send("red", "REVISIONS") == "OK 0\n"
+    revise_four_times()
+    if each(true, false) { kill() } else { power_loss() }
+
+    since = checkpoint()
+    write_file(
+      "plan.txt",
+      roomy_plan.replace("1 FWD F1", "1 FWD F2").replace("2 FWD F2", "2 AFT A2"),
+    )
+    start([])
+    expect since.exit_codes() == [2] and since.was_logged("began with another plan")
+
+    write_file("plan.txt", roomy_plan)
+    start(["SUPERVISORS={each("sue", "green")}"])
+    reconnect()
+    expect send("red", "REVISIONS") == ok("""
+      REVISION 1 LATE4 from none to AFT A2 800 by sue
+      REVISION 2 AKE1 from FWD F1 1200 to FWD F2 1200 by sue
+      REVISION 2 AKE2 from FWD F2 900 to FWD F1 900 by sue
+      REVISION 3 LATE4 from AFT A2 800 to none by sue
+      REVISION 4 AKE2 from FWD F1 900 to AFT A2 900 by sue
+      """)
+    expect send("sue", "PLAN PMC3 AFT A1 600 #3") == "ERR old-number 3\n"
+    expect send("red", "QUERY")
+      == ok("COMPARTMENT FWD closed total 1200 planned 2100\n{swapped_fwd}\n{replanned_aft}")
+  })
+}
+
 test "a piece that's shut in the wrong hold frees its position" with scenarios {
   with_program(main, roomy_plan, () => {
     _ = send("red", "LOAD PMC3 FWD F2 700")

@@ -114,6 +114,7 @@ fn answer(edit saved: Journal, user: User, request: Request) -> List<Text> {
       [replies.order_line(number, saved.flight.orders.open[number])]
     }
     :orders => saved.flight.orders.open.map(replies.order_line)
+    :revisions => saved.flight.revisions.lines.map(replies.revision_line)
     :query(compartment) => query(saved.flight, compartment)
   }
 }
@@ -258,7 +259,7 @@ spec fn change_in(request: Request, user: User) -> Change? {
     :change(change, _) => change
     :revise(entries, _) => :revise(entries, user.name)
     :acknowledge(number) => :acknowledge(number, user.name)
-    :orders | :query(_) => none
+    :orders | :revisions | :query(_) => none
   }
 }
 
@@ -282,7 +283,7 @@ spec fn is_valid(request: Request, user: User, flight: Flight) -> Bool {
     :query(some(compartment)) => any spot, _ in flight.plan.limits {
       spot.compartment == compartment
     }
-    :query(none) | :orders => true
+    :query(none) | :orders | :revisions => true
   }
 }
 
@@ -310,6 +311,7 @@ spec fn is_reply_to(
       and every i, entry in after.orders.open.entry_list() {
         lines[i] == wording.order_line(entry.key, entry.value)
       }
+    :revisions => reply_rules.lists_revisions(lines, after.revisions.lines)
   }
 }
 

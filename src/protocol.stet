@@ -17,6 +17,7 @@ pub type Request =
   | acknowledge(order: Int)
   | query(compartment: Name?)
   | orders
+  | revisions
 
 // Returns the token in a HELLO, which is the only word of the protocol whose case matters.
 pub fn parse_hello(line: Str) -> Text? {
@@ -59,9 +60,11 @@ fn parse_words(words: [Str]) -> Request? {
     ["CLOSE", compartment] => :change(:close(cargo.parse_name(compartment)), none)
     ["ACK", order] => :acknowledge(order.parse_digits(10) else fail Refusal.bad_arguments)
     ["ORDERS"] => :orders
+    ["REVISIONS"] => :revisions
     ["QUERY"] => :query(none)
     ["QUERY", compartment] => :query(cargo.parse_name(compartment))
-    ["PLAN" | "UNPLAN" | "CLOSE" | "ACK" | "ORDERS" | "QUERY", ..] => fail Refusal.bad_arguments
+    ["PLAN" | "UNPLAN" | "CLOSE" | "ACK" | "ORDERS" | "REVISIONS" | "QUERY", ..] =>
+      fail Refusal.bad_arguments
     else => none
   }
 }
