@@ -927,6 +927,152 @@ test "orders follow the revised plan, and one that's still needed isn't recalled
   })
 }
 
+test "a revision that's wrong in several ways gets the first reason, for the first piece"
+    with scenarios {
+  with_program(main, roomy_plan, () => {
+    _ = send("red", "LOAD MAIL FWD F1 5 #4")
+    _ = send("red", "LOAD PMC3 FWD F1 700")
+    _ = send("sue", "LOAD AKE1 FWD F1 1200 #7")
+    _ = send("sue", "CLOSE FWD")
+    before = send("red", "QUERY")
+    for (user, line, reason) in [
+      ("sue", "PLAN", "bad-arguments"),
+      ("sue", "PLAN #8", "bad-arguments"),
+      ("sue", "PLAN A AFT A1", "bad-arguments"),
+      ("sue", "PLAN A AFT A1 1 8", "bad-arguments"),
+      ("sue", "PLAN A AFT A1 1 #8 #9", "bad-arguments"),
+      ("sue", "PLAN A AFT A1 1 B AFT #8", "bad-arguments"),
+      ("sue", "PLAN É AFT A1 0 #0", "bad-arguments"),
+      ("sue", "PLAN a AFT É 0 B AFT A1 1 A AFT A1 1", "bad-arguments"),
+      ("sue", "UNPLAN", "bad-arguments"),
+      ("sue", "UNPLAN AKE2 PMC3", "bad-arguments"),
+      ("sue", "UNPLAN É #0000000000000008", "bad-arguments"),
+      ("sue", "REVISIONS #8", "bad-arguments"),
+      ("sue", "UNPLAN #8", "bad-name"),
+      ("red", "PLAN A AFT A1 0 B AFT É 1 #1", "bad-name"),
+      ("red", "PLAN A AFT A1 1 B AFT A1 1000001 #1", "bad-weight"),
+      ("sue", "PLAN A AFT A1 #8", "bad-weight"),
+      ("red", "PLAN A NOSE A1 1 #4", "old-number 4"),
+      ("sue", "UNPLAN A #7", "old-number 7"),
+      ("red", "PLAN A NOSE A1 1 #5", "not-supervisor"),
+      ("red", "UNPLAN AKE2 #5", "not-supervisor"),
+      ("red", "PLAN AKE2 FWD F2 900", "not-supervisor"),
+      ("sue", "PLAN A FWD F1 1 B NOSE A1 1 C AFT A9 1 #8", "unknown-compartment NOSE"),
+      ("sue", "PLAN A FWD F1 1 C AFT A9 1 B NOSE A1 1 #8", "unknown-position AFT A9"),
+      ("sue", "UNPLAN MAIL #8", "not-planned MAIL"),
+      ("sue", "PLAN A AFT A1 5000 MAIL AFT A2 5 #8", "closed FWD"),
+      ("sue", "PLAN AKE1 FWD F1 1200 #8", "closed FWD"),
+      ("sue", "UNPLAN PMC3 #8", "closed FWD"),
+      ("sue", "PLAN A AFT A2 1 B AFT A1 1001 C AFT A2 1000 #8", "no-room AFT A2 1001 limit 1000"),
+    ] {
+      expect send(user, line) == "ERR {reason}\n"
+    }
+
+    expect send("red", "QUERY") == before and send("red", "REVISIONS") == "OK 0\n"
+
+    // No refusal has used a number up, and a revision's number counts against a report.
+    expect send("red", "LOAD BAG AFT A1 5 #5").starts_with("OK")
+    expect send("sue", "unplan ake2 #8") == ok("REVISION 1 AKE2 from FWD F2 900 to none by sue")
+    expect send("sue", "PULL BAG AFT A1 5 #8") == "ERR old-number 8\n"
+
+    _ = send("sue", "CLOSE AFT")
+    expect send("sue", "PLAN AKE1 AFT A2 900") == "ERR closed AFT\n"
+  })
+}
+
+test "a revision recalls the teams whose jobs it ends, even for pieces that it doesn't name"
+    with scenarios {
+  with_program(main, roomy_plan, () => {
+    _ = send("red", "LOAD PMC3 FWD F1 950")
+    _ = send("red", "LOAD MAIL AFT A2 100")
+    _ = send("blue", "ACK 2")
+    _ = send("red", "ACK 1")
+    expect send("sue", "PLAN MAIL AFT A1 100") == ok("""
+      REVISION 1 MAIL from none to AFT A1 100 by sue
+      RECALL 1 red
+      RECALL 2 blue
+      COMPARTMENT AFT open total 100 planned 800
+      POSITION AFT A1 0 limit 1000
+      POSITION AFT A2 100 limit 1000
+      MISPLACED PMC3 FWD F1 950 planned AFT A1 700
+      MISPLACED MAIL AFT A2 100 planned AFT A1 100
+      ORDER 3 PULL PMC3 FWD F1 overweight waiting
+      ORDER 4 MOVE MAIL AFT A2 to AFT A1 waiting
+      """)
+  })
+}
+
+test "of the supervisors who plan for the same room at once, only one gets it" with scenarios {
+  with_program(main, roomy_plan, () => {
+    start(["SUPERVISORS={names.join(",")}"])
+    reconnect()
+    replies = simulate(only: [], () => {
+      tasks.map_index(3, i => send(names[i], "PLAN NEW{i} AFT A2 600"))
+    })
+
+    winner = replies.find_where(reply => reply.starts_with("OK")) else panic("nobody got it")
+    expect replies.count(reply => reply == "ERR no-room AFT A2 1200 limit 1000\n") == 2
+    expect send("sue", "REVISIONS")
+      == ok("REVISION 1 NEW{winner} from none to AFT A2 600 by {names[winner]}")
+  })
+}
+
+test "a revision that races a door-close is either in the closed figures or refused"
+    with scenarios {
+  with_program(main, roomy_plan, () => {
+    expect send("sue2", "HELLO {token_of("sue")}").starts_with("OK")
+    (revised, at_close) = simulate(only: [], () => {
+      tasks.all(() => send("sue", "PLAN NEW5 FWD F1 300"), () => send("sue2", "CLOSE FWD"))
+    })
+
+    if not revised.starts_with("OK") { expect revised == "ERR closed FWD\n" }
+    expect at_close.contains("MISSING NEW5") == revised.starts_with("OK")
+    expect send("sue", "PLAN NEW5 AFT A2 300").starts_with("OK")
+    expect send("red", "QUERY FWD") == at_close
+  })
+}
+
+test "whatever fails, a revision is saved whole and with its number, or not at all" with scenarios {
+  with_program(main_with_many_checkpoints, roomy_plan, () => {
+    // Only the last revision that was saved can have left these pieces with their weights.
+    _ = send("sue", "PLAN AKE1 FWD F1 1 AKE2 FWD F2 1 #1")
+    replies =
+      simulate(() => [2, 3].map(n => send("sue", "PLAN AKE1 FWD F1 {n} AKE2 FWD F2 {n} #{n}")))
+
+    reconnect()
+    repeat = send("sue", "UNPLAN AKE1 #1")
+    highest = repeat.strip_prefix("ERR old-number ")?.trim().to_int() else panic("it's not refused")
+    expect send("red", "QUERY FWD").contains("FWD open total 0 planned {2 * highest}\n")
+
+    listed = send("red", "REVISIONS")
+    for n in 1..=3 {
+      is_confirmed = n == 1 or replies[n - 2].starts_with("OK")
+      if is_confirmed { expect highest >= n }
+      lines = listed.count(" {n} by sue\n")
+      expect if is_confirmed or n == highest { lines == 2 } else { lines == 0 or lines == 2 }
+      if n > highest { expect lines == 0 }
+    }
+  })
+}
+
+test "a failing disk comes before an old number or a team's name, and the plan stays as it was"
+    with scenarios {
+  with_program(main, roomy_plan, () => {
+    _ = send("red", "LOAD MAIL AFT A1 5 #1")
+    set_disk_fault(:full)
+    expect send("sue", "UNPLAN AKE1 #1") == "ERR unavailable\n"
+    set_disk_fault(:error)
+    expect send("sue", "UNPLAN AKE1 #1") == "ERR unconfirmed\n"
+    for line in ["UNPLAN AKE1 #1", "UNPLAN AKE1", "REVISIONS"] {
+      expect send("red", line) == "ERR unavailable\n"
+    }
+
+    set_disk_fault(:ok)
+    wait(2s)
+    expect send("sue", "UNPLAN AKE1 #1").contains("REVISION 1 AKE1 from FWD F1 1200 to none")
+  })
+}
+
 // ## A whole freighter
 
 data NumberedReport { user: Text, step: deck_model.Step, number: Int }
