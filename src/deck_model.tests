@@ -4,7 +4,18 @@ import random
 
 pub data Place { door: Text, position: Text }
 pub data Row { piece: Text, place: Place, kg: Int }
-pub type Step = load(Row) | move(Row) | pull(Row) | close(Text) | ack(Int) | query(Text?) | orders
+
+pub type Step =
+  | load(Row)
+  | move(Row)
+  | pull(Row)
+  | close(Text)
+  | ack(Int)
+  | query(Text?)
+  | orders
+  | plan(List<Row>)
+  | unplan(Text)
+  | revisions
 
 pub data Job { from: Place, words: Text }
 pub data OpenOrder { number: Int, job: Job, team: Text? = none }
@@ -44,6 +55,9 @@ pub fn Step.line(self) -> Text {
     :ack(number) => "ACK {number}"
     :query(door) => "QUERY {door else ""}"
     :orders => "ORDERS"
+    :plan(rows) => "PLAN {rows.map(row => row.words()).join(" ")}"
+    :unplan(piece) => "UNPLAN {piece}"
+    :revisions => "REVISIONS"
   }
 }
 
@@ -53,6 +67,9 @@ pub data Model {
   open_orders: List<OpenOrder> = [],
   last_order: Int = 0,
   accepted_numbers: List<(Text, Int)> = [],
+  plan: List<Row> = planned,
+  plans_at_close: Map<Text, List<Row>> = Map(),
+  revisions: List<List<Text>> = [],
 }
 
 // Mostly reports that can be accepted, of which about half put a piece in its planned place.
@@ -77,12 +94,36 @@ pub fn Model.draw_step(self, edit rng: random.Rng, may_close: Bool) -> Step {
   }
 }
 
+// A piece is often planned where it is or where it already was, or at one of the few positions that
+// are short of room. A PLAN never names a piece twice.
+pub fn Model.draw_revision(self, edit rng: random.Rng) -> Step {
+  var rows = List<Row>()
+  for _ in 0..=rng.below(3) {
+    piece = "U{rng.below(planned.size + 4)}"
+    if rows.any(row => row.piece == piece) { continue }
+    place = places[rng.below(if rng.below(2) == 0 { 6 } else { places.size })]
+    drawn = Row { piece, place, kg: [600, 601, 1200, 1500, 1800][rng.below(5)] }
+    rows.push(match rng.below(4) {
+      0 => @aboard.first_where(row => row.piece == piece) else drawn
+      1 => @plan.first_where(row => row.piece == piece) else drawn
+      else => drawn
+    })
+  }
+
+  match rng.below(10) {
+    0 => :revisions
+    1 | 2 => :unplan(rows[0].piece)
+    else => :plan(rows)
+  }
+}
+
 // Takes the step, and returns the exact reply.
 pub fn Model.reply(edit self, user: Str, step: Step) -> Text {
   match step {
     :load(row) | :move(row) | :pull(row) => @report(step, row)
-    :close(_) if user != "sue" => "ERR not-supervisor\n"
+    :close(_) | :plan(_) | :unplan(_) if user != "sue" => "ERR not-supervisor\n"
     :close(door) => {
+      if not @closed.has(door) { @plans_at_close[door] = @plan }
       @closed.push(door)
       @after_change([door])
     }
@@ -90,10 +131,13 @@ pub fn Model.reply(edit self, user: Str, step: Step) -> Text {
     :query(some(door)) => @account([door], @last_order)
     :query(none) => @account(doors, @last_order)
     :orders => ok(@open_orders.map(order_line))
+    :plan(rows) => @plan_rows(rows)
+    :unplan(piece) => @unplan(piece)
+    :revisions => ok(@revisions.join([]))
   }
 }
 
-// The same, for a report that ends with a number.
+// The same, for a report or a revision that ends with a number.
 pub fn Model.reply_to_numbered(edit self, user: Str, step: Step, number: Int) -> Text {
   highest = @accepted_numbers.filter(used => used.0 == user).map(used => used.1).max() else 0
   if number <= highest { return "ERR old-number {highest}\n" }
@@ -117,6 +161,66 @@ fn Model.report(edit self, step: Step, row: Row) -> Text {
 
   if step is :pull(_) { @aboard.remove(at) } else { @aboard[at] = row }
   @after_change(Set.of([known.place.door, row.place.door]).keys())
+}
+
+fn Model.plan_rows(edit self, rows: [Row]) -> Text {
+  var revised = copy @plan
+  for row in rows {
+    if @closed.has(row.place.door) { return "ERR closed {row.place.door}\n" }
+    if @shut_in(row.piece) is some(door) { return "ERR closed {door}\n" }
+    match revised.find_where(other => other.piece == row.piece) {
+      some(at) => revised[at] = row
+      none => revised.push(row)
+    }
+  }
+
+  coming = revised.filter(row => @shut_in(row.piece) is none)
+  if rows.first_where(row => kg_at(coming, row.place) > limit) is some(row) {
+    return "ERR no-room {load_words(coming, row.place)}\n"
+  }
+
+  @adopt(revised, rows.map(row => row.piece))
+}
+
+fn Model.unplan(edit self, piece: Text) -> Text {
+  if @plan.all(row => row.piece != piece) { return "ERR not-planned {piece}\n" }
+  if @shut_in(piece) is some(door) { return "ERR closed {door}\n" }
+  @adopt(@plan.filter(row => row.piece != piece), [piece])
+}
+
+fn Model.shut_in(self, piece: Text) -> Text? {
+  @aboard.first_where(row => row.piece == piece and @closed.has(row.place.door))?.place.door
+}
+
+fn Model.adopt(edit self, revised: List<Row>, named: [Text]) -> Text {
+  var lines = List<Text>()
+  for piece in named {
+    (from, to) = (entry_words(@plan, piece), entry_words(revised, piece))
+    if from != to {
+      lines.push("REVISION {@revisions.size + 1} {piece} from {from} to {to} by sue")
+    }
+  }
+
+  if not lines.is_empty() { @revisions.push(lines) }
+  concerned = (@plan + revised + @aboard).filter(row => named.has(row.piece))
+  shown = doors.filter(door => {
+    not @closed.has(door) and concerned.any(row => row.place.door == door)
+  })
+
+  @plan = revised
+  jobs = @jobs()
+  for order in @open_orders {
+    if order.team is some(team) and not jobs.has(order.job) {
+      lines.push("RECALL {order.number} {team}")
+    }
+  }
+
+  ok(lines + @after_change(shown).lines()[1..].map(line => copy line))
+}
+
+fn entry_words(rows: [Row], piece: Text) -> Text {
+  row = rows.first_where(other => other.piece == piece) else return "none"
+  "{row.place.words()} {row.kg}"
 }
 
 fn Model.acknowledge(edit self, user: Str, number: Int) -> Text {
@@ -143,12 +247,12 @@ fn Model.after_change(edit self, touched: [Text]) -> Text {
 fn Model.jobs(self) -> List<Job> {
   reachable = @aboard.filter(row => not @closed.has(row.place.door))
   var jobs = List<Job>(), kept = List<Row>()
-  for wanted in planned {
+  for wanted in @plan {
     row = reachable.first_where(other => other.piece == wanted.piece) else continue
     if row.kg <= wanted.kg { kept.push(Row { ..row, place: wanted.place }) }
   }
 
-  for wanted in planned {
+  for wanted in @plan {
     row = reachable.first_where(other => other.piece == wanted.piece) else continue
     if @closed.has(wanted.place.door) {
       jobs.push(job_for(row, "PULL", "door-closed"))
@@ -160,7 +264,7 @@ fn Model.jobs(self) -> List<Job> {
     }
   }
 
-  unplanned = reachable.filter(row => planned.all(wanted => wanted.piece != row.piece))
+  unplanned = reachable.filter(row => @plan.all(wanted => wanted.piece != row.piece))
   jobs + unplanned.map(row => job_for(row, "PULL", "unplanned"))
 }
 
@@ -175,7 +279,7 @@ fn Model.account(self, shown: [Text], last_known: Int) -> Text {
 
 fn Model.lines(self, door: Text) -> List<Text> {
   inside = @aboard.filter(row => row.place.door == door)
-  wanted = planned.filter(row => row.place.door == door)
+  wanted = (@plans_at_close.get(door) else @plan).filter(row => row.place.door == door)
   here = places.filter(place => place.door == door)
   (state, in_sight) = if @closed.has(door) { ("closed", inside) } else { ("open", @aboard) }
   [

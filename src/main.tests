@@ -1083,7 +1083,8 @@ fn check_numbered(edit model: Model, report: NumberedReport) {
 }
 
 // A reply about the main deck has 48 lines or more. Doors only close late, so that it fills up.
-// Half of the reports have numbers, and any of those may come again at any later time.
+// Half of the reports have numbers, and any of those may come again at any later time. So may
+// the revisions, which fall between the other steps.
 fn check_loading(seed: u64) {
   var rng = random.new(seed), model = Model {}, sent = List<NumberedReport>()
   for turn in 1..=150 {
@@ -1097,6 +1098,18 @@ fn check_loading(seed: u64) {
       expect send(user, step.line()) == model.reply(user, step)
     }
 
+    if rng.below(4) == 0 {
+      revision = model.draw_revision(edit rng)
+      asker = if rng.below(8) > 0 { "sue" } else { "red" }
+      if revision is not :revisions and rng.below(2) == 0 {
+        numbered = NumberedReport { user: asker, step: revision, number: turn + rng.below(4) }
+        check_numbered(edit model, numbered)
+        sent.push(numbered)
+      } else {
+        expect send(asker, revision.line()) == model.reply(asker, revision)
+      }
+    }
+
     if rng.below(4) == 0 and rng.choice(sent) is some(repeat) { check_numbered(edit model, repeat) }
 
     if turn % 50 == 0 {
@@ -1104,6 +1117,7 @@ fn check_loading(seed: u64) {
       start([])
       reconnect()
       expect send("red", "QUERY") == model.reply("red", :query(none))
+      expect send("red", "REVISIONS") == model.reply("red", :revisions)
     }
   }
 }
