@@ -1,5 +1,6 @@
 // Runs the built server at its largest size, over real sockets. Two hundred handhelds load every
-// piece at once, a door closes, and the server is killed and started again.
+// piece at once, the plan is revised up to its limit, a door closes, and the server is killed and
+// started again.
 import conns { Conns }
 import exec
 import io
@@ -10,6 +11,7 @@ import tasks
 const positions = 500
 const planned_pieces = 2_000
 const all_pieces = 4_000
+const revision_lines = 2_000
 const handhelds = 200
 const kg = 250_000
 const token = "load-test-0123456789"
@@ -93,6 +95,27 @@ fn check_lines(reply: Str, prefix: Str, expected: Int) {
   }
 }
 
+// Plans each piece a kilogram lighter. Each request takes the four pieces of five positions, and is
+// close to the longest line.
+fn revise_everything(port: net.Port) {
+  check_lines(ask(port, "PLAN EXTRA MAIN M0 1"), "ERR no-room MAIN M0 1000001 ", 1)
+  check_lines(ask(port, "UNPLAN P0"), "ERR too-many-unplanned", 1)
+
+  for first in 0..positions by 5 {
+    var request = "PLAN"
+    for position in first..first + 5 {
+      for piece in position..planned_pieces by positions {
+        request.add(" P{piece} MAIN M{position} {kg - 1}")
+      }
+    }
+
+    check_lines(ask(port, request), "REVISION {first / 5 + 1} ", 20)
+  }
+
+  check_lines(ask(port, "PLAN EXTRA MAIN M0 1"), "ERR too-many-planned", 1)
+  check_lines(ask(port, "PLAN P0 MAIN M0 1"), "ERR too-many-revisions", 1)
+}
+
 fn main() {
   port = settings.port("PORT") else panic("PORT isn't set")
   write_plan()
@@ -111,10 +134,11 @@ fn main() {
   check_lines(ask(port, "MOVE P0 MAIN M1 {kg + 1} #2"), "ORDER {all_pieces + 2} PULL P0 ", 1)
   check_lines(ask(port, "MOVE {piece_words(0, 1)} #3"), "ORDER {all_pieces + 3} MOVE P0 ", 1)
 
+  revise_everything(port)
   figures = ask(port, "CLOSE MAIN")
   check_lines(
     figures,
-    "COMPARTMENT MAIN closed total {all_pieces * kg} planned {planned_pieces * kg}",
+    "COMPARTMENT MAIN closed total {all_pieces * kg} planned {planned_pieces * (kg - 1)}",
     1,
   )
   check_lines(figures, "MISPLACED ", planned_pieces)
@@ -125,6 +149,7 @@ fn main() {
   restarted = start_server(port)
   check_lines(ask(port, "PULL {piece_words(0, 1)}"), "ERR closed MAIN", 1)
   check_lines(ask(port, "PULL {piece_words(0, 1)} #3"), "ERR old-number 3", 1)
+  check_lines(ask(port, "REVISIONS"), "REVISION ", revision_lines)
   if ask(port, "QUERY MAIN") != figures { panic("the closed figures changed") }
   if exec.stop(restarted, :term, 10s) is not :exited(0) { panic("the server didn't stop cleanly") }
 }
