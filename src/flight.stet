@@ -36,6 +36,12 @@ pub type Flight {
       and orders.reuses_no_number(old @orders, @orders)
       and numbering.frees_no_number(old @numbers, @numbers)
       and identical(@first_plan(), (old self).first_plan())
+      and (old @revisions).lines.is_prefix_of(@revisions.lines)
+  }
+
+  // **Revisions.** The plan in force stays the one that the record leads to.
+  claim every method {
+    if (old self).follows_its_revisions() { @follows_its_revisions() }
   }
 
   // The open orders stay the ones that are needed. It's not a claim on each value, since a restart
@@ -57,7 +63,8 @@ pub Flight is Bytes
 
 pub fn Flight.new(take load_plan: Plan) -> Flight {
   proved require load_plan.overloads_nothing()
-  claim result.has_right_orders()
+  claim result.has_right_orders() and result.follows_its_revisions()
+  claim identical(result.first_plan(), load_plan) and result.revisions.lines.is_empty()
 
   Flight { plan: load_plan }
 }
@@ -115,7 +122,7 @@ fn Flight.make(edit self, change: Change) {
 
       @stowage.close(compartment)
     }
-    :revise(entries, supervisor) => @revise(entries, supervisor)
+    :revise(entries, supervisor) => return @revise(entries, supervisor)
     // No cargo moves, so the orders needn't be worked out again.
     :acknowledge(order, team) => return @orders.acknowledge(order, team)
   }
@@ -123,27 +130,55 @@ fn Flight.make(edit self, change: Change) {
   @orders.update(reloads.needed(@plan, @stowage))
 }
 
-// Each kind of refusal is looked for in every entry before the next kind is.
-fn Flight.revise(edit self, entries: Entries, supervisor: Str) {
+fn Flight.revise(edit self, entries: Entries, supervisor: Text) {
+  claim succeeds == (old self).allows_revision(entries)
+  claim if succeeds { took_effect(:revise(entries, supervisor), old self, self) }
+  claim identical(@numbers, old @numbers)
+  claim if fails { identical(self, old self) }
+
+  changes = entries.filter(entry => @plan.pieces.get(entry.piece) != entry.to)
+  revised = @checked_plan(entries, changes)
+  if changes.is_empty() { return }
+
+  proof plan.applied_in_turn(@first_plan().pieces.entry_list(), @revisions.entries(), changes)
+  @revisions.add(changes, @plan, supervisor)
+  if @replaced_plan is none { @replaced_plan = @plan }
+  @plan = revised
+  @orders.update(reloads.needed(@plan, @stowage))
+}
+
+// The plan that a revision would leave, unless it's refused. Each kind of refusal is looked for in
+// every entry before the next kind is.
+fn Flight.checked_plan(self, entries: Entries, changes: [Entry]) -> Plan {
+  proved require identical(changes, revisions.changes_among(entries, @plan))
+  claim succeeds == @allows_revision(entries)
+  claim if succeeds { reloads.has_room(result, @stowage) }
+  claim if succeeds { plan.only_entries_changed(entries, @plan, result) }
+  claim if succeeds {
+    identical(result.limits, @plan.limits)
+      and identical(result.pieces.entry_list(), plan.applied(@plan.pieces.entry_list(), changes))
+  }
+
   for entry in entries { @check_known(entry) }
   for entry in entries { @stowage.check_open(entry.piece, entry.to?.spot) }
 
-  changes = entries.filter(entry => @plan.pieces.get(entry.piece) != entry.to)
-  var revised = copy @plan
-  for entry in changes { revised.set(entry) }
-
+  revised = @plan.revised(changes)
   for entry in entries {
     if entry.to is some(to) { check_room_at(to.spot, revised, @stowage) }
+  }
+
+  prove every spot, limit in revised.limits {
+    if every entry in changes { entry.to?.spot != spot } {
+      reloads.kg_due_at(spot, revised.pieces.entry_list(), @stowage) <= limit
+    }
+  } by {
+    reloads.unnamed_positions_gain_nothing(@plan.pieces.entry_list(), changes, @stowage, spot)
   }
 
   if revised.pieces.size > plan.max_pieces { fail Refusal.too_many_planned }
   if count_unplanned(revised, @stowage) > max_unplanned_pieces { fail Refusal.too_many_unplanned }
   if @revisions.lines.size + changes.size > revisions.max_lines { fail Refusal.too_many_revisions }
-  if changes.is_empty() { return }
-
-  @revisions.add(changes, @plan, supervisor)
-  if @replaced_plan is none { @replaced_plan = @plan }
-  @plan = revised
+  revised
 }
 
 // The compartments that a change would touch: the one that it takes a piece from, if that's another
@@ -216,6 +251,10 @@ fn Flight.check_known(self, entry: Entry) {
 
 // A piece that's behind a closed door can't come, so it takes up no room.
 fn check_room_at(spot: Spot, revised: Plan, aboard: Stowage) {
+  claim succeeds
+    == (reloads.kg_due_at(spot, revised.pieces.entry_list(), aboard)
+      <= (revised.limits.get(spot) else 0))
+
   limit = revised.limits.get(spot) else panic("the position has been checked")
   kg = revised.pieces
     .filter((piece, planned) => planned.spot == spot and aboard.closed_door_of(piece) is none)
@@ -278,7 +317,7 @@ pub spec fn took_effect(change: Change, before: Flight, after: Flight) -> Bool {
     :acknowledge(number, team) => orders.gives_job(before.orders, after.orders, number, team)
       and identical(after.stowage, before.stowage)
     :revise(entries, supervisor) => identical(after.stowage, before.stowage)
-      and only_entries_changed(entries, before.plan, after.plan)
+      and plan.only_entries_changed(entries, before.plan, after.plan)
       and revisions.records(entries, before.plan, supervisor, before.revisions, after.revisions)
       and has_orders
   }
@@ -290,13 +329,6 @@ pub spec fn is_unrevised(before: Flight, after: Flight) -> Bool {
 
 spec fn only_piece_changed(piece: Name, before: Stowage, after: Stowage) -> Bool {
   stowage.same_apart_from(piece, before, after) and identical(after.closed, before.closed)
-}
-
-spec fn only_entries_changed(entries: [Entry], before: Plan, after: Plan) -> Bool {
-  every entry in entries { after.pieces.get(entry.piece) == entry.to } and every other: Name {
-    entries.any(entry => entry.piece == other)
-      or after.pieces.get(other) == before.pieces.get(other)
-  }
 }
 
 spec fn only_door_changed(door: Name, before: Stowage, after: Stowage) -> Bool {
@@ -317,6 +349,14 @@ pub spec fn keeps_closed_plans(before: Flight, after: Flight) -> Bool {
   identical(after.plan.limits, before.plan.limits) and every door in before.stowage.closed {
     identical(after.plan_for(door), before.plan_for(door))
   }
+}
+
+// The plan in force is the first plan with the listed revisions applied in order.
+pub spec fn Flight.follows_its_revisions(self) -> Bool {
+  identical(
+    @plan.pieces.entry_list(),
+    plan.applied(@first_plan().pieces.entry_list(), @revisions.entries()),
+  )
 }
 
 // Each piece that can't stay has one open order, for its reload, and there's no other.

@@ -44,6 +44,11 @@ pub unique type Journal {
       and orders.reuses_no_number(old @flight.orders, @flight.orders)
       and numbering.frees_no_number(old @flight.numbers, @flight.numbers)
       and identical(@flight.first_plan(), (old @flight).first_plan())
+      and (old @flight).revisions.lines.is_prefix_of(@flight.revisions.lines)
+  }
+
+  claim every method {
+    if (old @flight).follows_its_revisions() { @flight.follows_its_revisions() }
   }
 
   claim every method {
@@ -135,6 +140,7 @@ fn redo(edit saved: Flight?, change: Change, last_order: Int, id: ReportId?) -> 
 pub fn Journal.commit(edit self, change: Change, id: ReportId? = none) {
   // **Saving.** A change that succeeds has been made, and the log has accepted its record.
   claim if succeeds { flight.took_effect(change, old @flight, @flight) }
+  claim if change is not :revise(_, _) { flight.is_unrevised(old @flight, @flight) }
   claim if succeeds {
     numbering.uses_just(id, old @flight.numbers, @flight.numbers)
   }

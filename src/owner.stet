@@ -63,7 +63,8 @@ fn answer(edit saved: Journal, user: User, request: Request) -> List<Text> {
   // **Supervisors.** Nobody else's request closes a door or revises the plan.
   claim user.is_supervisor
     or identical(saved.flight.stowage.closed, old saved.flight.stowage.closed)
-  claim user.is_supervisor or flight.is_unrevised(old saved.flight, saved.flight)
+  claim (user.is_supervisor and request is :revise(_, _))
+    or flight.is_unrevised(old saved.flight, saved.flight)
 
   // **Requests.** One that's answered with OK has done just what it says, and has been logged. Any
   // other leaves the flight as it was.

@@ -31,12 +31,48 @@ pub fn Plan.compartments(self) -> List<Name> {
 // What the plan is to say about a piece. `to` is none to take the piece out.
 pub data Entry { piece: Name, to: Placement? }
 
-pub fn Plan.set(edit self, entry: Entry) {
-  require entry.to is not some(to) or @limits.has(to.spot)
+pub fn names_no_piece_twice(entries: [Entry]) -> Bool {
+  every j in 0..entries.size {
+    every i in 0..j { entries[i].piece != entries[j].piece }
+  }
+}
+
+pub fn Plan.revised(self, entries: [Entry]) -> Plan {
+  proved require names_no_piece_twice(entries)
+  proved require every entry in entries { entry.to is not some(to) or @limits.has(to.spot) }
+  claim identical(result.limits, @limits)
+  claim identical(result.pieces.entry_list(), applied(@pieces.entry_list(), entries))
+  claim only_entries_changed(entries, self, result)
+
+  var revised = copy self
+  for done, entry in entries {
+    invariant identical(revised.limits, @limits)
+    invariant identical(revised.pieces.entry_list(), applied(@pieces.entry_list(), entries[..done]))
+    invariant only_entries_changed(entries[..done], self, revised)
+
+    revised.set(entry)
+  }
+
+  revised
+}
+
+fn Plan.set(edit self, entry: Entry) {
+  proved require entry.to is not some(to) or @limits.has(to.spot)
+  claim @pieces.get(entry.piece) == entry.to
+  claim every other: Name {
+    other == entry.piece or @pieces.get(other) == (old @pieces).get(other)
+  }
 
   match entry.to {
     some(to) => @pieces[entry.piece] = to
     none => @pieces.retain((other, _) => other != entry.piece)
+  }
+}
+
+pub spec fn only_entries_changed(entries: [Entry], before: Plan, after: Plan) -> Bool {
+  every entry in entries { after.pieces.get(entry.piece) == entry.to } and every other: Name {
+    any entry in entries { entry.piece == other }
+      or after.pieces.get(other) == before.pieces.get(other)
   }
 }
 
@@ -52,6 +88,12 @@ pub spec fn applied(
     some(to) => map_with_entry(before, last.piece, to)
     none => before.filter(other => other.key != last.piece)
   }
+}
+
+pub proof fn applied_in_turn(pieces: [MapEntry<Name, Placement>], first: [Entry], second: [Entry]) {
+  claim identical(applied(applied(pieces, first), second), applied(pieces, first + second))
+
+  if second.size > 0 { applied_in_turn(pieces, first, second[..second.size - 1]) }
 }
 
 // ## Reading a plan

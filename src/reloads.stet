@@ -2,7 +2,7 @@
 part proofs/reloads
 
 import ./cargo { Name, Placement, Spot }
-import ./plan { Plan }
+import ./plan { Entry, Plan }
 import ./stowage { Stowage }
 
 pub table PullReason | word: Str {

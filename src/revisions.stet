@@ -6,13 +6,7 @@ import ./plan { Entry, Plan }
 pub const max_lines = 2_000
 
 // The pieces that one request names, in its order.
-pub type Entries = List<Entry> where names_no_piece_twice(it)
-
-fn names_no_piece_twice(entries: [Entry]) -> Bool {
-  every j in 0..entries.size {
-    every i in 0..j { entries[i].piece != entries[j].piece }
-  }
-}
+pub type Entries = List<Entry> where plan.names_no_piece_twice(it)
 
 // One piece's part in a revision. `from` is none if it wasn't planned before.
 pub data RevisionLine { number: Int, from: Placement?, entry: Entry, supervisor: Text }
@@ -27,6 +21,8 @@ pub fn Revisions.new() -> Revisions { Revisions {} }
 
 // Records these changes to `before` as one revision. If there are none, it's no revision.
 pub fn Revisions.add(edit self, changes: [Entry], before: Plan, supervisor: Str) {
+  claim identical(@entries(), (old self).entries() + changes)
+
   number = (@lines.last()?.number else 0) + 1
   @lines.append(changes.map(entry => {
     RevisionLine { number, from: before.pieces.get(entry.piece), entry, supervisor }
@@ -34,6 +30,8 @@ pub fn Revisions.add(edit self, changes: [Entry], before: Plan, supervisor: Str)
 }
 
 // ## The terms of the claims
+
+pub spec fn Revisions.entries(self) -> [Entry] { @lines.map(line => line.entry) }
 
 pub spec fn changes_among(entries: [Entry], before: Plan) -> [Entry] {
   entries.filter(entry => before.pieces.get(entry.piece) != entry.to)

@@ -55,6 +55,21 @@ proof fn kept_so_far(plan: Plan, stowage: Stowage, spot: Spot, count: Int) {
   if count > 0 { kept_so_far(plan, stowage, spot, count - 1) }
 }
 
+// A revision can only add to the positions that it names.
+pub proof fn unnamed_positions_gain_nothing(
+  pieces: [MapEntry<Name, Placement>],
+  entries: [Entry],
+  stowage: Stowage,
+  spot: Spot,
+) {
+  require every entry in entries { entry.to?.spot != spot }
+  claim kg_due_at(spot, plan.applied(pieces, entries), stowage) <= kg_due_at(spot, pieces, stowage)
+
+  if entries.size > 0 {
+    unnamed_positions_gain_nothing(pieces, entries[..entries.size - 1], stowage, spot)
+  }
+}
+
 // What a piece adds to a position once its reload, if it has one, is done.
 spec fn kg_left_at(spot: Spot, plan: Plan, stowage: Stowage, piece: Name) -> Int {
   actual = stowage.pieces.get(piece) else return 0
