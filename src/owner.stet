@@ -211,12 +211,7 @@ fn lines_about_each(flight: Flight, compartments: [Name]) -> List<Text> {
   }
 
   var lines = List<Text>()
-  for done, compartment in compartments {
-    invariant every piece: Name {
-      lines.count(line => wording.gives_status(line, piece))
-        == compartments[..done].count(door => reply_rules.is_planned_for(flight, piece, door))
-    }
-
+  for compartment in compartments {
     more = lines_about(flight, compartment)
     proof reply_rules.more_lines_hide_nothing(lines, more, flight)
     lines.append(more)

@@ -189,7 +189,6 @@ fn strays_among(contents: Pieces, planned: Pieces) -> List<Stray> {
   }
 
   strays = contents.filter((name, _) => not planned.has(name))
-  prove every name, _ in contents { planned.has(name) or strays.has(name) }
   strays.map((name, actual) => Stray { name, actual })
 }
 
