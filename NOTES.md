@@ -1,9 +1,11 @@
 # Notes
 
 ## Open questions
-- Should a `RECALL` be kept anywhere? It's only in the revision's reply. If that's lost, a repeat
-  gets `old-number` or changes nothing, and `REVISIONS` has no recalls, so the supervisor isn't told
-  which team to stop. It's built as the ticket says.
+- Should a `LIMIT` be accepted if it's below the weight that's planned for its position? The ticket
+  doesn't say. Pieces that weigh just what was planned would then overload the position, so the orders
+  would have to break rule 9 or rule 10. It gets `no-room`, and **the old limit stays in force** until
+  the supervisor has replanned those pieces and sent it again. To accept it, the owner would have to
+  say which piece comes off, and for what reason.
 
 ## Rules that must always hold
 1. Once a compartment's door is closed, it stays closed, and its pieces, their positions and its
@@ -15,14 +17,16 @@
 5. Reload order numbers only go up, and none is ever used twice.
 6. Nothing that a handheld was told is done is lost in a crash or a power cut. If the log has lost
    some of it in another way, the server won't start.
-7. Only a supervisor can close a door or revise the plan.
-8. A numbered report or revision takes effect at most once, however often it's sent and whenever the
-   server restarts. It and its number are saved together or not at all.
+7. Only a supervisor can close a door, revise the plan or change a limit.
+8. A numbered report, revision or `LIMIT` takes effect at most once, however often it's sent and
+   whenever the server restarts. It and its number are saved together or not at all.
 9. A piece that weighs no more than planned is never ordered off as `overweight`.
 10. The planned pieces that the orders leave at an open position fit its limit, after any revision
-    too.
-11. The plan in force is the first plan with the listed revisions applied in order, each one whole.
-12. No revision changes what's aboard, or any line of a closed compartment.
+    or `LIMIT` too.
+11. The plan in force has the first plan's pieces, with the listed revisions applied in order, each
+    one whole.
+12. No revision or `LIMIT` changes what's aboard, or any line of a closed compartment.
+13. No limit is ever above the plan file's, and a confirmed limit is never lost in a crash.
 
 ## Other rules
 - A report that overloads a position, or names a piece that isn't in the plan, is accepted, since it
@@ -41,6 +45,9 @@
   whether it's the compartment or the position that's unknown.
 - A `PLAN` that would change nothing is refused like any other, as when its door has closed. If it's
   accepted it uses its number up, and its reply still reconciles its pieces' compartments.
+- A `LIMIT` in a closed compartment gets `closed`, even if it's the limit that's in force.
+- A `LIMIT` has to leave room for the planned weights of the pieces that can still come, whether
+  they're missing or are aboard and lighter, since a later report may give them those weights.
 - A report's number may begin with zeros, which count toward its 15 digits. Numbers belong to a name
   exactly as `TOKENS` spells it, whichever of its tokens signed in, and begin again with each flight.
 - A reload is ordered for each piece that's aboard and can't stay where it is. A missing piece gets
@@ -66,7 +73,7 @@
 - The plan file is fixed for the flight, so the server won't start if the data folder's flight began
   with another, even one that matches the revised plan. The same lines in another order count as the
   same plan, and the flight keeps its own order. The file needs no last line to say that it's whole.
-- A revision stays in force if its author is later taken out of `SUPERVISORS`.
+- A revision or a limit stays in force if its author is later taken out of `SUPERVISORS`.
 - A data folder from a build that had other rules for orders is refused, with exit code 2 and the
   reason, since an order's number could come to mean another job. That build can still finish it.
 - A change still gets `OK` if it's in the log but the file `confirmed` can't be saved. The next change
