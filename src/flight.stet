@@ -1,7 +1,7 @@
 // All that the server knows about one flight, and the changes that can be made to it. Nothing here
 // waits or reaches outside.
 import bytes { Bytes }
-import ./cargo { Name, Pieces, Placement, Spot }
+import ./cargo { Kg, Name, Pieces, Placement, Spot }
 import ./numbering { ReportId, UsedNumbers }
 import ./orders { OrderBook }
 import ./plan { Entry, Plan }
@@ -20,14 +20,15 @@ pub type Change =
   | close(compartment: Name)
   | acknowledge(order: Int, team: Text)
   | revise(entries: Entries, supervisor: Text)
+  | limit(spot: Spot, kg: Kg)
 
 pub type Flight {
-  pub readonly plan: Plan,  // the plan in force
+  pub readonly plan: Plan,  // the plan in force, with the limits in force
   pub readonly stowage: Stowage = Stowage.new(),
   pub readonly orders: OrderBook = OrderBook.new(),
   pub readonly numbers: UsedNumbers = UsedNumbers.new(),
   pub readonly revisions: Revisions = Revisions.new(),
-  replaced_plan: Plan? = none,  // the plan that the flight began with, once it has been revised
+  replaced_plan: Plan? = none,  // the plan that the flight began with, once it has been changed
   closed_plans: Map<Name, Pieces> = Map(),  // what was planned for each compartment as it closed
 }
   claim every method {
@@ -82,7 +83,7 @@ pub fn Flight.plan_for(self, compartment: Name) -> read Pieces {
   @closed_plans.get(compartment) else @first_plan().pieces
 }
 
-// `id` is given if the change is a report or a revision that has a number.
+// `id` is given if the change is a report, a revision or a limit that has a number.
 pub fn Flight.apply(edit self, change: Change, id: ReportId? = none) {
   // **Changes.** Every valid change that isn't a repeat is accepted, and does just what it says. No
   // other does anything.
@@ -91,6 +92,7 @@ pub fn Flight.apply(edit self, change: Change, id: ReportId? = none) {
   claim if succeeds { numbering.uses_just(id, old @numbers, @numbers) }
   claim if change is not :close(_) { identical(@stowage.closed, old @stowage.closed) }
   claim if change is not :revise(_, _) { is_unrevised(old self, self) }
+  claim if change is not :limit(_, _) { identical(@plan.limits, old @plan.limits) }
   claim if fails { identical(self, old self) }
 
   given = id else return @make(change)
@@ -123,6 +125,7 @@ fn Flight.make(edit self, change: Change) {
       @stowage.close(compartment)
     }
     :revise(entries, supervisor) => return @revise(entries, supervisor)
+    :limit(spot, kg) => return @set_limit(spot, kg)
     // No cargo moves, so the orders needn't be worked out again.
     :acknowledge(order, team) => return @orders.acknowledge(order, team)
   }
@@ -181,6 +184,22 @@ fn Flight.checked_plan(self, entries: Entries, changes: [Entry]) -> Plan {
   revised
 }
 
+// A limit has to leave room for what's planned. Otherwise the orders would have to take off a piece
+// that isn't heavy, or leave the position overloaded.
+fn Flight.set_limit(edit self, spot: Spot, kg: Kg) {
+  @check_spot(spot)
+  if @stowage.closed.has(spot.compartment) { fail Refusal.closed(spot.compartment) }
+
+  changed = @plan.with_limit(spot, kg)
+  check_room_at(spot, changed, @stowage)
+  highest = @first_plan().limits.get(spot) else panic("a flight's positions never change")
+  if kg > highest { fail Refusal.too_high(spot, highest) }
+
+  if @replaced_plan is none { @replaced_plan = @plan }
+  @plan = changed
+  @orders.update(reloads.needed(@plan, @stowage))
+}
+
 // The compartments that a change would touch: the one that it takes a piece from, if that's another
 // one, and the one that it names. A revision touches each open one where a piece that it names was
 // planned, is to be planned or is aboard.
@@ -192,6 +211,7 @@ pub fn Flight.touched_by(self, change: Change) -> List<Name> {
         door == to.spot.compartment or door == @stowage.pieces.get(piece)?.spot.compartment
       :pull(_, from) => door == from.compartment
       :close(compartment) => door == compartment
+      :limit(spot, _) => door == spot.compartment
       :acknowledge(_, _) => false
       :revise(entries, _) => not @stowage.closed.has(door) and any entry in entries {
         door == @plan.pieces.get(entry.piece)?.spot.compartment
@@ -213,6 +233,7 @@ pub fn Flight.touched_by(self, change: Change) -> List<Name> {
     }
     :pull(_, from) => [from.compartment]
     :close(compartment) => [compartment]
+    :limit(spot, _) => [spot.compartment]
     :acknowledge(_, _) => []
     :revise(entries, _) => @plan.compartments().filter(door => {
       not @stowage.closed.has(door) and entries.any(entry => @concerns(entry, door))
@@ -277,6 +298,10 @@ pub spec fn Flight.allows(self, change: Change) -> Bool {
     :close(door) => any spot, _ in @plan.limits { spot.compartment == door }
     :acknowledge(number, team) => @orders.is_free_for(number, team)
     :revise(entries, _) => @allows_revision(entries)
+    :limit(spot, kg) => @plan.limits.has(spot)
+      and not @stowage.closed.has(spot.compartment)
+      and reloads.kg_due_at(spot, @plan.pieces.entry_list(), @stowage) <= kg
+      and kg <= (@first_plan().limits.get(spot) else 0)
   }
 }
 
@@ -320,11 +345,15 @@ pub spec fn took_effect(change: Change, before: Flight, after: Flight) -> Bool {
       and plan.only_entries_changed(entries, before.plan, after.plan)
       and revisions.records(entries, before.plan, supervisor, before.revisions, after.revisions)
       and has_orders
+    :limit(spot, kg) => after.plan.limits.get(spot) == kg
+      and only_limit_changed(spot, before.plan, after.plan)
+      and identical(after.stowage, before.stowage)
+      and has_orders
   }
 }
 
 pub spec fn is_unrevised(before: Flight, after: Flight) -> Bool {
-  identical(after.plan, before.plan) and identical(after.revisions, before.revisions)
+  identical(after.plan.pieces, before.plan.pieces) and identical(after.revisions, before.revisions)
 }
 
 spec fn only_piece_changed(piece: Name, before: Stowage, after: Stowage) -> Bool {
@@ -334,6 +363,12 @@ spec fn only_piece_changed(piece: Name, before: Stowage, after: Stowage) -> Bool
 spec fn only_door_changed(door: Name, before: Stowage, after: Stowage) -> Bool {
   identical(after.pieces, before.pieces) and every other: Name {
     other == door or after.closed.has(other) == before.closed.has(other)
+  }
+}
+
+spec fn only_limit_changed(spot: Spot, before: Plan, after: Plan) -> Bool {
+  every other: Spot {
+    other == spot or after.limits.get(other) == before.limits.get(other)
   }
 }
 

@@ -230,3 +230,39 @@ test "a revision may take a flight to each of its limits, but not past one" {
   expect flight.sue_revises([removal("P2")]) fails :too_many_unplanned
   expect flight.sue_revises([removal("P4")]) fails :too_many_revisions
 }
+
+// ## Limits
+
+fn Flight.limit_a1(edit self, kg: Kg) { @apply(:limit(cargo.parse_spot("AFT", "A1"), kg)) }
+
+test "a limit may go down to what's planned, and back up to the plan file's" {
+  var flight = Flight.new(plan.parse(samples.plan_text))
+  expect flight.limit_a1(699) fails :no_room(_, 700, 699)
+  flight.limit_a1(700)
+  expect flight.lines(:aft).has("position aft a1 0 limit 700")
+  expect flight.first_plan() == plan.parse(samples.plan_text) and flight.revisions.lines.is_empty()
+
+  expect flight.limit_a1(1001) fails :too_high(_, 1000)
+  flight.limit_a1(1000)
+  expect flight.plan.limits.entry_list() == flight.first_plan().limits.entry_list()
+}
+
+test "a piece needs its planned room under a limit, unless it's behind a closed door" {
+  var flight = Flight.new(plan.parse(samples.plan_text))
+  expect flight.accepts("LOAD PMC3 FWD F1 5")
+  expect flight.limit_a1(699) fails :no_room(_, 700, 699)
+  flight.apply(:close("FWD"))
+  flight.limit_a1(1)
+}
+
+test "a closed compartment keeps the limits that it closed with" {
+  var flight = Flight.new(plan.parse(samples.plan_text))
+  flight.limit_a1(800)
+  flight.apply(:close("AFT"))
+  as_closed = flight.lines(:aft)
+  expect as_closed.has("position aft a1 0 limit 800")
+
+  expect flight.limit_a1(each(1, 700, 800, 1000, 1001)) fails :closed("AFT")
+  flight.apply(:limit(cargo.parse_spot("FWD", "F1"), 1200))
+  expect flight.lines(:aft) == as_closed
+}

@@ -141,6 +141,7 @@ pub fn Journal.commit(edit self, change: Change, id: ReportId? = none) {
   // **Saving.** A change that succeeds has been made, and the log has accepted its record.
   claim if succeeds { flight.took_effect(change, old @flight, @flight) }
   claim if change is not :revise(_, _) { flight.is_unrevised(old @flight, @flight) }
+  claim if change is not :limit(_, _) { identical(@flight.plan.limits, old @flight.plan.limits) }
   claim if succeeds {
     numbering.uses_just(id, old @flight.numbers, @flight.numbers)
   }

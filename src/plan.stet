@@ -26,6 +26,14 @@ pub fn Plan.compartments(self) -> List<Name> {
   Set.of(@limits.map((spot, _) => spot.compartment)).keys()
 }
 
+pub fn Plan.with_limit(self, spot: Spot, limit: Kg) -> Plan {
+  proved require @limits.has(spot)
+
+  var changed = copy self
+  changed.limits[spot] = limit
+  changed
+}
+
 // ## Revising a plan
 
 // What the plan is to say about a piece. `to` is none to take the piece out.

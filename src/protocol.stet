@@ -8,8 +8,9 @@ import ./revisions { Entries }
 pub const max_line_size = 512
 const max_number_digits = 15
 
-// A revision has its supervisor's name, which comes from the sign-in and never from the line.
-type HoldChange = Change where it is not :revise(_, _)
+// A revision has its supervisor's name, which comes from the sign-in and never from the line. It
+// and a limit have requests of their own, which only a supervisor may make.
+type HoldChange = Change where it is not :revise(_, _) | :limit(_, _)
 
 pub type Request =
   | change(change: HoldChange, number: Int?)  // Only a LOAD, a MOVE or a PULL may have a number.

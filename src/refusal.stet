@@ -15,6 +15,7 @@ pub type Refusal =
   | elsewhere(piece: Name, known: Placement)
   | not_planned(piece: Name)
   | no_room(spot: Spot, kg: Int, limit: Int)
+  | too_high(spot: Spot, highest: Int)
   | too_many_planned
   | too_many_unplanned
   | too_many_revisions

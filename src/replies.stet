@@ -34,6 +34,7 @@ pub fn refused(refusal: Refusal) -> Text {
     :elsewhere(piece, known) => "elsewhere {piece} {placement_words(known)}"
     :not_planned(piece) => "not-planned {piece}"
     :no_room(spot, kg, limit) => "no-room {spot_words(spot)} {kg} limit {limit}"
+    :too_high(spot, highest) => "too-high {spot_words(spot)} limit {highest}"
     :too_many_planned => "too-many-planned"
     :too_many_unplanned => "too-many-unplanned"
     :too_many_revisions => "too-many-revisions"
