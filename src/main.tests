@@ -1073,6 +1073,87 @@ test "a failing disk comes before an old number or a team's name, and the plan s
   })
 }
 
+// ## Limits
+
+fn lower_a_limit() {
+  _ = send("red", "LOAD PMC3 AFT A1 850")
+  expect send("red", "LIMIT AFT A1 800") == "ERR not-supervisor\n"
+  expect send("sue", "LIMIT AFT A1 800 #1") == ok("""
+    COMPARTMENT AFT open total 850 planned 700
+    POSITION AFT A1 850 limit 800
+    POSITION AFT A2 0 limit 1000
+    IN-PLACE PMC3 AFT A1 850 planned AFT A1 700
+    OVERLOAD AFT A1 850 limit 800
+    ORDER 1 PULL PMC3 AFT A1 overweight waiting
+    """)
+}
+
+fn raise_it_again() {
+  aft = """
+    COMPARTMENT AFT open total 850 planned 700
+    POSITION AFT A1 850 limit 850
+    POSITION AFT A2 0 limit 1000
+    IN-PLACE PMC3 AFT A1 850 planned AFT A1 700
+    """
+  _ = send("blue", "ACK 1")
+  expect send("sue", "LIMIT AFT A1 850 #2") == ok("RECALL 1 blue\n{aft}")
+  expect send("sue", "LIMIT AFT A1 850 #2") == "ERR old-number 2\n"
+  expect send("sue", "LIMIT AFT A1 850 #3") == ok(aft)
+  expect send("blue", "ACK 1") == "ERR order-ended 1\n"
+}
+
+fn ask_for_bad_limits() {
+  expect send("sue", "LIMIT AFT A1 1001") == "ERR too-high AFT A1 limit 1000\n"
+  expect send("sue", "LIMIT AFT A9 500") == "ERR unknown-position AFT A9\n"
+  expect send("sue", "LIMIT AFT A2 0") == "ERR bad-weight\n"
+  expect send("sue", "LIMIT AFT A2") == "ERR bad-arguments\n"
+}
+
+fn plan_under_a_limit() {
+  expect send("sue", "LIMIT AFT A2 400").starts_with("OK")
+  expect send("sue", "PLAN NEW5 AFT A2 401") == "ERR no-room AFT A2 401 limit 400\n"
+  expect send("sue", "PLAN NEW5 AFT A2 400").starts_with("OK 6\n")
+  expect send("sue", "REVISIONS") == ok("REVISION 1 NEW5 from none to AFT A2 400 by sue")
+}
+
+fn repair_a_lock_after_a_crash() {
+  kill()
+  start([])
+  reconnect()
+  expect send("red", "QUERY AFT")
+    .contains("POSITION AFT A1 850 limit 850\nPOSITION AFT A2 0 limit 400\n")
+  expect send("sue", "LIMIT AFT A2 1000 #3") == "ERR old-number 3\n"
+  reply = send("sue", "LIMIT AFT A2 1000 #4")
+  expect reply.starts_with("OK 5\n") and reply.contains("POSITION AFT A2 0 limit 1000\n")
+}
+
+fn stop_a_move_to_a_broken_lock() {
+  expect orders_in(send("red", "LOAD AKE2 AFT A2 1000"))
+    == ["ORDER 2 MOVE AKE2 AFT A2 to FWD F2 waiting"]
+  _ = send("red", "ACK 2")
+  expect send("sue", "LIMIT FWD F2 950") == ok("""
+    RECALL 2 red
+    COMPARTMENT FWD open total 0 planned 2100
+    POSITION FWD F1 0 limit 1500
+    POSITION FWD F2 0 limit 950
+    MISSING AKE1 planned FWD F1 1200
+    MISPLACED AKE2 AFT A2 1000 planned FWD F2 900
+    ORDER 3 PULL AKE2 AFT A2 overweight waiting
+    """)
+}
+
+test "a supervisor lowers and raises limits, and overloads, orders and revisions go by them"
+    with scenarios {
+  with_program(main, roomy_plan, () => {
+    lower_a_limit()
+    raise_it_again()
+    ask_for_bad_limits()
+    plan_under_a_limit()
+    repair_a_lock_after_a_crash()
+    stop_a_move_to_a_broken_lock()
+  })
+}
+
 // ## A whole freighter
 
 data NumberedReport { user: Text, step: deck_model.Step, number: Int }

@@ -1,5 +1,5 @@
 // The numbers that handhelds put on their reports, which tell a late repeat from a new report.
-// A revision of the plan counts as a report here.
+// A revision of the plan or a change of a limit counts as a report here.
 import bytes { Bytes }
 import ./refusal { Refusal }
 

@@ -13,7 +13,6 @@ import ./reconcile { reconcile }
 import ./refusal { Refusal }
 import ./replies
 import ./reply_rules
-import ./revisions { Entries }
 import ./staff { User }
 import ./stowage
 import ./wording
@@ -60,11 +59,13 @@ fn reply_to(edit saved: Journal, call: Call) -> Text {
 }
 
 fn answer(edit saved: Journal, user: User, request: Request) -> List<Text> {
-  // **Supervisors.** Nobody else's request closes a door or revises the plan.
+  // **Supervisors.** Nobody else's request closes a door, revises the plan or changes a limit.
   claim user.is_supervisor
     or identical(saved.flight.stowage.closed, old saved.flight.stowage.closed)
   claim (user.is_supervisor and request is :revise(_, _))
     or flight.is_unrevised(old saved.flight, saved.flight)
+  claim (user.is_supervisor and request is :limit(_, _, _))
+    or identical(saved.flight.plan.limits, old saved.flight.plan.limits)
 
   // **Requests.** One that's answered with OK has done just what it says, and has been logged. Any
   // other leaves the flight as it was.
@@ -80,6 +81,7 @@ fn answer(edit saved: Journal, user: User, request: Request) -> List<Text> {
   spec highest = (old saved).flight.numbers.highest_from(user.name)
   claim if request is :change(:load(_, _) | :move(_, _) | :pull(_, _), some(number))
         | :revise(_, some(number))
+        | :limit(_, _, some(number))
       and number <= highest {
     fails Refusal.old_number(highest) or Journal.is_ok returned false
   }
@@ -107,9 +109,8 @@ fn answer(edit saved: Journal, user: User, request: Request) -> List<Text> {
     :change(change, none) => make_change(edit saved, change, none)
     :change(change, some(number)) =>
       make_change(edit saved, change, ReportId { sender: user.name, number })
-    :revise(entries, none) => revise(edit saved, user, entries, none)
-    :revise(entries, some(number)) =>
-      revise(edit saved, user, entries, ReportId { sender: user.name, number })
+    :revise(entries, number) => change_plan(edit saved, user, :revise(entries, user.name), number)
+    :limit(spot, kg, number) => change_plan(edit saved, user, :limit(spot, kg), number)
     :acknowledge(number) => {
       saved.commit(:acknowledge(number, user.name))
       [replies.order_line(number, saved.flight.orders.open[number])]
@@ -127,13 +128,15 @@ fn make_change(edit saved: Journal, change: Change, id: ReportId?) -> List<Text>
   show(saved.flight, touched, last_known_order)
 }
 
-fn revise(edit saved: Journal, user: User, entries: Entries, id: ReportId?) -> List<Text> {
+// Makes a revision or changes a limit. A limit adds no line to the record of revisions.
+fn change_plan(edit saved: Journal, user: User, change: Change, number: Int?) -> List<Text> {
+  id = number.map(given => ReportId { sender: user.name, number: given })
   if id is some(given) { saved.flight.numbers.check_new(given) }
   if not user.is_supervisor { fail Refusal.not_supervisor }
 
   known_lines = saved.flight.revisions.lines.size
   orders_before = copy saved.flight.orders
-  figures = make_change(edit saved, :revise(entries, user.name), id)
+  figures = make_change(edit saved, change, id)
   saved.flight.revisions.lines[known_lines..].map(replies.revision_line)
     + recall_lines(orders_before, saved.flight.orders)
     + figures
@@ -232,7 +235,8 @@ fn lines_about(flight: Flight, compartment: Name) -> List<Text> {
   replies.compartment_lines(reconcile(flight.plan.limits, planned, flight.stowage, compartment))
 }
 
-// No change that a flight allows, not even a revision, alters a closed compartment's lines.
+// No change that a flight allows, not even a revision or a limit, alters a closed compartment's
+// lines.
 pub proof fn closed_lines_are_final(before: Flight, after: Flight, door: Name) {
   require before.stowage.closed.has(door)
   require stowage.keeps_closed(before.stowage, after.stowage),
@@ -254,13 +258,14 @@ spec fn change_in(request: Request, user: User) -> Change? {
   match request {
     :change(change, _) => change
     :revise(entries, _) => :revise(entries, user.name)
+    :limit(spot, kg, _) => :limit(spot, kg)
     :acknowledge(number) => :acknowledge(number, user.name)
     :orders | :revisions | :query(_) => none
   }
 }
 
 spec fn id_in(request: Request, user: User) -> ReportId? {
-  if request is :change(_, some(number)) | :revise(_, some(number)) {
+  if request is :change(_, some(number)) | :revise(_, some(number)) | :limit(_, _, some(number)) {
     ReportId { sender: user.name, number }
   } else {
     none
@@ -273,6 +278,9 @@ spec fn is_valid(request: Request, user: User, flight: Flight) -> Bool {
       and flight.numbers.is_new(id_in(request, user))
       and (user.is_supervisor or change is not :close(_))
     :revise(entries, _) => flight.allows(:revise(entries, user.name))
+      and flight.numbers.is_new(id_in(request, user))
+      and user.is_supervisor
+    :limit(spot, kg, _) => flight.allows(:limit(spot, kg))
       and flight.numbers.is_new(id_in(request, user))
       and user.is_supervisor
     :acknowledge(number) => flight.allows(:acknowledge(number, user.name))
@@ -296,6 +304,7 @@ spec fn is_reply_to(
       reply_rules.reconciles(lines, after, before.touched_by(change), last_known_order)
     :revise(entries, _) =>
       tells_of_revision(lines, before.touched_by(:revise(entries, user.name)), before, after)
+    :limit(spot, _, _) => tells_of_revision(lines, [spot.compartment], before, after)
     :query(some(compartment)) =>
       reply_rules.reconciles(lines, after, [compartment], last_known_order)
     :query(none) =>
@@ -311,7 +320,8 @@ spec fn is_reply_to(
   }
 }
 
-// The revision's lines come first, then the recalls, and then what a report's reply would have.
+// The revision's lines come first, then the recalls, and then what a report's reply would have. A
+// limit's reply is that of a revision with no lines.
 spec fn tells_of_revision(lines: [Text], touched: [Name], before: Flight, after: Flight) -> Bool {
   if before.revisions.lines.size > after.revisions.lines.size { return false }
   made = after.revisions.lines[before.revisions.lines.size..]

@@ -1,5 +1,5 @@
 // Parses a line into a request. README.md lists the commands.
-import ./cargo { BadField, Name }
+import ./cargo { BadField, Kg, Name, Spot }
 import ./flight { Change }
 import ./plan { Entry }
 import ./refusal { Refusal }
@@ -15,6 +15,7 @@ type HoldChange = Change where it is not :revise(_, _) | :limit(_, _)
 pub type Request =
   | change(change: HoldChange, number: Int?)  // Only a LOAD, a MOVE or a PULL may have a number.
   | revise(entries: Entries, number: Int?)
+  | limit(spot: Spot, kg: Kg, number: Int?)
   | acknowledge(order: Int)
   | query(compartment: Name?)
   | orders
@@ -58,13 +59,19 @@ fn parse_words(words: [Str]) -> Request? {
       :revise(parse_removal(piece), number)
     }
     ["UNPLAN", piece] => :revise(parse_removal(piece), none)
+    ["LIMIT", compartment, position, kg, last] => {
+      number = parse_number(last) else fail Refusal.bad_arguments
+      :limit(cargo.parse_spot(compartment, position), cargo.parse_kg(kg), number)
+    }
+    ["LIMIT", compartment, position, kg] =>
+      :limit(cargo.parse_spot(compartment, position), cargo.parse_kg(kg), none)
     ["CLOSE", compartment] => :change(:close(cargo.parse_name(compartment)), none)
     ["ACK", order] => :acknowledge(order.parse_digits(10) else fail Refusal.bad_arguments)
     ["ORDERS"] => :orders
     ["REVISIONS"] => :revisions
     ["QUERY"] => :query(none)
     ["QUERY", compartment] => :query(cargo.parse_name(compartment))
-    ["PLAN" | "UNPLAN" | "CLOSE" | "ACK" | "ORDERS" | "REVISIONS" | "QUERY", ..] =>
+    ["PLAN" | "UNPLAN" | "LIMIT" | "CLOSE" | "ACK" | "ORDERS" | "REVISIONS" | "QUERY", ..] =>
       fail Refusal.bad_arguments
     else => none
   }
