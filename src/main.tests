@@ -1154,6 +1154,163 @@ test "a supervisor lowers and raises limits, and overloads, orders and revisions
   })
 }
 
+test "a limit that's wrong in several ways gets the first reason, and changes nothing"
+    with scenarios {
+  with_program(main, roomy_plan, () => {
+    _ = send("red", "LOAD AKE1 FWD F1 1200 #4")
+    _ = send("sue", "LIMIT AFT A1 900 #7")
+    _ = send("sue", "CLOSE FWD")
+    before = send("red", "QUERY")
+    for (user, line, reason) in [
+      ("sue", "LIMIT", "bad-arguments"),
+      ("sue", "LIMIT AFT #8", "bad-arguments"),
+      ("sue", "LIMIT AFT A1 800 8", "bad-arguments"),
+      ("sue", "LIMIT AFT A1 800 #8 #9", "bad-arguments"),
+      ("sue", "LIMIT AFT É 0 #0", "bad-arguments"),
+      ("red", "LIMIT AFT É 0 #1", "bad-name"),
+      ("red", "LIMIT É A1 0", "bad-name"),
+      ("red", "LIMIT AFT A1 1000001 #1", "bad-weight"),
+      ("sue", "LIMIT AFT A1 #8", "bad-weight"),
+      ("red", "LIMIT NOSE A1 1 #4", "old-number 4"),
+      ("sue", "LIMIT FWD F1 1501 #7", "old-number 7"),
+      ("red", "LIMIT NOSE A1 1 #5", "not-supervisor"),
+      ("red", "LIMIT AFT A1 900", "not-supervisor"),
+      ("sue", "LIMIT NOSE A1 1 #8", "unknown-compartment NOSE"),
+      ("sue", "LIMIT FWD A1 1 #8", "unknown-position FWD A1"),
+      ("sue", "LIMIT FWD F1 1 #8", "closed FWD"),
+      ("sue", "LIMIT FWD F1 1300 #8", "closed FWD"),
+      ("sue", "LIMIT FWD F1 1500 #8", "closed FWD"),
+      ("sue", "LIMIT FWD F1 1501 #8", "closed FWD"),
+      ("sue", "LIMIT AFT A1 699 #8", "no-room AFT A1 700 limit 699"),
+      ("sue", "LIMIT AFT A1 1000000 #8", "too-high AFT A1 limit 1000"),
+    ] {
+      expect send(user, line) == "ERR {reason}\n"
+    }
+
+    expect send("red", "QUERY") == before
+
+    // No refusal has used a number up, and a limit's number counts against a revision.
+    expect send("red", "LOAD BAG AFT A1 5 #5").starts_with("OK")
+    expect send("sue", "limit aft a1 700 #8").contains("POSITION AFT A1 5 limit 700\n")
+    expect send("sue", "UNPLAN PMC3 #8") == "ERR old-number 8\n"
+  })
+}
+
+test "a limit can only go below a position's planned weight once its pieces are replanned"
+    with scenarios {
+  with_program(main, roomy_plan, () => {
+    _ = send("red", "LOAD PMC3 AFT A1 700")
+    expect send("sue", "LIMIT AFT A1 600") == "ERR no-room AFT A1 700 limit 600\n"
+    _ = send("sue", "PLAN PMC3 AFT A2 700")
+    expect send("sue", "LIMIT AFT A1 600") == ok("""
+      COMPARTMENT AFT open total 700 planned 700
+      POSITION AFT A1 700 limit 600
+      POSITION AFT A2 0 limit 1000
+      MISPLACED PMC3 AFT A1 700 planned AFT A2 700
+      OVERLOAD AFT A1 700 limit 600
+      ORDER 1 MOVE PMC3 AFT A1 to AFT A2 waiting
+      """)
+  })
+}
+
+test "a limit recalls just the teams whose jobs it ends, and a repeated ACK tells each team"
+    with scenarios {
+  with_program(main, bulk_plan, () => {
+    for piece in ["A", "B", "C"] { _ = send("red", "LOAD {piece} BULK B2 333") }
+    for (team, order) in [("green", 3), ("blue", 2), ("red", 1)] { _ = send(team, "ACK {order}") }
+    _ = send("sue", "PLAN B BULK B1 1 C BULK B1 1")
+
+    reply = send("sue", "LIMIT BULK B1 665")
+    expect reply.lines()[1..3] == ["RECALL 2 blue", "RECALL 3 green"]
+    expect reply.count("RECALL") == 2
+    expect send("red", "ACK 1") == ok("ORDER 1 MOVE A BULK B2 to BULK B1 acknowledged red")
+    expect send("blue", "ACK 2") == "ERR order-ended 2\n"
+    expect send("green", "ACK 3") == "ERR order-ended 3\n"
+  })
+}
+
+test "a limit survives a restart, which still needs the plan file's figure" with scenarios {
+  with_program(main, roomy_plan, () => {
+    figures = send("sue", "LIMIT AFT A2 400")
+    if each(true, false) { kill() } else { power_loss() }
+
+    since = checkpoint()
+    write_file("plan.txt", roomy_plan.replace("A2 1000", "A2 400"))
+    start([])
+    expect since.exit_codes() == [2] and since.was_logged("began with another plan")
+
+    write_file("plan.txt", roomy_plan)
+    start(["SUPERVISORS=green"])
+    reconnect()
+    expect send("red", "QUERY AFT") == figures
+    expect send("green", "LIMIT AFT A2 1001") == "ERR too-high AFT A2 limit 1000\n"
+  })
+}
+
+test "of a limit and a revision that need the same room at once, only one is accepted"
+    with scenarios {
+  with_program(main, roomy_plan, () => {
+    expect send("sue2", "HELLO {token_of("sue")}").starts_with("OK")
+    (limited, revised) = simulate(only: [], () => {
+      tasks.all(() => send("sue", "LIMIT AFT A2 400"), () => send("sue2", "PLAN NEW5 AFT A2 600"))
+    })
+
+    (accepted, refused) = if limited.starts_with("OK") {
+      (limited, revised)
+    } else {
+      (revised, limited)
+    }
+
+    expect accepted.starts_with("OK") and refused == "ERR no-room AFT A2 600 limit 400\n"
+  })
+}
+
+test "a limit that races a door-close is either in the closed figures or refused" with scenarios {
+  with_program(main, roomy_plan, () => {
+    expect send("sue2", "HELLO {token_of("sue")}").starts_with("OK")
+    (limited, at_close) = simulate(only: [], () => {
+      tasks.all(() => send("sue", "LIMIT FWD F1 1300"), () => send("sue2", "CLOSE FWD"))
+    })
+
+    if not limited.starts_with("OK") { expect limited == "ERR closed FWD\n" }
+    expect at_close.contains("FWD F1 0 limit 1300\n") == limited.starts_with("OK")
+    expect send("red", "QUERY FWD") == at_close
+  })
+}
+
+test "whatever fails, a confirmed limit is kept, and is saved with its number" with scenarios {
+  with_program(main_with_many_checkpoints, roomy_plan, () => {
+    // Only the last limit that was saved can have left the position with its figure.
+    _ = send("sue", "LIMIT AFT A2 1 #1")
+    replies = simulate(() => [2, 3].map(n => send("sue", "LIMIT AFT A2 {n} #{n}")))
+
+    reconnect()
+    repeat = send("sue", "LIMIT AFT A2 1 #1")
+    highest = repeat.strip_prefix("ERR old-number ")?.trim().to_int() else panic("it's not refused")
+    expect send("red", "QUERY AFT").contains("POSITION AFT A2 0 limit {highest}\n")
+    for i, reply in replies {
+      if reply.starts_with("OK") { expect highest >= i + 2 }
+    }
+  })
+}
+
+test "a limit that can't be saved isn't set, and a failing disk comes before a team's name"
+    with scenarios {
+  with_program(main, roomy_plan, () => {
+    before = send("red", "QUERY")
+    set_disk_fault(:full)
+    expect send("sue", "LIMIT AFT A2 400 #1") == "ERR unavailable\n"
+    set_disk_fault(:error)
+    expect send("sue", "LIMIT AFT A2 400 #1") == "ERR unconfirmed\n"
+    expect send("red", "LIMIT AFT A2 400") == "ERR unavailable\n"
+
+    set_disk_fault(:ok)
+    wait(2s)
+    expect send("red", "QUERY") == before
+    expect send("sue", "LIMIT AFT A2 400 #1").contains("POSITION AFT A2 0 limit 400\n")
+  })
+}
+
 // ## A whole freighter
 
 data NumberedReport { user: Text, step: deck_model.Step, number: Int }
