@@ -16,11 +16,12 @@ pub type Step =
   | plan(List<Row>)
   | unplan(Text)
   | revisions
+  | limit(Place, Int)
 
 pub data Job { from: Place, words: Text }
 pub data OpenOrder { number: Int, job: Job, team: Text? = none }
 
-const limit = 3000
+const first_limit = 3000
 const doors: List<Text> = ["FWD", "MAIN", "AFT"]
 
 // Each compartment has a P1, a P2 and a P3.
@@ -41,7 +42,7 @@ fn Row.words(self) -> Text { "{@piece} {@place.words()} {@kg}" }
 
 pub fn plan_text() -> Text {
   (
-    places.map(place => "POSITION {place.words()} {limit}")
+    places.map(place => "POSITION {place.words()} {first_limit}")
       + planned.map(row => "PIECE {row.words()}")
   ).join("\n")
 }
@@ -58,6 +59,7 @@ pub fn Step.line(self) -> Text {
     :plan(rows) => "PLAN {rows.map(row => row.words()).join(" ")}"
     :unplan(piece) => "UNPLAN {piece}"
     :revisions => "REVISIONS"
+    :limit(place, kg) => "LIMIT {place.words()} {kg}"
   }
 }
 
@@ -70,6 +72,7 @@ pub data Model {
   plan: List<Row> = planned,
   plans_at_close: Map<Text, List<Row>> = Map(),
   revisions: List<List<Text>> = [],
+  limits: Map<Place, Int> = Map.of(places, place => (place, first_limit)),
 }
 
 // Mostly reports that can be accepted, of which about half put a piece in its planned place.
@@ -117,11 +120,22 @@ pub fn Model.draw_revision(self, edit rng: random.Rng) -> Step {
   }
 }
 
+// Often for the position of a piece that has an order, and at or just under a weight that's drawn.
+pub fn Model.draw_limit(self, edit rng: random.Rng) -> Step {
+  ordered = @plan.filter(row => {
+    @open_orders.any(order => order.job.words.contains(" {row.piece} "))
+  })
+
+  anywhere = places[rng.below(places.size)]
+  place = if rng.below(2) == 0 { rng.choice(ordered)?.place else anywhere } else { anywhere }
+  :limit(place, [600, 1199, 1200, 1499, 1500, 1800, 2400, 2700, 3000, 3001][rng.below(10)])
+}
+
 // Takes the step, and returns the exact reply.
 pub fn Model.reply(edit self, user: Str, step: Step) -> Text {
   match step {
     :load(row) | :move(row) | :pull(row) => @report(step, row)
-    :close(_) | :plan(_) | :unplan(_) if user != "sue" => "ERR not-supervisor\n"
+    :close(_) | :plan(_) | :unplan(_) | :limit(_, _) if user != "sue" => "ERR not-supervisor\n"
     :close(door) => {
       if not @closed.has(door) { @plans_at_close[door] = @plan }
       @closed.push(door)
@@ -134,10 +148,11 @@ pub fn Model.reply(edit self, user: Str, step: Step) -> Text {
     :plan(rows) => @plan_rows(rows)
     :unplan(piece) => @unplan(piece)
     :revisions => ok(@revisions.join([]))
+    :limit(place, kg) => @set_limit(place, kg)
   }
 }
 
-// The same, for a report or a revision that ends with a number.
+// The same, for a report, a revision or a limit that ends with a number.
 pub fn Model.reply_to_numbered(edit self, user: Str, step: Step, number: Int) -> Text {
   highest = @accepted_numbers.filter(used => used.0 == user).map(used => used.1).max() else 0
   if number <= highest { return "ERR old-number {highest}\n" }
@@ -175,8 +190,8 @@ fn Model.plan_rows(edit self, rows: [Row]) -> Text {
   }
 
   coming = revised.filter(row => @shut_in(row.piece) is none)
-  if rows.first_where(row => kg_at(coming, row.place) > limit) is some(row) {
-    return "ERR no-room {load_words(coming, row.place)}\n"
+  if rows.first_where(row => kg_at(coming, row.place) > @limits[row.place]) is some(row) {
+    return "ERR no-room {@load_words(coming, row.place)}\n"
   }
 
   @adopt(revised, rows.map(row => row.piece))
@@ -186,6 +201,19 @@ fn Model.unplan(edit self, piece: Text) -> Text {
   if @plan.all(row => row.piece != piece) { return "ERR not-planned {piece}\n" }
   if @shut_in(piece) is some(door) { return "ERR closed {door}\n" }
   @adopt(@plan.filter(row => row.piece != piece), [piece])
+}
+
+fn Model.set_limit(edit self, place: Place, kg: Int) -> Text {
+  if @closed.has(place.door) { return "ERR closed {place.door}\n" }
+  coming_kg = kg_at(@plan.filter(row => @shut_in(row.piece) is none), place)
+  if coming_kg > kg {
+    return "ERR no-room {place.words()} {coming_kg} limit {kg}\n"
+  }
+
+  if kg > first_limit { return "ERR too-high {place.words()} limit {first_limit}\n" }
+
+  @limits[place] = kg
+  ok(@recalls_and_figures([place.door]))
 }
 
 fn Model.shut_in(self, piece: Text) -> Text? {
@@ -208,6 +236,11 @@ fn Model.adopt(edit self, revised: List<Row>, named: [Text]) -> Text {
   })
 
   @plan = revised
+  ok(lines + @recalls_and_figures(shown))
+}
+
+fn Model.recalls_and_figures(edit self, shown: [Text]) -> List<Text> {
+  var lines = List<Text>()
   jobs = @jobs()
   for order in @open_orders {
     if order.team is some(team) and not jobs.has(order.job) {
@@ -215,7 +248,7 @@ fn Model.adopt(edit self, revised: List<Row>, named: [Text]) -> Text {
     }
   }
 
-  ok(lines + @after_change(shown).lines()[1..].map(line => copy line))
+  lines + @after_change(shown).lines()[1..].map(line => copy line)
 }
 
 fn entry_words(rows: [Row], piece: Text) -> Text {
@@ -256,7 +289,7 @@ fn Model.jobs(self) -> List<Job> {
     row = reachable.first_where(other => other.piece == wanted.piece) else continue
     if @closed.has(wanted.place.door) {
       jobs.push(job_for(row, "PULL", "door-closed"))
-    } else if row.kg > wanted.kg and kg_at(kept, wanted.place) + row.kg > limit {
+    } else if row.kg > wanted.kg and kg_at(kept, wanted.place) + row.kg > @limits[wanted.place] {
       jobs.push(job_for(row, "PULL", "overweight"))
     } else {
       if row.kg > wanted.kg { kept.push(Row { ..row, place: wanted.place }) }
@@ -285,14 +318,14 @@ fn Model.lines(self, door: Text) -> List<Text> {
   [
     "COMPARTMENT {door} {state} total {inside.sum(row => row.kg)} planned {wanted.sum(row => row.kg)}",
   ]
-    + here.map(place => "POSITION {load_words(inside, place)}")
+    + here.map(place => "POSITION {@load_words(inside, place)}")
     + wanted.map(row => status_line(row, in_sight))
     + inside
       .filter(row => wanted.all(other => other.piece != row.piece))
       .map(row => "STRAY {row.words()}")
     + here
-      .filter(place => kg_at(inside, place) > limit)
-      .map(place => "OVERLOAD {load_words(inside, place)}")
+      .filter(place => kg_at(inside, place) > @limits[place])
+      .map(place => "OVERLOAD {@load_words(inside, place)}")
 }
 
 fn status_line(wanted: Row, in_sight: [Row]) -> Text {
@@ -306,8 +339,8 @@ fn kg_at(rows: [Row], place: Place) -> Int {
   rows.filter(row => row.place == place).sum(row => row.kg)
 }
 
-fn load_words(rows: [Row], place: Place) -> Text {
-  "{place.words()} {kg_at(rows, place)} limit {limit}"
+fn Model.load_words(self, rows: [Row], place: Place) -> Text {
+  "{place.words()} {kg_at(rows, place)} limit {@limits[place]}"
 }
 
 fn order_line(order: OpenOrder) -> Text {

@@ -1322,7 +1322,7 @@ fn check_numbered(edit model: Model, report: NumberedReport) {
 
 // A reply about the main deck has 48 lines or more. Doors only close late, so that it fills up.
 // Half of the reports have numbers, and any of those may come again at any later time. So may
-// the revisions, which fall between the other steps.
+// the revisions and the limits, which fall between the other steps.
 fn check_loading(seed: u64) {
   var rng = random.new(seed), model = Model {}, sent = List<NumberedReport>()
   for turn in 1..=150 {
@@ -1336,15 +1336,16 @@ fn check_loading(seed: u64) {
       expect send(user, step.line()) == model.reply(user, step)
     }
 
-    if rng.below(4) == 0 {
-      revision = model.draw_revision(edit rng)
+    kind = rng.below(4)
+    if kind < 2 {
+      asked = if kind == 0 { model.draw_revision(edit rng) } else { model.draw_limit(edit rng) }
       asker = if rng.below(8) > 0 { "sue" } else { "red" }
-      if revision is not :revisions and rng.below(2) == 0 {
-        numbered = NumberedReport { user: asker, step: revision, number: turn + rng.below(4) }
+      if asked is not :revisions and rng.below(2) == 0 {
+        numbered = NumberedReport { user: asker, step: asked, number: turn + rng.below(4) }
         check_numbered(edit model, numbered)
         sent.push(numbered)
       } else {
-        expect send(asker, revision.line()) == model.reply(asker, revision)
+        expect send(asker, asked.line()) == model.reply(asker, asked)
       }
     }
 
