@@ -1,6 +1,6 @@
 // Runs the built server at its largest size, over real sockets. Two hundred handhelds load every
-// piece at once, the plan is revised up to its limit, a door closes, and the server is killed and
-// started again.
+// piece at once, the plan is revised up to its limit, every position's limit is lowered, a door
+// closes, and the server is killed and started again.
 import conns { Conns }
 import exec
 import io
@@ -116,6 +116,21 @@ fn revise_everything(port: net.Port) {
   check_lines(ask(port, "PLAN P0 MAIN M0 1"), "ERR too-many-revisions", 1)
 }
 
+// Each position is left room for just what's planned, so the last of its pieces has to come off.
+fn lower_every_limit(port: net.Port) {
+  planned_kg = planned_pieces / positions * (kg - 1)
+  check_lines(ask(port, "LIMIT MAIN M0 {planned_kg - 1}"), "ERR no-room MAIN M0 {planned_kg} ", 1)
+
+  for position in 0..positions {
+    last_piece = planned_pieces - positions + position
+    check_lines(
+      ask(port, "LIMIT MAIN M{position} {planned_kg}"),
+      "ORDER {all_pieces + 4 + position} PULL P{last_piece} ",
+      1,
+    )
+  }
+}
+
 fn main() {
   port = settings.port("PORT") else panic("PORT isn't set")
   write_plan()
@@ -135,6 +150,7 @@ fn main() {
   check_lines(ask(port, "MOVE {piece_words(0, 1)} #3"), "ORDER {all_pieces + 3} MOVE P0 ", 1)
 
   revise_everything(port)
+  lower_every_limit(port)
   figures = ask(port, "CLOSE MAIN")
   check_lines(
     figures,
