@@ -120,14 +120,14 @@ pub fn Model.draw_revision(self, edit rng: random.Rng) -> Step {
   }
 }
 
-// Often for the position of a piece that has an order, and at or just under a weight that's drawn.
+// Often for the position of a piece that a team is working on, and near a weight that's drawn.
 pub fn Model.draw_limit(self, edit rng: random.Rng) -> Step {
   ordered = @plan.filter(row => {
-    @open_orders.any(order => order.job.words.contains(" {row.piece} "))
+    @open_orders.any(order => order.team is not none and order.job.words.contains(" {row.piece} "))
   })
 
   anywhere = places[rng.below(places.size)]
-  place = if rng.below(2) == 0 { rng.choice(ordered)?.place else anywhere } else { anywhere }
+  place = if rng.below(3) > 0 { rng.choice(ordered)?.place else anywhere } else { anywhere }
   :limit(place, [600, 1199, 1200, 1499, 1500, 1800, 2400, 2700, 3000, 3001][rng.below(10)])
 }
 
