@@ -54,6 +54,11 @@ pub type Flight {
   // Every piece is at one of the plan's positions, so no weight escapes the limits.
   claim every _, placement in @stowage.pieces { @plan.limits.has(placement.spot) }
 
+  // **Limits.** None is ever above the plan file's.
+  claim every spot, limit in @plan.limits {
+    (@replaced_plan else @plan).limits.get(spot) is some(highest) and limit <= highest
+  }
+
   // There's always room for the pieces that weigh what was planned, which `kept_pieces_fit` needs.
   claim reloads.has_room(@plan, @stowage)
 
@@ -187,6 +192,11 @@ fn Flight.checked_plan(self, entries: Entries, changes: [Entry]) -> Plan {
 // A limit has to leave room for what's planned. Otherwise the orders would have to take off a piece
 // that isn't heavy, or leave the position overloaded.
 fn Flight.set_limit(edit self, spot: Spot, kg: Kg) {
+  claim succeeds == (old self).allows(:limit(spot, kg))
+  claim if succeeds { took_effect(:limit(spot, kg), old self, self) }
+  claim is_unrevised(old self, self) and identical(@numbers, old @numbers)
+  claim if fails { identical(self, old self) }
+
   @check_spot(spot)
   if @stowage.closed.has(spot.compartment) { fail Refusal.closed(spot.compartment) }
 
@@ -379,11 +389,17 @@ spec fn is_part_for(door: Name, part: Pieces, whole: Plan) -> Bool {
   }
 }
 
-// Every compartment that was closed is still reconciled against the same positions and pieces.
+// Every compartment that was closed is still reconciled against the same positions, limits and
+// pieces. No other compartment gains or loses a position either.
 pub spec fn keeps_closed_plans(before: Flight, after: Flight) -> Bool {
-  identical(after.plan.limits, before.plan.limits) and every door in before.stowage.closed {
-    identical(after.plan_for(door), before.plan_for(door))
-  }
+  identical(after.plan.limits.keys(), before.plan.limits.keys())
+    and every door in before.stowage.closed {
+      identical(after.plan_for(door), before.plan_for(door))
+        and identical(
+          plan.limits_in(after.plan.limits, door),
+          plan.limits_in(before.plan.limits, door),
+        )
+    }
 }
 
 // The plan in force is the first plan with the listed revisions applied in order.

@@ -245,6 +245,7 @@ pub proof fn closed_lines_are_final(before: Flight, after: Flight, door: Name) {
 
   reconcile.closed_figures_are_final(
     before.plan.limits,
+    after.plan.limits,
     before.plan_for(door),
     before.stowage,
     after.stowage,

@@ -28,10 +28,22 @@ pub fn Plan.compartments(self) -> List<Name> {
 
 pub fn Plan.with_limit(self, spot: Spot, limit: Kg) -> Plan {
   proved require @limits.has(spot)
+  claim identical(result.pieces, @pieces) and identical(result.limits.keys(), @limits.keys())
+  claim every other: Spot {
+    result.limits.get(other) == if other == spot { limit } else { @limits.get(other) }
+  }
+
+  claim every door: Name {
+    door == spot.compartment or identical(limits_in(result.limits, door), limits_in(@limits, door))
+  }
 
   var changed = copy self
   changed.limits[spot] = limit
   changed
+}
+
+pub spec fn limits_in(limits: Map<Spot, Kg>, door: Name) -> [MapEntry<Spot, Kg>] {
+  limits.entry_list().filter(entry => entry.key.compartment == door)
 }
 
 // ## Revising a plan

@@ -1,5 +1,6 @@
 // Sets what's in a compartment beside what the plan says should be there.
 import ./cargo { Kg, Name, Pieces, Placement, Spot }
+import ./plan { limits_in }
 import ./stowage { Stowage }
 
 type Limits = Map<Spot, Kg>
@@ -105,16 +106,19 @@ pub fn reconcile(
   }
 }
 
-// **Final figures.** No change that the doors allow alters a closed compartment's reconciliation.
+// **Final figures.** No change that the doors allow alters a closed compartment's reconciliation,
+// and nor does a change to another compartment's limits.
 pub proof fn closed_figures_are_final(
   limits: Limits,
+  later_limits: Limits,
   plan: Pieces,
   before: Stowage,
   after: Stowage,
   door: Name,
 ) {
   require before.closed.has(door), stowage.keeps_closed(before, after)
-  claim identical(reconcile(limits, plan, after, door), reconcile(limits, plan, before, door))
+  require identical(limits_in(later_limits, door), limits_in(limits, door))
+  claim identical(reconcile(later_limits, plan, after, door), reconcile(limits, plan, before, door))
 
   maps_go_by_entries()
 }
