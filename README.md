@@ -2,8 +2,8 @@
 
 A TCP server for loading a freighter. Hold teams report each piece from their handhelds, and the
 server reconciles its compartment against the load plan and issues numbered reload orders. A
-supervisor may revise the plan during loading. Once a supervisor closes a compartment's door, its
-figures are final, even through a restart.
+supervisor may revise the plan during loading, and lower a position's limit if a lock is broken.
+Once a supervisor closes a compartment's door, its figures are final, even through a restart.
 
 ## Running it
 
@@ -12,13 +12,15 @@ figures are final, even through a restart.
       tmp/main --listen 127.0.0.1:9000 --plan example-plan.txt --data data
 
 - `--plan` is the load plan. [example-plan.txt](example-plan.txt) shows its two kinds of line.
-  A restart needs the plan that the flight began with, however it has been revised since.
+  A restart needs the plan that the flight began with, however it or its limits have changed since.
 - `--data` is the folder that holds the flight. Use a new one for each flight, and finish a flight
   before you upgrade: a folder from a build with other rules for orders is refused as a bad setting.
-  A folder from the last build without revisions opens, but that build may not be able to take it back.
+  A folder from a build without `LIMIT`, or from the last without revisions, opens, but that build may
+  not be able to take it back.
 - `TOKENS` has a `name:token` pair for each team or person, and `SUPERVISORS` lists the names that
-  may close a door or revise the plan. Make each real token from 16 random bytes, written in hex. The
-  server won't start with one that a `HELLO` can't carry, such as one with a space or over 506 bytes.
+  may close a door, revise the plan or change a limit. Make each real token from 16 random bytes,
+  written in hex. The server won't start with one that a `HELLO` can't carry, such as one with a
+  space or over 506 bytes.
   Connections aren't encrypted, so keep the server on a private network.
 
 It exits with 2 for a bad setting or plan, 3 if the data is in use, and 4 if it's damaged. That
@@ -74,6 +76,7 @@ token.
 | `CLOSE compartment` | Closes the door, for a supervisor |
 | `PLAN piece compartment position kg … [#number]` | Adds a piece to the plan or replans it, for a supervisor. The four words may be repeated |
 | `UNPLAN piece [#number]` | Takes a piece out of the plan, for a supervisor |
+| `LIMIT compartment position kg [#number]` | Sets a position's limit, for a supervisor |
 | `REVISIONS` | Lists every revision's lines, oldest first |
 | `QUERY [compartment]` | Reconciles one compartment, or all of them |
 | `ORDERS` | Lists the open reload orders |
@@ -95,15 +98,16 @@ open orders for the pieces there follow, with any others that it caused. Below, 
 | `ORDER number MOVE piece place to place state` | Move the piece. The state is `waiting` or `acknowledged name` |
 | `ORDER number PULL piece place reason state` | Take it off, as it's `unplanned`, `overweight` or its planned compartment's `door-closed` |
 | `REVISION n piece from place kg to place kg by name` | Revision n changed the piece's entry. A side is `none` if it isn't planned |
-| `RECALL number name` | The revision ended this order, which that team had acknowledged |
+| `RECALL number name` | The revision or `LIMIT` ended this order, which that team had acknowledged |
 
 | `ERR` | Why |
 |-|-|
 | `old-number n` | The request's number isn't higher than n, the highest that's been accepted from this name |
-| `closed compartment` | The report or revision names a closed compartment, or a piece that's in one |
+| `closed compartment` | The report, revision or `LIMIT` names a closed compartment, or a piece that's in one |
 | `already-aboard piece place kg`, `elsewhere piece place kg`, `not-aboard piece` | The report contradicts what's known of the piece |
 | `unknown-compartment name`, `unknown-position place`, `not-planned piece` | It isn't in the plan |
-| `no-room place kg limit kg` | The revised plan would put too much at that position |
+| `no-room place kg limit kg` | The plan would put too much at that position, once it's revised or has the new limit |
+| `too-high place limit kg` | The `LIMIT` is above this figure, which is the plan file's |
 | `too-many-planned`, `too-many-unplanned`, `too-many-revisions` | The flight would have over 2,000 planned pieces, unplanned pieces aboard or `REVISION` lines |
 | `unknown-order n`, `order-ended n`, `order-taken n name` | The order can't be acknowledged |
 | `not-supervisor`, `bad-arguments`, `bad-name`, `bad-weight` | As each says |
@@ -140,6 +144,9 @@ lowest first. **The supervisor has to stop those teams,** since nothing is pushe
 each open compartment where a named piece was planned, is now planned or is aboard, in `QUERY`'s
 order, and last are the orders, as for a report. Orders follow the revised plan at once.
 
+Recalls aren't kept. **If you lose the reply to a revision or a `LIMIT`, have the teams repeat their
+`ACK`s.** A recalled order gets `order-ended`, and one that's still open gets `OK`.
+
 A closed compartment is always reconciled against the plan as it stood when its door closed. A piece
 that it closed without may be planned elsewhere or unplanned, but stays `MISSING` there, so a whole
 flight's `QUERY` may list it under several compartments. A piece behind a closed door can't be revised.
@@ -153,6 +160,22 @@ A refusal gives the first of these that applies, for the first piece on the line
 5. `no-room`, once the whole request is done. Pieces behind a closed door don't count.
 6. `too-many-planned`, `too-many-unplanned` and `too-many-revisions`.
 
+### Changing a limit
+
+A `LIMIT` sets a position's limit from then on, and `POSITION` and `OVERLOAD` lines, `no-room` and the
+orders go by it at once. After a repair it may be raised again, as far as the plan file's figure.
+Sending the limit that's in force gets `OK`. A `#number` works as it does for a `PLAN`. A `LIMIT` is
+no revision, and `REVISIONS` doesn't list it.
+
+The reply has a `RECALL` for each acknowledged order that it ended, lowest first, then the
+compartment's reconciliation, and then the orders, as for a report.
+
+A limit may be below what the position carries, but not below what's planned for it. That gets
+`no-room`, with the planned weight and the limit that was asked for, and **the old limit stays in
+force.** `PLAN` those pieces elsewhere or `UNPLAN` them, and then send it again.
+
+Refusals come in a revision's order, as far as `no-room`, and `too-high` is last.
+
 ## What's proved
 
 These hold for every plan, and every request from a handheld that has signed in. They begin once its
@@ -161,32 +184,35 @@ line has been understood, and end where the reply is handed to the connection.
 **Requests**
 - Every valid request is answered with `OK`, unless the disk is failing, and no other is. That
   includes loading a planned piece, however many unplanned ones are aboard.
-- A report, revision, `CLOSE` or `ACK` that's answered with `OK` has done what it says, and has been
-  written to the log. It changes no other piece or door. No other request changes the running
-  server's flight, though one that got `unconfirmed` may take effect at a restart.
-- A numbered report or revision is only accepted if its number is higher than any accepted from that
+- A report, revision, `LIMIT`, `CLOSE` or `ACK` that's answered with `OK` has done what it says, and
+  has been written to the log. It changes no other piece, limit or door. No other request changes the
+  running server's flight, though one that got `unconfirmed` may take effect at a restart.
+- A numbered request is only accepted if its number is higher than any accepted from that
   name, so it takes effect at most once in a run. Otherwise it's refused as an old number, unless the
   disk is failing. Only an accepted one uses a number up, and only its own sender's.
-- A report or a whole revision is written to the log with its number as one record, and a restart
-  that reads that record uses the number up again.
-- No request reopens a door, or changes the pieces, positions or weights behind a closed one. A
-  `QUERY` of that compartment gets the same lines from then on, whatever is revised.
-- Only a supervisor's request closes a door or revises the plan, and a user is one exactly if their
-  name is in the list of supervisors. Reading that list and finding a token's owner are only tested.
+- A report, a `LIMIT` or a whole revision is written to the log with its number as one record, and a
+  restart that reads that record uses the number up again.
+- No request reopens a door, or changes the pieces, positions, weights or limits behind a closed
+  one. A `QUERY` of that compartment gets the same lines from then on, whatever is changed elsewhere.
+- Only a supervisor's request closes a door, revises the plan or changes a limit, and a user is one
+  exactly if their name is in the list of supervisors. Reading that list and finding a token's owner
+  are only tested.
 
-**Revisions**
-- The plan in force is the first plan with the listed revisions applied in order. A revised piece
-  keeps its turn, and an added one goes last. No line of the record is ever changed or removed.
+**Revisions and limits**
+- The plan in force has the first plan's pieces, with the listed revisions applied in order. A revised
+  piece keeps its turn, and an added one goes last. No line of the record is ever changed or removed.
 - A revision sets every piece that it names and no other, and changes nothing that's aboard. It adds
   a true line for each entry that changed, in the request's order, with the next revision number and
   its sender's name.
-- Every position always has room for the planned weights of the pieces that can still come.
+- Only a `LIMIT` changes a limit, and none is ever above the first plan's. It changes no planned
+  piece and nothing that's aboard, and adds nothing to the record.
+- Every position's limit in force has room for the planned weights of the pieces that can still come.
 
 **`OK` replies,** down to their wording, however long they are
-- A report, revision or `CLOSE` is answered about each compartment that it touched, and a `QUERY`
-  about those that it asked for. Every line is true, and `OK n` is followed by all n of them.
+- A report, revision, `LIMIT` or `CLOSE` is answered about each compartment that it touched, and a
+  `QUERY` about those that it asked for. Every line is true, and `OK n` is followed by all n of them.
 - A revision's reply begins with its lines, and then recalls just the acknowledged orders that it
-  ended. `REVISIONS` lists the whole record, in order.
+  ended. A `LIMIT`'s begins with just such recalls. `REVISIONS` lists the whole record, in order.
 - A compartment's total is the exact sum of its pieces' weights, and it says `closed` exactly if its
   door is. Each position is listed with its exact load, and each stray is listed.
 - Every position over its limit is listed as an overload, and no other is.
@@ -196,7 +222,7 @@ line has been understood, and end where the reply is handed to the connection.
 - The reply lists each open order for a piece there, and each that the request caused. `ORDERS`
   lists them all.
 
-**Orders,** by the plan in force
+**Orders,** by the plan and the limits in force
 - Each piece that's out of place in an open compartment has exactly one open order. A piece that's
   in place can only be ordered off as `overweight`.
 - An order only moves a piece to its planned compartment and position, and only takes it off for a
@@ -212,22 +238,22 @@ line has been understood, and end where the reply is handed to the connection.
   it first did. That the server then won't start is only tested.
 
 **Where the proofs stop.** They cover one run of the server. That a restart brings back the same
-flight, with its doors still closed, its revisions in force and its order and report numbers still
-used, is only tested. The proofs also assume that Stet's libraries work, such as its log and its
-mailbox.
+flight, with its doors still closed, its revisions and limits in force and its order and report
+numbers still used, is only tested. The proofs also assume that Stet's libraries work, such as its log
+and its mailbox.
 
 **Only tested**
 - Reading the plan, the settings and the requests, and the limits on their sizes.
 - That the server only starts if every token can sign in.
 - Signing in, what an `ERR` says, and the order of compartments, of their lines and of recalls.
-- That confirmed changes, revisions, closed doors, orders, and the numbers of orders and reports
-  survive a crash, a power cut or a failing disk, and that the server won't start on a log that has
-  lost some of them, or that began with another plan or under other rules for orders.
+- That confirmed changes, revisions, limits, closed doors, orders, and the numbers of orders and
+  reports survive a crash, a power cut or a failing disk, and that the server won't start on a log
+  that has lost some of them, or that began with another plan or under other rules for orders.
 - That every request gets its turn when handhelds act at the same time, and the timeouts.
 - That no reply or log line gives a token away.
 
-One test checks every reply in a freighter's loading and replanning against a plain model, through
-power cuts. test/load.stet runs the built server at its largest size, with 200 handhelds.
+One test checks every reply in a freighter's loading, replanning and changes of limit against a plain
+model, through power cuts. test/load.stet runs the built server at its largest size, with 200 handhelds.
 
 ## How it's built
 
