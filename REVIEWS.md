@@ -48,3 +48,37 @@ The spec doesn't settle these, so they're as they were built. I saw each one.
    bytes is accepted, with PMC3 at 70 kg in place of 700, and the flight then keeps that plan.
 8. **Should a token with a space in it stop the server from starting?** It starts, and that user
    always gets `hello-first`. If it's the only supervisor's, no door can close until it's changed.
+
+## 2027-01-07, a second independent review, after revisions and limits
+
+**I found no bug.** I ran the built server over real sockets, and tried:
+- 550,000 random requests, with 800 restarts, against a separate model of README.md's and NOTES.md's
+  rules. Every reply matched, line for line.
+- Folders from the last build without `LIMIT` and the last without revisions, against that model.
+- Odd and cut-off lines, odd plans and tokens, a stranger, and a supervisor who's since been removed.
+- Limits and reports racing a door-close, with a SIGTERM or a kill in the middle, sixty times.
+- Writes that fail, 630 cut, removed or altered files, and a data folder that's in use, or is moved,
+  removed or relinked during a run.
+- The largest plan with the longest names, in 2 compartments and in 500, with 4,000 pieces aboard,
+  2,000 revision lines and every limit lowered. No change took over 0.02 s, and no restart over 7 s.
+
+### For the owner to decide
+I saw each of these, with the ticket's plan. README.md or NOTES.md allows them, but they could hurt.
+1. **Should a limit below the planned weight be refused?** This is the open question in NOTES.md.
+   After `LOAD PMC3 AFT A1 700`, `LIMIT AFT A1 600` gets `no-room` and leaves no trace. `QUERY` still
+   says `700 limit 1000`, with no overload and no order, and `CLOSE AFT` makes that final. Only the
+   sender knows that the position is unsafe, which is the harm that the ticket set out to end.
+2. **Should a folder with no `confirmed` file start?** Send `LOAD PMC3 AFT A1 850`, `LIMIT AFT A1 800`
+   and `CLOSE FWD`, and stop the server. Copy flight.1 and the first 280 bytes of flight.0, as a copy
+   might that stopped before it reached `confirmed`. The server starts on it with FWD open and the
+   limit back at 1,000, and only logs that it dropped 17 bytes. Removing that file is README.md's way
+   to force a start, so an accident looks like a decision. A flag could force it instead. As NOTES.md
+   says, a limit is also lost unnoticed if an older copy of the whole folder is put back, or if the
+   count couldn't be saved and the log then loses its end.
+3. **Should raising a limit need a number?** With 850 kg at AFT A1, sue sends `LIMIT AFT A1 900` and
+   loses the reply. Sam finds a second broken lock, and sends `LIMIT AFT A1 800`. Sue sends her line
+   again, as README.md advises. The limit goes back to 900, the overload and its order end, and
+   nothing tells sam. A `#number` would have stopped it, but it's optional.
+4. **Should a `CLOSE` recall teams too?** Red loads AKE2 at AFT A2, and acknowledges the order to move
+   it to FWD F2. `CLOSE FWD` ends that order with no `RECALL`, so the supervisor isn't told that red
+   is on the way. Red finds out from `ERR closed FWD`, once it reports the move.
