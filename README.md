@@ -178,8 +178,8 @@ Refusals come in a revision's order, as far as `no-room`, and `too-high` is last
 
 ## What's proved
 
-These hold for every plan, and every request from a handheld that has signed in. They begin once its
-line has been understood, and end where the reply is handed to the connection.
+These hold for every plan, and every request from a handheld that has signed in. They begin once the
+request has reached the task that holds the flight, and end with that task's reply.
 
 **Requests**
 - Every valid request is answered with `OK`, unless the disk is failing, and no other is. That
@@ -187,9 +187,9 @@ line has been understood, and end where the reply is handed to the connection.
 - A report, revision, `LIMIT`, `CLOSE` or `ACK` that's answered with `OK` has done what it says, and
   has been written to the log. It changes no other piece, limit or door. No other request changes the
   running server's flight, though one that got `unconfirmed` may take effect at a restart.
-- A numbered request is only accepted if its number is higher than any accepted from that
-  name, so it takes effect at most once in a run. Otherwise it's refused as an old number, unless the
-  disk is failing. Only an accepted one uses a number up, and only its own sender's.
+- A numbered request takes effect at most once in a run. If its number isn't higher than all those
+  accepted from that name, it's refused as an old number, unless the disk is failing. Only an accepted
+  request uses a number up, and only its own sender's.
 - A report, a `LIMIT` or a whole revision is written to the log with its number as one record, and a
   restart that reads that record uses the number up again.
 - No request reopens a door, or changes the pieces, positions, weights or limits behind a closed
@@ -199,28 +199,30 @@ line has been understood, and end where the reply is handed to the connection.
   are only tested.
 
 **Revisions and limits**
-- The plan in force has the first plan's pieces, with the listed revisions applied in order. A revised
-  piece keeps its turn, and an added one goes last. No line of the record is ever changed or removed.
+- The plan in force has the plan file's pieces, with the listed revisions applied in order. A revised
+  piece keeps its turn, and an added one goes last. No `REVISION` line is ever changed or removed.
 - A revision sets every piece that it names and no other, and changes nothing that's aboard. It adds
-  a true line for each entry that changed, in the request's order, with the next revision number and
-  its sender's name.
-- Only a `LIMIT` changes a limit, and none is ever above the first plan's. It changes no planned
-  piece and nothing that's aboard, and adds nothing to the record.
-- Every position's limit in force has room for the planned weights of the pieces that can still come.
+  a true `REVISION` line for each piece whose entry changed, in the request's order, with the next
+  revision number and its sender's name.
+- Only a `LIMIT` changes a limit, and no limit is ever above the plan file's. A `LIMIT` changes no
+  planned piece and nothing that's aboard, and adds no `REVISION` line.
+- A position's limit is never below the weight that's planned for it, not counting pieces behind a
+  closed door. What's really there may weigh more.
 
 **`OK` replies,** down to their wording, however long they are
 - A report, revision, `LIMIT` or `CLOSE` is answered about each compartment that it touched, and a
   `QUERY` about those that it asked for. Every line is true, and `OK n` is followed by all n of them.
 - A revision's reply begins with its lines, and then recalls just the acknowledged orders that it
-  ended. A `LIMIT`'s begins with just such recalls. `REVISIONS` lists the whole record, in order.
+  ended. A `LIMIT`'s begins with just such recalls. `REVISIONS` lists every revision, in order.
 - A compartment's total is the exact sum of its pieces' weights, and it says `closed` exactly if its
   door is. Each position is listed with its exact load, and each stray is listed.
-- Every position over its limit is listed as an overload, and no other is.
+- Each of the compartment's positions that's over its limit is listed as an overload, and no other
+  is. To see the whole flight's overloads, send a plain `QUERY`.
 - Each of the compartment's planned pieces is listed exactly once, with its true status. Once the
   door is closed, they're those that were planned as it closed, and one that's aboard in another
   compartment counts as missing.
-- The reply lists each open order for a piece there, and each that the request caused. `ORDERS`
-  lists them all.
+- The reply lists each open order for a piece that's now in the compartment, and each that the request
+  caused. An older order to bring a piece in from elsewhere may be left out. `ORDERS` lists them all.
 
 **Orders,** by the plan and the limits in force
 - Each piece that's out of place in an open compartment has exactly one open order. A piece that's
@@ -228,8 +230,8 @@ line has been understood, and end where the reply is handed to the connection.
 - An order only moves a piece to its planned compartment and position, and only takes it off for a
   reason that's true. `overweight` means that the piece is heavier than planned, and that the pieces
   planned for its position are too heavy together, wherever they are now.
-- Of the pieces that are planned for an open position and are aboard behind open doors, all that
-  weigh no more than planned are kept, and then each heavier one that still fits, in the plan's order.
+- An open position keeps each of its planned pieces that weighs no more than planned, and then each
+  heavier one that still fits, in the plan's order. Only pieces aboard behind open doors count.
 - The planned pieces that the orders leave at an open position fit its limit.
 - No open order sends a team through a closed door, or to a place where its piece isn't.
 - A new order's number is higher than any issued before, and a number never comes to mean another
@@ -237,15 +239,20 @@ line has been understood, and end where the reply is handed to the connection.
 - As a restart reads the log, it rejects any change that would now issue more or fewer orders than
   it first did. That the server then won't start is only tested.
 
-**Where the proofs stop.** They cover one run of the server. That a restart brings back the same
-flight, with its doors still closed, its revisions and limits in force and its order and report
-numbers still used, is only tested. The proofs also assume that Stet's libraries work, such as its log
-and its mailbox.
+**Where the proofs stop**
+- They cover one run of the server, and assume that it starts with the right plan and orders. That a
+  restart brings back the same flight, with its doors still closed, its revisions and limits in force
+  and its order and report numbers still used, is only tested.
+- A connection is proved to pass requests on as they were understood, in the signed-in name, and any
+  `OK` that it sends back is that task's own. That it passes each request on exactly once, and never
+  sends an `ERR` in place of an `OK`, is only tested.
+- They assume that Stet's libraries work, such as its log and its mailbox.
 
 **Only tested**
 - Reading the plan, the settings and the requests, and the limits on their sizes.
 - That the server only starts if every token can sign in.
-- Signing in, what an `ERR` says, and the order of compartments, of their lines and of recalls.
+- Signing in, what an `ERR` says, and telling whether the disk is failing.
+- The order in which a reply gives compartments, their lines, orders and recalls.
 - That confirmed changes, revisions, limits, closed doors, orders, and the numbers of orders and
   reports survive a crash, a power cut or a failing disk, and that the server won't start on a log
   that has lost some of them, or that began with another plan or under other rules for orders.
