@@ -82,3 +82,45 @@ I saw each of these, with the ticket's plan. README.md or NOTES.md allows them, 
 4. **Should a `CLOSE` recall teams too?** Red loads AKE2 at AFT A2, and acknowledges the order to move
    it to FWD F2. `CLOSE FWD` ends that order with no `RECALL`, so the supervisor isn't told that red
    is on the way. Red finds out from `ERR closed FWD`, once it reports the move.
+
+## 2027-01-07, a third independent review, of what the second didn't try
+
+**I found no bug.** I ran the built server over real sockets, and tried:
+- 6,400 runs with a kill, a SIGTERM or a disk error at a chosen system call, in a first start, a
+  restart, a change or a checkpoint. Some failed a sync and then its cleanup. Each restart had every
+  confirmed change, and no refused one.
+- 60,000 numbered reports from four names at once, with repeats, dropped connections and 150 stops.
+  Each took effect once.
+- A sync that stalls for 40 s, a full listener, and handhelds that half-close, reset or never read.
+- Tokens that look like HTTP, malformed `TOKENS`, plans in other encodings and line endings, odd
+  `--data` paths, and one flight's folder inside another's.
+- Going back to two earlier builds in mid-flight, and forward again. Nothing was lost.
+
+### For the owner to decide
+I saw each of these, the first four with the ticket's plan. They follow from the rules as they were
+asked for or written down, but they could hurt. The second review's four questions are still open.
+1. **Should a refused request be refused again when it's repeated with its number?** Blue sends
+   `LOAD AKE1 FWD F1 1200 #1`. Red sends `LOAD AKE1 FWD F1 1210 #1`, and loses the reply, which is
+   `already-aboard`. Blue sends `PULL AKE1 FWD F1 1200 #2`. Red sends its line again, as README.md
+   advises, and gets `OK`, so `CLOSE FWD` makes 1,210 kg final with nothing in it. In the same way,
+   sue's `LIMIT AFT A1 600 #1` gets `no-room`, sam unplans PMC3 and sets 400, and sue's repeat raises
+   it to 600. You asked that a refusal leave its number free, and the server follows that. But
+   **README.md's "a late repeat can't undo another team's work" says too much.** It holds only if the
+   first copy was accepted, so a team that numbers its reports should still `QUERY` before a repeat.
+2. **Should beginning a flight need a flag?** Start with `--data data`, as README.md does, and send
+   `LOAD AKE2 AFT A2 900`, `LIMIT AFT A1 800` and `CLOSE FWD`. Restart with the same command from
+   another directory. The server begins a new flight, with nothing aboard, FWD open and the limit at
+   1,000, and issues order 1 for another job. It logs the line that any first start logs, and nothing
+   tells the handhelds. The first folder is unharmed, but the two then have parts of one flight.
+3. **Should a report recall teams too?** Red mistypes `LOAD PMC3 AFT A1 1700`, and blue acknowledges
+   the order to pull it. Red's `MOVE PMC3 AFT A1 700` ends that order with no `RECALL`. Blue pulls
+   the piece and gets `OK`, and it's then `MISSING`, with no order to put it back. This is the second
+   review's question 4, but here blue's report isn't refused.
+4. **Should a short token stop the server from starting?** With `TOKENS=sue:4821` it only logs a
+   warning. Wrong tokens over loopback were neither slowed nor logged, and the library doesn't slow
+   them on the private network that README.md advises. A stranger who counted up from 0000 signed
+   in after 0.4 s, and closed FWD for good. Tokens made as README.md says are safe from this.
+5. **May queries hold up a door-close?** With the largest plan in 500 compartments and 4,000 pieces
+   aboard, 200 handhelds each sent one plain `QUERY`, and a `CLOSE` waited 43 s behind them. It was
+   nearly as long if they had hung up. With 10 compartments it was under 2 s, so a real freighter
+   is unlikely to meet this.
