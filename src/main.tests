@@ -750,6 +750,36 @@ test "a report that finds the disk full leaves its number free" with scenarios {
   })
 }
 
+fn repeat_a_refused_report_after_a_crash() {
+  _ = send("blue", "LOAD AKE1 FWD F1 1200 #1")
+  expect send("red", "LOAD AKE1 FWD F1 1210 #1") == "ERR already-aboard AKE1 FWD F1 1200\n"
+  _ = send("blue", "PULL AKE1 FWD F1 1200 #2")
+  kill()
+  start([])
+  reconnect()
+  expect send("red", "LOAD AKE1 FWD F1 1210 #1") == "ERR old-number 1 refused\n"
+  expect send("blue", "PULL AKE1 FWD F1 1200 #2") == "ERR old-number 2\n"
+  expect send("red", "QUERY FWD").contains("COMPARTMENT FWD open total 0 planned 2100\n")
+}
+
+fn reuse_the_numbers_of_other_refusals() {
+  expect send("red", "LOAD AKE1 FWD F1 0 #2") == "ERR bad-weight\n"
+  expect send("red", "LOAD AKE1 FWD F1 1210 #2").starts_with("OK 5\n")
+  expect send("red", "LOAD AKE1 FWD F1 1210 #1") == "ERR old-number 2\n"
+  expect send("red", "UNPLAN PMC3 #3") == "ERR not-supervisor\n"
+  expect send("red", "LOAD PMC3 AFT A1 700 #3") == "ERR old-number 3 refused\n"
+  expect send("sue", "LIMIT AFT A1 600 #5") == "ERR no-room AFT A1 700 limit 600\n"
+  expect send("sue", "LIMIT AFT A1 800 #5") == "ERR old-number 5 refused\n"
+  expect send("sue", "LIMIT AFT A1 800 #4") == "ERR old-number 5 refused\n"
+}
+
+test "a refused request uses its number up, so its repeat is refused too" with scenarios {
+  with_program(main, roomy_plan, () => {
+    repeat_a_refused_report_after_a_crash()
+    reuse_the_numbers_of_other_refusals()
+  })
+}
+
 // ## Revisions
 
 const roomy_plan = """
