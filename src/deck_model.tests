@@ -20,6 +20,7 @@ pub type Step =
 
 pub data Job { from: Place, words: Text }
 pub data OpenOrder { number: Int, job: Job, team: Text? = none }
+pub data Answered { user: Text, number: Int, reply: Text }
 
 const first_limit = 3000
 const doors: List<Text> = ["FWD", "MAIN", "AFT"]
@@ -68,7 +69,7 @@ pub data Model {
   closed: List<Text> = [],
   open_orders: List<OpenOrder> = [],
   last_order: Int = 0,
-  accepted_numbers: List<(Text, Int)> = [],
+  answered: List<Answered> = [],
   plan: List<Row> = planned,
   plans_at_close: Map<Text, List<Row>> = Map(),
   revisions: List<List<Text>> = [],
@@ -154,10 +155,14 @@ pub fn Model.reply(edit self, user: Str, step: Step) -> Text {
 
 // The same, for a report, a revision or a limit that ends with a number.
 pub fn Model.reply_to_numbered(edit self, user: Str, step: Step, number: Int) -> Text {
-  highest = @accepted_numbers.filter(used => used.0 == user).map(used => used.1).max() else 0
-  if number <= highest { return "ERR old-number {highest}\n" }
+  earlier = @answered.filter(request => request.user == user)
+  if earlier.max_by(request => request.number) is some(highest) and number <= highest.number {
+    ending = if highest.reply.starts_with("OK") { "" } else { " refused" }
+    return "ERR old-number {highest.number}{ending}\n"
+  }
+
   reply = @reply(user, step)
-  if reply.starts_with("OK") { @accepted_numbers.push((user, number)) }
+  @answered.push(Answered { user, number, reply })
   reply
 }
 

@@ -86,6 +86,11 @@ fn answer(edit saved: Journal, user: User, request: Request) -> List<Text> {
     fails Refusal.old_number(highest) or Journal.is_ok returned false
   }
 
+  // Whatever a numbered request was told, a repeat of it isn't new, unless the disk is failing.
+  claim if id_in(request, user) is some(id) and saved.flight.numbers.is_new(id) {
+    Journal.is_ok returned false or wal.BlockingLog.append failed _
+  }
+
   // A request is answered with OK exactly if it's valid, unless the disk is failing.
   claim if succeeds { is_valid(request, user, old saved.flight) }
   claim if is_valid(request, user, old saved.flight) {
