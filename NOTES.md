@@ -1,11 +1,7 @@
 # Notes
 
 ## Open questions
-- Should a `LIMIT` be accepted if it's below the weight that's planned for its position? The ticket
-  doesn't say. Pieces that weigh just what was planned would then overload the position, so the orders
-  would have to break rule 9 or rule 10. It gets `no-room`, and **the old limit stays in force** until
-  the supervisor has replanned those pieces and sent it again. To accept it, the owner would have to
-  say which piece comes off, and for what reason.
+None.
 
 ## Rules that must always hold
 1. Once a compartment's door is closed, it stays closed, and its pieces, their positions and its
@@ -18,8 +14,9 @@
 6. Nothing that a handheld was told is done is lost in a crash or a power cut. If the log has lost
    some of it in another way, the server won't start.
 7. Only a supervisor can close a door, revise the plan or change a limit.
-8. A numbered report, revision or `LIMIT` takes effect at most once, however often it's sent and
-   whenever the server restarts. It and its number are saved together or not at all.
+8. Once a numbered report, revision or `LIMIT` has been accepted, or refused in a way that uses its
+   number, no repeat of it takes effect, whenever the server restarts. It and its number are saved
+   together or not at all.
 9. A piece that weighs no more than planned is never ordered off as `overweight`.
 10. The planned pieces that the orders leave at an open position fit its limit, after any revision
     or `LIMIT` too.
@@ -40,6 +37,8 @@
 - A report that's wrong in two ways gets one reason. Only `bad-arguments`, `bad-name`, `bad-weight`
   and a failing disk come before `old-number`. `unknown-position` and `too-many-unplanned` come
   before `closed`.
+- A line that closes its connection, such as one that's `too-long`, isn't read as a request, so it uses
+  no number.
 - In a `PLAN` of several pieces, a piece that's named twice comes before any bad name, and a bad name
   anywhere on the line before any bad weight. The first piece with an unknown place gives the reason,
   whether it's the compartment or the position that's unknown.

@@ -102,7 +102,8 @@ open orders for the pieces there follow, with any others that it caused. Below, 
 
 | `ERR` | Why |
 |-|-|
-| `old-number n` | The request's number isn't higher than n, the highest that's been accepted from this name |
+| `old-number n` | The request's number isn't higher than n, the highest that this name has used |
+| `old-number n refused` | The same, and request n was refused, so it wasn't counted |
 | `closed compartment` | The report, revision or `LIMIT` names a closed compartment, or a piece that's in one |
 | `already-aboard piece place kg`, `elsewhere piece place kg`, `not-aboard piece` | The report contradicts what's known of the piece |
 | `unknown-compartment name`, `unknown-position place`, `not-planned piece` | It isn't in the plan |
@@ -112,22 +113,30 @@ open orders for the pieces there follow, with any others that it caused. Below, 
 | `unknown-order n`, `order-ended n`, `order-taken n name` | The order can't be acknowledged |
 | `not-supervisor`, `bad-arguments`, `bad-name`, `bad-weight` | As each says |
 | `unavailable` | The disk is full or failing. Try again |
-| `unconfirmed` | The disk failed, and the change may or may not have been saved |
+| `unconfirmed` | The disk failed, and the change or the refusal may or may not have been saved |
 | `hello-first`, `denied`, `unknown-command`, `too-long`, `busy` | These also close the connection |
 
-After `unconfirmed` or no reply, send the same line again. Any other `ERR` means that nothing changed.
+After `unconfirmed` or no reply, send the same line again. Any other `ERR` means that nothing changed,
+except that it may have used the request's number up.
 
 ### Numbering reports
 
 A report may end with `#` and 1 to 15 digits, worth 1 or more, as in `LOAD AKE1 FWD F1 1200 #7`. For
-each signed-in name, the server remembers the highest number that it has accepted, on any connection
-and through any restart. A report whose number isn't higher changes nothing and gets `old-number`,
-even if the door has closed since. So a late repeat can't undo another team's work. Numbers may skip.
-An accepted report uses its number up even if it changed no piece, and a refused one doesn't.
+each signed-in name, the server remembers the highest number that's been used, on any connection and
+through any restart. A report whose number isn't higher changes nothing and gets `old-number`, even
+if the door has closed since. Numbers may skip.
+
+A report uses its number up whether it's accepted or refused, so a corrected one needs a new number.
+Only `bad-arguments`, `bad-name`, `bad-weight` and a failing disk leave a new number free. A refusal
+that can't be saved gets `unavailable` or `unconfirmed`, as a change would.
+
+So a repeat of a report that was accepted or refused can't undo another team's work. But **a line that
+never reached the server is taken as new whenever it comes,** unless a higher number has been used.
 
 A handheld that numbers its reports **needs a name of its own, and should wait for each reply** before
 it sends the next. Then `old-number` with a repeat's own number means that it was counted the first
-time. Otherwise a higher number could be accepted first, and shut out a report that never was.
+time, unless it ends with `refused`. Otherwise a higher number could be used first, and shut out a
+report that never was counted.
 
 **A report without a number isn't protected.** Sending it again never counts a piece twice, but it's
 taken as a new report, so `QUERY` first if another team may have moved or pulled the piece since.
@@ -185,13 +194,14 @@ request has reached the task that holds the flight, and end with that task's rep
 - Every valid request is answered with `OK`, unless the disk is failing, and no other is. That
   includes loading a planned piece, however many unplanned ones are aboard.
 - A report, revision, `LIMIT`, `CLOSE` or `ACK` that's answered with `OK` has done what it says, and
-  has been written to the log. It changes no other piece, limit or door. No other request changes the
-  running server's flight, though one that got `unconfirmed` may take effect at a restart.
-- A numbered request takes effect at most once in a run. If its number isn't higher than all those
-  accepted from that name, it's refused as an old number, unless the disk is failing. Only an accepted
-  request uses a number up, and only its own sender's.
-- A report, a `LIMIT` or a whole revision is written to the log with its number as one record, and a
-  restart that reads that record uses the number up again.
+  has been written to the log. It changes no other piece, limit or door. No other request changes
+  anything but its sender's highest number, though one that got `unconfirmed` may take effect at a
+  restart.
+- Unless the disk is failing, a numbered request uses its number up, whether it's accepted or refused,
+  and only its own sender's. If its number isn't higher than all those that the name has used, it's
+  refused as an old number. So in a run, no repeat of it takes effect.
+- A report, a `LIMIT`, a whole revision or a refusal is written to the log with its number as one
+  record. A restart that reads that record uses the number up again, and knows whether it was refused.
 - No request reopens a door, or changes the pieces, positions, weights or limits behind a closed
   one. A `QUERY` of that compartment gets the same lines from then on, whatever is changed elsewhere.
 - Only a supervisor's request closes a door, revises the plan or changes a limit, and a user is one

@@ -21,6 +21,7 @@ pub type Change =
   | acknowledge(order: Int, team: Text)
   | revise(entries: Entries, supervisor: Text)
   | limit(spot: Spot, kg: Kg)
+  | refusal  // A numbered request was refused, which uses its number up and does nothing else.
 
 pub type Flight {
   pub readonly plan: Plan,  // the plan in force, with the limits in force
@@ -88,13 +89,16 @@ pub fn Flight.plan_for(self, compartment: Name) -> read Pieces {
   @closed_plans.get(compartment) else @first_plan().pieces
 }
 
-// `id` is given if the change is a report, a revision or a limit that has a number.
+// `id` is given if the change is a report, a revision or a limit that has a number, or its refusal.
 pub fn Flight.apply(edit self, change: Change, id: ReportId? = none) {
   // **Changes.** Every valid change that isn't a repeat is accepted, and does just what it says. No
   // other does anything.
   claim succeeds == ((old @numbers).is_new(id) and (old self).allows(change))
   claim if succeeds { took_effect(change, old self, self) }
-  claim if succeeds { numbering.uses_just(id, old @numbers, @numbers) }
+  claim if succeeds {
+    numbering.uses_just(id, change is :refusal, old @numbers, @numbers)
+  }
+
   claim if change is not :close(_) { identical(@stowage.closed, old @stowage.closed) }
   claim if change is not :revise(_, _) { is_unrevised(old self, self) }
   claim if change is not :limit(_, _) { identical(@plan.limits, old @plan.limits) }
@@ -103,7 +107,7 @@ pub fn Flight.apply(edit self, change: Change, id: ReportId? = none) {
   given = id else return @make(change)
   @numbers.check_new(given)
   @make(change)
-  @numbers.add(given)
+  @numbers.add(given, is_refused: change is :refusal)
 }
 
 fn Flight.make(edit self, change: Change) {
@@ -133,6 +137,7 @@ fn Flight.make(edit self, change: Change) {
     :limit(spot, kg) => return @set_limit(spot, kg)
     // No cargo moves, so the orders needn't be worked out again.
     :acknowledge(order, team) => return @orders.acknowledge(order, team)
+    :refusal => return
   }
 
   @orders.update(reloads.needed(@plan, @stowage))
@@ -222,7 +227,7 @@ pub fn Flight.touched_by(self, change: Change) -> List<Name> {
       :pull(_, from) => door == from.compartment
       :close(compartment) => door == compartment
       :limit(spot, _) => door == spot.compartment
-      :acknowledge(_, _) => false
+      :acknowledge(_, _) | :refusal => false
       :revise(entries, _) => not @stowage.closed.has(door) and any entry in entries {
         door == @plan.pieces.get(entry.piece)?.spot.compartment
           or (door == entry.to?.spot.compartment and @plan.has_compartment(door))
@@ -244,7 +249,7 @@ pub fn Flight.touched_by(self, change: Change) -> List<Name> {
     :pull(_, from) => [from.compartment]
     :close(compartment) => [compartment]
     :limit(spot, _) => [spot.compartment]
-    :acknowledge(_, _) => []
+    :acknowledge(_, _) | :refusal => []
     :revise(entries, _) => @plan.compartments().filter(door => {
       not @stowage.closed.has(door) and entries.any(entry => @concerns(entry, door))
     })
@@ -312,6 +317,7 @@ pub spec fn Flight.allows(self, change: Change) -> Bool {
       and not @stowage.closed.has(spot.compartment)
       and reloads.kg_due_at(spot, @plan.pieces.entry_list(), @stowage) <= kg
       and kg <= (@first_plan().limits.get(spot) else 0)
+    :refusal => true
   }
 }
 
@@ -359,6 +365,7 @@ pub spec fn took_effect(change: Change, before: Flight, after: Flight) -> Bool {
       and only_limit_changed(spot, before.plan, after.plan)
       and identical(after.stowage, before.stowage)
       and has_orders
+    :refusal => identical(after, Flight { ..before, numbers: after.numbers })
   }
 }
 

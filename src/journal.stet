@@ -102,9 +102,10 @@ fn replay(edit saved: Flight?, edit change_count: Int, record: [u8]) -> Bool {
   claim if result {
     match bytes.try_decode<Record>(record) {
       some(:change(_, last_order)) => saved?.orders.last_number == last_order
-      some(:numbered_change(_, last_order, id)) => saved is some(found)
+      some(:numbered_change(change, last_order, id)) => saved is some(found)
         and found.orders.last_number == last_order
         and found.numbers.highest_from(id.sender) == id.number
+        and found.numbers.was_refused(id.sender) == (change is :refusal)
       else => true
     }
   }
@@ -143,7 +144,7 @@ pub fn Journal.commit(edit self, change: Change, id: ReportId? = none) {
   claim if change is not :revise(_, _) { flight.is_unrevised(old @flight, @flight) }
   claim if change is not :limit(_, _) { identical(@flight.plan.limits, old @flight.plan.limits) }
   claim if succeeds {
-    numbering.uses_just(id, old @flight.numbers, @flight.numbers)
+    numbering.uses_just(id, change is :refusal, old @flight.numbers, @flight.numbers)
   }
 
   claim if succeeds {

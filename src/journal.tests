@@ -195,11 +195,11 @@ test "if the log is an older copy or is gone, a restart has every confirmed chan
   expect_whole_or_refused(confirmed)
 }
 
-test "a log that has lost a numbered report is refused, even if that changed no piece" {
+test "a log that has lost a number is refused, even if its request changed no piece" {
   var first = open("data", sample_plan(), checkpoint_bytes: 1 << 20)
   first.commit(load_mail(), ReportId { sender: "red", number: 1 })
   older = copy Fs.files
-  first.commit(load_mail(), ReportId { sender: "red", number: 2 })
+  first.commit(each(load_mail(), :refusal), ReportId { sender: "red", number: 2 })
   wal.ended(first.log)
 
   expect confirm([], checkpoint_bytes: 1 << 20).numbers.highest_from("red") == 2

@@ -630,9 +630,10 @@ test "a late repeat of a numbered report undoes nothing, even after a crash or a
     expect send("red", "LOAD AKE1 FWD F1 1200 #1") == "ERR old-number 1\n"
     expect_fwd_total(send("red", "QUERY FWD"), 0)
 
-    // A refused report leaves its number free, and one that changes no piece uses its number up.
+    // A refused report uses its number up, and so does one that changes no piece.
     expect send("red", "MOVE AKE1 FWD F1 1200 #5") == "ERR not-aboard AKE1\n"
-    expect_fwd_total(send("red", "LOAD AKE1 FWD F1 1200 #5"), 1200)
+    expect send("red", "LOAD AKE1 FWD F1 1200 #5") == "ERR old-number 5 refused\n"
+    expect_fwd_total(send("red", "LOAD AKE1 FWD F1 1200 #6"), 1200)
     expect_fwd_total(send("red", "LOAD AKE1 FWD F1 1200 #9"), 1200)
     kill()
     start([])
@@ -648,7 +649,7 @@ test "a late repeat of a numbered report undoes nothing, even after a crash or a
     expect send("red", "LOAD PMC3 AFT A1 700 10") == "ERR bad-arguments\n"
     expect send("red", "LOAD PMC3 AFT A1 0 #1") == "ERR bad-weight\n"
     expect send("red", "LOAD PMC3 AFT A1 700").starts_with("OK")
-    expect send("red", "LOAD PMC3 AFT A1 700 #9") == "ERR old-number 9\n"
+    expect send("red", "LOAD PMC3 AFT A1 700 #9") == "ERR old-number 10 refused\n"
   })
 }
 
@@ -777,6 +778,67 @@ test "a refused request uses its number up, so its repeat is refused too" with s
   with_program(main, roomy_plan, () => {
     repeat_a_refused_report_after_a_crash()
     reuse_the_numbers_of_other_refusals()
+  })
+}
+
+test "a refusal that can't be saved isn't given, and leaves its number free" with scenarios {
+  with_server(() => {
+    (line, reason) = each(
+      ("PULL AKE1 FWD F1 1200", "not-aboard AKE1"),
+      ("UNPLAN AKE1", "not-supervisor"),
+      ("LIMIT AFT A1 800", "not-supervisor"),
+    )
+    set_disk_fault(:full)
+    expect send("red", "{line} #1") == "ERR unavailable\n"
+    expect send("red", line) == "ERR {reason}\n"
+    set_disk_fault(:error)
+    expect send("red", "{line} #1") == "ERR unconfirmed\n"
+
+    set_disk_fault(:ok)
+    wait(2s)
+    expect send("red", "{line} #1") == "ERR {reason}\n"
+    expect send("red", "{line} #1") == "ERR old-number 1 refused\n"
+  })
+}
+
+test "whatever fails, a report that was refused doesn't take effect later" with scenarios {
+  with_program(main_with_many_checkpoints, samples.plan_text, () => {
+    lines = [1, 2, 3].map(n => "MOVE AKE1 FWD F1 {n} #{n}")
+    replies = simulate(() => lines.map(line => send("red", line)))
+
+    reconnect()
+    expect_fwd_total(send("blue", "LOAD AKE1 FWD F1 1200"), 1200)
+    for i, reply in replies {
+      if reply != "ERR not-aboard AKE1\n" { continue }
+      repeat = send("red", lines[i])
+      expect repeat.starts_with("ERR old-number ") and repeat.ends_with(" refused\n")
+    }
+
+    expect_fwd_total(send("red", "QUERY FWD"), 1200)
+  })
+}
+
+test "of the copies of a report that race a pull, only the first can be accepted" with scenarios {
+  with_server(() => {
+    expect send("red2", "HELLO {token_of("red")}").starts_with("OK")
+    _ = send("blue", "LOAD AKE1 FWD F1 1200")
+    line = "LOAD AKE1 FWD F1 1210 #1"
+    (one, _, other) = simulate(only: [], () => {
+      tasks.all(
+        () => send("red", line),
+        () => send("blue", "PULL AKE1 FWD F1 1200"),
+        () => send("red2", line),
+      )
+    })
+
+    (first, repeat) = if one.starts_with("ERR old-number") { (other, one) } else { (one, other) }
+    if first.starts_with("OK") {
+      expect repeat == "ERR old-number 1\n"
+    } else {
+      expect first.starts_with("ERR already-aboard") and repeat == "ERR old-number 1 refused\n"
+    }
+
+    expect_fwd_total(send("red", "QUERY FWD"), if first.starts_with("OK") { 1210 } else { 0 })
   })
 }
 
@@ -985,25 +1047,26 @@ test "a revision that's wrong in several ways gets the first reason, for the fir
       ("red", "PLAN A NOSE A1 1 #4", "old-number 4"),
       ("sue", "UNPLAN A #7", "old-number 7"),
       ("red", "PLAN A NOSE A1 1 #5", "not-supervisor"),
-      ("red", "UNPLAN AKE2 #5", "not-supervisor"),
+      ("red", "UNPLAN AKE2 #6", "not-supervisor"),
       ("red", "PLAN AKE2 FWD F2 900", "not-supervisor"),
       ("sue", "PLAN A FWD F1 1 B NOSE A1 1 C AFT A9 1 #8", "unknown-compartment NOSE"),
-      ("sue", "PLAN A FWD F1 1 C AFT A9 1 B NOSE A1 1 #8", "unknown-position AFT A9"),
-      ("sue", "UNPLAN MAIL #8", "not-planned MAIL"),
-      ("sue", "PLAN A AFT A1 5000 MAIL AFT A2 5 #8", "closed FWD"),
-      ("sue", "PLAN AKE1 FWD F1 1200 #8", "closed FWD"),
-      ("sue", "UNPLAN PMC3 #8", "closed FWD"),
-      ("sue", "PLAN A AFT A2 1 B AFT A1 1001 C AFT A2 1000 #8", "no-room AFT A2 1001 limit 1000"),
+      ("sue", "PLAN A FWD F1 1 C AFT A9 1 B NOSE A1 1 #9", "unknown-position AFT A9"),
+      ("sue", "UNPLAN MAIL #10", "not-planned MAIL"),
+      ("sue", "PLAN A AFT A1 5000 MAIL AFT A2 5 #11", "closed FWD"),
+      ("sue", "PLAN AKE1 FWD F1 1200 #12", "closed FWD"),
+      ("sue", "UNPLAN PMC3 #13", "closed FWD"),
+      ("sue", "PLAN A AFT A2 1 B AFT A1 1001 C AFT A2 1000 #14", "no-room AFT A2 1001 limit 1000"),
     ] {
       expect send(user, line) == "ERR {reason}\n"
     }
 
     expect send("red", "QUERY") == before and send("red", "REVISIONS") == "OK 0\n"
 
-    // No refusal has used a number up, and a revision's number counts against a report.
-    expect send("red", "LOAD BAG AFT A1 5 #5").starts_with("OK")
-    expect send("sue", "unplan ake2 #8") == ok("REVISION 1 AKE2 from FWD F2 900 to none by sue")
-    expect send("sue", "PULL BAG AFT A1 5 #8") == "ERR old-number 8\n"
+    // A revision's number counts against a report, whether or not it was refused.
+    expect send("red", "LOAD BAG AFT A1 5 #6") == "ERR old-number 6 refused\n"
+    expect send("red", "LOAD BAG AFT A1 5 #7").starts_with("OK")
+    expect send("sue", "unplan ake2 #15") == ok("REVISION 1 AKE2 from FWD F2 900 to none by sue")
+    expect send("sue", "PULL BAG AFT A1 5 #15") == "ERR old-number 15\n"
 
     _ = send("sue", "CLOSE AFT")
     expect send("sue", "PLAN AKE1 AFT A2 900") == "ERR closed AFT\n"
@@ -1206,23 +1269,24 @@ test "a limit that's wrong in several ways gets the first reason, and changes no
       ("red", "LIMIT NOSE A1 1 #5", "not-supervisor"),
       ("red", "LIMIT AFT A1 900", "not-supervisor"),
       ("sue", "LIMIT NOSE A1 1 #8", "unknown-compartment NOSE"),
-      ("sue", "LIMIT FWD A1 1 #8", "unknown-position FWD A1"),
-      ("sue", "LIMIT FWD F1 1 #8", "closed FWD"),
-      ("sue", "LIMIT FWD F1 1300 #8", "closed FWD"),
-      ("sue", "LIMIT FWD F1 1500 #8", "closed FWD"),
-      ("sue", "LIMIT FWD F1 1501 #8", "closed FWD"),
-      ("sue", "LIMIT AFT A1 699 #8", "no-room AFT A1 700 limit 699"),
-      ("sue", "LIMIT AFT A1 1000000 #8", "too-high AFT A1 limit 1000"),
+      ("sue", "LIMIT FWD A1 1 #9", "unknown-position FWD A1"),
+      ("sue", "LIMIT FWD F1 1 #10", "closed FWD"),
+      ("sue", "LIMIT FWD F1 1300 #11", "closed FWD"),
+      ("sue", "LIMIT FWD F1 1500 #12", "closed FWD"),
+      ("sue", "LIMIT FWD F1 1501 #13", "closed FWD"),
+      ("sue", "LIMIT AFT A1 699 #14", "no-room AFT A1 700 limit 699"),
+      ("sue", "LIMIT AFT A1 1000000 #15", "too-high AFT A1 limit 1000"),
     ] {
       expect send(user, line) == "ERR {reason}\n"
     }
 
     expect send("red", "QUERY") == before
 
-    // No refusal has used a number up, and a limit's number counts against a revision.
-    expect send("red", "LOAD BAG AFT A1 5 #5").starts_with("OK")
-    expect send("sue", "limit aft a1 700 #8").contains("POSITION AFT A1 5 limit 700\n")
-    expect send("sue", "UNPLAN PMC3 #8") == "ERR old-number 8\n"
+    // A limit's number counts against a report or a revision, whether or not it was refused.
+    expect send("red", "LOAD BAG AFT A1 5 #5") == "ERR old-number 5 refused\n"
+    expect send("red", "LOAD BAG AFT A1 5 #6").starts_with("OK")
+    expect send("sue", "limit aft a1 700 #16").contains("POSITION AFT A1 5 limit 700\n")
+    expect send("sue", "UNPLAN PMC3 #16") == "ERR old-number 16\n"
   })
 }
 

@@ -6,8 +6,8 @@ import ./refusal { Refusal }
 // `sender` is the name that the handheld signed in with.
 pub data ReportId { sender: Text, number: Int }
 
-// The highest number among the reports that have been accepted from each sender.
-pub type UsedNumbers { highest: Map<Text, Int> = Map() }
+// The highest number among the reports that have been accepted or refused from each sender.
+pub type UsedNumbers { highest: Map<Text, Int> = Map(), refused_senders: Set<Text> = Set() }
   // **Report numbers.** This covers any method that's added later, too.
   claim every method { frees_no_number(old self, self) }
 
@@ -22,16 +22,20 @@ pub fn UsedNumbers.new() -> UsedNumbers { UsedNumbers {} }
 // Numbers begin at 1, so this is 0 until the sender has used one.
 pub fn UsedNumbers.highest_from(self, sender: Str) -> Int { @highest.get(sender) else 0 }
 
+// Whether the report that has the sender's highest number was refused.
+pub fn UsedNumbers.was_refused(self, sender: Str) -> Bool { @refused_senders.has(sender) }
+
 pub fn UsedNumbers.check_new(self, id: ReportId) {
   highest = @highest_from(id.sender)
-  if id.number <= highest { fail Refusal.old_number(highest) }
+  if id.number <= highest { fail Refusal.old_number(highest, @was_refused(id.sender)) }
 }
 
-pub fn UsedNumbers.add(edit self, id: ReportId) {
+pub fn UsedNumbers.add(edit self, id: ReportId, is_refused: Bool) {
   proved require @is_new(id)
-  claim uses_just(id, old self, self)
+  claim uses_just(id, is_refused, old self, self)
 
   @highest[id.sender] = id.number
+  if is_refused { @refused_senders.add(id.sender) } else { @refused_senders.swap_remove(id.sender) }
 }
 
 // ## The terms of the claims
@@ -42,9 +46,18 @@ pub spec fn UsedNumbers.is_new(self, id: ReportId?) -> Bool {
 }
 
 // The report's number, if it has one, is now its sender's highest, and nothing else has changed.
-pub spec fn uses_just(id: ReportId?, before: UsedNumbers, after: UsedNumbers) -> Bool {
+pub spec fn uses_just(
+  id: ReportId?,
+  is_refused: Bool,
+  before: UsedNumbers,
+  after: UsedNumbers,
+) -> Bool {
   given = id else return identical(after, before)
-  after.highest_from(given.sender) == given.number and every other: Text {
-    other == given.sender or after.highest_from(other) == before.highest_from(other)
-  }
+  after.highest_from(given.sender) == given.number
+    and after.was_refused(given.sender) == is_refused
+    and every other: Text {
+      other == given.sender
+        or (after.highest_from(other) == before.highest_from(other)
+          and after.was_refused(other) == before.was_refused(other))
+    }
 }

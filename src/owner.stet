@@ -67,27 +67,33 @@ fn answer(edit saved: Journal, user: User, request: Request) -> List<Text> {
   claim (user.is_supervisor and request is :limit(_, _, _))
     or identical(saved.flight.plan.limits, old saved.flight.plan.limits)
 
-  // **Requests.** One that's answered with OK has done just what it says, and has been logged. Any
-  // other leaves the flight as it was.
+  // **Requests.** One that's answered with OK has done just what it says, and has been logged. So
+  // has the refusal of one that has a new number. Any other leaves the flight as it was.
+  spec given_id = id_in(request, user)
   claim if succeeds and change_in(request, user) is some(change) {
     flight.took_effect(change, old saved.flight, saved.flight)
-      and numbering.uses_just(id_in(request, user), old saved.flight.numbers, saved.flight.numbers)
-      and Journal.commit(_, change, id_in(request, user)) returned _
+      and numbering.uses_just(given_id, false, old saved.flight.numbers, saved.flight.numbers)
+      and Journal.commit(_, change, given_id) returned _
+  } else if fails Refusal and given_id is not none and (old saved).flight.numbers.is_new(given_id) {
+    flight.took_effect(:refusal, old saved.flight, saved.flight)
+      and numbering.uses_just(given_id, true, old saved.flight.numbers, saved.flight.numbers)
+      and Journal.commit(_, :refusal, given_id) returned _
   } else {
     identical(saved.flight, old saved.flight)
   }
 
   // **Repeats.** Only a failing disk comes before an old number as the reason for a refusal.
   spec highest = (old saved).flight.numbers.highest_from(user.name)
+  spec was_refused = (old saved).flight.numbers.was_refused(user.name)
   claim if request is :change(:load(_, _) | :move(_, _) | :pull(_, _), some(number))
         | :revise(_, some(number))
         | :limit(_, _, some(number))
       and number <= highest {
-    fails Refusal.old_number(highest) or Journal.is_ok returned false
+    fails Refusal.old_number(highest, was_refused) or Journal.is_ok returned false
   }
 
   // Whatever a numbered request was told, a repeat of it isn't new, unless the disk is failing.
-  claim if id_in(request, user) is some(id) and saved.flight.numbers.is_new(id) {
+  claim if given_id is not none and saved.flight.numbers.is_new(given_id) {
     Journal.is_ok returned false or wal.BlockingLog.append failed _
   }
 
@@ -109,13 +115,23 @@ fn answer(edit saved: Journal, user: User, request: Request) -> List<Text> {
   }
 
   if not saved.is_ok() { fail SaveFailure.unavailable }
+  number = request.number() else return carry_out(edit saved, user, request, none)
+  id = ReportId { sender: user.name, number }
+  saved.flight.numbers.check_new(id)
+  carry_out(edit saved, user, request, id) catch Refusal(refusal) {
+    // The reply may be lost, and by the time of a repeat its reason may no longer hold.
+    saved.commit(:refusal, id)
+    fail refusal
+  }
+}
+
+fn carry_out(edit saved: Journal, user: User, request: Request, id: ReportId?) -> List<Text> {
   match request {
-    :change(:close(_), _) if not user.is_supervisor => fail Refusal.not_supervisor
-    :change(change, none) => make_change(edit saved, change, none)
-    :change(change, some(number)) =>
-      make_change(edit saved, change, ReportId { sender: user.name, number })
-    :revise(entries, number) => change_plan(edit saved, user, :revise(entries, user.name), number)
-    :limit(spot, kg, number) => change_plan(edit saved, user, :limit(spot, kg), number)
+    :change(:close(_), _) | :revise(_, _) | :limit(_, _, _) if not user.is_supervisor =>
+      fail Refusal.not_supervisor
+    :change(change, _) => make_change(edit saved, change, id)
+    :revise(entries, _) => change_plan(edit saved, :revise(entries, user.name), id)
+    :limit(spot, kg, _) => change_plan(edit saved, :limit(spot, kg), id)
     :acknowledge(number) => {
       saved.commit(:acknowledge(number, user.name))
       [replies.order_line(number, saved.flight.orders.open[number])]
@@ -134,11 +150,7 @@ fn make_change(edit saved: Journal, change: Change, id: ReportId?) -> List<Text>
 }
 
 // Makes a revision or changes a limit. A limit adds no line to the record of revisions.
-fn change_plan(edit saved: Journal, user: User, change: Change, number: Int?) -> List<Text> {
-  id = number.map(given => ReportId { sender: user.name, number: given })
-  if id is some(given) { saved.flight.numbers.check_new(given) }
-  if not user.is_supervisor { fail Refusal.not_supervisor }
-
+fn change_plan(edit saved: Journal, change: Change, id: ReportId?) -> List<Text> {
   known_lines = saved.flight.revisions.lines.size
   orders_before = copy saved.flight.orders
   figures = make_change(edit saved, change, id)

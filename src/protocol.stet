@@ -10,7 +10,7 @@ const max_number_digits = 15
 
 // A revision has its supervisor's name, which comes from the sign-in and never from the line. It
 // and a limit have requests of their own, which only a supervisor may make.
-type HoldChange = Change where it is not :revise(_, _) | :limit(_, _)
+type HoldChange = Change where it is not :revise(_, _) | :limit(_, _) | :refusal
 
 pub type Request =
   | change(change: HoldChange, number: Int?)  // Only a LOAD, a MOVE or a PULL may have a number.
@@ -20,6 +20,13 @@ pub type Request =
   | query(compartment: Name?)
   | orders
   | revisions
+
+pub fn Request.number(self) -> Int? {
+  match self {
+    :change(_, number) | :revise(_, number) | :limit(_, _, number) => number
+    :acknowledge(_) | :query(_) | :orders | :revisions => none
+  }
+}
 
 // Returns the token in a HELLO, which is the only word of the protocol whose case matters.
 pub fn parse_hello(line: Str) -> Text? {

@@ -1,11 +1,11 @@
-// Why a request was refused. A refused request changes nothing.
+// Why a request was refused. A refused request changes nothing, though it may use its number up.
 import ./cargo { Name, Placement, Spot }
 
 pub type Refusal =
   | bad_arguments
   | bad_name
   | bad_weight
-  | old_number(highest: Int)
+  | old_number(highest: Int, was_refused: Bool)
   | unknown_compartment(Name)
   | unknown_position(Spot)
   | closed(compartment: Name)

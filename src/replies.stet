@@ -24,7 +24,8 @@ pub fn refused(refusal: Refusal) -> Text {
     :bad_arguments => "bad-arguments"
     :bad_name => "bad-name"
     :bad_weight => "bad-weight"
-    :old_number(highest) => "old-number {highest}"
+    :old_number(highest, false) => "old-number {highest}"
+    :old_number(highest, true) => "old-number {highest} refused"
     :unknown_compartment(compartment) => "unknown-compartment {compartment}"
     :unknown_position(spot) => "unknown-position {spot_words(spot)}"
     :closed(compartment) => "closed {compartment}"
