@@ -527,6 +527,22 @@ test "the server won't start on a log that has lost a door-close from its end" w
   })
 }
 
+test "the server won't start on a partial copy that has no count of its changes" with scenarios {
+  with_program(main, roomy_plan, () => {
+    _ = send("red", "LOAD PMC3 AFT A1 850")
+    _ = send("sue", "LIMIT AFT A1 800")
+    expect send("sue", "CLOSE FWD").contains("FWD closed")
+    send_sigterm()
+
+    log = scenarios.read_file_bytes("data/flight.0") else panic("there's no log")
+    write_file("data/flight.0", log[..280])
+    scenarios.remove_file("data/confirmed")
+    since = checkpoint()
+    start([])
+    expect since.exit_codes() == [4]
+  })
+}
+
 test "a flight can't be resumed with another plan" with scenarios {
   with_server(() => {
     send_sigterm()
