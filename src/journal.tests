@@ -184,6 +184,20 @@ test "whichever file loses its end, a restart has every confirmed change or is r
   expect_whole_or_refused(confirmed)
 }
 
+// A copy may take the files in any order, and stop anywhere.
+test "whichever files a copy lacks or cuts short, a restart has every change or is refused" {
+  confirmed = confirm(changes()[..each(1, 4, changes().size)], each(Checkpoints.all).bytes())
+  for name in Fs.files.keys() {
+    used = (Fs.files[name].find_last_where(byte => byte != 0) else 0) + 1
+    match each<Int?>(none, 0, used / 3, used * 2 / 3, used - 1, used) {
+      some(size) => Fs.files[name].truncate(size)
+      none => Fs.files.swap_remove(name)
+    }
+  }
+
+  if not Fs.files.is_empty() { expect_whole_or_refused(confirmed) }
+}
+
 test "if the log is an older copy or is gone, a restart has every confirmed change or is refused" {
   checkpoint_bytes = each(Checkpoints.all).bytes()
   count = each(1..=changes().size)
