@@ -1,7 +1,9 @@
 # Notes
 
 ## Open questions
-None.
+- Should `--accept-loss` start if the log is gone, or is cut off inside its first record? Removing
+  `confirmed` used to, by beginning a flight from whichever plan was given. Nothing is left to start
+  on, so **it exits with 4,** and the flight has to be begun again in another folder.
 
 ## Rules that must always hold
 1. Once a compartment's door is closed, it stays closed, and its pieces, their positions and its
@@ -12,7 +14,8 @@ None.
    or missing. A closed compartment goes by the plan as it stood when its door closed.
 5. Reload order numbers only go up, and none is ever used twice.
 6. Nothing that a handheld was told is done is lost in a crash or a power cut. If the log has lost
-   some of it in another way, the server won't start.
+   some of it in another way, the server won't start. Only `--accept-loss` starts a flight whose file
+   `confirmed` is missing, damaged or ahead of its log, and these rules then hold of what's left.
 7. Only a supervisor can close a door, revise the plan or change a limit.
 8. Once a numbered report, revision or `LIMIT` has been accepted, or refused in a way that uses its
    number, no repeat of it takes effect, whenever the server restarts. It and its number are saved
@@ -78,6 +81,8 @@ None.
 - A change still gets `OK` if it's in the log but the file `confirmed` can't be saved. The next change
   or start brings that count up to date, and until then the loss of that change wouldn't be noticed.
   Nor is it noticed if the whole folder, with its count, is replaced by an older copy.
+- `--accept-loss` only sets `confirmed` aside. A log that's damaged in another way, or another plan,
+  still stops the start, and so does a new count that can't be saved. It warns even if nothing was lost.
 - A plan may have 500 positions and 2,000 pieces, and 2,000 more pieces may be aboard unplanned,
   counting those behind closed doors. Both counts go by the plan in force, and not by what a closed
   compartment still lists. A flight may have 2,000 `REVISION` lines, and a request 512 bytes.

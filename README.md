@@ -25,8 +25,10 @@ Once a supervisor closes a compartment's door, its figures are final, even throu
 
 It exits with 2 for a bad setting or plan, 3 if the data is in use, and 4 if it's damaged. That
 includes a log that has lost its end, as after an unfinished copy, which the server can tell from the
-count of changes in the folder's file `confirmed`. Put a whole copy back if there is one. Removing
-that file lets it start on what's left, but doors may then be open again and order numbers reused.
+count of changes in the folder's file `confirmed`, and a flight without that file. Put a whole copy
+back if there is one. Otherwise `--accept-loss` starts on what's left of the log and logs a warning,
+but **doors may then be open again and numbers reused.** Later starts don't need it, so take it out
+of the command again.
 
 Here `>` marks what a supervisor's handheld sends:
 

@@ -1,6 +1,8 @@
 // Keeps the flight on disk, in a write-ahead log. Reports are logged as well as door-closes, since
 // a door that's closed after a restart has to have the pieces that were loaded before it.
 import bytes { Bytes }
+import error
+import io
 import server/config
 import server/wal
 import ./flight { Change, Flight }
@@ -60,9 +62,17 @@ pub type SaveFailure =
   | unconfirmed  // The change wasn't made, but a restart may yet find it in the log.
 
 // Brings back the flight that `folder` holds, or begins one there. The log is replaced by a
-// snapshot after it has grown by `checkpoint_bytes`.
-pub fn open(folder: Path, load_plan: Plan, checkpoint_bytes: Int) -> Journal {
+// snapshot after it has grown by `checkpoint_bytes`. With `accepts_loss`, the log is believed
+// whatever the tally says.
+pub fn open(
+  folder: Path,
+  load_plan: Plan,
+  checkpoint_bytes: Int,
+  accepts_loss: Bool = false,
+) -> Journal {
   proved require load_plan.overloads_nothing()
+
+  if not holds_flight(folder) { return begin(folder, load_plan, checkpoint_bytes) }
 
   var saved: Flight? = none, change_count = 0, is_outdated = false
   var log = wal.open_blocking(folder, "flight", record => {
@@ -78,21 +88,64 @@ pub fn open(folder: Path, load_plan: Plan, checkpoint_bytes: Int) -> Journal {
   }
 
   log.set_checkpoint_size(checkpoint_bytes)
-  tally.check(folder, change_count)
-
-  if saved is some(found) {
-    if found.first_plan() != load_plan {
-      fail config.invalid("--plan", "the flight in the --data folder began with another plan")
-    }
-
-    // A crash may have left a change in the log that isn't in the tally, and replies will show it.
-    if log.is_ok() { tally.save(folder, change_count) }
-    return Journal { folder, log, change_count, flight: found }
+  found = saved else fail error.failed(
+    "nothing is left of the flight in the --data folder's log",
+    :damaged,
+    :app,
+  )
+  if not accepts_loss { tally.check(folder, change_count) }
+  if found.first_plan() != load_plan {
+    fail config.invalid("--plan", "the flight in the --data folder began with another plan")
   }
 
+  if accepts_loss {
+    // Until the log is OK, a power cut could still take some of its changes.
+    tally.overwrite(folder, if log.is_ok() { change_count } else { 0 })
+    Log.line(
+      "warning: --accept-loss starts on the {change_count} changes that are in the log. If it has lost any, doors may be open again and numbers may be reused"
+    )
+  } else if log.is_ok() {
+    // A crash may have left a change in the log that isn't in the tally, and replies will show it.
+    tally.save(folder, change_count)
+  }
+
+  Journal { folder, log, change_count, flight: found }
+}
+
+// The tally comes first, so that no crash can leave a log without one. The flight has begun once
+// its snapshot is in the log.
+fn begin(folder: Path, load_plan: Plan, checkpoint_bytes: Int) -> Journal {
+  proved require load_plan.overloads_nothing()
+
+  io.make_folders(folder)
+  tally.begin(folder)
+
+  // This refuses any record, since another server may have just begun a flight here.
+  var log = wal.open_blocking(folder, "flight", _ => false)
+  log.set_checkpoint_size(checkpoint_bytes)
   first = Flight.new(load_plan)
   log.append(bytes.encode(Record.snapshot_2(first)))
-  Journal { folder, log, change_count, flight: first }
+  Journal { folder, log, change_count: 0, flight: first }
+}
+
+// Whether the folder has a flight, or any remains of one. What an unfinished `begin` leaves doesn't
+// count. This writes nothing.
+fn holds_flight(folder: Path) -> Bool {
+  if not tally.exists(folder) {
+    return io.exists("{folder}/flight.0") or io.exists("{folder}/flight.1")
+  }
+
+  if not tally.is_zero(folder) { return true }
+
+  var has_record = false
+  wal.read(folder, "flight", _ => {
+    has_record = true
+    true
+  }) catch e {
+    return e.cause is not :missing
+  }
+
+  has_record
 }
 
 // Returns false if the record can't be read, or doesn't follow from those before it.

@@ -24,6 +24,7 @@ fn numbered_record_of(change: Change, last_order: Int, number: Int) -> List<u8> 
 fn reopen(records: [List<u8>]) -> Journal {
   var log = wal.open_blocking("data", "flight", _ => true)
   for record in records { log.append(record) }
+  if not records.is_empty() { tally.begin("data") }
   wal.ended(log)
   open("data", sample_plan(), checkpoint_bytes: 1 << 20)
 }
@@ -227,7 +228,7 @@ test "a change stands if its tally can't be saved, and the next start counts it"
   Fs.denied.push("data/confirmed")
   saved.commit(:close("FWD"))
   wal.ended(saved.log)
-  expect not Fs.files.has("data/confirmed")
+  expect Fs.files["data/confirmed"] == "0\n"
 
   Fs.denied.clear()
   expect confirm([], checkpoint_bytes: 1 << 20).stowage.closed.has("FWD")
@@ -235,13 +236,50 @@ test "a change stands if its tally can't be saved, and the next start counts it"
   expect is_refused_as_damaged([])
 }
 
-test "a log that has lost its end is refused at each start, until its tally is removed" {
+// Starts as --accept-loss does, and returns the flight that it found.
+fn accept_loss(load_plan: Plan) -> Flight {
+  saved = open("data", load_plan, checkpoint_bytes: 1 << 20, accepts_loss: true)
+  wal.ended(saved.log)
+  saved.flight
+}
+
+test "a tally that's missing, damaged or ahead stops each start, until the loss is accepted" {
   kept = confirm([load_mail()], checkpoint_bytes: 1 << 20)
   older = copy Fs.files
   _ = confirm([pull_mail()], checkpoint_bytes: 1 << 20)
   put_log_back(older)
+  match each<Text?>(none, "", "1", "one\n", "2\n") {
+    some(contents) => io.save("data/confirmed", contents)
+    none => io.remove("data/confirmed")
+  }
 
   for _ in 0..2 { expect is_refused_as_damaged([]) }
-  io.remove("data/confirmed")
+  expect accept_loss(sample_plan()) == kept
+  expect Fs.files["data/confirmed"] == "1\n"
   expect confirm([], checkpoint_bytes: 1 << 20) == kept
+}
+
+test "a loss isn't accepted with another plan, or if a new tally can't be saved" {
+  _ = confirm([load_mail()], checkpoint_bytes: 1 << 20)
+  io.save("data/confirmed", "2\n")
+  if each(true, false) {
+    expect accept_loss(plan.parse("POSITION FWD F1 1500")) fails error.Error { cause: :setting, .. }
+  } else {
+    Fs.denied.push("data/confirmed")
+    expect accept_loss(sample_plan()) fails io.Error { reason: :denied, .. }
+  }
+
+  expect Fs.files["data/confirmed"] == "2\n"
+}
+
+test "accepting a loss doesn't begin another flight where none of the log is left" {
+  _ = confirm([load_mail()], checkpoint_bytes: 1 << 20)
+  if each(true, false) {
+    put_log_back(Map())
+  } else {
+    Fs.files["data/flight.0"].truncate(100)
+    if each(true, false) { io.remove("data/confirmed") }
+  }
+
+  expect accept_loss(sample_plan()) fails error.Error { cause: :damaged, .. }
 }

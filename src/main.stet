@@ -28,6 +28,7 @@ data Options is cli.Cli {
   listen: net.Address,  // where handhelds connect
   plan: cli.File,       // the load plan
   data: cli.File,       // the folder that holds this flight
+  accept_loss: Bool,    // start on what's left of the flight, even if that may open a closed door
 }
 
 fn read_plan(file: Path) -> Plan {
@@ -57,7 +58,7 @@ fn run(checkpoint_bytes: Int) {
   users = staff.from_env()
   load_plan = read_plan(options.plan.path())
   config.reserve_port(options.listen.host, options.listen.port)
-  var saved = journal.open(options.data.path(), load_plan, checkpoint_bytes)
+  var saved = journal.open(options.data.path(), load_plan, checkpoint_bytes, options.accept_loss)
   with Requests = mailbox.new() {
     (_, has_listened) =
       tasks.race(() => owner.serve(edit saved), () => listen(options.listen, users))

@@ -18,6 +18,8 @@ const names: List<Text> = ["red", "blue", "green", "sue"]
 
 fn tokens() -> Text { names.map(name => "{name}:{token_of(name)}").join(",") }
 
+const arguments: List<Text> = ["--data", "data", "--listen", "127.0.0.1:8090", "--plan", "plan.txt"]
+
 fn with_server(scenario: fn()) { with_program(main, samples.plan_text, scenario) }
 
 fn with_program(program: concurrent fn() -> u8, plan_text: Str, scenario: fn()) {
@@ -539,7 +541,12 @@ test "the server won't start on a partial copy that has no count of its changes"
     scenarios.remove_file("data/confirmed")
     since = checkpoint()
     start([])
-    expect since.exit_codes() == [4]
+    expect since.exit_codes() == [4] and since.was_logged("`confirmed` is missing")
+
+    start(arguments + ["--accept-loss"])
+    expect since.was_logged("warning: --accept-loss")
+    reconnect()
+    expect send("red", "QUERY FWD").contains("FWD open")
   })
 }
 

@@ -3,12 +3,34 @@
 import error
 import io
 
-// Fails if the log has fewer changes than it once had. It may have more, since the tally is saved
-// after the log, and is missing until the first time.
+fn file_in(folder: Path) -> Path { "{folder}/confirmed" }
+
+pub fn exists(folder: Path) -> Bool { io.exists(file_in(folder)) }
+
+// A tally that can't be read may be any number, and `check` will say what's wrong with it.
+pub fn is_zero(folder: Path) -> Bool {
+  (io.read(file_in(folder)) catch _ { return false }) == "0\n"
+}
+
+// Saves a tally of 0, unless there's one already. The folder isn't locked yet, so that could be
+// another server's.
+pub fn begin(folder: Path) {
+  io.save_new(file_in(folder), "0\n") catch e {
+    if e.reason is not :exists { fail e }
+    io.sync_parent(file_in(folder))  // Whatever saved it may have been killed before its sync.
+  }
+}
+
+// Fails unless the log has all the changes that it once had. It may have more, since the tally is
+// saved after the log.
 pub fn check(folder: Path, logged_changes: Int) {
-  contents = io.read("{folder}/confirmed") catch e {
-    if e.reason is :missing { return }
-    fail e.error()
+  contents = io.read(file_in(folder)) catch e {
+    if e.reason is not :missing { fail e.error() }
+    fail error.failed(
+      "the file `confirmed` is missing from the --data folder, so the log may have lost its end",
+      :damaged,
+      :app,
+    )
   }
 
   // The newline shows that this file hasn't lost its own end.
@@ -23,9 +45,13 @@ pub fn check(folder: Path, logged_changes: Int) {
   }
 }
 
+pub fn overwrite(folder: Path, logged_changes: Int) {
+  io.save(file_in(folder), "{logged_changes}\n")
+}
+
 // If this can't be saved, the changes are still safe, and the next tally counts them.
 pub fn save(folder: Path, logged_changes: Int) {
-  io.save("{folder}/confirmed", "{logged_changes}\n") catch e {
+  overwrite(folder, logged_changes) catch e {
     Log.line("can't save the number of confirmed changes: {e}")
   }
 }
