@@ -550,6 +550,17 @@ test "the server won't start on a partial copy that has no count of its changes"
   })
 }
 
+test "a restart that doesn't find its folder doesn't begin another flight" with scenarios {
+  with_server(() => {
+    expect send("sue", "CLOSE FWD").contains("FWD closed")
+    send_sigterm()
+    since = checkpoint()
+    start(["--data", "elsewhere/data", "--listen", "127.0.0.1:8090", "--plan", "plan.txt"])
+    expect since.exit_codes() == [2] and since.was_logged("holds no flight")
+    expect not scenarios.main_host().edit_disk(disk => disk.is_folder("elsewhere"))
+  })
+}
+
 test "a flight can't be resumed with another plan" with scenarios {
   with_server(() => {
     send_sigterm()
