@@ -9,6 +9,7 @@ import tasks
 import server/config
 import server/listener
 import server/mailbox
+import ./flight { Flight }
 import ./journal
 import ./owner { Requests }
 import ./plan { Plan }
@@ -17,6 +18,11 @@ import ./talk
 
 // Every change goes through the function that decides who may make it.
 claim never uses journal.Journal.commit except [owner.answer]
+
+// No flight is made from a plan unless the command line asked for a new one.
+claim before Flight.new(_) {
+  any cli.read<Options>(_, _, _, _, _) returned options { options.new }
+}
 
 const max_plan_bytes = 4 << 20
 
@@ -28,6 +34,7 @@ data Options is cli.Cli {
   listen: net.Address,  // where handhelds connect
   plan: cli.File,       // the load plan
   data: cli.File,       // the folder that holds this flight
+  new: Bool,            // begin a flight in that folder
   accept_loss: Bool,    // start on what's left of the flight, even if that may open a closed door
 }
 
