@@ -27,6 +27,8 @@
     one whole.
 12. No revision or `LIMIT` changes what's aboard, or any line of a closed compartment.
 13. No limit is ever above the plan file's, and a confirmed limit is never lost in a crash.
+14. Only `--new` begins a flight, and never over another. No crash, even in a first start, leaves a
+    folder that needs `--accept-loss`.
 
 ## Other rules
 - A report that overloads a position, or names a piece that isn't in the plan, is accepted, since it
@@ -81,6 +83,11 @@
 - A change still gets `OK` if it's in the log but the file `confirmed` can't be saved. The next change
   or start brings that count up to date, and until then the loss of that change wouldn't be noticed.
   Nor is it noticed if the whole folder, with its count, is replaced by an older copy.
+- A folder that has only other files holds no flight, and `--new` may begin one there. Any remains of
+  a log, or a `confirmed` other than 0, count as a flight, so `--new` exits with 2, even if it's
+  damaged or in use, and even beside `--accept-loss`.
+- A first start that crashes has either begun its flight, which then restarts like any other, or needs
+  `--new` again. The other command exits with 2.
 - `--accept-loss` only sets `confirmed` aside. A log that's damaged in another way, or another plan,
   still stops the start, and so does a new count that can't be saved. It warns even if nothing was lost.
 - A plan may have 500 positions and 2,000 pieces, and 2,000 more pieces may be aboard unplanned,

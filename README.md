@@ -9,14 +9,17 @@ Once a supervisor closes a compartment's door, its figures are final, even throu
 
     stet build
     TOKENS=red:red-example-token,sue:sue-example-token SUPERVISORS=sue \
-      tmp/main --listen 127.0.0.1:9000 --plan example-plan.txt --data data
+      tmp/main --listen 127.0.0.1:9000 --plan example-plan.txt --data data --new
 
 - `--plan` is the load plan. [example-plan.txt](example-plan.txt) shows its two kinds of line.
   A restart needs the plan that the flight began with, however it or its limits have changed since.
 - `--data` is the folder that holds the flight. Use a new one for each flight, and finish a flight
   before you upgrade: a folder from a build with other rules for orders is refused as a bad setting.
-  A folder from a build without `LIMIT`, or from the last without revisions, opens, but that build may
-  not be able to take it back.
+  One from any later build opens if it has the file `confirmed`, but that build may not be able to
+  take it back.
+- `--new` begins a flight in that folder. **Leave it out to restart.** The server won't start without
+  it if the folder is missing or holds no flight, or with it if the folder holds one. Either is a bad
+  setting, and changes nothing.
 - `TOKENS` has a `name:token` pair for each team or person, and `SUPERVISORS` lists the names that
   may close a door, revise the plan or change a limit. Make each real token from 16 random bytes,
   written in hex. The server won't start with one that a `HELLO` can't carry, such as one with a

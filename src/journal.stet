@@ -61,18 +61,20 @@ pub type SaveFailure =
   | unavailable  // Nothing was changed.
   | unconfirmed  // The change wasn't made, but a restart may yet find it in the log.
 
-// Brings back the flight that `folder` holds, or begins one there. The log is replaced by a
-// snapshot after it has grown by `checkpoint_bytes`. With `accepts_loss`, the log is believed
-// whatever the tally says.
+// Brings back the flight that `folder` holds. The log is replaced by a snapshot after it has grown
+// by `checkpoint_bytes`. With `accepts_loss`, the log is believed whatever the tally says.
 pub fn open(
   folder: Path,
   load_plan: Plan,
   checkpoint_bytes: Int,
   accepts_loss: Bool = false,
 ) -> Journal {
-  proved require load_plan.overloads_nothing()
-
-  if not holds_flight(folder) { return begin(folder, load_plan, checkpoint_bytes) }
+  if not holds_flight(folder) {
+    fail config.invalid(
+      "--data",
+      "the folder is missing or holds no flight. Check its path, or add --new to begin a flight",
+    )
+  }
 
   var saved: Flight? = none, change_count = 0, is_outdated = false
   var log = wal.open_blocking(folder, "flight", record => {
@@ -112,10 +114,17 @@ pub fn open(
   Journal { folder, log, change_count, flight: found }
 }
 
-// The tally comes first, so that no crash can leave a log without one. The flight has begun once
-// its snapshot is in the log.
-fn begin(folder: Path, load_plan: Plan, checkpoint_bytes: Int) -> Journal {
+// Begins a flight, which counts once its snapshot is in the log. The tally comes first, so that no
+// crash can leave a log without one.
+pub fn begin(folder: Path, load_plan: Plan, checkpoint_bytes: Int) -> Journal {
   proved require load_plan.overloads_nothing()
+
+  if holds_flight(folder) {
+    fail config.invalid(
+      "--new",
+      "the --data folder already holds a flight. Leave this out to carry on with it, or use another folder",
+    )
+  }
 
   io.make_folders(folder)
   tally.begin(folder)

@@ -138,9 +138,14 @@ fn changes() -> List<Change> {
   ]
 }
 
+fn begin_or_open(checkpoint_bytes: Int) -> Journal {
+  if Fs.files.is_empty() { return begin("data", sample_plan(), checkpoint_bytes) }
+  open("data", sample_plan(), checkpoint_bytes)
+}
+
 // Commits the changes in one run, and returns the flight as it was last confirmed.
 fn confirm(to_make: [Change], checkpoint_bytes: Int) -> Flight {
-  var saved = open("data", sample_plan(), checkpoint_bytes)
+  var saved = begin_or_open(checkpoint_bytes)
   for change in to_make { saved.commit(change) }
   wal.ended(saved.log)
   saved.flight
@@ -196,7 +201,16 @@ test "whichever files a copy lacks or cuts short, a restart has every change or 
     }
   }
 
-  if not Fs.files.is_empty() { expect_whole_or_refused(confirmed) }
+  before = copy Fs.files
+  if before.is_empty() {
+    expect open("data", sample_plan(), 1 << 20) fails error.Error { cause: :setting, .. }
+    return
+  }
+
+  // Nor is another flight begun over what's left.
+  expect begin("data", sample_plan(), 1 << 20) fails error.Error { cause: :setting, .. }
+  expect Fs.files == before
+  expect_whole_or_refused(confirmed)
 }
 
 test "if the log is an older copy or is gone, a restart has every confirmed change or is refused" {
@@ -211,7 +225,7 @@ test "if the log is an older copy or is gone, a restart has every confirmed chan
 }
 
 test "a log that has lost a number is refused, even if its request changed no piece" {
-  var first = open("data", sample_plan(), checkpoint_bytes: 1 << 20)
+  var first = begin("data", sample_plan(), checkpoint_bytes: 1 << 20)
   first.commit(load_mail(), ReportId { sender: "red", number: 1 })
   older = copy Fs.files
   first.commit(each(load_mail(), :refusal), ReportId { sender: "red", number: 2 })
@@ -223,7 +237,7 @@ test "a log that has lost a number is refused, even if its request changed no pi
 }
 
 test "a change stands if its tally can't be saved, and the next start counts it" {
-  var saved = open("data", sample_plan(), checkpoint_bytes: 1 << 20)
+  var saved = begin("data", sample_plan(), checkpoint_bytes: 1 << 20)
   older = copy Fs.files
   Fs.denied.push("data/confirmed")
   saved.commit(:close("FWD"))
@@ -282,4 +296,37 @@ test "accepting a loss doesn't begin another flight where none of the log is lef
   }
 
   expect accept_loss(sample_plan()) fails error.Error { cause: :damaged, .. }
+}
+
+// ## First starts
+
+// A first start makes fewer writes, syncs and other changes to the disk than this.
+const first_start_steps = 32
+
+fn try_to_begin() {
+  saved = begin("data", sample_plan(), checkpoint_bytes: 1 << 20) catch _ { return }
+  wal.ended(saved.log)
+}
+
+test "wherever a first start crashes, even twice, the folder either opens or takes a new flight" {
+  set_time_limit(120s)
+  Disk.snapshot_at = each(0..first_start_steps)
+  try_to_begin()
+  expect Disk.changes_tried < first_start_steps
+
+  // It's killed at that step. A second try may then lose power at any of its own.
+  with Fs, Disk, FileInfo, FileControl = Disk.at_snapshot() {
+    if each(true, false) {
+      Disk.power_loss_after = each(0..first_start_steps)
+      try_to_begin()
+      Disk.restart(each(0..4))
+    }
+
+    saved = open("data", sample_plan(), checkpoint_bytes: 1 << 20) catch error.Error(e) {
+      expect e.exit_code() == 2
+      begin("data", sample_plan(), checkpoint_bytes: 1 << 20)
+    }
+
+    expect saved.flight == Flight.new(sample_plan())
+  }
 }

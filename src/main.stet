@@ -65,7 +65,12 @@ fn run(checkpoint_bytes: Int) {
   users = staff.from_env()
   load_plan = read_plan(options.plan.path())
   config.reserve_port(options.listen.host, options.listen.port)
-  var saved = journal.open(options.data.path(), load_plan, checkpoint_bytes, options.accept_loss)
+  var saved = if options.new {
+    journal.begin(options.data.path(), load_plan, checkpoint_bytes)
+  } else {
+    journal.open(options.data.path(), load_plan, checkpoint_bytes, options.accept_loss)
+  }
+
   with Requests = mailbox.new() {
     (_, has_listened) =
       tasks.race(() => owner.serve(edit saved), () => listen(options.listen, users))

@@ -23,29 +23,37 @@ const arguments: List<Text> = ["--data", "data", "--listen", "127.0.0.1:8090", "
 fn with_server(scenario: fn()) { with_program(main, samples.plan_text, scenario) }
 
 fn with_program(program: concurrent fn() -> u8, plan_text: Str, scenario: fn()) {
+  settings = arguments + ["--new", "TOKENS={tokens()}", "SUPERVISORS=sue"]
   scenarios.run(
     program,
-    settings: [
-      "--data",
-      "data",
-      "--listen",
-      "127.0.0.1:8090",
-      "--plan",
-      "plan.txt",
-      "TOKENS={tokens()}",
-      "SUPERVISORS=sue",
-    ],
+    settings: settings.map(word => word[..]),
     files: [("plan.txt", plan_text.bytes)],
     () => {
+      start(arguments)  // so that later restarts aren't given --new
       for name in names { sign_in(name) }
       scenario()
     },
   )
 }
 
+// The server hasn't been started, and there's no data folder.
+fn with_no_flight(plan_text: Str, scenario: fn()) {
+  scenarios.run(
+    main,
+    autostart: false,
+    settings: ["TOKENS={tokens()}", "SUPERVISORS=sue"],
+    files: [("plan.txt", plan_text.bytes)],
+    scenario,
+  )
+}
+
 // Each user's connection has that user's name.
 fn sign_in(name: Str) {
   expect send(name, "HELLO {token_of(name)}").starts_with("OK 1\nWELCOME {name}")
+}
+
+fn hang_up() {
+  for name in names { close(name) }
 }
 
 // Opens new connections, after the server has restarted.
@@ -558,6 +566,54 @@ test "a restart that doesn't find its folder doesn't begin another flight" with 
     start(["--data", "elsewhere/data", "--listen", "127.0.0.1:8090", "--plan", "plan.txt"])
     expect since.exit_codes() == [2] and since.was_logged("holds no flight")
     expect not scenarios.main_host().edit_disk(disk => disk.is_folder("elsewhere"))
+  })
+}
+
+// Starts the server with these options, and returns its exit code. If it listens instead, each user
+// signs in. Their connections have to be closed before the next call.
+fn try_start(options: [Text]) -> Int? {
+  if scenarios.program_is_running() { send_sigterm() }
+  since = checkpoint()
+  start(arguments[..] + options)
+  code: Int? = since.exit_codes().first()
+  if code is none {
+    for name in names { sign_in(name) }
+  }
+
+  code
+}
+
+fn files_on_disk() -> Map<Text, List<u8>> {
+  scenarios.main_host().edit_disk(disk => copy disk.files)
+}
+
+test "a folder with no flight is left as it is, unless the server is given --new" with scenarios {
+  with_no_flight(samples.plan_text, () => {
+    folder = each("missing", "empty", "in other use")
+    if folder != "missing" { write_file("data/notes.txt", "") }
+    if folder == "empty" { scenarios.remove_file("data/notes.txt") }
+
+    before = files_on_disk()
+    expect try_start(each<List<Text>>([], ["--accept-loss"])) == 2
+    expect files_on_disk() == before
+
+    expect try_start(["--new"]) is none
+    expect_fwd_total(send("red", "LOAD AKE1 FWD F1 1200"), 1200)
+  })
+}
+
+test "--new leaves a flight as it is, even one that has had no request" with scenarios {
+  with_no_flight(samples.plan_text, () => {
+    expect try_start(["--new"]) is none
+    figures = send("sue", each("QUERY FWD", "CLOSE FWD"))
+    if each(true, false) { kill() } else { power_loss() }
+    hang_up()
+
+    before = files_on_disk()
+    expect try_start(each<List<Text>>(["--new"], ["--new", "--accept-loss"])) == 2
+    expect files_on_disk() == before
+    expect try_start([]) is none
+    expect send("red", "QUERY FWD") == figures
   })
 }
 
@@ -1506,7 +1562,7 @@ test "every reply about a freighter is the model's, as restarts read its snapsho
 fn environment() -> FakeEnv {
   FakeEnv {
     vars: Map.of_pairs([("TOKENS", tokens()), ("SUPERVISORS", "sue")]),
-    arguments: ["--listen", "127.0.0.1:8090", "--plan", "plan.txt", "--data", "data"],
+    arguments: arguments + ["--new"],
     trusts_arguments: true,
   }
 }

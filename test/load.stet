@@ -25,16 +25,18 @@ fn write_plan() {
   io.save("plan.txt", text)
 }
 
-fn start_server(port: net.Port) -> exec.Child {
+fn start_server(port: net.Port, is_new: Bool) -> exec.Child {
   program = Env.get("PROGRAM") else panic("PROGRAM isn't set")
-  command = exec.any_program(program, [
+  var arguments: List<Text> = [
     "--listen",
     "127.0.0.1:{port}",
     "--plan",
     "plan.txt",
     "--data",
     "data",
-  ])
+  ]
+  if is_new { arguments.push("--new") }
+  command = exec.any_program(program, arguments)
   variables: List<exec.EnvVar> = [
     exec.any_env("TOKENS", "sue:{token}"),
     exec.EnvVar { name: "SUPERVISORS", value: "sue" },
@@ -134,7 +136,7 @@ fn lower_every_limit(port: net.Port) {
 fn main() {
   port = settings.port("PORT") else panic("PORT isn't set")
   write_plan()
-  server = start_server(port)
+  server = start_server(port, is_new: true)
   load_everything(port)
 
   check_lines(ask(port, "ORDERS"), "ORDER ", all_pieces)
@@ -162,7 +164,7 @@ fn main() {
   check_lines(figures, "OVERLOAD ", positions)
 
   _ = exec.stop(server, :kill, 10s)
-  restarted = start_server(port)
+  restarted = start_server(port, is_new: false)
   check_lines(ask(port, "PULL {piece_words(0, 1)}"), "ERR closed MAIN", 1)
   check_lines(ask(port, "PULL {piece_words(0, 1)} #3"), "ERR old-number 3", 1)
   check_lines(ask(port, "REVISIONS"), "REVISION ", revision_lines)
