@@ -1495,6 +1495,53 @@ test "a limit that can't be saved isn't set, and a failing disk comes before a t
   })
 }
 
+// ## Recalls by reports and door-closes
+
+fn correct_a_mistyped_weight() {
+  expect orders_in(send("red", "LOAD PMC3 AFT A1 1700"))
+    == ["ORDER 1 PULL PMC3 AFT A1 overweight waiting"]
+  _ = send("blue", "ACK 1")
+  expect send("red", "MOVE PMC3 AFT A1 700") == ok("""
+    RECALL 1 blue
+    COMPARTMENT AFT open total 700 planned 700
+    POSITION AFT A1 700 limit 1000
+    POSITION AFT A2 0 limit 1000
+    IN-PLACE PMC3 AFT A1 700 planned AFT A1 700
+    """)
+}
+
+const fwd_without_ake2 = """
+  COMPARTMENT FWD closed total 1210 planned 2100
+  POSITION FWD F1 1210 limit 1500
+  POSITION FWD F2 0 limit 1500
+  IN-PLACE AKE1 FWD F1 1210 planned FWD F1 1200
+  MISSING AKE2 planned FWD F2 900
+  """
+
+fn finish_one_job_and_start_another() {
+  expect orders_in(send("red", "LOAD AKE2 AFT A2 900")).map(order_number) == [2]
+  _ = send("red", "ACK 2")
+  reply = send("red", "MOVE AKE2 FWD F2 900")
+  expect reply.starts_with("OK 9\n") and not reply.contains("RECALL")
+  expect orders_in(send("red", "MOVE AKE2 AFT A2 900")).map(order_number) == [3]
+  _ = send("red", "ACK 3")
+}
+
+fn close_a_door_on_a_team() {
+  expect send("sue", "CLOSE FWD")
+    == ok("RECALL 3 red\n{fwd_without_ake2}\nORDER 4 PULL AKE2 AFT A2 door-closed waiting")
+  expect send("sue", "CLOSE FWD") == ok(fwd_without_ake2)
+}
+
+test "a report or a door-close recalls the team whose order it ends" with scenarios {
+  with_program(main, roomy_plan, () => {
+    _ = send("red", "LOAD AKE1 FWD F1 1210")
+    correct_a_mistyped_weight()
+    finish_one_job_and_start_another()
+    close_a_door_on_a_team()
+  })
+}
+
 // ## A whole freighter
 
 data NumberedReport { user: Text, step: deck_model.Step, number: Int }
