@@ -135,12 +135,12 @@ pub fn Model.draw_limit(self, edit rng: random.Rng) -> Step {
 // Takes the step, and returns the exact reply.
 pub fn Model.reply(edit self, user: Str, step: Step) -> Text {
   match step {
-    :load(row) | :move(row) | :pull(row) => @report(step, row)
+    :load(row) | :move(row) | :pull(row) => @report(user, step, row)
     :close(_) | :plan(_) | :unplan(_) | :limit(_, _) if user != "sue" => "ERR not-supervisor\n"
     :close(door) => {
       if not @closed.has(door) { @plans_at_close[door] = @plan }
       @closed.push(door)
-      @after_change([door])
+      ok(@recalls_and_figures([door]))
     }
     :ack(number) => @acknowledge(user, number)
     :query(some(door)) => @account([door], @last_order)
@@ -166,12 +166,12 @@ pub fn Model.reply_to_numbered(edit self, user: Str, step: Step, number: Int) ->
   reply
 }
 
-fn Model.report(edit self, step: Step, row: Row) -> Text {
+fn Model.report(edit self, user: Str, step: Step, row: Row) -> Text {
   if @closed.has(row.place.door) { return "ERR closed {row.place.door}\n" }
   at = @aboard.find_where(other => other.piece == row.piece) else {
     if step is not :load(_) { return "ERR not-aboard {row.piece}\n" }
     @aboard.push(row)
-    return @after_change([row.place.door])
+    return @after_report(user, row.piece, [row.place.door])
   }
 
   known = @aboard[at]
@@ -180,7 +180,15 @@ fn Model.report(edit self, step: Step, row: Row) -> Text {
   if step is :pull(_) and known.place != row.place { return "ERR elsewhere {known.words()}\n" }
 
   if step is :pull(_) { @aboard.remove(at) } else { @aboard[at] = row }
-  @after_change(Set.of([known.place.door, row.place.door]).keys())
+  @after_report(user, row.piece, Set.of([known.place.door, row.place.door]).keys())
+}
+
+// The sender's own job with that piece ends without a word, if it ends.
+fn Model.after_report(edit self, user: Str, piece: Text, shown: [Text]) -> Text {
+  own = @open_orders.first_where(
+    order => order.team == user and order.job.words.contains(" {piece} ")
+  )?.number
+  ok(@recalls_and_figures(shown, unspoken: own))
 }
 
 fn Model.plan_rows(edit self, rows: [Row]) -> Text {
@@ -244,11 +252,11 @@ fn Model.adopt(edit self, revised: List<Row>, named: [Text]) -> Text {
   ok(lines + @recalls_and_figures(shown))
 }
 
-fn Model.recalls_and_figures(edit self, shown: [Text]) -> List<Text> {
+fn Model.recalls_and_figures(edit self, shown: [Text], unspoken: Int? = none) -> List<Text> {
   var lines = List<Text>()
   jobs = @jobs()
   for order in @open_orders {
-    if order.team is some(team) and not jobs.has(order.job) {
+    if order.team is some(team) and not jobs.has(order.job) and order.number != unspoken {
       lines.push("RECALL {order.number} {team}")
     }
   }

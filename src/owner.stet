@@ -108,6 +108,15 @@ fn answer(edit saved: Journal, user: User, request: Request) -> List<Text> {
     is_reply_to(request, user, result, old saved.flight, saved.flight)
   }
 
+  // **Recalls.** Whichever request ends another team's job, its reply names that team.
+  claim every number, order in (old saved).flight.orders.open {
+    if order.acknowledged_by is some(team)
+        and team != user.name
+        and not saved.flight.orders.open.has(number) {
+      succeeds and wording.has_line(result, wording.recall(number, team))
+    }
+  }
+
   // **Final figures.** A query about a closed compartment gets its lines and nothing else, and
   // `closed_lines_are_final` says that those never change.
   claim if succeeds and request is :query(some(door)) and saved.flight.stowage.closed.has(door) {
