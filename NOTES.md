@@ -29,6 +29,7 @@
 13. No limit is ever above the plan file's, and a confirmed limit is never lost in a crash.
 14. Only `--new` begins a flight, and never over another. No crash, even in a first start, leaves a
     folder that needs `--accept-loss`.
+15. Whichever request ends another team's acknowledged order, its reply recalls that team.
 
 ## Other rules
 - A report that overloads a position, or names a piece that isn't in the plan, is accepted, since it
@@ -71,6 +72,7 @@
   pieces there.
 - A closed compartment's lines speak only of what's behind its door, so a piece that's aboard
   elsewhere is `MISSING` there.
+- A team is recalled even if someone else's report has just done its job.
 - Orders come in replies, and aren't pushed to idle handhelds.
 - A plan is refused if it overloads a position, repeats a piece or a position, or puts a piece at a
   position that no earlier line gives.

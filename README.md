@@ -87,9 +87,9 @@ token.
 | `ORDERS` | Lists the open reload orders |
 | `ACK number` | Acknowledges an order |
 
-A report or a `CLOSE` is answered with the reconciliation of each compartment that it touched. The
-open orders for the pieces there follow, with any others that it caused. Below, *place* stands for
-`compartment position`.
+The reply to a report or a `CLOSE` begins with any [recalls](#recalls), and then reconciles each
+compartment that it touched. The open orders for the pieces there follow, with any others that it
+caused. Below, *place* stands for `compartment position`.
 
 | Line | What it means |
 |-|-|
@@ -103,7 +103,7 @@ open orders for the pieces there follow, with any others that it caused. Below, 
 | `ORDER number MOVE piece place to place state` | Move the piece. The state is `waiting` or `acknowledged name` |
 | `ORDER number PULL piece place reason state` | Take it off, as it's `unplanned`, `overweight` or its planned compartment's `door-closed` |
 | `REVISION n piece from place kg to place kg by name` | Revision n changed the piece's entry. A side is `none` if it isn't planned |
-| `RECALL number name` | The revision or `LIMIT` ended this order, which that team had acknowledged |
+| `RECALL number name` | The request ended this order, which that team had acknowledged |
 
 | `ERR` | Why |
 |-|-|
@@ -123,6 +123,16 @@ open orders for the pieces there follow, with any others that it caused. Below, 
 
 After `unconfirmed` or no reply, send the same line again. Any other `ERR` means that nothing changed,
 except that it may have used the request's number up.
+
+### Recalls
+
+The reply to a report, a `CLOSE`, a revision or a `LIMIT` has a `RECALL` for each acknowledged order
+that it ended, lowest first. The only one left out is an order for the reported piece that the
+report's sender had acknowledged itself. **The sender has to stop those teams,** since nothing is
+pushed to them.
+
+Recalls aren't kept. **If you lose such a reply, have the teams repeat their `ACK`s.** A recalled order
+gets `order-ended`, and one that's still open gets `OK`.
 
 ### Numbering reports
 
@@ -153,13 +163,9 @@ numbered from 1, and have a line for each piece whose entry changed. A `PLAN` th
 gets `OK`, but is no revision. `PLAN` and `UNPLAN` may have a `#number` as a report may, and share
 the name's highest number with its reports. Without one, a late repeat can undo a later revision.
 
-The reply has the revision's lines, and then a `RECALL` for each acknowledged order that it ended,
-lowest first. **The supervisor has to stop those teams,** since nothing is pushed to them. Next is
-each open compartment where a named piece was planned, is now planned or is aboard, in `QUERY`'s
-order, and last are the orders, as for a report. Orders follow the revised plan at once.
-
-Recalls aren't kept. **If you lose the reply to a revision or a `LIMIT`, have the teams repeat their
-`ACK`s.** A recalled order gets `order-ended`, and one that's still open gets `OK`.
+The reply has the revision's lines, and then its recalls. Next is each open compartment where a named
+piece was planned, is now planned or is aboard, in `QUERY`'s order, and last are the orders, as for a
+report. Orders follow the revised plan at once.
 
 A closed compartment is always reconciled against the plan as it stood when its door closed. A piece
 that it closed without may be planned elsewhere or unplanned, but stays `MISSING` there, so a whole
@@ -181,8 +187,7 @@ orders go by it at once. After a repair it may be raised again, as far as the pl
 Sending the limit that's in force gets `OK`. A `#number` works as it does for a `PLAN`. A `LIMIT` is
 no revision, and `REVISIONS` doesn't list it.
 
-The reply has a `RECALL` for each acknowledged order that it ended, lowest first, then the
-compartment's reconciliation, and then the orders, as for a report.
+The reply has its recalls, the compartment's reconciliation and the orders, as for a report.
 
 A limit may be below what the position carries, but not below what's planned for it. That gets
 `no-room`, with the planned weight and the limit that was asked for, and **the old limit stays in
@@ -227,8 +232,9 @@ request has reached the task that holds the flight, and end with that task's rep
 **`OK` replies,** down to their wording, however long they are
 - A report, revision, `LIMIT` or `CLOSE` is answered about each compartment that it touched, and a
   `QUERY` about those that it asked for. Every line is true, and `OK n` is followed by all n of them.
-- A revision's reply begins with its lines, and then recalls just the acknowledged orders that it
-  ended. A `LIMIT`'s begins with just such recalls. `REVISIONS` lists every revision, in order.
+- Whichever request ends another team's acknowledged order, its reply recalls that team. It recalls
+  just the acknowledged orders that it ended, apart from the sender's own for the piece that it
+  reported. They come first, after a revision's own lines. `REVISIONS` lists every revision, in order.
 - A compartment's total is the exact sum of its pieces' weights, and it says `closed` exactly if its
   door is. Each position is listed with its exact load, and each stray is listed.
 - Each of the compartment's positions that's over its limit is listed as an overload, and no other

@@ -23,6 +23,13 @@ pub type Change =
   | limit(spot: Spot, kg: Kg)
   | refusal  // A numbered request was refused, which uses its number up and does nothing else.
 
+pub fn Change.reports(self, piece: Name) -> Bool {
+  match self {
+    :load(named, _) | :move(named, _) | :pull(named, _) => named == piece
+    else => false
+  }
+}
+
 pub type Flight {
   pub readonly plan: Plan,  // the plan in force, with the limits in force
   pub readonly stowage: Stowage = Stowage.new(),

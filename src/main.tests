@@ -1542,6 +1542,27 @@ test "a report or a door-close recalls the team whose order it ends" with scenar
   })
 }
 
+test "a sender is recalled from its own job too, unless it reported that piece" with scenarios {
+  with_program(main, bulk_plan, () => {
+    // Order 1 moves A, which leaves no room for the others, so orders 2 and 3 pull them.
+    for piece in ["A", "B", "C"] { _ = send("red", "LOAD {piece} BULK B2 600") }
+    for (team, order) in [("blue", 3), ("sue", 2), ("sue", 1)] { _ = send(team, "ACK {order}") }
+    (user, line, recalls) = each<(Text, Text, Text)>(
+      ("sue", "PULL A BULK B2 600", "2 sue"),
+      ("red", "PULL A BULK B2 600 #1", "1 sue, 2 sue"),
+      ("sue", "MOVE A BULK B1 1", "2 sue"),
+      ("sue", "PULL C BULK B2 600", "3 blue"),
+      ("blue", "PULL C BULK B2 600", ""),
+      ("sue", "LOAD MAIL BULK B2 1", ""),
+      ("sue", "UNPLAN A", "1 sue, 2 sue"),
+      ("sue", "CLOSE BULK", "1 sue, 2 sue, 3 blue"),
+    )
+    reply = send(user, line)
+    expect reply.starts_with("OK")
+    expect reply.lines().filter_map(found => found.strip_prefix("RECALL ")).join(", ") == recalls
+  })
+}
+
 // ## A whole freighter
 
 data NumberedReport { user: Text, step: deck_model.Step, number: Int }

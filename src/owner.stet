@@ -138,9 +138,9 @@ fn carry_out(edit saved: Journal, user: User, request: Request, id: ReportId?) -
   match request {
     :change(:close(_), _) | :revise(_, _) | :limit(_, _, _) if not user.is_supervisor =>
       fail Refusal.not_supervisor
-    :change(change, _) => make_change(edit saved, change, id)
-    :revise(entries, _) => change_plan(edit saved, :revise(entries, user.name), id)
-    :limit(spot, kg, _) => change_plan(edit saved, :limit(spot, kg), id)
+    :change(change, _) => make_change(edit saved, user, change, id)
+    :revise(entries, _) => make_change(edit saved, user, :revise(entries, user.name), id)
+    :limit(spot, kg, _) => make_change(edit saved, user, :limit(spot, kg), id)
     :acknowledge(number) => {
       saved.commit(:acknowledge(number, user.name))
       [replies.order_line(number, saved.flight.orders.open[number])]
@@ -151,29 +151,30 @@ fn carry_out(edit saved: Journal, user: User, request: Request, id: ReportId?) -
   }
 }
 
-fn make_change(edit saved: Journal, change: Change, id: ReportId?) -> List<Text> {
+// Only a revision adds lines to the record of revisions.
+fn make_change(edit saved: Journal, user: User, change: Change, id: ReportId?) -> List<Text> {
   touched = saved.flight.touched_by(change)
-  last_known_order = saved.flight.orders.last_number
-  saved.commit(change, id)
-  show(saved.flight, touched, last_known_order)
-}
-
-// Makes a revision or changes a limit. A limit adds no line to the record of revisions.
-fn change_plan(edit saved: Journal, change: Change, id: ReportId?) -> List<Text> {
   known_lines = saved.flight.revisions.lines.size
   orders_before = copy saved.flight.orders
-  figures = make_change(edit saved, change, id)
+  saved.commit(change, id)
   saved.flight.revisions.lines[known_lines..].map(replies.revision_line)
-    + recall_lines(orders_before, saved.flight.orders)
-    + figures
+    + recall_lines(orders_before, saved.flight.orders, change, user.name)
+    + show(saved.flight, touched, orders_before.last_number)
 }
 
-fn recall_lines(before: OrderBook, after: OrderBook) -> List<Text> {
-  claim reply_rules.lists_recalls(result, reply_rules.recalled(before, after))
+// A team that reports the piece it was sent for needn't be told to stop.
+fn recall_lines(before: OrderBook, after: OrderBook, change: Change, sender: Text) -> List<Text> {
+  claim reply_rules.lists_recalls(result, reply_rules.recalled(before, after, change, sender))
+  claim every number, order in before.open {
+    if order.acknowledged_by is some(team) and team != sender and not after.open.has(number) {
+      wording.has_line(result, wording.recall(number, team))
+    }
+  }
 
   before.open.filter_map((number, order) => {
     team = try order.acknowledged_by
-    if after.open.has(number) { none } else { replies.recall_line(number, team) }
+    is_own_job = team == sender and change.reports(order.reload.piece)
+    if after.open.has(number) or is_own_job { none } else { replies.recall_line(number, team) }
   })
 }
 
@@ -327,11 +328,9 @@ spec fn is_reply_to(
 ) -> Bool {
   last_known_order = before.orders.last_number
   match request {
-    :change(change, _) =>
-      reply_rules.reconciles(lines, after, before.touched_by(change), last_known_order)
-    :revise(entries, _) =>
-      tells_of_revision(lines, before.touched_by(:revise(entries, user.name)), before, after)
-    :limit(spot, _, _) => tells_of_revision(lines, [spot.compartment], before, after)
+    :change(change, _) => tells_of(change, user, lines, before, after)
+    :revise(entries, _) => tells_of(:revise(entries, user.name), user, lines, before, after)
+    :limit(spot, kg, _) => tells_of(:limit(spot, kg), user, lines, before, after)
     :query(some(compartment)) =>
       reply_rules.reconciles(lines, after, [compartment], last_known_order)
     :query(none) =>
@@ -347,15 +346,19 @@ spec fn is_reply_to(
   }
 }
 
-// The revision's lines come first, then the recalls, and then what a report's reply would have. A
-// limit's reply is that of a revision with no lines.
-spec fn tells_of_revision(lines: [Text], touched: [Name], before: Flight, after: Flight) -> Bool {
+// A revision's lines come first, if it's one, then the recalls, and then the figures and orders.
+spec fn tells_of(change: Change, user: User, lines: [Text], before: Flight, after: Flight) -> Bool {
   if before.revisions.lines.size > after.revisions.lines.size { return false }
   made = after.revisions.lines[before.revisions.lines.size..]
-  ended = reply_rules.recalled(before.orders, after.orders)
+  ended = reply_rules.recalled(before.orders, after.orders, change, user.name)
   figures_at = made.size + ended.size
   figures_at <= lines.size
     and reply_rules.lists_revisions(lines[..made.size], made)
     and reply_rules.lists_recalls(lines[made.size..figures_at], ended)
-    and reply_rules.reconciles(lines[figures_at..], after, touched, before.orders.last_number)
+    and reply_rules.reconciles(
+      lines[figures_at..],
+      after,
+      before.touched_by(change),
+      before.orders.last_number,
+    )
 }

@@ -1,6 +1,6 @@
 // The spec's rules as a handheld sees them, in the lines of a reply. Only claims use this module.
 import ./cargo { Name, Placement }
-import ./flight { Flight }
+import ./flight { Change, Flight }
 import ./orders { Order, OrderBook }
 import ./reconcile { Status, is_stray, kg_at, kg_in }
 import ./revisions { RevisionLine }
@@ -108,10 +108,24 @@ pub spec fn lists_revisions(lines: [Text], made: [RevisionLine]) -> Bool {
   lines.size == made.size and every i, line in made { lines[i] == wording.revision_line(line) }
 }
 
-// The orders that a team had acknowledged and that are no longer open.
-pub spec fn recalled(before: OrderBook, after: OrderBook) -> [MapEntry<Int, Order>] {
-  before.open.entry_list()
-    .filter(entry => entry.value.acknowledged_by is not none and not after.open.has(entry.key))
+// The orders that a team had acknowledged and that are no longer open, apart from the sender's own
+// for the piece that it reported.
+pub spec fn recalled(
+  before: OrderBook,
+  after: OrderBook,
+  change: Change,
+  sender: Text,
+) -> [MapEntry<Int, Order>] {
+  before.open.entry_list().filter(
+    entry => entry.value.acknowledged_by is not none
+      and not after.open.has(entry.key)
+      and not (entry.value.acknowledged_by == sender
+        and is_report_of(change, entry.value.reload.piece))
+  )
+}
+
+spec fn is_report_of(change: Change, piece: Name) -> Bool {
+  change is :load(named, _) | :move(named, _) | :pull(named, _) and named == piece
 }
 
 pub spec fn lists_recalls(lines: [Text], ended: [MapEntry<Int, Order>]) -> Bool {
