@@ -412,6 +412,23 @@ test "the server won't start with a token that has a space or 507 bytes, and doe
   })
 }
 
+fn start_with_a_short_token_and_then_a_longer_one() {
+  short = "0123456789abcde"
+  for setting in ["sue:{short}", json.encode(Map<Text, Text>.of_pairs([(short, "sue")]))] {
+    since = checkpoint()
+    start(["TOKENS={setting}"])
+    expect since.exit_codes().last() == 2 and since.places_reached(short).is_empty()
+  }
+
+  start(["TOKENS=sue:{short}f"])
+  close("sue")
+  expect send("sue", "HELLO {short}f") == ok("WELCOME sue supervisor")
+}
+
+test "the server won't start with a token of 15 bytes, and doesn't print it" with scenarios {
+  with_server(start_with_a_short_token_and_then_a_longer_one)
+}
+
 test "a token of 506 bytes signs in, with either line ending" with scenarios {
   with_server(() => {
     token = "a".repeat(506)
