@@ -439,15 +439,18 @@ test "a token of 506 bytes signs in, with either line ending" with scenarios {
 }
 
 // Tokens with each kind of character at the start, in the middle and at the end, and ones on both
-// sides of the longest that a line has room for.
+// sides of the shortest that's allowed and of the longest that a line has room for.
 fn odd_tokens() -> List<Text> {
   marks: List<Text> = [" ", "\t", "\r", "\n", "\u{c}", ":", ": ", "#", "\\", "\{", "é", "\u{a0}"]
   half = "Secret-01234"
   marks.flat_map(mark => List.filled_by(3, at => half.repeat(at) + mark + half.repeat(2 - at)))
+    + [1, 4, 15, 16].map(size => "~".repeat(size))
+    + ["é".repeat(7) + "a", "é".repeat(8), "\\".repeat(15), "Secret-0123456:7", "Secret-012345:6"]
     + ["a".repeat(506), "a".repeat(507), "é".repeat(253), "é".repeat(253) + "a", "a".repeat(5000)]
 }
 
-test "however a token is given, either it signs in or the server won't start" with scenarios {
+test "however a token is given, either it's long enough and signs in, or the server won't start"
+    with scenarios {
   set_time_limit(120s)
   token = each(odd_tokens())
   sue = token_of("sue")
@@ -463,7 +466,7 @@ test "however a token is given, either it signs in or the server won't start" wi
     start(["TOKENS={setting}"])
     expect since.places_reached(token).is_empty()
 
-    if token.size <= 506 and not token.bytes.any(byte => byte <= ' ') {
+    if 16 <= token.size <= 506 and not token.bytes.any(byte => byte <= ' ') {
       close("red")
       expect send("red", "HELLO {token}") == ok("WELCOME red team")
     } else {
