@@ -22,8 +22,8 @@ Once a supervisor closes a compartment's door, its figures are final, even throu
   setting, and changes nothing.
 - `TOKENS` has a `name:token` pair for each team or person, and `SUPERVISORS` lists the names that
   may close a door, revise the plan or change a limit. Make each real token from 16 random bytes,
-  written in hex. The server won't start with one that a `HELLO` can't carry, such as one with a
-  space or over 506 bytes.
+  written in hex. The server won't start with one that's under 16 bytes, or that a `HELLO` can't
+  carry, such as one with a space or over 506 bytes.
   Connections aren't encrypted, so keep the server on a private network.
 
 It exits with 2 for a bad setting or plan, 3 if the data is in use, and 4 if it's damaged. That
@@ -271,7 +271,7 @@ request has reached the task that holds the flight, and end with that task's rep
 
 **Only tested**
 - Reading the plan, the settings and the requests, and the limits on their sizes.
-- That the server only starts if every token can sign in.
+- That the server only starts if every token has 16 bytes or more, and can sign in.
 - Signing in, what an `ERR` says, and telling whether the disk is failing.
 - The order in which a reply gives compartments, their lines, orders and recalls.
 - That confirmed changes, revisions, limits, closed doors, orders, and the numbers of orders and

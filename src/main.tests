@@ -394,7 +394,8 @@ test "the server won't start unless its staff make sense" with scenarios {
   with_server(() => {
     send_sigterm()
     since = checkpoint()
-    start([each("SUPERVISORS=", "SUPERVISORS=sue,sam", `TOKENS={"t1":"sue","t2":"red team"}`)])
+    spaced_name = `TOKENS={"first-0123456789":"sue","second-0123456789":"red team"}`
+    start([each("SUPERVISORS=", "SUPERVISORS=sue,sam", spaced_name)])
     expect since.exit_codes() == [2]
   })
 }

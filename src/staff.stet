@@ -7,6 +7,8 @@ import server/config
 import ./cargo
 import ./protocol
 
+const min_token_bytes = 16
+
 pub type Staff { tokens: config.Tokens, supervisors: List<Text> }
 
 pub type User { pub readonly name: Text, pub readonly is_supervisor: Bool }
@@ -16,7 +18,12 @@ pub type SignInFailure = denied | try_later
 pub fn from_env() -> Staff {
   tokens = config.tokens_from_env("TOKENS")
 
-  if not given_tokens().all(token => protocol.hello_can_carry(token)) {
+  given = given_tokens()
+  if given.any(token => token.size < min_token_bytes) {
+    fail config.invalid("TOKENS", "a token has to have at least 16 bytes, or it could be guessed")
+  }
+
+  if not given.all(token => protocol.hello_can_carry(token)) {
     fail config.invalid(
       "TOKENS",
       "a token has to be one word of at most 506 bytes, to fit in a HELLO",
