@@ -43,7 +43,11 @@ fn with_no_flight(plan_text: Str, scenario: fn()) {
     autostart: false,
     settings: ["TOKENS={tokens()}", "SUPERVISORS=sue"],
     files: [("plan.txt", plan_text.bytes)],
-    scenario,
+    () => {
+      // A scene begins with an empty one.
+      _ = scenarios.main_host().edit_disk(disk => disk.folders.swap_remove("data"))
+      scenario()
+    },
   )
 }
 
@@ -1581,6 +1585,57 @@ test "a sender is recalled from its own job too, unless it reported that piece" 
     reply = send(user, line)
     expect reply.starts_with("OK")
     expect reply.lines().filter_map(found => found.strip_prefix("RECALL ")).join(", ") == recalls
+  })
+}
+
+// ## One flight, from its first start to a loss of data
+
+fn begin_a_flight_just_once() {
+  expect try_start([]) == 2
+  expect not scenarios.main_host().edit_disk(disk => disk.is_folder("data"))
+  expect try_start(["--new"]) is none
+  kill()
+  hang_up()
+  expect try_start(["--new"]) == 2
+  expect try_start([]) is none
+}
+
+fn stop_and_remove_the_count() {
+  send_sigterm()
+  hang_up()
+  scenarios.remove_file("data/confirmed")
+}
+
+fn lose_the_count() {
+  stop_and_remove_the_count()
+  for _ in 0..2 { expect try_start([]) == 4 }
+  since = checkpoint()
+  expect try_start(["--accept-loss"]) is none and since.was_logged("warning")
+  expect send("red", "QUERY FWD") == ok(fwd_without_ake2)
+  hang_up()
+  expect try_start([]) is none
+}
+
+fn lose_the_close_too(files_before_close: Map<Text, List<u8>>) {
+  stop_and_remove_the_count()
+  for log in ["data/flight.0", "data/flight.1"] { write_file(log, files_before_close[log]) }
+  expect try_start([]) == 4
+  expect try_start(["--accept-loss"]) is none
+  expect_fwd_total(send("red", "QUERY FWD"), 1210)
+}
+
+test "one folder goes through a first start, refusals, recalls and two losses" with scenarios {
+  with_no_flight(roomy_plan, () => {
+    begin_a_flight_just_once()
+    repeat_a_refused_report_after_a_crash()
+    reuse_the_numbers_of_other_refusals()
+    correct_a_mistyped_weight()
+    finish_one_job_and_start_another()
+    files_before_close = files_on_disk()
+    close_a_door_on_a_team()
+    lose_the_count()
+    lose_the_close_too(files_before_close)
+    start_with_a_short_token_and_then_a_longer_one()
   })
 }
 
