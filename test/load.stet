@@ -1,6 +1,6 @@
 // Runs the built server at its largest size, over real sockets. Two hundred handhelds load every
 // piece at once, the plan is revised up to its limit, every position's limit is lowered, a door
-// closes, and the server is killed and started again.
+// closes on hundreds of acknowledged orders, and the server is killed and started again.
 import conns { Conns }
 import exec
 import io
@@ -51,7 +51,7 @@ fn start_server(port: net.Port, is_new: Bool) -> exec.Child {
   server
 }
 
-// Sends one request on a new connection, and returns its reply.
+// Sends one or more lines on a new connection, and returns the replies.
 fn ask(port: net.Port, request: Str) -> Text {
   socket = net.connect("127.0.0.1", port)
   socket.add("HELLO {token}\n{request}\n")
@@ -153,6 +153,13 @@ fn main() {
 
   revise_everything(port)
   lower_every_limit(port)
+  check_lines(ask(port, "PLAN EXTRA MAIN M0 1 #4"), "ERR no-room MAIN M0 ", 1)
+
+  // The limits' orders are acknowledged, and the close ends them all.
+  acks = List.filled_by(positions, position => "ACK {all_pieces + 4 + position}")
+  check_lines(ask(port, acks.join("\n")), "ORDER ", positions)
+  check_lines(ask(port, "CLOSE MAIN"), "RECALL ", positions)
+
   figures = ask(port, "CLOSE MAIN")
   check_lines(
     figures,
@@ -166,7 +173,7 @@ fn main() {
   _ = exec.stop(server, :kill, 10s)
   restarted = start_server(port, is_new: false)
   check_lines(ask(port, "PULL {piece_words(0, 1)}"), "ERR closed MAIN", 1)
-  check_lines(ask(port, "PULL {piece_words(0, 1)} #3"), "ERR old-number 3", 1)
+  check_lines(ask(port, "PULL {piece_words(0, 1)} #3"), "ERR old-number 4 refused", 1)
   check_lines(ask(port, "REVISIONS"), "REVISION ", revision_lines)
   if ask(port, "QUERY MAIN") != figures { panic("the closed figures changed") }
   if exec.stop(restarted, :term, 10s) is not :exited(0) { panic("the server didn't stop cleanly") }
