@@ -85,9 +85,9 @@
 - A change still gets `OK` if it's in the log but the file `confirmed` can't be saved. The next change
   or start brings that count up to date, and until then the loss of that change wouldn't be noticed.
   Nor is it noticed if the whole folder, with its count, is replaced by an older copy.
-- A folder that has only other files holds no flight, and `--new` may begin one there. Any remains of
-  a log, or a `confirmed` other than 0, count as a flight, so `--new` exits with 2, even if it's
-  damaged or in use, and even beside `--accept-loss`.
+- A folder holds no flight if it has only other files, or if `confirmed` is 0 and no record is in the
+  log. Any other remains count as one, so `--new` exits with 2, even if they're damaged or in use, and
+  even beside `--accept-loss`.
 - A first start that crashes has either begun its flight, which then restarts like any other, or needs
   `--new` again. The other command exits with 2.
 - `--accept-loss` only sets `confirmed` aside. A log that's damaged in another way, or another plan,

@@ -27,11 +27,11 @@ Once a supervisor closes a compartment's door, its figures are final, even throu
   Connections aren't encrypted, so keep the server on a private network.
 
 It exits with 2 for a bad setting or plan, 3 if the data is in use, and 4 if it's damaged. That
-includes a log that has lost its end, as after an unfinished copy, which the server can tell from the
-count of changes in the folder's file `confirmed`, and a flight without that file. Put a whole copy
-back if there is one. Otherwise `--accept-loss` starts on what's left of the log and logs a warning,
-but **doors may then be open again and numbers reused.** Later starts don't need it, so take it out
-of the command again.
+includes a log that has lost its end, as after an unfinished copy. The server can tell that from the
+count of changes in the folder's file `confirmed`, so a flight without that file is damaged too. Put
+a whole copy back if there is one. Otherwise `--accept-loss` starts on what's left of the log and logs
+a warning, but **doors may then be open again and numbers reused.** Later starts don't need it, so take
+it out of the command again.
 
 Here `>` marks what a supervisor's handheld sends:
 
@@ -197,8 +197,8 @@ Refusals come in a revision's order, as far as `no-room`, and `too-high` is last
 
 ## What's proved
 
-These hold for every plan, and every request from a handheld that has signed in. They begin once the
-request has reached the task that holds the flight, and end with that task's reply.
+These hold for every plan, and every request from a handheld that has signed in. For a request, they
+begin once it has reached the task that holds the flight, and end with that task's reply.
 
 **Requests**
 - Every valid request is answered with `OK`, unless the disk is failing, and no other is. That
@@ -260,6 +260,9 @@ request has reached the task that holds the flight, and end with that task's rep
 - As a restart reads the log, it rejects any change that would now issue more or fewer orders than
   it first did. That the server then won't start is only tested.
 
+**Starting**
+- The server only makes a flight from the plan file if it's given `--new`.
+
 **Where the proofs stop**
 - They cover one run of the server, and assume that it starts with the right plan and orders. That a
   restart brings back the same flight, with its doors still closed, its revisions and limits in force
@@ -277,6 +280,8 @@ request has reached the task that holds the flight, and end with that task's rep
 - That confirmed changes, revisions, limits, closed doors, orders, and the numbers of orders and
   reports survive a crash, a power cut or a failing disk, and that the server won't start on a log
   that has lost some of them, or that began with another plan or under other rules for orders.
+- That `--new` leaves a flight alone, that only `--accept-loss` starts one whose `confirmed` is
+  missing, damaged or ahead of its log, and that no crash leaves a folder that needs it.
 - That every request gets its turn when handhelds act at the same time, and the timeouts.
 - That no reply or log line gives a token away.
 

@@ -63,6 +63,8 @@ The spec doesn't settle these, so they're as they were built. I saw each one.
   2,000 revision lines and every limit lowered. No change took over 0.02 s, and no restart over 7 s.
 
 ### For the owner to decide
+*The owner has since decided these: 2 and 4 are mended, and the rest stay as they are.*
+
 I saw each of these, with the ticket's plan. README.md or NOTES.md allows them, but they could hurt.
 1. **Should a limit below the planned weight be refused?** This is the open question in NOTES.md.
    After `LOAD PMC3 AFT A1 700`, `LIMIT AFT A1 600` gets `no-room` and leaves no trace. `QUERY` still
@@ -97,6 +99,8 @@ I saw each of these, with the ticket's plan. README.md or NOTES.md allows them, 
 - Going back to two earlier builds in mid-flight, and forward again. Nothing was lost.
 
 ### For the owner to decide
+*The owner has since decided these: 1 to 4 are mended, and 5 stays as it is.*
+
 I saw each of these, the first four with the ticket's plan. They follow from the rules as they were
 asked for or written down, but they could hurt. The second review's four questions are still open.
 1. **Should a refused request be refused again when it's repeated with its number?** Blue sends
