@@ -1,35 +1,27 @@
 # Notes
 
-## Open questions
-- Should `--accept-loss` start if the log is gone, or is cut off inside its first record? Removing
-  `confirmed` used to, by beginning a flight from whichever plan was given. Nothing is left to start
-  on, so **it exits with 4,** and the flight has to be begun again in another folder.
-
 ## Rules that must always hold
-1. Once a compartment's door is closed, it stays closed, and its pieces, their positions and its
-   total weight never change, whatever arrives afterward.
+1. Once a compartment's door is closed, it stays closed. Its pieces, their positions, its total
+   weight and every other line about it never change, whatever arrives afterward.
 2. A compartment's total is the exact sum of the weights of the pieces in it.
 3. Every position that's over its limit is shown as an overload.
 4. Reconciling a compartment lists each piece planned for it exactly once: as in place, misplaced
    or missing. A closed compartment goes by the plan as it stood when its door closed.
 5. Reload order numbers only go up, and none is ever used twice.
-6. Nothing that a handheld was told is done is lost in a crash or a power cut. If the log has lost
-   some of it in another way, the server won't start. Only `--accept-loss` starts a flight whose file
-   `confirmed` is missing, damaged or ahead of its log, and these rules then hold of what's left.
-7. Only a supervisor can close a door, revise the plan or change a limit.
-8. Once a numbered report, revision or `LIMIT` has been accepted, or refused in a way that uses its
+6. Nothing that a handheld was told is done is lost in a crash or a power cut, and no crash, even in
+   a first start, leaves a folder that needs `--accept-loss`. If the log has lost some of it in
+   another way, the server won't start. Only `--accept-loss` starts a flight whose file `confirmed`
+   is missing, damaged or ahead of its log, and these rules then hold of what's left.
+7. Only `--new` begins a flight, and never over another.
+8. Only a supervisor can close a door, revise the plan or change a limit.
+9. Once a numbered report, revision or `LIMIT` has been accepted, or refused in a way that uses its
    number, no repeat of it takes effect, whenever the server restarts. It and its number are saved
    together or not at all.
-9. A piece that weighs no more than planned is never ordered off as `overweight`.
-10. The planned pieces that the orders leave at an open position fit its limit, after any revision
-    or `LIMIT` too.
-11. The plan in force has the first plan's pieces, with the listed revisions applied in order, each
-    one whole.
-12. No revision or `LIMIT` changes what's aboard, or any line of a closed compartment.
-13. No limit is ever above the plan file's, and a confirmed limit is never lost in a crash.
-14. Only `--new` begins a flight, and never over another. No crash, even in a first start, leaves a
-    folder that needs `--accept-loss`.
-15. Whichever request ends another team's acknowledged order, its reply recalls that team.
+10. The plan in force has the first plan's pieces, with the listed revisions applied in order, each
+    one whole, and no limit above the plan file's. No revision or `LIMIT` changes what's aboard.
+11. The planned pieces that the orders leave at an open position fit its limit, and a piece that
+    weighs no more than planned is never ordered off as `overweight`.
+12. Whichever request ends another team's acknowledged order, its reply recalls that team.
 
 ## Other rules
 - A report that overloads a position, or names a piece that isn't in the plan, is accepted, since it
@@ -92,6 +84,8 @@
   `--new` again. The other command exits with 2.
 - `--accept-loss` only sets `confirmed` aside. A log that's damaged in another way, or another plan,
   still stops the start, and so does a new count that can't be saved. It warns even if nothing was lost.
+  If the log is gone, or is cut off inside its first record, nothing is left to start on, so it exits
+  with 4, and the flight has to be begun again in another folder.
 - A plan may have 500 positions and 2,000 pieces, and 2,000 more pieces may be aboard unplanned,
   counting those behind closed doors. Both counts go by the plan in force, and not by what a closed
   compartment still lists. A flight may have 2,000 `REVISION` lines, and a request 512 bytes.
