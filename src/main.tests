@@ -10,7 +10,7 @@ import server/scenarios {
   write_file,
 }
 import ./deck_model { Model }
-import ./samples { ok }
+import ./samples { bulk_plan, ok, roomy_plan }
 
 fn token_of(name: Str) -> Text { "{name}-Secret-0123456789" }
 
@@ -18,26 +18,42 @@ const names: List<Text> = ["red", "blue", "green", "sue"]
 
 fn tokens() -> Text { names.map(name => "{name}:{token_of(name)}").join(",") }
 
-const arguments: List<Text> = ["--data", "data", "--listen", "127.0.0.1:8090", "--plan", "plan.txt"]
+fn arguments(folder: Str = "data") -> List<Text> {
+  ["--data", folder, "--listen", "127.0.0.1:8090", "--plan", "plan.txt"]
+}
 
-fn with_server(scenario: fn()) { with_program(main, samples.plan_text, scenario) }
+// ## Setting a scene
+
+// Begins a new flight, and signs each user in on a connection that has that user's name.
+fn with_server(plan_text: Str = samples.plan_text, scenario: fn()) {
+  with_program(main, plan_text, scenario)
+}
+
+// The same, with checkpoints as often as the log allows, so that faults reach those too.
+fn with_many_checkpoints(plan_text: Str = samples.plan_text, scenario: fn()) {
+  with_program(main_with_many_checkpoints, plan_text, scenario)
+}
+
+fn main_with_many_checkpoints() -> u8 {
+  run(checkpoint_bytes: 1) catch _ { return 1 }
+  0
+}
 
 fn with_program(program: concurrent fn() -> u8, plan_text: Str, scenario: fn()) {
-  settings = arguments + ["--new", "TOKENS={tokens()}", "SUPERVISORS=sue"]
+  settings = arguments() + ["--new", "TOKENS={tokens()}", "SUPERVISORS=sue"]
   scenarios.run(
     program,
     settings: settings.map(word => word[..]),
     files: [("plan.txt", plan_text.bytes)],
     () => {
-      start(arguments)  // so that later restarts aren't given --new
-      for name in names { sign_in(name) }
+      restart()  // so that the restarts in a simulation aren't given --new
       scenario()
     },
   )
 }
 
 // The server hasn't been started, and there's no data folder.
-fn with_no_flight(plan_text: Str, scenario: fn()) {
+fn with_no_flight(plan_text: Str = samples.plan_text, scenario: fn()) {
   scenarios.run(
     main,
     autostart: false,
@@ -51,27 +67,83 @@ fn with_no_flight(plan_text: Str, scenario: fn()) {
   )
 }
 
-// Each user's connection has that user's name.
-fn sign_in(name: Str) {
-  expect send(name, "HELLO {token_of(name)}").starts_with("OK 1\nWELCOME {name}")
-}
-
-fn hang_up() {
-  for name in names { close(name) }
-}
-
-// Opens new connections, after the server has restarted.
-fn reconnect() {
-  for name in names {
-    close(name)
-    sign_in(name)
-  }
-}
+// ## Talking to the server
 
 // Sends a line on the named connection, which stays open, and returns the reply.
 fn send(connection: Str, line: Str) -> Text {
   write_bytes(connection, "{line}\n", 1s).bytes().utf8_lossy()
 }
+
+// Sends a HELLO on a new connection, which replaces any that had this name.
+fn hello(connection: Str, token: Str) -> Text {
+  _ = write_bytes(connection, "", 0s)  // `close` refuses a connection that was never opened.
+  close(connection)
+  send(connection, "HELLO {token}")
+}
+
+fn sign_in(connection: Str, name: Str) {
+  expect hello(connection, token_of(name)).starts_with("OK 1\nWELCOME {name} ")
+}
+
+fn reconnect() {
+  for name in names { sign_in(name, name) }
+}
+
+// ## Stopping and starting it
+
+// Stops the server if it's running, and starts it with these flags and variables. A variable lasts
+// for later starts too. Returns the exit code, or none if the server listens.
+fn try_start(settings: [Text] = [], folder: Str = "data") -> Int? {
+  if scenarios.program_is_running() { send_sigterm() }
+  since = checkpoint()
+  start(arguments(folder)[..] + settings)
+  expect since.exit_codes().size <= 1
+  since.exit_codes().first()
+}
+
+// The same, for a start that has to work. Each user then signs in again.
+fn restart(settings: [Text] = []) {
+  expect try_start(settings) is none
+  reconnect()
+}
+
+// The same, for a start that has to end with this code, and log this reason.
+fn expect_refused_start(exit_code: Int, reason: Str, folder: Str = "data") {
+  since = checkpoint()
+  expect try_start(folder: folder) == exit_code and since.was_logged(reason)
+}
+
+// The test is run once for each way.
+fn kill_or_cut_power() {
+  if each(true, false) { kill() } else { power_loss() }
+}
+
+fn files_on_disk() -> Map<Text, List<u8>> {
+  scenarios.main_host().edit_disk(disk => copy disk.files)
+}
+
+fn has_folder(folder: Str) -> Bool {
+  scenarios.main_host().edit_disk(disk => disk.is_folder(folder))
+}
+
+// ## Reading its replies
+
+fn expect_fwd_total(reply: Str, kg: Int) {
+  expect reply.starts_with("OK") and reply.contains("COMPARTMENT FWD open total {kg} planned")
+}
+
+fn orders_in(reply: Str) -> List<Text> {
+  reply.lines().filter(line => line.starts_with("ORDER ")).map(line => copy line)
+}
+
+fn order_number(line: Text) -> Int { line.words().list()[1].to_int() else panic("no number") }
+
+// The number in an `old-number` refusal, which has to be that of an accepted request.
+fn highest_number_in(reply: Str) -> Int {
+  reply.strip_prefix("ERR old-number ")?.trim().to_int() else panic("it's not refused")
+}
+
+// ## Tests
 
 test "nothing is answered without the right token" with scenarios {
   with_server(() => {
@@ -90,20 +162,17 @@ test "nothing is answered without the right token" with scenarios {
 
 // Returns all that a team and a stranger are sent, if `sue` has this token.
 fn seen_by_others(sue_token: Str) -> List<Text> {
-  send_sigterm()
   since = checkpoint()
-  start(["TOKENS=red:{token_of("red")},sue:{sue_token}"])
-  for name in ["red", "sue"] { close(name) }
-  expect send("sue", "HELLO {sue_token}") == ok("WELCOME sue supervisor")
+  expect try_start(["TOKENS=red:{token_of("red")},sue:{sue_token}"]) is none
+  expect hello("sue", sue_token) == ok("WELCOME sue supervisor")
 
   seen = [
-    send("stranger", "HELLO sue-Secret-one"),
-    send("red", "HELLO {token_of("red")}"),
+    hello("stranger", "sue-Secret-one"),
+    hello("red", token_of("red")),
     send("red", "CLOSE FWD"),
     send("red", "QUERY"),
     send("red", "ORDERS"),
   ]
-  close("stranger")
   expect since.places_reached(sue_token).is_empty()
   seen[..]
 }
@@ -288,10 +357,6 @@ test "after a door closes, reports that touch it are refused and its figures sta
   })
 }
 
-fn orders_in(reply: Str) -> List<Text> {
-  reply.lines().filter(line => line.starts_with("ORDER ")).map(line => copy line)
-}
-
 test "an order keeps its number while it's needed, and the next one gets a new number"
     with scenarios {
   with_server(() => {
@@ -311,17 +376,9 @@ test "an order keeps its number while it's needed, and the next one gets a new n
   })
 }
 
-const bulk_plan = """
-  POSITION BULK B1 1000
-  POSITION BULK B2 1000
-  PIECE A BULK B1 300
-  PIECE B BULK B1 300
-  PIECE C BULK B1 300
-  """
-
 test "a heavy piece is ordered off, and not its neighbor that weighs what was planned"
     with scenarios {
-  with_program(main, bulk_plan, () => {
+  with_server(bulk_plan, () => {
     _ = send("red", "LOAD B BULK B1 300")
     expect orders_in(send("red", "LOAD A BULK B2 800"))
       == ["ORDER 1 PULL A BULK B2 overweight waiting"]
@@ -331,7 +388,7 @@ test "a heavy piece is ordered off, and not its neighbor that weighs what was pl
 }
 
 test "heavy pieces share the room that the others leave, in the plan's order" with scenarios {
-  with_program(main, bulk_plan, () => {
+  with_server(bulk_plan, () => {
     expect orders_in(send("red", "LOAD A BULK B1 500")) == []
     expect orders_in(send("red", "LOAD B BULK B1 400")) == []
     reply = send("red", "LOAD C BULK B1 300")
@@ -381,10 +438,9 @@ test "only a supervisor can close a door, and only one that's in the plan" with 
 
 test "each name in SUPERVISORS can close a door, and no other can" with scenarios {
   with_server(() => {
-    start(["SUPERVISORS=sue, green,red"])
+    restart(["SUPERVISORS=sue, green,red"])
     name = each(names)
-    close(name)
-    welcome = send(name, "HELLO {token_of(name)}")
+    welcome = hello(name, token_of(name))
     reply = send(name, "CLOSE FWD")
     if name == "blue" {
       expect welcome == ok("WELCOME blue team") and reply == "ERR not-supervisor\n"
@@ -396,11 +452,8 @@ test "each name in SUPERVISORS can close a door, and no other can" with scenario
 
 test "the server won't start unless its staff make sense" with scenarios {
   with_server(() => {
-    send_sigterm()
-    since = checkpoint()
     spaced_name = `TOKENS={"first-0123456789":"sue","second-0123456789":"red team"}`
-    start([each("SUPERVISORS=", "SUPERVISORS=sue,sam", spaced_name)])
-    expect since.exit_codes() == [2]
+    expect try_start([each("SUPERVISORS=", "SUPERVISORS=sue,sam", spaced_name)]) == 2
   })
 }
 
@@ -408,10 +461,8 @@ test "the server won't start with a token that has a space or 507 bytes, and doe
     with scenarios {
   with_server(() => {
     token = each<Text>("sue example-token-0123456789", "a".repeat(507))
-    send_sigterm()
     since = checkpoint()
-    start(["TOKENS=red:{token_of("red")},sue:{token}"])
-    expect since.exit_codes() == [2]
+    expect try_start(["TOKENS=red:{token_of("red")},sue:{token}"]) == 2
     expect since.places_reached(token).is_empty()
     expect since.places_reached(token_of("red")).is_empty()
   })
@@ -421,13 +472,11 @@ fn start_with_a_short_token_and_then_a_longer_one() {
   short = "0123456789abcde"
   for setting in ["sue:{short}", json.encode(Map<Text, Text>.of_pairs([(short, "sue")]))] {
     since = checkpoint()
-    start(["TOKENS={setting}"])
-    expect since.exit_codes().last() == 2 and since.places_reached(short).is_empty()
+    expect try_start(["TOKENS={setting}"]) == 2 and since.places_reached(short).is_empty()
   }
 
-  start(["TOKENS=sue:{short}f"])
-  close("sue")
-  expect send("sue", "HELLO {short}f") == ok("WELCOME sue supervisor")
+  expect try_start(["TOKENS=sue:{short}f"]) is none
+  expect hello("sue", "{short}f") == ok("WELCOME sue supervisor")
 }
 
 test "the server won't start with a token of 15 bytes, and doesn't print it" with scenarios {
@@ -437,9 +486,8 @@ test "the server won't start with a token of 15 bytes, and doesn't print it" wit
 test "a token of 506 bytes signs in, with either line ending" with scenarios {
   with_server(() => {
     token = "a".repeat(506)
-    start(["TOKENS=sue:{token}"])
-    close("sue")
-    expect send("sue", "HELLO {token}{each("", "\r")}") == ok("WELCOME sue supervisor")
+    expect try_start(["TOKENS=sue:{token}"]) is none
+    expect hello("sue", token + each<Text>("", "\r")) == ok("WELCOME sue supervisor")
   })
 }
 
@@ -466,16 +514,14 @@ test "however a token is given, either it's long enough and signs in, or the ser
   )
 
   with_server(() => {
-    send_sigterm()
     since = checkpoint()
-    start(["TOKENS={setting}"])
+    exit_code = try_start(["TOKENS={setting}"])
     expect since.places_reached(token).is_empty()
 
     if 16 <= token.size <= 506 and not token.bytes.any(byte => byte <= ' ') {
-      close("red")
-      expect send("red", "HELLO {token}") == ok("WELCOME red team")
+      expect hello("red", token) == ok("WELCOME red team")
     } else {
-      expect since.exit_codes() == [2]
+      expect exit_code == 2
     }
   })
 }
@@ -490,22 +536,15 @@ test "a line that isn't a command, or is too long, closes the connection" with s
 
 test "the server won't start with a bad plan, and says which line is wrong" with scenarios {
   with_server(() => {
-    send_sigterm()
-    since = checkpoint()
     write_file("plan.txt", "POSITION FWD F1 1500\nPIECE AKE1 FWD F2 900\n")
-    start([])
-    expect since.exit_codes() == [2]
-    expect since.was_logged("line 2: no earlier line has that position")
+    expect_refused_start(2, "line 2: no earlier line has that position")
   })
 }
 
 test "the server won't start if its plan is missing or empty" with scenarios {
   with_server(() => {
-    send_sigterm()
-    since = checkpoint()
     if each(true, false) { scenarios.remove_file("plan.txt") } else { write_file("plan.txt", "") }
-    start([])
-    expect since.exit_codes() == [2]
+    expect try_start() == 2
   })
 }
 
@@ -539,8 +578,7 @@ test "pieces, doors, orders and their numbers all survive a restart" with scenar
       else => power_loss()
     }
 
-    start([])
-    reconnect()
+    restart()
     expect send("red", "QUERY") == before
     expect send("red", "PULL AKE1 FWD F1 1200") == "ERR closed FWD\n"
     expect send("red", "LOAD MAIL AFT A1 5").contains("ORDER 4 PULL MAIL")
@@ -556,14 +594,12 @@ test "the server won't start on a log that has lost a door-close from its end" w
     if each(true, false) { send_sigterm() } else { power_loss() }
 
     write_file("data/flight.0", before_close)
-    since = checkpoint()
-    start([])
-    expect since.exit_codes() == [4]
+    expect try_start() == 4
   })
 }
 
 test "the server won't start on a partial copy that has no count of its changes" with scenarios {
-  with_program(main, roomy_plan, () => {
+  with_server(roomy_plan, () => {
     _ = send("red", "LOAD PMC3 AFT A1 850")
     _ = send("sue", "LIMIT AFT A1 800")
     expect send("sue", "CLOSE FWD").contains("FWD closed")
@@ -572,13 +608,11 @@ test "the server won't start on a partial copy that has no count of its changes"
     log = scenarios.read_file_bytes("data/flight.0") else panic("there's no log")
     write_file("data/flight.0", log[..280])
     scenarios.remove_file("data/confirmed")
-    since = checkpoint()
-    start([])
-    expect since.exit_codes() == [4] and since.was_logged("`confirmed` is missing")
+    expect_refused_start(4, "`confirmed` is missing")
 
-    start(arguments + ["--accept-loss"])
+    since = checkpoint()
+    restart(["--accept-loss"])
     expect since.was_logged("warning: --accept-loss")
-    reconnect()
     expect send("red", "QUERY FWD").contains("FWD open")
   })
 }
@@ -586,34 +620,13 @@ test "the server won't start on a partial copy that has no count of its changes"
 test "a restart that doesn't find its folder doesn't begin another flight" with scenarios {
   with_server(() => {
     expect send("sue", "CLOSE FWD").contains("FWD closed")
-    send_sigterm()
-    since = checkpoint()
-    start(["--data", "elsewhere/data", "--listen", "127.0.0.1:8090", "--plan", "plan.txt"])
-    expect since.exit_codes() == [2] and since.was_logged("holds no flight")
-    expect not scenarios.main_host().edit_disk(disk => disk.is_folder("elsewhere"))
+    expect_refused_start(2, "holds no flight", folder: "elsewhere/data")
+    expect not has_folder("elsewhere")
   })
 }
 
-// Starts the server with these options, and returns its exit code. If it listens instead, each user
-// signs in. Their connections have to be closed before the next call.
-fn try_start(options: [Text]) -> Int? {
-  if scenarios.program_is_running() { send_sigterm() }
-  since = checkpoint()
-  start(arguments[..] + options)
-  code: Int? = since.exit_codes().first()
-  if code is none {
-    for name in names { sign_in(name) }
-  }
-
-  code
-}
-
-fn files_on_disk() -> Map<Text, List<u8>> {
-  scenarios.main_host().edit_disk(disk => copy disk.files)
-}
-
 test "a folder with no flight is left as it is, unless the server is given --new" with scenarios {
-  with_no_flight(samples.plan_text, () => {
+  with_no_flight(() => {
     folder = each("missing", "empty", "in other use")
     if folder != "missing" { write_file("data/notes.txt", "") }
     if folder == "empty" { scenarios.remove_file("data/notes.txt") }
@@ -622,34 +635,29 @@ test "a folder with no flight is left as it is, unless the server is given --new
     expect try_start(each<List<Text>>([], ["--accept-loss"])) == 2
     expect files_on_disk() == before
 
-    expect try_start(["--new"]) is none
+    restart(["--new"])
     expect_fwd_total(send("red", "LOAD AKE1 FWD F1 1200"), 1200)
   })
 }
 
 test "--new leaves a flight as it is, even one that has had no request" with scenarios {
-  with_no_flight(samples.plan_text, () => {
-    expect try_start(["--new"]) is none
+  with_no_flight(() => {
+    restart(["--new"])
     figures = send("sue", each("QUERY FWD", "CLOSE FWD"))
-    if each(true, false) { kill() } else { power_loss() }
-    hang_up()
+    kill_or_cut_power()
 
     before = files_on_disk()
     expect try_start(each<List<Text>>(["--new"], ["--new", "--accept-loss"])) == 2
     expect files_on_disk() == before
-    expect try_start([]) is none
+    restart()
     expect send("red", "QUERY FWD") == figures
   })
 }
 
 test "a flight can't be resumed with another plan" with scenarios {
   with_server(() => {
-    send_sigterm()
-    since = checkpoint()
     write_file("plan.txt", samples.plan_text.replace("F1 1500", "F1 1600"))
-    start([])
-    expect since.exit_codes() == [2]
-    expect since.was_logged("began with another plan")
+    expect_refused_start(2, "began with another plan")
   })
 }
 
@@ -676,20 +684,13 @@ test "while it isn't known whether a door-close was saved, nothing is answered" 
     expect figures.contains("FWD open")
 
     power_loss()
-    start([])
-    reconnect()
+    restart()
     expect send("red", "QUERY FWD") == figures
   })
 }
 
-// Runs the server with checkpoints as often as the log allows, so that faults reach those too.
-fn main_with_many_checkpoints() -> u8 {
-  run(checkpoint_bytes: 1) catch _ { return 1 }
-  0
-}
-
 test "whatever fails, what was confirmed is kept, and no order number comes back" with scenarios {
-  with_program(main_with_many_checkpoints, samples.plan_text, () => {
+  with_many_checkpoints(() => {
     _ = send("red", "LOAD AKE2 AFT A1 900")
     _ = send("red", "LOAD MAIL AFT A1 5")
     replies = simulate(() => {
@@ -722,19 +723,12 @@ test "whatever fails, what was confirmed is kept, and no order number comes back
     // What a query has shown is as safe as what was confirmed.
     before = send("red", "QUERY")
     power_loss()
-    start([])
-    reconnect()
+    restart()
     expect send("red", "QUERY") == before
   })
 }
 
-fn order_number(line: Text) -> Int { line.words().list()[1].to_int() else panic("no number") }
-
 // ## Numbered reports
-
-fn expect_fwd_total(reply: Str, kg: Int) {
-  expect reply.starts_with("OK") and reply.contains("COMPARTMENT FWD open total {kg} planned")
-}
 
 test "a late repeat of a numbered report undoes nothing, even after a crash or a door-close"
     with scenarios {
@@ -751,8 +745,7 @@ test "a late repeat of a numbered report undoes nothing, even after a crash or a
     expect_fwd_total(send("red", "LOAD AKE1 FWD F1 1200 #6"), 1200)
     expect_fwd_total(send("red", "LOAD AKE1 FWD F1 1200 #9"), 1200)
     kill()
-    start([])
-    reconnect()
+    restart()
     expect send("red", "PULL AKE1 FWD F1 1200 #7") == "ERR old-number 9\n"
     expect_fwd_total(send("red", "QUERY FWD"), 1200)
 
@@ -807,9 +800,7 @@ test "a report's number is # and 1 to 15 digits, and only the line's own faults 
 
 test "of the copies of a numbered report that arrive at once, only one is accepted" with scenarios {
   with_server(() => {
-    for i in 0..3 {
-      expect send("red{i}", "HELLO {token_of("red")}").starts_with("OK")
-    }
+    for i in 0..3 { sign_in("red{i}", "red") }
 
     replies = simulate(only: [], () => {
       tasks.map_index(3, i => send("red{i}", "LOAD AKE1 FWD F1 1200 #4"))
@@ -821,14 +812,13 @@ test "of the copies of a numbered report that arrive at once, only one is accept
 }
 
 test "whatever fails, a report and its number are saved together or not at all" with scenarios {
-  with_program(main_with_many_checkpoints, samples.plan_text, () => {
+  with_many_checkpoints(() => {
     // Only the last report that was saved can have left this piece with its weight.
     _ = send("red", "LOAD AKE1 FWD F1 1 #1")
     replies = simulate(() => [2, 3, 4].map(n => send("red", "MOVE AKE1 FWD F1 {n} #{n}")))
 
     reconnect()
-    repeat = send("red", "LOAD AKE1 FWD F1 1 #1")
-    highest = repeat.strip_prefix("ERR old-number ")?.trim().to_int() else panic("it's not refused")
+    highest = highest_number_in(send("red", "LOAD AKE1 FWD F1 1 #1"))
     expect_fwd_total(send("red", "QUERY FWD"), highest)
     for i, reply in replies {
       if reply.starts_with("OK") { expect highest >= i + 2 }
@@ -848,8 +838,12 @@ test "an unconfirmed report takes effect once, whether or not a restart finds it
     if ending == "kill" { kill() }
     if ending == "power" { power_loss() }
     set_disk_fault(:ok)
-    if ending == "repair" { wait(2s) } else { start([]) }
-    reconnect()
+    if ending == "repair" {
+      wait(2s)
+      reconnect()
+    } else {
+      restart()
+    }
 
     was_saved = send("blue", "PULL AKE1 FWD F1 1200").starts_with("OK")
     expect (send("red", line) == "ERR old-number 2\n") == was_saved
@@ -871,8 +865,7 @@ fn repeat_a_refused_report_after_a_crash() {
   expect send("red", "LOAD AKE1 FWD F1 1210 #1") == "ERR already-aboard AKE1 FWD F1 1200\n"
   _ = send("blue", "PULL AKE1 FWD F1 1200 #2")
   kill()
-  start([])
-  reconnect()
+  restart()
   expect send("red", "LOAD AKE1 FWD F1 1210 #1") == "ERR old-number 1 refused\n"
   expect send("blue", "PULL AKE1 FWD F1 1200 #2") == "ERR old-number 2\n"
   expect send("red", "QUERY FWD").contains("COMPARTMENT FWD open total 0 planned 2100\n")
@@ -890,7 +883,7 @@ fn reuse_the_numbers_of_other_refusals() {
 }
 
 test "a refused request uses its number up, so its repeat is refused too" with scenarios {
-  with_program(main, roomy_plan, () => {
+  with_server(roomy_plan, () => {
     repeat_a_refused_report_after_a_crash()
     reuse_the_numbers_of_other_refusals()
   })
@@ -917,7 +910,7 @@ test "a refusal that can't be saved isn't given, and leaves its number free" wit
 }
 
 test "whatever fails, a report that was refused doesn't take effect later" with scenarios {
-  with_program(main_with_many_checkpoints, samples.plan_text, () => {
+  with_many_checkpoints(() => {
     lines = [1, 2, 3].map(n => "MOVE AKE1 FWD F1 {n} #{n}")
     replies = simulate(() => lines.map(line => send("red", line)))
 
@@ -935,7 +928,7 @@ test "whatever fails, a report that was refused doesn't take effect later" with 
 
 test "of the copies of a report that race a pull, only the first can be accepted" with scenarios {
   with_server(() => {
-    expect send("red2", "HELLO {token_of("red")}").starts_with("OK")
+    sign_in("red2", "red")
     _ = send("blue", "LOAD AKE1 FWD F1 1200")
     line = "LOAD AKE1 FWD F1 1210 #1"
     (one, _, other) = simulate(only: [], () => {
@@ -958,16 +951,6 @@ test "of the copies of a report that race a pull, only the first can be accepted
 }
 
 // ## Revisions
-
-const roomy_plan = """
-  POSITION FWD F1 1500
-  POSITION FWD F2 1500
-  POSITION AFT A1 1000
-  POSITION AFT A2 1000
-  PIECE AKE1 FWD F1 1200
-  PIECE AKE2 FWD F2 900
-  PIECE PMC3 AFT A1 700
-  """
 
 // What the four steps below leave in each compartment, under FWD's heading.
 const swapped_fwd = """
@@ -1048,7 +1031,7 @@ fn revise_four_times() {
 
 test "a supervisor adds, swaps, offloads and replans pieces, and a refusal changes nothing"
     with scenarios {
-  with_program(main, roomy_plan, () => {
+  with_server(roomy_plan, () => {
     revise_four_times()
     for (line, reason) in [
       ("UNPLAN AKE1", "closed FWD"),
@@ -1066,22 +1049,19 @@ test "a supervisor adds, swaps, offloads and replans pieces, and a refusal chang
 
 test "revisions and their numbers survive a restart, which still needs the first plan"
     with scenarios {
-  with_program(main, roomy_plan, () => {
+  with_server(roomy_plan, () => {
     expect send("red", "REVISIONS") == "OK 0\n"
     revise_four_times()
-    if each(true, false) { kill() } else { power_loss() }
+    kill_or_cut_power()
 
-    since = checkpoint()
     write_file(
       "plan.txt",
       roomy_plan.replace("1 FWD F1", "1 FWD F2").replace("2 FWD F2", "2 AFT A2"),
     )
-    start([])
-    expect since.exit_codes() == [2] and since.was_logged("began with another plan")
+    expect_refused_start(2, "began with another plan")
 
     write_file("plan.txt", roomy_plan)
-    start(["SUPERVISORS={each("sue", "green")}"])
-    reconnect()
+    restart(["SUPERVISORS={each("sue", "green")}"])
     expect send("red", "REVISIONS") == ok("""
       REVISION 1 LATE4 from none to AFT A2 800 by sue
       REVISION 2 AKE1 from FWD F1 1200 to FWD F2 1200 by sue
@@ -1096,7 +1076,7 @@ test "revisions and their numbers survive a restart, which still needs the first
 }
 
 test "a piece that's shut in the wrong hold frees its position" with scenarios {
-  with_program(main, roomy_plan, () => {
+  with_server(roomy_plan, () => {
     _ = send("red", "LOAD PMC3 FWD F2 700")
     expect send("sue", "PLAN NEW5 AFT A1 1000") == "ERR no-room AFT A1 1700 limit 1000\n"
     _ = send("sue", "CLOSE FWD")
@@ -1112,7 +1092,7 @@ test "a piece that's shut in the wrong hold frees its position" with scenarios {
 }
 
 test "orders follow the revised plan, and one that's still needed isn't recalled" with scenarios {
-  with_program(main, roomy_plan, () => {
+  with_server(roomy_plan, () => {
     _ = send("red", "LOAD AKE2 AFT A2 900")
     _ = send("blue", "ACK 1")
     _ = send("red", "LOAD PMC3 AFT A1 950")
@@ -1136,7 +1116,7 @@ test "orders follow the revised plan, and one that's still needed isn't recalled
 
 test "a revision that's wrong in several ways gets the first reason, for the first piece"
     with scenarios {
-  with_program(main, roomy_plan, () => {
+  with_server(roomy_plan, () => {
     _ = send("red", "LOAD MAIL FWD F1 5 #4")
     _ = send("red", "LOAD PMC3 FWD F1 700")
     _ = send("sue", "LOAD AKE1 FWD F1 1200 #7")
@@ -1190,7 +1170,7 @@ test "a revision that's wrong in several ways gets the first reason, for the fir
 
 test "a revision recalls the teams whose jobs it ends, even for pieces that it doesn't name"
     with scenarios {
-  with_program(main, roomy_plan, () => {
+  with_server(roomy_plan, () => {
     _ = send("red", "LOAD PMC3 FWD F1 950")
     _ = send("red", "LOAD MAIL AFT A2 100")
     _ = send("blue", "ACK 2")
@@ -1211,9 +1191,8 @@ test "a revision recalls the teams whose jobs it ends, even for pieces that it d
 }
 
 test "of the supervisors who plan for the same room at once, only one gets it" with scenarios {
-  with_program(main, roomy_plan, () => {
-    start(["SUPERVISORS={names.join(",")}"])
-    reconnect()
+  with_server(roomy_plan, () => {
+    restart(["SUPERVISORS={names.join(",")}"])
     replies = simulate(only: [], () => {
       tasks.map_index(3, i => send(names[i], "PLAN NEW{i} AFT A2 600"))
     })
@@ -1227,8 +1206,8 @@ test "of the supervisors who plan for the same room at once, only one gets it" w
 
 test "a revision that races a door-close is either in the closed figures or refused"
     with scenarios {
-  with_program(main, roomy_plan, () => {
-    expect send("sue2", "HELLO {token_of("sue")}").starts_with("OK")
+  with_server(roomy_plan, () => {
+    sign_in("sue2", "sue")
     (revised, at_close) = simulate(only: [], () => {
       tasks.all(() => send("sue", "PLAN NEW5 FWD F1 300"), () => send("sue2", "CLOSE FWD"))
     })
@@ -1241,15 +1220,14 @@ test "a revision that races a door-close is either in the closed figures or refu
 }
 
 test "whatever fails, a revision is saved whole and with its number, or not at all" with scenarios {
-  with_program(main_with_many_checkpoints, roomy_plan, () => {
+  with_many_checkpoints(roomy_plan, () => {
     // Only the last revision that was saved can have left these pieces with their weights.
     _ = send("sue", "PLAN AKE1 FWD F1 1 AKE2 FWD F2 1 #1")
     replies =
       simulate(() => [2, 3].map(n => send("sue", "PLAN AKE1 FWD F1 {n} AKE2 FWD F2 {n} #{n}")))
 
     reconnect()
-    repeat = send("sue", "UNPLAN AKE1 #1")
-    highest = repeat.strip_prefix("ERR old-number ")?.trim().to_int() else panic("it's not refused")
+    highest = highest_number_in(send("sue", "UNPLAN AKE1 #1"))
     expect send("red", "QUERY FWD").contains("FWD open total 0 planned {2 * highest}\n")
 
     listed = send("red", "REVISIONS")
@@ -1265,7 +1243,7 @@ test "whatever fails, a revision is saved whole and with its number, or not at a
 
 test "a failing disk comes before an old number or a team's name, and the plan stays as it was"
     with scenarios {
-  with_program(main, roomy_plan, () => {
+  with_server(roomy_plan, () => {
     _ = send("red", "LOAD MAIL AFT A1 5 #1")
     set_disk_fault(:full)
     expect send("sue", "UNPLAN AKE1 #1") == "ERR unavailable\n"
@@ -1326,8 +1304,7 @@ fn plan_under_a_limit() {
 
 fn repair_a_lock_after_a_crash() {
   kill()
-  start([])
-  reconnect()
+  restart()
   expect send("red", "QUERY AFT")
     .contains("POSITION AFT A1 850 limit 850\nPOSITION AFT A2 0 limit 400\n")
   expect send("sue", "LIMIT AFT A2 1000 #3") == "ERR old-number 3\n"
@@ -1352,7 +1329,7 @@ fn stop_a_move_to_a_broken_lock() {
 
 test "a supervisor lowers and raises limits, and overloads, orders and revisions go by them"
     with scenarios {
-  with_program(main, roomy_plan, () => {
+  with_server(roomy_plan, () => {
     lower_a_limit()
     raise_it_again()
     ask_for_bad_limits()
@@ -1364,7 +1341,7 @@ test "a supervisor lowers and raises limits, and overloads, orders and revisions
 
 test "a limit that's wrong in several ways gets the first reason, and changes nothing"
     with scenarios {
-  with_program(main, roomy_plan, () => {
+  with_server(roomy_plan, () => {
     _ = send("red", "LOAD AKE1 FWD F1 1200 #4")
     _ = send("sue", "LIMIT AFT A1 900 #7")
     _ = send("sue", "CLOSE FWD")
@@ -1407,7 +1384,7 @@ test "a limit that's wrong in several ways gets the first reason, and changes no
 
 test "a limit can only go below a position's planned weight once its pieces are replanned"
     with scenarios {
-  with_program(main, roomy_plan, () => {
+  with_server(roomy_plan, () => {
     _ = send("red", "LOAD PMC3 AFT A1 700")
     expect send("sue", "LIMIT AFT A1 600") == "ERR no-room AFT A1 700 limit 600\n"
     _ = send("sue", "PLAN PMC3 AFT A2 700")
@@ -1424,7 +1401,7 @@ test "a limit can only go below a position's planned weight once its pieces are 
 
 test "a limit recalls just the teams whose jobs it ends, and a repeated ACK tells each team"
     with scenarios {
-  with_program(main, bulk_plan, () => {
+  with_server(bulk_plan, () => {
     for piece in ["A", "B", "C"] { _ = send("red", "LOAD {piece} BULK B2 333") }
     for (team, order) in [("green", 3), ("blue", 2), ("red", 1)] { _ = send(team, "ACK {order}") }
     _ = send("sue", "PLAN B BULK B1 1 C BULK B1 1")
@@ -1439,18 +1416,15 @@ test "a limit recalls just the teams whose jobs it ends, and a repeated ACK tell
 }
 
 test "a limit survives a restart, which still needs the plan file's figure" with scenarios {
-  with_program(main, roomy_plan, () => {
+  with_server(roomy_plan, () => {
     figures = send("sue", "LIMIT AFT A2 400")
-    if each(true, false) { kill() } else { power_loss() }
+    kill_or_cut_power()
 
-    since = checkpoint()
     write_file("plan.txt", roomy_plan.replace("A2 1000", "A2 400"))
-    start([])
-    expect since.exit_codes() == [2] and since.was_logged("began with another plan")
+    expect_refused_start(2, "began with another plan")
 
     write_file("plan.txt", roomy_plan)
-    start(["SUPERVISORS=green"])
-    reconnect()
+    restart(["SUPERVISORS=green"])
     expect send("red", "QUERY AFT") == figures
     expect send("green", "LIMIT AFT A2 1001") == "ERR too-high AFT A2 limit 1000\n"
   })
@@ -1458,8 +1432,8 @@ test "a limit survives a restart, which still needs the plan file's figure" with
 
 test "of a limit and a revision that need the same room at once, only one is accepted"
     with scenarios {
-  with_program(main, roomy_plan, () => {
-    expect send("sue2", "HELLO {token_of("sue")}").starts_with("OK")
+  with_server(roomy_plan, () => {
+    sign_in("sue2", "sue")
     (limited, revised) = simulate(only: [], () => {
       tasks.all(() => send("sue", "LIMIT AFT A2 400"), () => send("sue2", "PLAN NEW5 AFT A2 600"))
     })
@@ -1475,8 +1449,8 @@ test "of a limit and a revision that need the same room at once, only one is acc
 }
 
 test "a limit that races a door-close is either in the closed figures or refused" with scenarios {
-  with_program(main, roomy_plan, () => {
-    expect send("sue2", "HELLO {token_of("sue")}").starts_with("OK")
+  with_server(roomy_plan, () => {
+    sign_in("sue2", "sue")
     (limited, at_close) = simulate(only: [], () => {
       tasks.all(() => send("sue", "LIMIT FWD F1 1300"), () => send("sue2", "CLOSE FWD"))
     })
@@ -1488,14 +1462,13 @@ test "a limit that races a door-close is either in the closed figures or refused
 }
 
 test "whatever fails, a confirmed limit is kept, and is saved with its number" with scenarios {
-  with_program(main_with_many_checkpoints, roomy_plan, () => {
+  with_many_checkpoints(roomy_plan, () => {
     // Only the last limit that was saved can have left the position with its figure.
     _ = send("sue", "LIMIT AFT A2 1 #1")
     replies = simulate(() => [2, 3].map(n => send("sue", "LIMIT AFT A2 {n} #{n}")))
 
     reconnect()
-    repeat = send("sue", "LIMIT AFT A2 1 #1")
-    highest = repeat.strip_prefix("ERR old-number ")?.trim().to_int() else panic("it's not refused")
+    highest = highest_number_in(send("sue", "LIMIT AFT A2 1 #1"))
     expect send("red", "QUERY AFT").contains("POSITION AFT A2 0 limit {highest}\n")
     for i, reply in replies {
       if reply.starts_with("OK") { expect highest >= i + 2 }
@@ -1505,7 +1478,7 @@ test "whatever fails, a confirmed limit is kept, and is saved with its number" w
 
 test "a limit that can't be saved isn't set, and a failing disk comes before a team's name"
     with scenarios {
-  with_program(main, roomy_plan, () => {
+  with_server(roomy_plan, () => {
     before = send("red", "QUERY")
     set_disk_fault(:full)
     expect send("sue", "LIMIT AFT A2 400 #1") == "ERR unavailable\n"
@@ -1559,7 +1532,7 @@ fn close_a_door_on_a_team() {
 }
 
 test "a report or a door-close recalls the team whose order it ends" with scenarios {
-  with_program(main, roomy_plan, () => {
+  with_server(roomy_plan, () => {
     _ = send("red", "LOAD AKE1 FWD F1 1210")
     correct_a_mistyped_weight()
     finish_one_job_and_start_another()
@@ -1568,7 +1541,7 @@ test "a report or a door-close recalls the team whose order it ends" with scenar
 }
 
 test "a sender is recalled from its own job too, unless it reported that piece" with scenarios {
-  with_program(main, bulk_plan, () => {
+  with_server(bulk_plan, () => {
     // Order 1 moves A, which leaves no room for the others, so orders 2 and 3 pull them.
     for piece in ["A", "B", "C"] { _ = send("red", "LOAD {piece} BULK B2 600") }
     for (team, order) in [("blue", 3), ("sue", 2), ("sue", 1)] { _ = send(team, "ACK {order}") }
@@ -1591,36 +1564,34 @@ test "a sender is recalled from its own job too, unless it reported that piece" 
 // ## One flight, from its first start to a loss of data
 
 fn begin_a_flight_just_once() {
-  expect try_start([]) == 2
-  expect not scenarios.main_host().edit_disk(disk => disk.is_folder("data"))
-  expect try_start(["--new"]) is none
+  expect try_start() == 2
+  expect not has_folder("data")
+  restart(["--new"])
   kill()
-  hang_up()
   expect try_start(["--new"]) == 2
-  expect try_start([]) is none
+  restart()
 }
 
 fn stop_and_remove_the_count() {
   send_sigterm()
-  hang_up()
   scenarios.remove_file("data/confirmed")
 }
 
 fn lose_the_count() {
   stop_and_remove_the_count()
-  for _ in 0..2 { expect try_start([]) == 4 }
+  for _ in 0..2 { expect try_start() == 4 }
   since = checkpoint()
-  expect try_start(["--accept-loss"]) is none and since.was_logged("warning")
+  restart(["--accept-loss"])
+  expect since.was_logged("warning")
   expect send("red", "QUERY FWD") == ok(fwd_without_ake2)
-  hang_up()
-  expect try_start([]) is none
+  restart()
 }
 
 fn lose_the_close_too(files_before_close: Map<Text, List<u8>>) {
   stop_and_remove_the_count()
   for log in ["data/flight.0", "data/flight.1"] { write_file(log, files_before_close[log]) }
-  expect try_start([]) == 4
-  expect try_start(["--accept-loss"]) is none
+  expect try_start() == 4
+  restart(["--accept-loss"])
   expect_fwd_total(send("red", "QUERY FWD"), 1210)
 }
 
@@ -1681,8 +1652,7 @@ fn check_loading(seed: u64) {
 
     if turn % 50 == 0 {
       power_loss()
-      start([])
-      reconnect()
+      restart()
       expect send("red", "QUERY") == model.reply("red", :query(none))
       expect send("red", "REVISIONS") == model.reply("red", :revisions)
     }
@@ -1692,13 +1662,13 @@ fn check_loading(seed: u64) {
 test "every reply about a freighter is the model's, as restarts replay its log" (seed: u64)
     with scenarios {
   set_time_limit(120s)
-  with_program(main, deck_model.plan_text(), () => check_loading(seed))
+  with_server(deck_model.plan_text(), () => check_loading(seed))
 }
 
 test "every reply about a freighter is the model's, as restarts read its snapshots" (seed: u64)
     with scenarios {
   set_time_limit(120s)
-  with_program(main_with_many_checkpoints, deck_model.plan_text(), () => check_loading(seed))
+  with_many_checkpoints(deck_model.plan_text(), () => check_loading(seed))
 }
 
 // ## Reports that race a door-close
@@ -1706,7 +1676,7 @@ test "every reply about a freighter is the model's, as restarts read its snapsho
 fn environment() -> FakeEnv {
   FakeEnv {
     vars: Map.of_pairs([("TOKENS", tokens()), ("SUPERVISORS", "sue")]),
-    arguments: arguments + ["--new"],
+    arguments: arguments() + ["--new"],
     trusts_arguments: true,
   }
 }
