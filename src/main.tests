@@ -952,7 +952,7 @@ test "of the copies of a report that race a pull, only the first can be accepted
 
 // ## Revisions
 
-// What the four steps below leave in each compartment, under FWD's heading.
+// What `revise_four_times` leaves in each compartment, without FWD's heading.
 const swapped_fwd = """
   POSITION FWD F1 0 limit 1500
   POSITION FWD F2 1200 limit 1500
@@ -967,7 +967,10 @@ const replanned_aft = """
   MISSING PMC3 planned AFT A1 700
   """
 
-fn accept_a_late_pallet() {
+// Takes a new flight of `roomy_plan` through four revisions and a close of FWD. Sue has then used
+// the numbers up to 3.
+fn revise_four_times() {
+  // A late pallet is accepted.
   _ = send("red", "LOAD LATE4 AFT A2 800")
   _ = send("red", "ACK 1")
   expect send("red", "PLAN LATE4 AFT A2 800") == "ERR not-supervisor\n"
@@ -980,9 +983,8 @@ fn accept_a_late_pallet() {
     MISSING PMC3 planned AFT A1 700
     IN-PLACE LATE4 AFT A2 800 planned AFT A2 800
     """)
-}
 
-fn swap_two_pieces() {
+  // Two pieces swap places.
   expect orders_in(send("red", "LOAD AKE1 FWD F2 1200")).map(order_number) == [2]
   expect send("sue", "PLAN AKE1 FWD F2 1200") == "ERR no-room FWD F2 2100 limit 1500\n"
   line = "PLAN AKE1 FWD F2 1200 AKE2 FWD F1 900"
@@ -995,9 +997,8 @@ fn swap_two_pieces() {
   expect send("sue", "{line} #2") == "ERR old-number 2\n"
   expect send("sue", "{line} #3")
     == ok("COMPARTMENT FWD open total 1200 planned 2100\n{swapped_fwd}")
-}
 
-fn offload_a_pallet() {
+  // The late pallet is offloaded.
   expect send("sue", "UNPLAN LATE4") == ok("""
     REVISION 3 LATE4 from AFT A2 800 to none by sue
     COMPARTMENT AFT open total 800 planned 700
@@ -1009,9 +1010,8 @@ fn offload_a_pallet() {
     """)
   expect send("sue", "UNPLAN LATE4") == "ERR not-planned LATE4\n"
   expect send("red", "PULL LATE4 AFT A2 800").starts_with("OK")
-}
 
-fn replan_after_a_missed_door() {
+  // A piece misses its door, and is planned elsewhere.
   as_closed = send("sue", "CLOSE FWD")
   expect as_closed == ok("COMPARTMENT FWD closed total 1200 planned 2100\n{swapped_fwd}")
   expect orders_in(send("red", "LOAD AKE2 AFT A2 900"))
@@ -1020,13 +1020,6 @@ fn replan_after_a_missed_door() {
     == ok("REVISION 4 AKE2 from FWD F1 900 to AFT A2 900 by sue\n{replanned_aft}")
   expect send("red", "ORDERS") == "OK 0\n"
   expect send("red", "QUERY FWD") == as_closed
-}
-
-fn revise_four_times() {
-  accept_a_late_pallet()
-  swap_two_pieces()
-  offload_a_pallet()
-  replan_after_a_missed_door()
 }
 
 test "a supervisor adds, swaps, offloads and replans pieces, and a refusal changes nothing"
@@ -1261,81 +1254,68 @@ test "a failing disk comes before an old number or a team's name, and the plan s
 
 // ## Limits
 
-fn lower_a_limit() {
-  _ = send("red", "LOAD PMC3 AFT A1 850")
-  expect send("red", "LIMIT AFT A1 800") == "ERR not-supervisor\n"
-  expect send("sue", "LIMIT AFT A1 800 #1") == ok("""
-    COMPARTMENT AFT open total 850 planned 700
-    POSITION AFT A1 850 limit 800
-    POSITION AFT A2 0 limit 1000
-    IN-PLACE PMC3 AFT A1 850 planned AFT A1 700
-    OVERLOAD AFT A1 850 limit 800
-    ORDER 1 PULL PMC3 AFT A1 overweight waiting
-    """)
-}
-
-fn raise_it_again() {
-  aft = """
-    COMPARTMENT AFT open total 850 planned 700
-    POSITION AFT A1 850 limit 850
-    POSITION AFT A2 0 limit 1000
-    IN-PLACE PMC3 AFT A1 850 planned AFT A1 700
-    """
-  _ = send("blue", "ACK 1")
-  expect send("sue", "LIMIT AFT A1 850 #2") == ok("RECALL 1 blue\n{aft}")
-  expect send("sue", "LIMIT AFT A1 850 #2") == "ERR old-number 2\n"
-  expect send("sue", "LIMIT AFT A1 850 #3") == ok(aft)
-  expect send("blue", "ACK 1") == "ERR order-ended 1\n"
-}
-
-fn ask_for_bad_limits() {
-  expect send("sue", "LIMIT AFT A1 1001") == "ERR too-high AFT A1 limit 1000\n"
-  expect send("sue", "LIMIT AFT A9 500") == "ERR unknown-position AFT A9\n"
-  expect send("sue", "LIMIT AFT A2 0") == "ERR bad-weight\n"
-  expect send("sue", "LIMIT AFT A2") == "ERR bad-arguments\n"
-}
-
-fn plan_under_a_limit() {
-  expect send("sue", "LIMIT AFT A2 400").starts_with("OK")
-  expect send("sue", "PLAN NEW5 AFT A2 401") == "ERR no-room AFT A2 401 limit 400\n"
-  expect send("sue", "PLAN NEW5 AFT A2 400").starts_with("OK 6\n")
-  expect send("sue", "REVISIONS") == ok("REVISION 1 NEW5 from none to AFT A2 400 by sue")
-}
-
-fn repair_a_lock_after_a_crash() {
-  kill()
-  restart()
-  expect send("red", "QUERY AFT")
-    .contains("POSITION AFT A1 850 limit 850\nPOSITION AFT A2 0 limit 400\n")
-  expect send("sue", "LIMIT AFT A2 1000 #3") == "ERR old-number 3\n"
-  reply = send("sue", "LIMIT AFT A2 1000 #4")
-  expect reply.starts_with("OK 5\n") and reply.contains("POSITION AFT A2 0 limit 1000\n")
-}
-
-fn stop_a_move_to_a_broken_lock() {
-  expect orders_in(send("red", "LOAD AKE2 AFT A2 1000"))
-    == ["ORDER 2 MOVE AKE2 AFT A2 to FWD F2 waiting"]
-  _ = send("red", "ACK 2")
-  expect send("sue", "LIMIT FWD F2 950") == ok("""
-    RECALL 2 red
-    COMPARTMENT FWD open total 0 planned 2100
-    POSITION FWD F1 0 limit 1500
-    POSITION FWD F2 0 limit 950
-    MISSING AKE1 planned FWD F1 1200
-    MISPLACED AKE2 AFT A2 1000 planned FWD F2 900
-    ORDER 3 PULL AKE2 AFT A2 overweight waiting
-    """)
-}
-
 test "a supervisor lowers and raises limits, and overloads, orders and revisions go by them"
     with scenarios {
   with_server(roomy_plan, () => {
-    lower_a_limit()
-    raise_it_again()
-    ask_for_bad_limits()
-    plan_under_a_limit()
-    repair_a_lock_after_a_crash()
-    stop_a_move_to_a_broken_lock()
+    // A lower limit makes an overload and an order.
+    _ = send("red", "LOAD PMC3 AFT A1 850")
+    expect send("red", "LIMIT AFT A1 800") == "ERR not-supervisor\n"
+    expect send("sue", "LIMIT AFT A1 800 #1") == ok("""
+      COMPARTMENT AFT open total 850 planned 700
+      POSITION AFT A1 850 limit 800
+      POSITION AFT A2 0 limit 1000
+      IN-PLACE PMC3 AFT A1 850 planned AFT A1 700
+      OVERLOAD AFT A1 850 limit 800
+      ORDER 1 PULL PMC3 AFT A1 overweight waiting
+      """)
+
+    // Raising it ends both.
+    aft = """
+      COMPARTMENT AFT open total 850 planned 700
+      POSITION AFT A1 850 limit 850
+      POSITION AFT A2 0 limit 1000
+      IN-PLACE PMC3 AFT A1 850 planned AFT A1 700
+      """
+    _ = send("blue", "ACK 1")
+    expect send("sue", "LIMIT AFT A1 850 #2") == ok("RECALL 1 blue\n{aft}")
+    expect send("sue", "LIMIT AFT A1 850 #2") == "ERR old-number 2\n"
+    expect send("sue", "LIMIT AFT A1 850 #3") == ok(aft)
+    expect send("blue", "ACK 1") == "ERR order-ended 1\n"
+
+    // Bad limits are refused.
+    expect send("sue", "LIMIT AFT A1 1001") == "ERR too-high AFT A1 limit 1000\n"
+    expect send("sue", "LIMIT AFT A9 500") == "ERR unknown-position AFT A9\n"
+    expect send("sue", "LIMIT AFT A2 0") == "ERR bad-weight\n"
+    expect send("sue", "LIMIT AFT A2") == "ERR bad-arguments\n"
+
+    // A revision has to fit the limit in force.
+    expect send("sue", "LIMIT AFT A2 400").starts_with("OK")
+    expect send("sue", "PLAN NEW5 AFT A2 401") == "ERR no-room AFT A2 401 limit 400\n"
+    expect send("sue", "PLAN NEW5 AFT A2 400").starts_with("OK 6\n")
+    expect send("sue", "REVISIONS") == ok("REVISION 1 NEW5 from none to AFT A2 400 by sue")
+
+    // Limits and their numbers outlast a crash, and a lock can then be repaired.
+    kill()
+    restart()
+    expect send("red", "QUERY AFT")
+      .contains("POSITION AFT A1 850 limit 850\nPOSITION AFT A2 0 limit 400\n")
+    expect send("sue", "LIMIT AFT A2 1000 #3") == "ERR old-number 3\n"
+    reply = send("sue", "LIMIT AFT A2 1000 #4")
+    expect reply.starts_with("OK 5\n") and reply.contains("POSITION AFT A2 0 limit 1000\n")
+
+    // A lower limit stops a move to its position.
+    expect orders_in(send("red", "LOAD AKE2 AFT A2 1000"))
+      == ["ORDER 2 MOVE AKE2 AFT A2 to FWD F2 waiting"]
+    _ = send("red", "ACK 2")
+    expect send("sue", "LIMIT FWD F2 950") == ok("""
+      RECALL 2 red
+      COMPARTMENT FWD open total 0 planned 2100
+      POSITION FWD F1 0 limit 1500
+      POSITION FWD F2 0 limit 950
+      MISSING AKE1 planned FWD F1 1200
+      MISPLACED AKE2 AFT A2 1000 planned FWD F2 900
+      ORDER 3 PULL AKE2 AFT A2 overweight waiting
+      """)
   })
 }
 
