@@ -468,19 +468,17 @@ test "the server won't start with a token that has a space or 507 bytes, and doe
   })
 }
 
-fn start_with_a_short_token_and_then_a_longer_one() {
-  short = "0123456789abcde"
-  for setting in ["sue:{short}", json.encode(Map<Text, Text>.of_pairs([(short, "sue")]))] {
-    since = checkpoint()
-    expect try_start(["TOKENS={setting}"]) == 2 and since.places_reached(short).is_empty()
-  }
-
-  expect try_start(["TOKENS=sue:{short}f"]) is none
-  expect hello("sue", "{short}f") == ok("WELCOME sue supervisor")
-}
-
 test "the server won't start with a token of 15 bytes, and doesn't print it" with scenarios {
-  with_server(start_with_a_short_token_and_then_a_longer_one)
+  with_server(() => {
+    short = "0123456789abcde"
+    for setting in ["sue:{short}", json.encode(Map<Text, Text>.of_pairs([(short, "sue")]))] {
+      since = checkpoint()
+      expect try_start(["TOKENS={setting}"]) == 2 and since.places_reached(short).is_empty()
+    }
+
+    expect try_start(["TOKENS=sue:{short}f"]) is none
+    expect hello("sue", "{short}f") == ok("WELCOME sue supervisor")
+  })
 }
 
 test "a token of 506 bytes signs in, with either line ending" with scenarios {
@@ -860,32 +858,29 @@ test "a report that finds the disk full leaves its number free" with scenarios {
   })
 }
 
-fn repeat_a_refused_report_after_a_crash() {
-  _ = send("blue", "LOAD AKE1 FWD F1 1200 #1")
-  expect send("red", "LOAD AKE1 FWD F1 1210 #1") == "ERR already-aboard AKE1 FWD F1 1200\n"
-  _ = send("blue", "PULL AKE1 FWD F1 1200 #2")
-  kill()
-  restart()
-  expect send("red", "LOAD AKE1 FWD F1 1210 #1") == "ERR old-number 1 refused\n"
-  expect send("blue", "PULL AKE1 FWD F1 1200 #2") == "ERR old-number 2\n"
-  expect send("red", "QUERY FWD").contains("COMPARTMENT FWD open total 0 planned 2100\n")
+test "a refused report's repeat is refused too, even after a crash" with scenarios {
+  with_server(() => {
+    _ = send("blue", "LOAD AKE1 FWD F1 1200 #1")
+    expect send("red", "LOAD AKE1 FWD F1 1210 #1") == "ERR already-aboard AKE1 FWD F1 1200\n"
+    _ = send("blue", "PULL AKE1 FWD F1 1200 #2")
+    kill()
+    restart()
+    expect send("red", "LOAD AKE1 FWD F1 1210 #1") == "ERR old-number 1 refused\n"
+    expect send("blue", "PULL AKE1 FWD F1 1200 #2") == "ERR old-number 2\n"
+    expect send("red", "QUERY FWD").contains("COMPARTMENT FWD open total 0 planned 2100\n")
+  })
 }
 
-fn reuse_the_numbers_of_other_refusals() {
-  expect send("red", "LOAD AKE1 FWD F1 0 #2") == "ERR bad-weight\n"
-  expect send("red", "LOAD AKE1 FWD F1 1210 #2").starts_with("OK 5\n")
-  expect send("red", "LOAD AKE1 FWD F1 1210 #1") == "ERR old-number 2\n"
-  expect send("red", "UNPLAN PMC3 #3") == "ERR not-supervisor\n"
-  expect send("red", "LOAD PMC3 AFT A1 700 #3") == "ERR old-number 3 refused\n"
-  expect send("sue", "LIMIT AFT A1 600 #5") == "ERR no-room AFT A1 700 limit 600\n"
-  expect send("sue", "LIMIT AFT A1 800 #5") == "ERR old-number 5 refused\n"
-  expect send("sue", "LIMIT AFT A1 800 #4") == "ERR old-number 5 refused\n"
-}
-
-test "a refused request uses its number up, so its repeat is refused too" with scenarios {
-  with_server(roomy_plan, () => {
-    repeat_a_refused_report_after_a_crash()
-    reuse_the_numbers_of_other_refusals()
+test "any refusal uses its request's number up, unless the line itself is at fault" with scenarios {
+  with_server(() => {
+    expect send("red", "LOAD AKE1 FWD F1 0 #2") == "ERR bad-weight\n"
+    expect send("red", "LOAD AKE1 FWD F1 1210 #2").starts_with("OK 5\n")
+    expect send("red", "LOAD AKE1 FWD F1 1210 #1") == "ERR old-number 2\n"
+    expect send("red", "UNPLAN PMC3 #3") == "ERR not-supervisor\n"
+    expect send("red", "LOAD PMC3 AFT A1 700 #3") == "ERR old-number 3 refused\n"
+    expect send("sue", "LIMIT AFT A1 600 #5") == "ERR no-room AFT A1 700 limit 600\n"
+    expect send("sue", "LIMIT AFT A1 800 #5") == "ERR old-number 5 refused\n"
+    expect send("sue", "LIMIT AFT A1 800 #4") == "ERR old-number 5 refused\n"
   })
 }
 
@@ -1475,48 +1470,45 @@ test "a limit that can't be saved isn't set, and a failing disk comes before a t
 
 // ## Recalls by reports and door-closes
 
-fn correct_a_mistyped_weight() {
-  expect orders_in(send("red", "LOAD PMC3 AFT A1 1700"))
-    == ["ORDER 1 PULL PMC3 AFT A1 overweight waiting"]
-  _ = send("blue", "ACK 1")
-  expect send("red", "MOVE PMC3 AFT A1 700") == ok("""
-    RECALL 1 blue
-    COMPARTMENT AFT open total 700 planned 700
-    POSITION AFT A1 700 limit 1000
-    POSITION AFT A2 0 limit 1000
-    IN-PLACE PMC3 AFT A1 700 planned AFT A1 700
-    """)
-}
-
-const fwd_without_ake2 = """
-  COMPARTMENT FWD closed total 1210 planned 2100
-  POSITION FWD F1 1210 limit 1500
-  POSITION FWD F2 0 limit 1500
-  IN-PLACE AKE1 FWD F1 1210 planned FWD F1 1200
-  MISSING AKE2 planned FWD F2 900
-  """
-
-fn finish_one_job_and_start_another() {
-  expect orders_in(send("red", "LOAD AKE2 AFT A2 900")).map(order_number) == [2]
-  _ = send("red", "ACK 2")
-  reply = send("red", "MOVE AKE2 FWD F2 900")
-  expect reply.starts_with("OK 9\n") and not reply.contains("RECALL")
-  expect orders_in(send("red", "MOVE AKE2 AFT A2 900")).map(order_number) == [3]
-  _ = send("red", "ACK 3")
-}
-
-fn close_a_door_on_a_team() {
-  expect send("sue", "CLOSE FWD")
-    == ok("RECALL 3 red\n{fwd_without_ake2}\nORDER 4 PULL AKE2 AFT A2 door-closed waiting")
-  expect send("sue", "CLOSE FWD") == ok(fwd_without_ake2)
-}
-
-test "a report or a door-close recalls the team whose order it ends" with scenarios {
+test "a report that corrects a weight recalls the team that was to pull the piece" with scenarios {
   with_server(roomy_plan, () => {
-    _ = send("red", "LOAD AKE1 FWD F1 1210")
-    correct_a_mistyped_weight()
-    finish_one_job_and_start_another()
-    close_a_door_on_a_team()
+    expect orders_in(send("red", "LOAD PMC3 AFT A1 1700"))
+      == ["ORDER 1 PULL PMC3 AFT A1 overweight waiting"]
+    _ = send("blue", "ACK 1")
+    expect send("red", "MOVE PMC3 AFT A1 700") == ok("""
+      RECALL 1 blue
+      COMPARTMENT AFT open total 700 planned 700
+      POSITION AFT A1 700 limit 1000
+      POSITION AFT A2 0 limit 1000
+      IN-PLACE PMC3 AFT A1 700 planned AFT A1 700
+      """)
+  })
+}
+
+test "a team that finishes its own job isn't recalled" with scenarios {
+  with_server(roomy_plan, () => {
+    expect orders_in(send("red", "LOAD AKE2 AFT A2 900")).map(order_number) == [1]
+    _ = send("red", "ACK 1")
+    reply = send("red", "MOVE AKE2 FWD F2 900")
+    expect reply.starts_with("OK 9\n") and not reply.contains("RECALL")
+  })
+}
+
+test "a door-close recalls the team that was on its way there, and a repeat doesn't"
+    with scenarios {
+  with_server(roomy_plan, () => {
+    _ = send("red", "LOAD AKE2 AFT A2 900")
+    _ = send("red", "ACK 1")
+    fwd = """
+      COMPARTMENT FWD closed total 0 planned 2100
+      POSITION FWD F1 0 limit 1500
+      POSITION FWD F2 0 limit 1500
+      MISSING AKE1 planned FWD F1 1200
+      MISSING AKE2 planned FWD F2 900
+      """
+    expect send("sue", "CLOSE FWD")
+      == ok("RECALL 1 red\n{fwd}\nORDER 2 PULL AKE2 AFT A2 door-closed waiting")
+    expect send("sue", "CLOSE FWD") == ok(fwd)
   })
 }
 
@@ -1543,50 +1535,86 @@ test "a sender is recalled from its own job too, unless it reported that piece" 
 
 // ## One flight, from its first start to a loss of data
 
-fn begin_a_flight_just_once() {
-  expect try_start() == 2
-  expect not has_folder("data")
-  restart(["--new"])
-  kill()
-  expect try_start(["--new"]) == 2
-  restart()
-}
-
-fn stop_and_remove_the_count() {
-  send_sigterm()
-  scenarios.remove_file("data/confirmed")
-}
-
-fn lose_the_count() {
-  stop_and_remove_the_count()
-  for _ in 0..2 { expect try_start() == 4 }
-  since = checkpoint()
-  restart(["--accept-loss"])
-  expect since.was_logged("warning")
-  expect send("red", "QUERY FWD") == ok(fwd_without_ake2)
-  restart()
-}
-
-fn lose_the_close_too(files_before_close: Map<Text, List<u8>>) {
-  stop_and_remove_the_count()
-  for log in ["data/flight.0", "data/flight.1"] { write_file(log, files_before_close[log]) }
-  expect try_start() == 4
-  restart(["--accept-loss"])
-  expect_fwd_total(send("red", "QUERY FWD"), 1210)
-}
-
 test "one folder goes through a first start, refusals, recalls and two losses" with scenarios {
   with_no_flight(roomy_plan, () => {
-    begin_a_flight_just_once()
-    repeat_a_refused_report_after_a_crash()
-    reuse_the_numbers_of_other_refusals()
-    correct_a_mistyped_weight()
-    finish_one_job_and_start_another()
+    // The flight is begun just once.
+    expect try_start() == 2
+    expect not has_folder("data")
+    restart(["--new"])
+    kill()
+    expect try_start(["--new"]) == 2
+    restart()
+
+    // A refused report stays refused after a crash.
+    _ = send("blue", "LOAD AKE1 FWD F1 1200 #1")
+    expect send("red", "LOAD AKE1 FWD F1 1210 #1") == "ERR already-aboard AKE1 FWD F1 1200\n"
+    _ = send("blue", "PULL AKE1 FWD F1 1200 #2")
+    kill()
+    restart()
+    expect send("red", "LOAD AKE1 FWD F1 1210 #1") == "ERR old-number 1 refused\n"
+    expect send("blue", "PULL AKE1 FWD F1 1200 #2") == "ERR old-number 2\n"
+    expect send("red", "QUERY FWD").contains("COMPARTMENT FWD open total 0 planned 2100\n")
+
+    // Other refusals use their numbers up too, and AKE1 goes aboard.
+    expect send("red", "LOAD AKE1 FWD F1 0 #2") == "ERR bad-weight\n"
+    expect send("red", "LOAD AKE1 FWD F1 1210 #2").starts_with("OK 5\n")
+    expect send("red", "LOAD AKE1 FWD F1 1210 #1") == "ERR old-number 2\n"
+    expect send("red", "UNPLAN PMC3 #3") == "ERR not-supervisor\n"
+    expect send("red", "LOAD PMC3 AFT A1 700 #3") == "ERR old-number 3 refused\n"
+    expect send("sue", "LIMIT AFT A1 600 #5") == "ERR no-room AFT A1 700 limit 600\n"
+    expect send("sue", "LIMIT AFT A1 800 #5") == "ERR old-number 5 refused\n"
+    expect send("sue", "LIMIT AFT A1 800 #4") == "ERR old-number 5 refused\n"
+
+    // A corrected weight recalls blue.
+    expect orders_in(send("red", "LOAD PMC3 AFT A1 1700"))
+      == ["ORDER 1 PULL PMC3 AFT A1 overweight waiting"]
+    _ = send("blue", "ACK 1")
+    expect send("red", "MOVE PMC3 AFT A1 700") == ok("""
+      RECALL 1 blue
+      COMPARTMENT AFT open total 700 planned 700
+      POSITION AFT A1 700 limit 1000
+      POSITION AFT A2 0 limit 1000
+      IN-PLACE PMC3 AFT A1 700 planned AFT A1 700
+      """)
+
+    // Red finishes one job, and takes another.
+    expect orders_in(send("red", "LOAD AKE2 AFT A2 900")).map(order_number) == [2]
+    _ = send("red", "ACK 2")
+    reply = send("red", "MOVE AKE2 FWD F2 900")
+    expect reply.starts_with("OK 9\n") and not reply.contains("RECALL")
+    expect orders_in(send("red", "MOVE AKE2 AFT A2 900")).map(order_number) == [3]
+    _ = send("red", "ACK 3")
+
+    // The door closes while red is on its way.
     files_before_close = files_on_disk()
-    close_a_door_on_a_team()
-    lose_the_count()
-    lose_the_close_too(files_before_close)
-    start_with_a_short_token_and_then_a_longer_one()
+    fwd_without_ake2 = """
+      COMPARTMENT FWD closed total 1210 planned 2100
+      POSITION FWD F1 1210 limit 1500
+      POSITION FWD F2 0 limit 1500
+      IN-PLACE AKE1 FWD F1 1210 planned FWD F1 1200
+      MISSING AKE2 planned FWD F2 900
+      """
+    expect send("sue", "CLOSE FWD")
+      == ok("RECALL 3 red\n{fwd_without_ake2}\nORDER 4 PULL AKE2 AFT A2 door-closed waiting")
+    expect send("sue", "CLOSE FWD") == ok(fwd_without_ake2)
+
+    // The count of changes is lost.
+    send_sigterm()
+    scenarios.remove_file("data/confirmed")
+    for _ in 0..2 { expect try_start() == 4 }
+    since = checkpoint()
+    restart(["--accept-loss"])
+    expect since.was_logged("warning")
+    expect send("red", "QUERY FWD") == ok(fwd_without_ake2)
+    restart()
+
+    // It's lost again, and so is the door-close.
+    send_sigterm()
+    scenarios.remove_file("data/confirmed")
+    for log in ["data/flight.0", "data/flight.1"] { write_file(log, files_before_close[log]) }
+    expect try_start() == 4
+    restart(["--accept-loss"])
+    expect_fwd_total(send("red", "QUERY FWD"), 1210)
   })
 }
 
