@@ -1,9 +1,9 @@
 // These tests run the real main on a simulated network, disk and clock.
 import fake_net
-import json
 import random
 import sim
 import system { FakeDisk, FakeEnv }
+import tasks
 import test_peers { Client, Step, with_peers }
 import server/scenarios {
   checkpoint, close, kill, power_loss, send_sigterm, set_disk_fault, start, wait, write_bytes,
@@ -12,9 +12,9 @@ import server/scenarios {
 import ./deck_model { Model }
 import ./samples { bulk_plan, ok, roomy_plan }
 
-fn token_of(name: Str) -> Text { "{name}-Secret-0123456789" }
+pub fn token_of(name: Str) -> Text { "{name}-Secret-0123456789" }
 
-const names: List<Text> = ["red", "blue", "green", "sue"]
+pub const names: List<Text> = ["red", "blue", "green", "sue"]
 
 fn tokens() -> Text { names.map(name => "{name}:{token_of(name)}").join(",") }
 
@@ -25,7 +25,7 @@ fn arguments(folder: Str = "data") -> List<Text> {
 // ## Setting a scene
 
 // Begins a new flight, and signs each user in on a connection that has that user's name.
-fn with_server(plan_text: Str = samples.plan_text, scenario: fn()) {
+pub fn with_server(plan_text: Str = samples.plan_text, scenario: fn()) {
   with_program(main, plan_text, scenario)
 }
 
@@ -70,12 +70,12 @@ fn with_no_flight(plan_text: Str = samples.plan_text, scenario: fn()) {
 // ## Talking to the server
 
 // Sends a line on the named connection, which stays open, and returns the reply.
-fn send(connection: Str, line: Str) -> Text {
+pub fn send(connection: Str, line: Str) -> Text {
   write_bytes(connection, "{line}\n", 1s).bytes().utf8_lossy()
 }
 
 // Sends a HELLO on a new connection, which replaces any that had this name.
-fn hello(connection: Str, token: Str) -> Text {
+pub fn hello(connection: Str, token: Str) -> Text {
   _ = write_bytes(connection, "", 0s)  // `close` refuses a connection that was never opened.
   close(connection)
   send(connection, "HELLO {token}")
@@ -93,7 +93,7 @@ fn reconnect() {
 
 // Stops the server if it's running, and starts it with these flags and variables. A variable lasts
 // for later starts too. Returns the exit code, or none if the server listens.
-fn try_start(settings: [Text] = [], folder: Str = "data") -> Int? {
+pub fn try_start(settings: [Text] = [], folder: Str = "data") -> Int? {
   if scenarios.program_is_running() { send_sigterm() }
   since = checkpoint()
   start(arguments(folder)[..] + settings)
@@ -102,7 +102,7 @@ fn try_start(settings: [Text] = [], folder: Str = "data") -> Int? {
 }
 
 // The same, for a start that has to work. Each user then signs in again.
-fn restart(settings: [Text] = []) {
+pub fn restart(settings: [Text] = []) {
   expect try_start(settings) is none
   reconnect()
 }
@@ -144,78 +144,6 @@ fn highest_number_in(reply: Str) -> Int {
 }
 
 // ## Tests
-
-test "nothing is answered without the right token" with scenarios {
-  with_server(() => {
-    (first_line, answer) = each(
-      ("QUERY", "ERR hello-first\n"),
-      ("HELLO", "ERR hello-first\n"),
-      ("QUERY {token_of("red")}", "ERR hello-first\n"),
-      ("HELLO red", "ERR denied\n"),
-      ("HELLO {token_of("red").upper_ascii()}", "ERR denied\n"),
-    )
-    reply = write_bytes("stranger", "{first_line}\nLOAD AKE1 FWD F1 1200\n", 1s)
-    expect reply.bytes() == answer.bytes and reply.is_closed()
-    expect send("red", "QUERY FWD").contains("total 0")
-  })
-}
-
-// Returns all that a team and a stranger are sent, if `sue` has this token.
-fn seen_by_others(sue_token: Str) -> List<Text> {
-  since = checkpoint()
-  expect try_start(["TOKENS=red:{token_of("red")},sue:{sue_token}"]) is none
-  expect hello("sue", sue_token) == ok("WELCOME sue supervisor")
-
-  seen = [
-    hello("stranger", "sue-Secret-one"),
-    hello("red", token_of("red")),
-    send("red", "CLOSE FWD"),
-    send("red", "QUERY"),
-    send("red", "ORDERS"),
-  ]
-  expect since.places_reached(sue_token).is_empty()
-  seen[..]
-}
-
-test "nothing that others are sent depends on a supervisor's token, and it isn't logged"
-    with scenarios {
-  with_server(() => {
-    expect seen_by_others("sue-Secret-one-0123456789") == seen_by_others("another-0123456789")
-  })
-}
-
-test "a team stays signed in while it waits for a pallet" with scenarios {
-  with_server(() => {
-    wait(50m)
-    expect send("red", "QUERY").starts_with("OK")
-  })
-}
-
-test "a silent handheld is disconnected after an hour, or a minute if it hasn't signed in"
-    with scenarios {
-  with_server(() => {
-    expect not write_bytes("stranger", "", 55s).is_closed()
-    expect write_bytes("stranger", "", 10s).is_closed()
-
-    wait(57m)
-    expect not write_bytes("red", "", 1s).is_closed()
-    wait(3m)
-    expect write_bytes("red", "", 1s).is_closed()
-  })
-}
-
-test "a request may have 512 bytes, a name 32 and a weight 1,000,000 kg, but no more"
-    with scenarios {
-  with_server(() => {
-    name = "N".repeat(32)
-    expect send("red", "LOAD {name} AFT A1 1000000").contains("STRAY {name} AFT A1 1000000\n")
-    expect send("red", "LOAD {name}N AFT A1 1") == "ERR bad-name\n"
-    expect send("red", "LOAD MAIL AFT A1 1000001") == "ERR bad-weight\n"
-    expect send("red", "LOAD MAIL AFT A1 0") == "ERR bad-weight\n"
-    expect send("red", "QUERY".pad_end(512)).starts_with("OK")
-    expect send("red", "QUERY".pad_end(513)) == "ERR too-long\n"
-  })
-}
 
 test "a reply says what's in place, misplaced, missing and overloaded" with scenarios {
   with_server(() => {
@@ -299,14 +227,6 @@ test "a report that's sent twice is weighed once" with scenarios {
     first = send("red", "LOAD AKE1 FWD F1 1200")
     expect first.contains("total 1200")
     expect send("red", "LOAD AKE1 FWD F1 1200") == first
-  })
-}
-
-test "a report that's cut off by a lost connection isn't applied" with scenarios {
-  with_server(() => {
-    _ = write_bytes("red", "LOAD AKE1 FWD F1 12", 1s)
-    close("red")
-    expect send("blue", "QUERY FWD").contains("total 0")
   })
 }
 
@@ -436,102 +356,6 @@ test "only a supervisor can close a door, and only one that's in the plan" with 
   })
 }
 
-test "each name in SUPERVISORS can close a door, and no other can" with scenarios {
-  with_server(() => {
-    restart(["SUPERVISORS=sue, green,red"])
-    name = each(names)
-    welcome = hello(name, token_of(name))
-    reply = send(name, "CLOSE FWD")
-    if name == "blue" {
-      expect welcome == ok("WELCOME blue team") and reply == "ERR not-supervisor\n"
-    } else {
-      expect welcome == ok("WELCOME {name} supervisor") and reply.contains("FWD closed")
-    }
-  })
-}
-
-test "the server won't start unless its staff make sense" with scenarios {
-  with_server(() => {
-    spaced_name = `TOKENS={"first-0123456789":"sue","second-0123456789":"red team"}`
-    expect try_start([each("SUPERVISORS=", "SUPERVISORS=sue,sam", spaced_name)]) == 2
-  })
-}
-
-test "the server won't start with a token that has a space or 507 bytes, and doesn't print it"
-    with scenarios {
-  with_server(() => {
-    token = each<Text>("sue example-token-0123456789", "a".repeat(507))
-    since = checkpoint()
-    expect try_start(["TOKENS=red:{token_of("red")},sue:{token}"]) == 2
-    expect since.places_reached(token).is_empty()
-    expect since.places_reached(token_of("red")).is_empty()
-  })
-}
-
-test "the server won't start with a token of 15 bytes, and doesn't print it" with scenarios {
-  with_server(() => {
-    short = "0123456789abcde"
-    for setting in ["sue:{short}", json.encode(Map<Text, Text>.of_pairs([(short, "sue")]))] {
-      since = checkpoint()
-      expect try_start(["TOKENS={setting}"]) == 2 and since.places_reached(short).is_empty()
-    }
-
-    expect try_start(["TOKENS=sue:{short}f"]) is none
-    expect hello("sue", "{short}f") == ok("WELCOME sue supervisor")
-  })
-}
-
-test "a token of 506 bytes signs in, with either line ending" with scenarios {
-  with_server(() => {
-    token = "a".repeat(506)
-    expect try_start(["TOKENS=sue:{token}"]) is none
-    expect hello("sue", token + each<Text>("", "\r")) == ok("WELCOME sue supervisor")
-  })
-}
-
-// Tokens with each kind of character at the start, in the middle and at the end, and ones on both
-// sides of the shortest that's allowed and of the longest that a line has room for.
-fn odd_tokens() -> List<Text> {
-  marks: List<Text> = [" ", "\t", "\r", "\n", "\u{c}", ":", ": ", "#", "\\", "\{", "é", "\u{a0}"]
-  half = "Secret-01234"
-  marks.flat_map(mark => List.filled_by(3, at => half.repeat(at) + mark + half.repeat(2 - at)))
-    + [1, 4, 15, 16].map(size => "~".repeat(size))
-    + ["é".repeat(7) + "a", "é".repeat(8), "\\".repeat(15), "Secret-0123456:7", "Secret-012345:6"]
-    + ["a".repeat(506), "a".repeat(507), "é".repeat(253), "é".repeat(253) + "a", "a".repeat(5000)]
-}
-
-test "however a token is given, either it's long enough and signs in, or the server won't start"
-    with scenarios {
-  set_time_limit(120s)
-  token = each(odd_tokens())
-  sue = token_of("sue")
-  setting = each<Text>(
-    "red:{token},sue:{sue}",
-    "sue:{sue},red:{token_of("red")},red:{token}",
-    " " + json.encode(Map<Text, Text>.of_pairs([(sue, "sue"), (token, "red")])),
-  )
-
-  with_server(() => {
-    since = checkpoint()
-    exit_code = try_start(["TOKENS={setting}"])
-    expect since.places_reached(token).is_empty()
-
-    if 16 <= token.size <= 506 and not token.bytes.any(byte => byte <= ' ') {
-      expect hello("red", token) == ok("WELCOME red team")
-    } else {
-      expect exit_code == 2
-    }
-  })
-}
-
-test "a line that isn't a command, or is too long, closes the connection" with scenarios {
-  with_server(() => {
-    reply = write_bytes("red", "EAT PEARS\nQUERY\n", 1s)
-    expect reply.bytes() == "ERR unknown-command\n" and reply.is_closed()
-    expect send("blue", "QUERY {"A".repeat(600)}") == "ERR too-long\n"
-  })
-}
-
 test "the server won't start with a bad plan, and says which line is wrong" with scenarios {
   with_server(() => {
     write_file("plan.txt", "POSITION FWD F1 1500\nPIECE AKE1 FWD F2 900\n")
@@ -543,17 +367,6 @@ test "the server won't start if its plan is missing or empty" with scenarios {
   with_server(() => {
     if each(true, false) { scenarios.remove_file("plan.txt") } else { write_file("plan.txt", "") }
     expect try_start() == 2
-  })
-}
-
-test "a shutdown doesn't wait for an idle client" with scenarios {
-  with_server(() => {
-    expect send("red", "QUERY").starts_with("OK")
-    since = checkpoint()
-    send_sigterm()
-    expect since.exit_codes() == [0]
-    elapsed_ms = checkpoint().at - since.at
-    expect elapsed_ms < 1000
   })
 }
 
