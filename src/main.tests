@@ -132,7 +132,7 @@ fn expect_fwd_total(reply: Str, kg: Int) {
   expect reply.starts_with("OK") and reply.contains("COMPARTMENT FWD open total {kg} planned")
 }
 
-fn orders_in(reply: Str) -> List<Text> {
+pub fn orders_in(reply: Str) -> List<Text> {
   reply.lines().filter(line => line.starts_with("ORDER ")).map(line => copy line)
 }
 
@@ -144,103 +144,6 @@ fn highest_number_in(reply: Str) -> Int {
 }
 
 // ## Tests
-
-test "a reply says what's in place, misplaced, missing and overloaded" with scenarios {
-  with_server(() => {
-    expect send("red", "LOAD AKE1 FWD F1 1210") == ok("""
-      COMPARTMENT FWD open total 1210 planned 2100
-      POSITION FWD F1 1210 limit 1500
-      POSITION FWD F2 0 limit 1500
-      IN-PLACE AKE1 FWD F1 1210 planned FWD F1 1200
-      MISSING AKE2 planned FWD F2 900
-      """)
-    expect send("blue", "load ake2 fwd f1 900") == ok("""
-      COMPARTMENT FWD open total 2110 planned 2100
-      POSITION FWD F1 2110 limit 1500
-      POSITION FWD F2 0 limit 1500
-      IN-PLACE AKE1 FWD F1 1210 planned FWD F1 1200
-      MISPLACED AKE2 FWD F1 900 planned FWD F2 900
-      OVERLOAD FWD F1 2110 limit 1500
-      ORDER 1 MOVE AKE2 FWD F1 to FWD F2 waiting
-      """)
-  })
-}
-
-test "a move between compartments shows both, and a pull takes the weight off" with scenarios {
-  with_server(() => {
-    _ = send("red", "LOAD AKE2 FWD F2 900")
-    expect send("blue", "MOVE AKE2 AFT A1 905") == ok("""
-      COMPARTMENT FWD open total 0 planned 2100
-      POSITION FWD F1 0 limit 1500
-      POSITION FWD F2 0 limit 1500
-      MISSING AKE1 planned FWD F1 1200
-      MISPLACED AKE2 AFT A1 905 planned FWD F2 900
-      COMPARTMENT AFT open total 905 planned 700
-      POSITION AFT A1 905 limit 1000
-      MISSING PMC3 planned AFT A1 700
-      STRAY AKE2 AFT A1 905
-      ORDER 1 MOVE AKE2 AFT A1 to FWD F2 waiting
-      """)
-    expect send("red", "PULL AKE2 AFT A1 905") == ok("""
-      COMPARTMENT AFT open total 0 planned 700
-      POSITION AFT A1 0 limit 1000
-      MISSING PMC3 planned AFT A1 700
-      """)
-  })
-}
-
-test "a position may carry its limit, but not a kilogram more" with scenarios {
-  with_server(() => {
-    expect not send("red", "LOAD PMC3 AFT A1 1000").contains("OVERLOAD")
-    expect send("red", "LOAD MAIL AFT A1 1").contains("OVERLOAD AFT A1 1001 limit 1000\n")
-  })
-}
-
-test "a report that can't be right is refused with the reason, and changes nothing" with scenarios {
-  with_server(() => {
-    _ = send("red", "LOAD AKE1 FWD F1 1200")
-    before = send("red", "QUERY")
-    for (line, reason) in [
-      ("LOAD AKE1 FWD F2 1200", "already-aboard AKE1 FWD F1 1200"),
-      ("LOAD AKE1 FWD F1 1201", "already-aboard AKE1 FWD F1 1200"),
-      ("MOVE AKE2 FWD F2 900", "not-aboard AKE2"),
-      ("PULL AKE2 FWD F2 900", "not-aboard AKE2"),
-      ("PULL AKE1 FWD F2 1200", "elsewhere AKE1 FWD F1 1200"),
-      ("LOAD AKE2 NOSE F2 900", "unknown-compartment NOSE"),
-      ("MOVE AKE1 FWD A1 900", "unknown-position FWD A1"),
-      ("QUERY NOSE", "unknown-compartment NOSE"),
-      ("LOAD AKE2 FWD F2", "bad-arguments"),
-      ("LOAD AKÉ2 FWD F2 900", "bad-name"),
-      ("LOAD AKE2 FWD F2 -900", "bad-weight"),
-      ("LOAD AKE2 FWD F2 900.5", "bad-weight"),
-      ("LOAD AKE2 FWD F2 99999999999999999999", "bad-weight"),
-    ] {
-      expect send("red", line) == "ERR {reason}\n"
-    }
-
-    expect send("red", "QUERY") == before
-  })
-}
-
-test "a report that's sent twice is weighed once" with scenarios {
-  with_server(() => {
-    first = send("red", "LOAD AKE1 FWD F1 1200")
-    expect first.contains("total 1200")
-    expect send("red", "LOAD AKE1 FWD F1 1200") == first
-  })
-}
-
-test "of the teams that load one piece at once, only one is believed" with scenarios {
-  with_server(() => {
-    replies = simulate(only: [], () => {
-      tasks.map_index(3, i => send(names[i], "LOAD AKE1 FWD F1 120{i}"))
-    })
-
-    winner = replies.find_where(reply => reply.starts_with("OK")) else panic("nobody loaded it")
-    expect replies.count(reply => reply == "ERR already-aboard AKE1 FWD F1 120{winner}\n") == 2
-    expect send("red", "QUERY FWD").contains("total 120{winner}")
-  })
-}
 
 test "after a door closes, reports that touch it are refused and its figures stay" with scenarios {
   with_server(() => {
@@ -274,77 +177,6 @@ test "after a door closes, reports that touch it are refused and its figures sta
     expect send("red", "PULL AKE2 AFT A1 900").starts_with("OK")
     expect send("red", "QUERY FWD") == figures
     expect send("sue", "CLOSE FWD") == figures
-  })
-}
-
-test "an order keeps its number while it's needed, and the next one gets a new number"
-    with scenarios {
-  with_server(() => {
-    first = "ORDER 1 MOVE AKE1 AFT A1 to FWD F1 waiting"
-    expect orders_in(send("red", "LOAD AKE1 AFT A1 900")) == [first]
-    expect orders_in(send("red", "LOAD MAIL AFT A1 5"))
-      == [first, "ORDER 2 PULL MAIL AFT A1 unplanned waiting"]
-    expect orders_in(send("red", "PULL MAIL AFT A1 5")) == [first]
-    expect orders_in(send("red", "QUERY FWD")) == []
-    expect orders_in(send("red", "MOVE AKE1 FWD F1 900")) == []
-    expect orders_in(send("red", "MOVE AKE1 AFT A1 900"))
-      == ["ORDER 3 MOVE AKE1 AFT A1 to FWD F1 waiting"]
-
-    // The piece is in another compartment, but the supervisor is told what the close has caused.
-    expect orders_in(send("sue", "CLOSE FWD")) == ["ORDER 4 PULL AKE1 AFT A1 door-closed waiting"]
-    expect orders_in(send("sue", "CLOSE AFT")) == []
-  })
-}
-
-test "a heavy piece is ordered off, and not its neighbor that weighs what was planned"
-    with scenarios {
-  with_server(bulk_plan, () => {
-    _ = send("red", "LOAD B BULK B1 300")
-    expect orders_in(send("red", "LOAD A BULK B2 800"))
-      == ["ORDER 1 PULL A BULK B2 overweight waiting"]
-    expect orders_in(send("red", "MOVE A BULK B2 700"))
-      == ["ORDER 2 MOVE A BULK B2 to BULK B1 waiting"]
-  })
-}
-
-test "heavy pieces share the room that the others leave, in the plan's order" with scenarios {
-  with_server(bulk_plan, () => {
-    expect orders_in(send("red", "LOAD A BULK B1 500")) == []
-    expect orders_in(send("red", "LOAD B BULK B1 400")) == []
-    reply = send("red", "LOAD C BULK B1 300")
-    expect reply.contains("OVERLOAD BULK B1 1200 limit 1000\n")
-    expect orders_in(reply) == ["ORDER 1 PULL B BULK B1 overweight waiting"]
-    expect orders_in(send("red", "MOVE A BULK B1 750"))
-      == ["ORDER 2 PULL A BULK B1 overweight waiting"]
-  })
-}
-
-test "an acknowledged order stays open, with its team's name, until it's done" with scenarios {
-  with_server(() => {
-    expect send("red", "ORDERS") == "OK 0\n"
-    _ = send("red", "LOAD AKE1 FWD F2 1200")
-    acknowledged = "ORDER 1 MOVE AKE1 FWD F2 to FWD F1 acknowledged blue"
-    expect send("blue", "ACK 1") == ok(acknowledged)
-    expect send("blue", "ACK 1") == ok(acknowledged)
-    expect send("red", "ACK 1") == "ERR order-taken 1 blue\n"
-
-    _ = send("red", "LOAD MAIL AFT A1 5")
-    expect send("red", "ORDERS") == ok("{acknowledged}\nORDER 2 PULL MAIL AFT A1 unplanned waiting")
-
-    _ = send("blue", "MOVE AKE1 FWD F1 1200")
-    expect send("blue", "ACK 1") == "ERR order-ended 1\n"
-    expect send("blue", "ACK 0") == "ERR unknown-order 0\n"
-    expect send("blue", "ACK 3") == "ERR unknown-order 3\n"
-    expect send("blue", "ACK two") == "ERR bad-arguments\n"
-  })
-}
-
-test "of the teams that acknowledge an order at once, only one gets the job" with scenarios {
-  with_server(() => {
-    _ = send("red", "LOAD MAIL AFT A1 5")
-    replies = simulate(only: [], () => tasks.map_index(3, i => send(names[i], "ACK 1")))
-    winner = replies.find_where(reply => reply.starts_with("OK")) else panic("nobody got it")
-    expect replies.count(reply => reply == "ERR order-taken 1 {names[winner]}\n") == 2
   })
 }
 
