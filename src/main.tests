@@ -26,7 +26,7 @@ pub fn with_server(plan_text: Str = samples.plan_text, scenario: fn()) {
 }
 
 // The same, with checkpoints as often as the log allows, so that faults reach those too.
-fn with_many_checkpoints(plan_text: Str = samples.plan_text, scenario: fn()) {
+pub fn with_many_checkpoints(plan_text: Str = samples.plan_text, scenario: fn()) {
   with_program(main_with_many_checkpoints, plan_text, scenario)
 }
 
@@ -49,7 +49,7 @@ fn with_program(program: concurrent fn() -> u8, plan_text: Str, scenario: fn()) 
 }
 
 // The server hasn't been started, and there's no data folder.
-fn with_no_flight(plan_text: Str = samples.plan_text, scenario: fn()) {
+pub fn with_no_flight(plan_text: Str = samples.plan_text, scenario: fn()) {
   scenarios.run(
     main,
     autostart: false,
@@ -84,7 +84,7 @@ fn sign_in(connection: Str, name: Str) {
   expect hello(connection, token_of(name)).starts_with("OK 1\nWELCOME {name} ")
 }
 
-fn reconnect() {
+pub fn reconnect() {
   for name in names { sign_in(name, name) }
 }
 
@@ -107,27 +107,27 @@ pub fn restart(settings: [Text] = []) {
 }
 
 // The same, for a start that has to end with this code, and log this reason.
-fn expect_refused_start(exit_code: Int, reason: Str, folder: Str = "data") {
+pub fn expect_refused_start(exit_code: Int, reason: Str, folder: Str = "data") {
   since = checkpoint()
   expect try_start(folder: folder) == exit_code and since.was_logged(reason)
 }
 
 // The test is run once for each way.
-fn kill_or_cut_power() {
+pub fn kill_or_cut_power() {
   if each(true, false) { kill() } else { power_loss() }
 }
 
-fn files_on_disk() -> Map<Text, List<u8>> {
+pub fn files_on_disk() -> Map<Text, List<u8>> {
   scenarios.main_host().edit_disk(disk => copy disk.files)
 }
 
-fn has_folder(folder: Str) -> Bool {
+pub fn has_folder(folder: Str) -> Bool {
   scenarios.main_host().edit_disk(disk => disk.is_folder(folder))
 }
 
 // ## Reading its replies
 
-fn expect_fwd_total(reply: Str, kg: Int) {
+pub fn expect_fwd_total(reply: Str, kg: Int) {
   expect reply.starts_with("OK") and reply.contains("COMPARTMENT FWD open total {kg} planned")
 }
 
@@ -140,191 +140,6 @@ pub fn order_number(line: Text) -> Int { line.words().list()[1].to_int() else pa
 // The number in an `old-number` refusal, which has to be that of an accepted request.
 fn highest_number_in(reply: Str) -> Int {
   reply.strip_prefix("ERR old-number ")?.trim().to_int() else panic("it's not refused")
-}
-
-// ## Tests
-
-test "the server won't start with a bad plan, and says which line is wrong" with scenarios {
-  with_server(() => {
-    write_file("plan.txt", "POSITION FWD F1 1500\nPIECE AKE1 FWD F2 900\n")
-    expect_refused_start(2, "line 2: no earlier line has that position")
-  })
-}
-
-test "the server won't start if its plan is missing or empty" with scenarios {
-  with_server(() => {
-    if each(true, false) { scenarios.remove_file("plan.txt") } else { write_file("plan.txt", "") }
-    expect try_start() == 2
-  })
-}
-
-// ## Restarts
-
-test "pieces, doors, orders and their numbers all survive a restart" with scenarios {
-  with_server(() => {
-    _ = send("red", "LOAD AKE1 FWD F1 1200")
-    _ = send("red", "LOAD AKE2 AFT A1 900")
-    _ = send("sue", "CLOSE FWD")
-    _ = send("blue", "ACK 2")
-    _ = send("red", "LOAD MAIL AFT A1 5")
-    _ = send("red", "PULL MAIL AFT A1 5")
-    before = send("red", "QUERY")
-    expect orders_in(before) == ["ORDER 2 PULL AKE2 AFT A1 door-closed acknowledged blue"]
-
-    match each("term", "kill", "power") {
-      "term" => send_sigterm()
-      "kill" => kill()
-      else => power_loss()
-    }
-
-    restart()
-    expect send("red", "QUERY") == before
-    expect send("red", "PULL AKE1 FWD F1 1200") == "ERR closed FWD\n"
-    expect send("red", "LOAD MAIL AFT A1 5").contains("ORDER 4 PULL MAIL")
-  })
-}
-
-test "the server won't start on a log that has lost a door-close from its end" with scenarios {
-  with_server(() => {
-    _ = send("red", "LOAD AKE1 FWD F1 1200")
-    _ = send("red", "LOAD AKE2 AFT A1 900")
-    before_close = scenarios.read_file_bytes("data/flight.0") else panic("there's no log")
-    expect send("sue", "CLOSE FWD").contains("FWD closed")
-    if each(true, false) { send_sigterm() } else { power_loss() }
-
-    write_file("data/flight.0", before_close)
-    expect try_start() == 4
-  })
-}
-
-test "the server won't start on a partial copy that has no count of its changes" with scenarios {
-  with_server(roomy_plan, () => {
-    _ = send("red", "LOAD PMC3 AFT A1 850")
-    _ = send("sue", "LIMIT AFT A1 800")
-    expect send("sue", "CLOSE FWD").contains("FWD closed")
-    send_sigterm()
-
-    log = scenarios.read_file_bytes("data/flight.0") else panic("there's no log")
-    write_file("data/flight.0", log[..280])
-    scenarios.remove_file("data/confirmed")
-    expect_refused_start(4, "`confirmed` is missing")
-
-    since = checkpoint()
-    restart(["--accept-loss"])
-    expect since.was_logged("warning: --accept-loss")
-    expect send("red", "QUERY FWD").contains("FWD open")
-  })
-}
-
-test "a restart that doesn't find its folder doesn't begin another flight" with scenarios {
-  with_server(() => {
-    expect send("sue", "CLOSE FWD").contains("FWD closed")
-    expect_refused_start(2, "holds no flight", folder: "elsewhere/data")
-    expect not has_folder("elsewhere")
-  })
-}
-
-test "a folder with no flight is left as it is, unless the server is given --new" with scenarios {
-  with_no_flight(() => {
-    folder = each("missing", "empty", "in other use")
-    if folder != "missing" { write_file("data/notes.txt", "") }
-    if folder == "empty" { scenarios.remove_file("data/notes.txt") }
-
-    before = files_on_disk()
-    expect try_start(each<List<Text>>([], ["--accept-loss"])) == 2
-    expect files_on_disk() == before
-
-    restart(["--new"])
-    expect_fwd_total(send("red", "LOAD AKE1 FWD F1 1200"), 1200)
-  })
-}
-
-test "--new leaves a flight as it is, even one that has had no request" with scenarios {
-  with_no_flight(() => {
-    restart(["--new"])
-    figures = send("sue", each("QUERY FWD", "CLOSE FWD"))
-    kill_or_cut_power()
-
-    before = files_on_disk()
-    expect try_start(each<List<Text>>(["--new"], ["--new", "--accept-loss"])) == 2
-    expect files_on_disk() == before
-    restart()
-    expect send("red", "QUERY FWD") == figures
-  })
-}
-
-test "a flight can't be resumed with another plan" with scenarios {
-  with_server(() => {
-    write_file("plan.txt", samples.plan_text.replace("F1 1500", "F1 1600"))
-    expect_refused_start(2, "began with another plan")
-  })
-}
-
-test "a door-close that can't be saved isn't made, and works once there's room" with scenarios {
-  with_server(() => {
-    set_disk_fault(:full)
-    expect send("sue", "CLOSE FWD") == "ERR unavailable\n"
-    expect send("red", "QUERY FWD").contains("FWD open")
-
-    set_disk_fault(:ok)
-    expect send("sue", "CLOSE FWD").contains("FWD closed")
-  })
-}
-
-test "while it isn't known whether a door-close was saved, nothing is answered" with scenarios {
-  with_server(() => {
-    set_disk_fault(:error)
-    expect send("sue", "CLOSE FWD") == "ERR unconfirmed\n"
-    expect send("red", "QUERY FWD") == "ERR unavailable\n"
-
-    set_disk_fault(:ok)
-    wait(2s)
-    figures = send("red", "QUERY FWD")
-    expect figures.contains("FWD open")
-
-    power_loss()
-    restart()
-    expect send("red", "QUERY FWD") == figures
-  })
-}
-
-test "whatever fails, what was confirmed is kept, and no order number comes back" with scenarios {
-  with_many_checkpoints(() => {
-    _ = send("red", "LOAD AKE2 AFT A1 900")
-    _ = send("red", "LOAD MAIL AFT A1 5")
-    replies = simulate(() => {
-      [
-        send("red", "PULL MAIL AFT A1 5"),
-        send("red", "LOAD AKE1 FWD F1 1200"),
-        send("sue", "CLOSE FWD"),
-        send("blue", "LOAD BAG AFT A1 5"),
-      ]
-    })
-
-    reconnect()
-    seen = send("red", "QUERY")
-    expect seen.starts_with("OK")
-    if replies[0].starts_with("OK") { expect not seen.contains("MAIL") }
-    if replies[1].starts_with("OK") { expect seen.contains("IN-PLACE AKE1 FWD F1 1200") }
-    if replies[2].starts_with("OK") {
-      expect orders_in(seen).has("ORDER 3 PULL AKE2 AFT A1 door-closed waiting")
-      expect send("red", "QUERY FWD").lines()[1..] == replies[2].lines()[1..6]
-    }
-
-    if replies[3].starts_with("OK") { expect seen.contains("STRAY BAG AFT A1 5") }
-    if replies[2] == "ERR unavailable\n" { expect seen.contains("FWD open") }
-
-    // The newest order is last in a reply.
-    newest = orders_in(send("red", "LOAD CRATE AFT A1 5")).map(order_number).last()
-    earlier = (replies[..] + [seen]).flat_map(reply => orders_in(reply)).map(order_number)
-    expect newest is some(number) and number > 2 and earlier.all(other => other < number)
-
-    // What a query has shown is as safe as what was confirmed.
-    before = send("red", "QUERY")
-    power_loss()
-    restart()
-    expect send("red", "QUERY") == before
-  })
 }
 
 // ## Numbered reports
