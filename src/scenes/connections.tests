@@ -1,6 +1,7 @@
 // A connection's lines, their limits, and the ways that it ends.
 import server/scenarios { checkpoint, close, send_sigterm, wait, write_bytes }
-import ../main { send, with_server }
+import ../main { send, sign_in, token_of, with_server }
+import ../samples { roomy_plan }
 
 test "a request may have 512 bytes, a name 32 and a weight 1,000,000 kg, but no more"
     with scenarios {
@@ -20,6 +21,19 @@ test "a line that isn't a command, or is too long, closes the connection" with s
     reply = write_bytes("red", "EAT PEARS\nQUERY\n", 1s)
     expect reply.bytes() == "ERR unknown-command\n" and reply.is_closed()
     expect send("blue", "QUERY {"A".repeat(600)}") == "ERR too-long\n"
+  })
+}
+
+test "spaces, tabs and a carriage return are ignored, but an empty line or another HELLO isn't"
+    with scenarios {
+  with_server(roomy_plan, () => {
+    expect send("red", "  load\tAKE1   FWD F1 1200 \r")
+      .starts_with("OK 5\nCOMPARTMENT FWD open total 1200 planned 2100\n")
+    for line in ["", "HELLO {token_of("sue")}"] {
+      reply = write_bytes("red", "{line}\n", 1s)
+      expect reply.bytes() == "ERR unknown-command\n" and reply.is_closed()
+      sign_in("red", "red")
+    }
   })
 }
 

@@ -5,7 +5,7 @@ import system { FakeDisk, FakeEnv }
 import test_peers { Client, Step, with_peers }
 import server/scenarios
 import ../main { arguments, run_main, send, token_of, tokens, with_server }
-import ../samples { ok }
+import ../samples { ok, roomy_plan }
 
 test "after a door closes, reports that touch it are refused and its figures stay" with scenarios {
   with_server(() => {
@@ -39,6 +39,16 @@ test "after a door closes, reports that touch it are refused and its figures sta
     expect send("red", "PULL AKE2 AFT A1 900").starts_with("OK")
     expect send("red", "QUERY FWD") == figures
     expect send("sue", "CLOSE FWD") == figures
+  })
+}
+
+test "an unknown position comes before a closed door, whose refusal uses a number up"
+    with scenarios {
+  with_server(roomy_plan, () => {
+    _ = send("sue", "CLOSE FWD")
+    expect send("red", "LOAD AKE1 FWD F9 1200 #1") == "ERR unknown-position FWD F9\n"
+    expect send("red", "LOAD AKE1 FWD F1 1200 #2") == "ERR closed FWD\n"
+    expect send("red", "LOAD PMC3 AFT A1 700 #2") == "ERR old-number 2 refused\n"
   })
 }
 

@@ -1,10 +1,11 @@
 // Requests' numbers, which tell a late repeat from a new request.
 import tasks
-import server/scenarios { kill, power_loss, set_disk_fault, wait }
+import server/scenarios { kill, power_loss, set_disk_fault, wait, write_bytes }
 import ../main {
-  expect_fwd_total, highest_number_in, reconnect, restart, send, sign_in, with_many_checkpoints,
-  with_server,
+  expect_fwd_total, hello, highest_number_in, reconnect, restart, send, sign_in, token_of, tokens,
+  try_start, with_many_checkpoints, with_server,
 }
+import ../samples { roomy_plan }
 
 test "a late repeat of a numbered report undoes nothing, even after a crash or a door-close"
     with scenarios {
@@ -97,6 +98,32 @@ test "any refusal uses its request's number up, unless the line itself is at fau
     expect send("sue", "LIMIT AFT A1 600 #5") == "ERR no-room AFT A1 700 limit 600\n"
     expect send("sue", "LIMIT AFT A1 800 #5") == "ERR old-number 5 refused\n"
     expect send("sue", "LIMIT AFT A1 800 #4") == "ERR old-number 5 refused\n"
+  })
+}
+
+test "a line that's too long leaves its number free" with scenarios {
+  with_server(roomy_plan, () => {
+    line = "LOAD AKE1 FWD F1 1200 #1"
+    reply = write_bytes("red", "{line.pad_end(513)}\n", 1s)
+    expect reply.bytes() == "ERR too-long\n" and reply.is_closed()
+
+    sign_in("red", "red")
+    expect send("red", line.pad_end(512)).starts_with("OK 5\n")
+    expect send("red", line) == "ERR old-number 1\n"
+  })
+}
+
+test "numbers belong to a name as it's spelled, whichever of its tokens signed in" with scenarios {
+  with_server(roomy_plan, () => {
+    expect try_start(["TOKENS={tokens()},red:{token_of("spare")},Red:{token_of("Red")}"]) is none
+    [first, second, third] = ["red", "spare", "Red"].map(handheld => {
+      expect hello(handheld, token_of(handheld)).starts_with("OK 1\n")
+      send(handheld, "LOAD AKE1 FWD F1 1200 #5")
+    }) else panic("each handheld has a reply")
+
+    expect first.starts_with("OK 5\n")
+    expect second == "ERR old-number 5\n"
+    expect third.starts_with("OK 5\n")
   })
 }
 

@@ -29,6 +29,20 @@ test "a flight can't be resumed with another plan" with scenarios {
   })
 }
 
+test "the same plan may come in another order and encoding, and the flight keeps its own order"
+    with scenarios {
+  with_server(roomy_plan, () => {
+    before = send("red", "QUERY")
+    send_sigterm()
+
+    lines = roomy_plan.lines()
+    (positions, pieces) = (lines[..4].reversed(), lines[4..].reversed())
+    write_file("plan.txt", "\u{feff}{(positions + pieces).join("\r\n")}\r\n")
+    restart()
+    expect send("red", "QUERY") == before
+  })
+}
+
 // ## Beginning a flight
 
 test "a folder with no flight is left as it is, unless the server is given --new" with scenarios {
@@ -68,6 +82,18 @@ test "--new leaves a flight as it is, even one that has had no request" with sce
   })
 }
 
+test "a second server can't start on a folder that's in use, and the first carries on"
+    with scenarios {
+  with_server(roomy_plan, () => {
+    command = "--data data --listen 127.0.0.1:9000 --plan plan.txt"
+    for (flag, exit_code) in [("", 3), ("--accept-loss", 3), ("--new", 2)] {
+      expect scenarios.start_command("{command} {flag}").wait_for_exit(1m) == exit_code
+    }
+
+    expect send("red", "LOAD AKE1 FWD F1 1200").starts_with("OK 5\n")
+  })
+}
+
 // ## Lost data
 
 test "the server won't start on a log that has lost a door-close from its end" with scenarios {
@@ -99,5 +125,22 @@ test "the server won't start on a partial copy that has no count of its changes"
     restart(["--accept-loss"])
     expect since.was_logged("warning: --accept-loss")
     expect send("red", "QUERY FWD").contains("FWD open")
+  })
+}
+
+test "--accept-loss warns even if nothing was lost, and can't start once the log is gone"
+    with scenarios {
+  with_server(roomy_plan, () => {
+    at_close = send("sue", "CLOSE FWD")
+    since = checkpoint()
+    restart(["--accept-loss"])
+    expect since.was_logged("warning: --accept-loss")
+    expect send("red", "QUERY FWD") == at_close
+
+    send_sigterm()
+    for log in ["data/flight.0", "data/flight.1"] { scenarios.remove_file(log) }
+    expect try_start() == 4
+    expect try_start(["--accept-loss"]) == 4
+    expect try_start(["--new"]) == 2
   })
 }
