@@ -2,7 +2,7 @@
 // waits or reaches outside.
 import bytes { Bytes }
 import ./cargo { Kg, Name, Pieces, Placement, Spot }
-import ./numbering { ReportId, UsedNumbers }
+import ./numbering { RequestId, UsedNumbers }
 import ./orders { OrderBook }
 import ./plan { Entry, Plan }
 import ./refusal { Refusal }
@@ -97,7 +97,7 @@ pub fn Flight.plan_for(self, compartment: Name) -> read Pieces {
 }
 
 // `id` is given if the change is a report, a revision or a limit that has a number, or its refusal.
-pub fn Flight.apply(edit self, change: Change, id: ReportId? = none) {
+pub fn Flight.apply(edit self, change: Change, id: RequestId? = none) {
   // **Changes.** Every valid change that isn't a repeat is accepted, and does just what it says. No
   // other does anything.
   claim succeeds == ((old @numbers).is_new(id) and (old self).allows(change))

@@ -6,7 +6,7 @@ import io
 import server/config
 import server/wal
 import ./flight { Change, Flight }
-import ./numbering { ReportId }
+import ./numbering { RequestId }
 import ./orders
 import ./plan { Plan }
 import ./refusal { Refusal }
@@ -15,13 +15,13 @@ import ./tally
 
 // A log begins with a snapshot. Replaying a change works its orders out again, so `last_order` is
 // there to stop a build whose rules would give the same log other order numbers. A checkpoint
-// follows its snapshot with the number of changes that it stands for. A report's number is in the
+// follows its snapshot with the number of changes that it stands for. A request's number is in the
 // same record as its change, so neither can be saved without the other.
 type Record =
   | snapshot_2(Flight)
   | change_count(Int)
   | change(change: Change, last_order: Int)
-  | numbered_change(change: Change, last_order: Int, id: ReportId)
+  | numbered_change(change: Change, last_order: Int, id: RequestId)
   | outdated_snapshot(Flight)
 
 // Other rules can also give the same numbers to other jobs, which `last_order` wouldn't show. So a
@@ -193,14 +193,14 @@ fn replay(edit saved: Flight?, edit change_count: Int, record: [u8]) -> Bool {
   }
 }
 
-fn redo(edit saved: Flight?, change: Change, last_order: Int, id: ReportId?) -> Bool {
+fn redo(edit saved: Flight?, change: Change, last_order: Int, id: RequestId?) -> Bool {
   edit so_far = saved else return false
   so_far.apply(change, id) catch _ { return false }
   so_far.orders.last_number == last_order
 }
 
 // Makes a change, and returns once it's on disk.
-pub fn Journal.commit(edit self, change: Change, id: ReportId? = none) {
+pub fn Journal.commit(edit self, change: Change, id: RequestId? = none) {
   // **Saving.** A change that succeeds has been made, and the log has accepted its record.
   claim if succeeds { flight.took_effect(change, old @flight, @flight) }
   claim if change is not :revise(_, _) { flight.is_unrevised(old @flight, @flight) }
@@ -243,7 +243,7 @@ pub fn Journal.commit(edit self, change: Change, id: ReportId? = none) {
   })
 }
 
-fn change_record(change: Change, last_order: Int, id: ReportId?) -> Record {
+fn change_record(change: Change, last_order: Int, id: RequestId?) -> Record {
   // The record holds all three, as they were given.
   claim match result {
     :change(logged, order) => logged == change and order == last_order and id is none

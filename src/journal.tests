@@ -17,7 +17,7 @@ fn record_of(change: Change, last_order: Int) -> List<u8> {
 }
 
 fn numbered_record_of(change: Change, last_order: Int, number: Int) -> List<u8> {
-  bytes.encode(Record.numbered_change(change, last_order, ReportId { sender: "red", number }))
+  bytes.encode(Record.numbered_change(change, last_order, RequestId { sender: "red", number }))
 }
 
 // Writes a log that has these records, and then opens it as a restart would.
@@ -226,9 +226,9 @@ test "if the log is an older copy or is gone, a restart has every confirmed chan
 
 test "a log that has lost a number is refused, even if its request changed no piece" {
   var first = begin("data", sample_plan(), checkpoint_bytes: 1 << 20)
-  first.commit(load_mail(), ReportId { sender: "red", number: 1 })
+  first.commit(load_mail(), RequestId { sender: "red", number: 1 })
   older = copy Fs.files
-  first.commit(each(load_mail(), :refusal), ReportId { sender: "red", number: 2 })
+  first.commit(each(load_mail(), :refusal), RequestId { sender: "red", number: 2 })
   wal.ended(first.log)
 
   expect confirm([], checkpoint_bytes: 1 << 20).numbers.highest_from("red") == 2

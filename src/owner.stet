@@ -6,7 +6,7 @@ import server/wal
 import ./cargo { Name }
 import ./flight { Change, Flight }
 import ./journal { Journal, SaveFailure }
-import ./numbering { ReportId }
+import ./numbering { RequestId }
 import ./orders { OrderBook }
 import ./protocol { Request }
 import ./reconcile { reconcile }
@@ -125,7 +125,7 @@ fn answer(edit saved: Journal, user: User, request: Request) -> List<Text> {
 
   if not saved.is_ok() { fail SaveFailure.unavailable }
   number = request.number() else return carry_out(edit saved, user, request, none)
-  id = ReportId { sender: user.name, number }
+  id = RequestId { sender: user.name, number }
   saved.flight.numbers.check_new(id)
   carry_out(edit saved, user, request, id) catch Refusal(refusal) {
     // The reply may be lost, and by the time of a repeat its reason may no longer hold.
@@ -134,7 +134,7 @@ fn answer(edit saved: Journal, user: User, request: Request) -> List<Text> {
   }
 }
 
-fn carry_out(edit saved: Journal, user: User, request: Request, id: ReportId?) -> List<Text> {
+fn carry_out(edit saved: Journal, user: User, request: Request, id: RequestId?) -> List<Text> {
   match request {
     :change(:close(_), _) | :revise(_, _) | :limit(_, _, _) if not user.is_supervisor =>
       fail Refusal.not_supervisor
@@ -152,7 +152,7 @@ fn carry_out(edit saved: Journal, user: User, request: Request, id: ReportId?) -
 }
 
 // Only a revision adds lines to the record of revisions.
-fn make_change(edit saved: Journal, user: User, change: Change, id: ReportId?) -> List<Text> {
+fn make_change(edit saved: Journal, user: User, change: Change, id: RequestId?) -> List<Text> {
   touched = saved.flight.touched_by(change)
   known_lines = saved.flight.revisions.lines.size
   orders_before = copy saved.flight.orders
@@ -292,9 +292,9 @@ spec fn change_in(request: Request, user: User) -> Change? {
   }
 }
 
-spec fn id_in(request: Request, user: User) -> ReportId? {
+spec fn id_in(request: Request, user: User) -> RequestId? {
   if request is :change(_, some(number)) | :revise(_, some(number)) | :limit(_, _, some(number)) {
-    ReportId { sender: user.name, number }
+    RequestId { sender: user.name, number }
   } else {
     none
   }

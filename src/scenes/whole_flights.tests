@@ -93,23 +93,23 @@ test "one folder goes through a first start, refusals, recalls and two losses" w
 
 // ## A freighter against its model
 
-data NumberedReport { user: Text, step: deck_model.Step, number: Int }
+data NumberedRequest { user: Text, step: deck_model.Step, number: Int }
 
-fn check_numbered(edit model: Model, report: NumberedReport) {
-  expect send(report.user, "{report.step.line()} #{report.number}")
-    == model.reply_to_numbered(report.user, report.step, report.number)
+fn check_numbered(edit model: Model, request: NumberedRequest) {
+  expect send(request.user, "{request.step.line()} #{request.number}")
+    == model.reply_to_numbered(request.user, request.step, request.number)
 }
 
 // A reply about the main deck has 48 lines or more. Doors only close late, so that it fills up.
 // Half of the reports have numbers, and any of those may come again at any later time. So may
 // the revisions and the limits, which fall between the other steps.
 fn check_loading(seed: u64) {
-  var rng = random.new(seed), model = Model {}, sent = List<NumberedReport>()
+  var rng = random.new(seed), model = Model {}, sent = List<NumberedRequest>()
   for turn in 1..=150 {
     step = model.draw_step(edit rng, may_close: turn > 90)
     user = if step is :close(_) and rng.below(4) > 0 { "sue" } else { names[rng.below(3)] }
     if step is :load(_) | :move(_) | :pull(_) and rng.below(2) == 0 {
-      report = NumberedReport { user, step, number: turn + rng.below(4) }
+      report = NumberedRequest { user, step, number: turn + rng.below(4) }
       check_numbered(edit model, report)
       sent.push(report)
     } else {
@@ -121,7 +121,7 @@ fn check_loading(seed: u64) {
       asked = if kind == 0 { model.draw_revision(edit rng) } else { model.draw_limit(edit rng) }
       asker = if rng.below(8) > 0 { "sue" } else { "red" }
       if asked is not :revisions and rng.below(2) == 0 {
-        numbered = NumberedReport { user: asker, step: asked, number: turn + rng.below(4) }
+        numbered = NumberedRequest { user: asker, step: asked, number: turn + rng.below(4) }
         check_numbered(edit model, numbered)
         sent.push(numbered)
       } else {
