@@ -66,7 +66,8 @@ fn line_for(step: Step) -> Text {
 }
 
 fn Flight.accepts(edit self, line: Str) -> Bool {
-  some(:change(change, none)) = protocol.parse(line) else panic("{line} isn't a change")
+  some(protocol.Request { command: :change(change), number: none }) =
+    protocol.parse(line, "red") else panic("{line} isn't a change")
   @apply(change) catch _ { return false }
   true
 }

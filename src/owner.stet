@@ -8,7 +8,7 @@ import ./flight { Change, Flight }
 import ./journal { Journal, SaveFailure }
 import ./numbering { RequestId }
 import ./orders { OrderBook }
-import ./protocol { Request }
+import ./protocol { Command, Request }
 import ./reconcile { reconcile }
 import ./refusal { Refusal }
 import ./replies
@@ -19,7 +19,7 @@ import ./wording
 
 const repair_interval = 1s
 
-pub data Call { user: User, request: Request }
+pub data Call { user: User, request: Request } where request.is_from(user.name)
 
 pub shared port Requests = mailbox.Mailbox<Call, Text>
 
@@ -59,18 +59,20 @@ fn reply_to(edit saved: Journal, call: Call) -> Text {
 }
 
 fn answer(edit saved: Journal, user: User, request: Request) -> List<Text> {
+  proved require request.is_from(user.name)
+
   // **Supervisors.** Nobody else's request closes a door, revises the plan or changes a limit.
   claim user.is_supervisor
     or identical(saved.flight.stowage.closed, old saved.flight.stowage.closed)
-  claim (user.is_supervisor and request is :revise(_, _))
+  claim (user.is_supervisor and request.command is :change(:revise(_, _)))
     or flight.is_unrevised(old saved.flight, saved.flight)
-  claim (user.is_supervisor and request is :limit(_, _, _))
+  claim (user.is_supervisor and request.command is :change(:limit(_, _)))
     or identical(saved.flight.plan.limits, old saved.flight.plan.limits)
 
   // **Requests.** One that's answered with OK has done just what it says, and has been logged. So
   // has the refusal of one that has a new number. Any other leaves the flight as it was.
   spec given_id = id_in(request, user)
-  claim if succeeds and change_in(request, user) is some(change) {
+  claim if succeeds and request.command is :change(change) {
     flight.took_effect(change, old saved.flight, saved.flight)
       and numbering.uses_just(given_id, false, old saved.flight.numbers, saved.flight.numbers)
       and Journal.commit(_, change, given_id) returned _
@@ -85,10 +87,7 @@ fn answer(edit saved: Journal, user: User, request: Request) -> List<Text> {
   // **Repeats.** Only a failing disk comes before an old number as the reason for a refusal.
   spec highest = (old saved).flight.numbers.highest_from(user.name)
   spec was_refused = (old saved).flight.numbers.was_refused(user.name)
-  claim if request is :change(:load(_, _) | :move(_, _) | :pull(_, _), some(number))
-        | :revise(_, some(number))
-        | :limit(_, _, some(number))
-      and number <= highest {
+  claim if request.number is some(number) and number <= highest {
     fails Refusal.old_number(highest, was_refused) or Journal.is_ok returned false
   }
 
@@ -119,32 +118,32 @@ fn answer(edit saved: Journal, user: User, request: Request) -> List<Text> {
 
   // **Final figures.** A query about a closed compartment gets its lines and nothing else, and
   // `closed_lines_are_final` says that those never change.
-  claim if succeeds and request is :query(some(door)) and saved.flight.stowage.closed.has(door) {
+  claim if succeeds
+      and request.command is :query(some(door))
+      and saved.flight.stowage.closed.has(door) {
     result == lines_about(saved.flight, door)
   }
 
   if not saved.is_ok() { fail SaveFailure.unavailable }
-  number = request.number() else return carry_out(edit saved, user, request, none)
+  number = request.number else return carry_out(edit saved, user, request.command, none)
   id = RequestId { sender: user.name, number }
   saved.flight.numbers.check_new(id)
-  carry_out(edit saved, user, request, id) catch Refusal(refusal) {
+  carry_out(edit saved, user, request.command, id) catch Refusal(refusal) {
     // The reply may be lost, and by the time of a repeat its reason may no longer hold.
     saved.commit(:refusal, id)
     fail refusal
   }
 }
 
-fn carry_out(edit saved: Journal, user: User, request: Request, id: RequestId?) -> List<Text> {
-  match request {
-    :change(:close(_), _) | :revise(_, _) | :limit(_, _, _) if not user.is_supervisor =>
+fn carry_out(edit saved: Journal, user: User, command: Command, id: RequestId?) -> List<Text> {
+  match command {
+    :change(:close(_) | :revise(_, _) | :limit(_, _)) if not user.is_supervisor =>
       fail Refusal.not_supervisor
-    :change(change, _) => make_change(edit saved, user, change, id)
-    :revise(entries, _) => make_change(edit saved, user, :revise(entries, user.name), id)
-    :limit(spot, kg, _) => make_change(edit saved, user, :limit(spot, kg), id)
-    :acknowledge(number) => {
-      saved.commit(:acknowledge(number, user.name))
+    :change(:acknowledge(number, team)) => {
+      saved.commit(:acknowledge(number, team))
       [replies.order_line(number, saved.flight.orders.open[number])]
     }
+    :change(change) => make_change(edit saved, user, change, id)
     :orders => saved.flight.orders.open.map(replies.order_line)
     :revisions => saved.flight.revisions.lines.map(replies.revision_line)
     :query(compartment) => query(saved.flight, compartment)
@@ -282,36 +281,15 @@ pub proof fn closed_lines_are_final(before: Flight, after: Flight, door: Name) {
 
 // ## The terms of the claims
 
-spec fn change_in(request: Request, user: User) -> Change? {
-  match request {
-    :change(change, _) => change
-    :revise(entries, _) => :revise(entries, user.name)
-    :limit(spot, kg, _) => :limit(spot, kg)
-    :acknowledge(number) => :acknowledge(number, user.name)
-    :orders | :revisions | :query(_) => none
-  }
-}
-
 spec fn id_in(request: Request, user: User) -> RequestId? {
-  if request is :change(_, some(number)) | :revise(_, some(number)) | :limit(_, _, some(number)) {
-    RequestId { sender: user.name, number }
-  } else {
-    none
-  }
+  RequestId { sender: user.name, number: try request.number }
 }
 
 spec fn is_valid(request: Request, user: User, flight: Flight) -> Bool {
-  match request {
-    :change(change, _) => flight.allows(change)
+  match request.command {
+    :change(change) => flight.allows(change)
       and flight.numbers.is_new(id_in(request, user))
-      and (user.is_supervisor or change is not :close(_))
-    :revise(entries, _) => flight.allows(:revise(entries, user.name))
-      and flight.numbers.is_new(id_in(request, user))
-      and user.is_supervisor
-    :limit(spot, kg, _) => flight.allows(:limit(spot, kg))
-      and flight.numbers.is_new(id_in(request, user))
-      and user.is_supervisor
-    :acknowledge(number) => flight.allows(:acknowledge(number, user.name))
+      and (user.is_supervisor or change is not :close(_) | :revise(_, _) | :limit(_, _))
     :query(some(compartment)) => any spot, _ in flight.plan.limits {
       spot.compartment == compartment
     }
@@ -327,17 +305,15 @@ spec fn is_reply_to(
   after: Flight,
 ) -> Bool {
   last_known_order = before.orders.last_number
-  match request {
-    :change(change, _) => tells_of(change, user, lines, before, after)
-    :revise(entries, _) => tells_of(:revise(entries, user.name), user, lines, before, after)
-    :limit(spot, kg, _) => tells_of(:limit(spot, kg), user, lines, before, after)
+  match request.command {
+    :change(:acknowledge(number, _)) => after.orders.open.get(number) is some(order)
+      and lines.size == 1
+      and lines[0] == wording.order_line(number, order)
+    :change(change) => tells_of(change, user, lines, before, after)
     :query(some(compartment)) =>
       reply_rules.reconciles(lines, after, [compartment], last_known_order)
     :query(none) =>
       reply_rules.reconciles(lines, after, after.plan.compartments(), last_known_order)
-    :acknowledge(number) => after.orders.open.get(number) is some(order)
-      and lines.size == 1
-      and lines[0] == wording.order_line(number, order)
     :orders => lines.size == after.orders.open.size
       and every i, entry in after.orders.open.entry_list() {
         lines[i] == wording.order_line(entry.key, entry.value)

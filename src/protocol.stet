@@ -1,5 +1,5 @@
 // Parses a line into a request. README.md lists the commands.
-import ./cargo { BadField, Kg, Name, Spot }
+import ./cargo { BadField, Name }
 import ./flight { Change }
 import ./plan { Entry }
 import ./refusal { Refusal }
@@ -8,23 +8,22 @@ import ./revisions { Entries }
 pub const max_line_size = 512
 const max_number_digits = 15
 
-// A revision has its supervisor's name, which comes from the sign-in and never from the line. It
-// and a limit have requests of their own, which only a supervisor may make.
-type HoldChange = Change where it is not :revise(_, _) | :limit(_, _) | :refusal
+// Only the server itself records a refusal.
+type AskedChange = Change where it is not :refusal
 
-pub type Request =
-  | change(change: HoldChange, number: Int?)  // Only a LOAD, a MOVE or a PULL may have a number.
-  | revise(entries: Entries, number: Int?)
-  | limit(spot: Spot, kg: Kg, number: Int?)
-  | acknowledge(order: Int)
-  | query(compartment: Name?)
-  | orders
-  | revisions
+pub type Command = change(AskedChange) | query(compartment: Name?) | orders | revisions
 
-pub fn Request.number(self) -> Int? {
-  match self {
-    :change(_, number) | :revise(_, number) | :limit(_, _, number) => number
-    :acknowledge(_) | :query(_) | :orders | :revisions => none
+pub data Request { command: Command, number: Int? } where number is none or may_be_numbered(command)
+
+fn may_be_numbered(command: Command) -> Bool {
+  command is :change(:load(_, _) | :move(_, _) | :pull(_, _) | :revise(_, _) | :limit(_, _))
+}
+
+// A revision or an acknowledgment is recorded in a name, which has to be its sender's.
+pub fn Request.is_from(self, sender: Str) -> Bool {
+  match @command {
+    :change(:revise(_, name) | :acknowledge(_, name)) => name == sender
+    else => true
   }
 }
 
@@ -39,9 +38,12 @@ pub fn hello_can_carry(token: Str) -> Bool {
   line.size <= max_line_size and parse_hello(line) == token
 }
 
-// Returns none if the line doesn't begin with one of the commands.
-pub fn parse(line: Str) -> Request? fails Refusal {
-  parse_words(line.upper_ascii().words().list()) catch BadField(field) {
+// Returns none if the line doesn't begin with one of the commands. `sender` is the name that the
+// handheld signed in with.
+pub fn parse(line: Str, sender: Str) -> Request? fails Refusal {
+  claim if succeeds and result is some(request) { request.is_from(sender) }
+
+  parse_words(line.upper_ascii().words().list(), sender) catch BadField(field) {
     match field {
       :name => fail Refusal.bad_name
       :weight => fail Refusal.bad_weight
@@ -49,50 +51,51 @@ pub fn parse(line: Str) -> Request? fails Refusal {
   }
 }
 
-fn parse_words(words: [Str]) -> Request? {
+fn parse_words(words: [Str], sender: Str) -> Request? {
+  if not has_word_for_number(words) {
+    return Request { command: try parse_command(words, sender), number: none }
+  }
+
+  last = words.size - 1
+  number = parse_number(words[last]) else fail Refusal.bad_arguments
+  Request { command: try parse_command(words[..last], sender), number }
+}
+
+// Whether this is a command that may be numbered, with one word more than it needs. A `#` can't
+// tell that, since one that stands in a weight's place is a bad weight.
+fn has_word_for_number(words: [Str]) -> Bool {
   match words {
-    ["LOAD" | "MOVE" | "PULL", _, _, _, _, last] => {
-      number = parse_number(last) else fail Refusal.bad_arguments
-      :change(parse_report(words[..5]), number)
-    }
-    ["LOAD" | "MOVE" | "PULL", ..] => :change(parse_report(words), none)
-    ["PLAN", _, _, _, _, ..] if words.size % 4 == 2 => {
-      number = parse_number(words[words.size - 1]) else fail Refusal.bad_arguments
-      :revise(parse_entries(words[1..words.size - 1]), number)
-    }
-    ["PLAN", _, _, _, _, ..] if words.size % 4 == 1 => :revise(parse_entries(words[1..]), none)
-    ["UNPLAN", piece, last] => {
-      number = parse_number(last) else fail Refusal.bad_arguments
-      :revise(parse_removal(piece), number)
-    }
-    ["UNPLAN", piece] => :revise(parse_removal(piece), none)
-    ["LIMIT", compartment, position, kg, last] => {
-      number = parse_number(last) else fail Refusal.bad_arguments
-      :limit(cargo.parse_spot(compartment, position), cargo.parse_kg(kg), number)
-    }
+    ["LOAD" | "MOVE" | "PULL", ..] => words.size == 6
+    ["PLAN", ..] => words.size % 4 == 2
+    ["UNPLAN", ..] => words.size == 3
+    ["LIMIT", ..] => words.size == 5
+    else => false
+  }
+}
+
+fn parse_command(words: [Str], sender: Str) -> Command? {
+  match words {
+    ["LOAD", piece, compartment, position, kg] =>
+      :change(:load(cargo.parse_name(piece), cargo.parse_placement(compartment, position, kg)))
+    ["MOVE", piece, compartment, position, kg] =>
+      :change(:move(cargo.parse_name(piece), cargo.parse_placement(compartment, position, kg)))
+    ["PULL", piece, compartment, position, kg] =>
+      :change(:pull(cargo.parse_name(piece), cargo.parse_placement(compartment, position, kg).spot))
+    ["CLOSE", compartment] => :change(:close(cargo.parse_name(compartment)))
+    ["PLAN", _, _, _, _, ..] if words.size % 4 == 1 =>
+      :change(:revise(parse_entries(words[1..]), sender))
+    ["UNPLAN", piece] => :change(:revise(parse_removal(piece), sender))
     ["LIMIT", compartment, position, kg] =>
-      :limit(cargo.parse_spot(compartment, position), cargo.parse_kg(kg), none)
-    ["CLOSE", compartment] => :change(:close(cargo.parse_name(compartment)), none)
-    ["ACK", order] => :acknowledge(order.parse_digits(10) else fail Refusal.bad_arguments)
+      :change(:limit(cargo.parse_spot(compartment, position), cargo.parse_kg(kg)))
+    ["ACK", order] =>
+      :change(:acknowledge(order.parse_digits(10) else fail Refusal.bad_arguments, sender))
     ["ORDERS"] => :orders
     ["REVISIONS"] => :revisions
     ["QUERY"] => :query(none)
     ["QUERY", compartment] => :query(cargo.parse_name(compartment))
-    ["PLAN" | "UNPLAN" | "LIMIT" | "CLOSE" | "ACK" | "ORDERS" | "REVISIONS" | "QUERY", ..] =>
-      fail Refusal.bad_arguments
+    ["LOAD" | "MOVE" | "PULL" | "CLOSE" | "PLAN" | "UNPLAN" | "LIMIT" | "ACK", ..]
+      | ["ORDERS" | "REVISIONS" | "QUERY", ..] => fail Refusal.bad_arguments
     else => none
-  }
-}
-
-fn parse_report(words: [Str]) -> HoldChange {
-  match words {
-    ["LOAD", piece, compartment, position, kg] =>
-      :load(cargo.parse_name(piece), cargo.parse_placement(compartment, position, kg))
-    ["MOVE", piece, compartment, position, kg] =>
-      :move(cargo.parse_name(piece), cargo.parse_placement(compartment, position, kg))
-    ["PULL", piece, compartment, position, kg] =>
-      :pull(cargo.parse_name(piece), cargo.parse_placement(compartment, position, kg).spot)
-    else => fail Refusal.bad_arguments
   }
 }
 

@@ -54,7 +54,7 @@ fn answer_requests(edit connection: listener.Connection, user: User) {
 
   loop {
     line = next_line(edit connection)
-    parsed = protocol.parse(line) catch refusal {
+    parsed = protocol.parse(line, user.name) catch refusal {
       connection.send(replies.refused(refusal))
       continue
     }
