@@ -7,14 +7,11 @@ import ./cargo { Name }
 import ./flight { Change, Flight }
 import ./journal { Journal, SaveFailure }
 import ./numbering { RequestId }
-import ./orders { OrderBook }
 import ./protocol { Command, Request }
-import ./reconcile { reconcile }
 import ./refusal { Refusal }
 import ./replies
 import ./reply_rules
 import ./staff { User }
-import ./stowage
 import ./wording
 
 const repair_interval = 1s
@@ -104,7 +101,7 @@ fn answer(edit saved: Journal, user: User, request: Request) -> List<Text> {
 
   // **Replies.** The lines are a full and true account of the flight as the request left it.
   claim if succeeds {
-    is_reply_to(request, user, result, old saved.flight, saved.flight)
+    reply_rules.is_reply_to(request, user, result, old saved.flight, saved.flight)
   }
 
   // **Recalls.** Whichever request ends another team's job, its reply names that team.
@@ -121,7 +118,7 @@ fn answer(edit saved: Journal, user: User, request: Request) -> List<Text> {
   claim if succeeds
       and request.command is :query(some(door))
       and saved.flight.stowage.closed.has(door) {
-    result == lines_about(saved.flight, door)
+    result == replies.lines_about(saved.flight, door)
   }
 
   if not saved.is_ok() { fail SaveFailure.unavailable }
@@ -150,133 +147,18 @@ fn carry_out(edit saved: Journal, user: User, command: Command, id: RequestId?) 
   }
 }
 
-// Only a revision adds lines to the record of revisions.
+// Saves a report, a door-close, a revision or a limit, and returns the reply that tells of it.
 fn make_change(edit saved: Journal, user: User, change: Change, id: RequestId?) -> List<Text> {
-  touched = saved.flight.touched_by(change)
-  known_lines = saved.flight.revisions.lines.size
-  orders_before = copy saved.flight.orders
+  before = replies.BeforeChange(saved.flight, change)
   saved.commit(change, id)
-  saved.flight.revisions.lines[known_lines..].map(replies.revision_line)
-    + recall_lines(orders_before, saved.flight.orders, change, user.name)
-    + show(saved.flight, touched, orders_before.last_number)
-}
-
-// A team that reports the piece it was sent for needn't be told to stop.
-fn recall_lines(before: OrderBook, after: OrderBook, change: Change, sender: Text) -> List<Text> {
-  claim reply_rules.lists_recalls(result, reply_rules.recalled(before, after, change, sender))
-  claim every number, order in before.open {
-    if order.acknowledged_by is some(team) and team != sender and not after.open.has(number) {
-      wording.has_line(result, wording.recall(number, team))
-    }
-  }
-
-  before.open.filter_map((number, order) => {
-    team = try order.acknowledged_by
-    is_own_job = team == sender and change.reports(order.reload.piece)
-    if after.open.has(number) or is_own_job { none } else { replies.recall_line(number, team) }
-  })
+  replies.change_lines(before, saved.flight, change, user.name)
 }
 
 fn query(flight: Flight, only: Name?) -> List<Text> {
-  compartment = only else return show(flight, flight.plan.compartments(), flight.orders.last_number)
+  compartment =
+    only else return replies.show(flight, flight.plan.compartments(), flight.orders.last_number)
   flight.check_compartment(compartment)
-  show(flight, [compartment], flight.orders.last_number)
-}
-
-// Reconciles the compartments, and lists the open orders for the pieces in them. A change can cause
-// an order elsewhere too, so it also lists any that's newer than `last_known_order`.
-fn show(flight: Flight, compartments: [Name], last_known_order: Int) -> List<Text> {
-  proved require cargo.has_no_repeats(compartments)
-  claim reply_rules.reconciles(result, flight, compartments, last_known_order)
-  claim if compartments is [door]
-      and flight.stowage.closed.has(door)
-      and last_known_order == flight.orders.last_number {
-    result == lines_about(flight, door)
-  }
-
-  figures = lines_about_each(flight, compartments)
-  orders = order_lines(flight, compartments, last_known_order)
-  proof reply_rules.more_lines_hide_nothing(figures, orders, flight)
-  figures + orders
-}
-
-fn order_lines(flight: Flight, compartments: [Name], last_known_order: Int) -> List<Text> {
-  claim every number, order in flight.orders.open {
-    if reply_rules.is_due(number, order, compartments, last_known_order) {
-      wording.has_line(result, wording.order_line(number, order))
-    }
-  }
-
-  claim every line in result {
-    any number, order in flight.orders.open {
-      reply_rules.is_due(number, order, compartments, last_known_order)
-        and line == wording.order_line(number, order)
-    }
-  }
-
-  claim every piece: Name { result.count(line => wording.gives_status(line, piece)) == 0 }
-
-  var lines = List<Text>()
-  for number, order in flight.orders.open {
-    if number > last_known_order or compartments.has(order.reload.from.compartment) {
-      lines.push(replies.order_line(number, order))
-    }
-  }
-
-  lines
-}
-
-fn lines_about_each(flight: Flight, compartments: [Name]) -> List<Text> {
-  proved require cargo.has_no_repeats(compartments)
-  claim if compartments is [only] { result == lines_about(flight, only) }
-  claim every compartment in compartments { reply_rules.shows_all_of(result, flight, compartment) }
-  claim every line in result {
-    any compartment in compartments { reply_rules.is_true_of(line, flight, compartment) }
-  }
-
-  claim every piece: Name {
-    result.count(line => wording.gives_status(line, piece))
-      == compartments.count(door => reply_rules.is_planned_for(flight, piece, door))
-  }
-
-  var lines = List<Text>()
-  for compartment in compartments {
-    more = lines_about(flight, compartment)
-    proof reply_rules.more_lines_hide_nothing(lines, more, flight)
-    lines.append(more)
-  }
-
-  lines
-}
-
-fn lines_about(flight: Flight, compartment: Name) -> List<Text> {
-  claim reply_rules.shows_all_of(result, flight, compartment)
-  claim every line in result { reply_rules.is_true_of(line, flight, compartment) }
-  claim every piece: Name {
-    result.count(line => wording.gives_status(line, piece))
-      == Int(reply_rules.is_planned_for(flight, piece, compartment))
-  }
-
-  planned = flight.plan_for(compartment)
-  replies.compartment_lines(reconcile(flight.plan.limits, planned, flight.stowage, compartment))
-}
-
-// No change that a flight allows, not even a revision or a limit, alters a closed compartment's
-// lines.
-pub proof fn closed_lines_are_final(before: Flight, after: Flight, door: Name) {
-  require before.stowage.closed.has(door)
-  require stowage.keeps_closed(before.stowage, after.stowage),
-    flight.keeps_closed_plans(before, after)
-  claim lines_about(after, door) == lines_about(before, door)
-
-  reconcile.closed_figures_are_final(
-    before.plan.limits,
-    after.plan.limits,
-    before.plan_for(door),
-    before.stowage,
-    after.stowage,
-    door,
-  )
+  replies.show(flight, [compartment], flight.orders.last_number)
 }
 
 // ## The terms of the claims
@@ -295,46 +177,4 @@ spec fn is_valid(request: Request, user: User, flight: Flight) -> Bool {
     }
     :query(none) | :orders | :revisions => true
   }
-}
-
-spec fn is_reply_to(
-  request: Request,
-  user: User,
-  lines: [Text],
-  before: Flight,
-  after: Flight,
-) -> Bool {
-  last_known_order = before.orders.last_number
-  match request.command {
-    :change(:acknowledge(number, _)) => after.orders.open.get(number) is some(order)
-      and lines.size == 1
-      and lines[0] == wording.order_line(number, order)
-    :change(change) => tells_of(change, user, lines, before, after)
-    :query(some(compartment)) =>
-      reply_rules.reconciles(lines, after, [compartment], last_known_order)
-    :query(none) =>
-      reply_rules.reconciles(lines, after, after.plan.compartments(), last_known_order)
-    :orders => lines.size == after.orders.open.size
-      and every i, entry in after.orders.open.entry_list() {
-        lines[i] == wording.order_line(entry.key, entry.value)
-      }
-    :revisions => reply_rules.lists_revisions(lines, after.revisions.lines)
-  }
-}
-
-// A revision's lines come first, if it's one, then the recalls, and then the figures and orders.
-spec fn tells_of(change: Change, user: User, lines: [Text], before: Flight, after: Flight) -> Bool {
-  if before.revisions.lines.size > after.revisions.lines.size { return false }
-  made = after.revisions.lines[before.revisions.lines.size..]
-  ended = reply_rules.recalled(before.orders, after.orders, change, user.name)
-  figures_at = made.size + ended.size
-  figures_at <= lines.size
-    and reply_rules.lists_revisions(lines[..made.size], made)
-    and reply_rules.lists_recalls(lines[made.size..figures_at], ended)
-    and reply_rules.reconciles(
-      lines[figures_at..],
-      after,
-      before.touched_by(change),
-      before.orders.last_number,
-    )
 }

@@ -1,10 +1,13 @@
 // Writes the replies, as README.md describes them.
 import ./cargo { Name, Placement, Spot }
-import ./orders { Order }
-import ./reconcile { PlannedPiece, PositionLoad, Reconciliation, Stray }
+import ./flight { Change, Flight }
+import ./orders { Order, OrderBook }
+import ./reconcile { PlannedPiece, PositionLoad, Reconciliation, Stray, reconcile }
 import ./refusal { Refusal }
+import ./reply_rules
 import ./revisions { RevisionLine }
 import ./staff { User }
+import ./stowage
 import ./wording { has_line }
 
 pub fn ok(lines: [Text]) -> Text {
@@ -48,6 +51,149 @@ pub fn refused(refusal: Refusal) -> Text {
 }
 
 pub fn error(reason: Str) -> Text { "ERR {reason}\n" }
+
+// ## Putting a reply together
+
+// What the reply to a change needs to know of the flight as it was.
+pub type BeforeChange { touched: List<Name>, revision_lines: Size, orders: OrderBook }
+  claim cargo.has_no_repeats(@touched)
+
+pub fn BeforeChange.new(flight: Flight, change: Change) -> BeforeChange {
+  BeforeChange {
+    touched: flight.touched_by(change),
+    revision_lines: flight.revisions.lines.size,
+    orders: flight.orders,
+  }
+}
+
+// The lines that a change added to the record of revisions, if any, then its recalls, and then the
+// compartments that it touched.
+pub fn change_lines(
+  before: BeforeChange,
+  after: Flight,
+  change: Change,
+  sender: Text,
+) -> List<Text> {
+  proved require before.revision_lines <= after.revisions.lines.size
+
+  after.revisions.lines[before.revision_lines..].map(revision_line)
+    + recall_lines(before.orders, after.orders, change, sender)
+    + show(after, before.touched, before.orders.last_number)
+}
+
+// A team that reports the piece it was sent for needn't be told to stop.
+fn recall_lines(before: OrderBook, after: OrderBook, change: Change, sender: Text) -> List<Text> {
+  claim reply_rules.lists_recalls(result, reply_rules.recalled(before, after, change, sender))
+  claim every number, order in before.open {
+    if order.acknowledged_by is some(team) and team != sender and not after.open.has(number) {
+      wording.has_line(result, wording.recall(number, team))
+    }
+  }
+
+  before.open.filter_map((number, order) => {
+    team = try order.acknowledged_by
+    is_own_job = team == sender and change.reports(order.reload.piece)
+    if after.open.has(number) or is_own_job { none } else { recall_line(number, team) }
+  })
+}
+
+// Reconciles the compartments, and lists the open orders for the pieces in them. A change can cause
+// an order elsewhere too, so it also lists any that's newer than `last_known_order`.
+pub fn show(flight: Flight, compartments: [Name], last_known_order: Int) -> List<Text> {
+  proved require cargo.has_no_repeats(compartments)
+  claim reply_rules.reconciles(result, flight, compartments, last_known_order)
+  claim if compartments is [door]
+      and flight.stowage.closed.has(door)
+      and last_known_order == flight.orders.last_number {
+    result == lines_about(flight, door)
+  }
+
+  figures = lines_about_each(flight, compartments)
+  orders = order_lines(flight, compartments, last_known_order)
+  proof reply_rules.more_lines_hide_nothing(figures, orders, flight)
+  figures + orders
+}
+
+fn order_lines(flight: Flight, compartments: [Name], last_known_order: Int) -> List<Text> {
+  claim every number, order in flight.orders.open {
+    if reply_rules.is_due(number, order, compartments, last_known_order) {
+      wording.has_line(result, wording.order_line(number, order))
+    }
+  }
+
+  claim every line in result {
+    any number, order in flight.orders.open {
+      reply_rules.is_due(number, order, compartments, last_known_order)
+        and line == wording.order_line(number, order)
+    }
+  }
+
+  claim every piece: Name { result.count(line => wording.gives_status(line, piece)) == 0 }
+
+  var lines = List<Text>()
+  for number, order in flight.orders.open {
+    if number > last_known_order or compartments.has(order.reload.from.compartment) {
+      lines.push(order_line(number, order))
+    }
+  }
+
+  lines
+}
+
+fn lines_about_each(flight: Flight, compartments: [Name]) -> List<Text> {
+  proved require cargo.has_no_repeats(compartments)
+  claim if compartments is [only] { result == lines_about(flight, only) }
+  claim every compartment in compartments { reply_rules.shows_all_of(result, flight, compartment) }
+  claim every line in result {
+    any compartment in compartments { reply_rules.is_true_of(line, flight, compartment) }
+  }
+
+  claim every piece: Name {
+    result.count(line => wording.gives_status(line, piece))
+      == compartments.count(door => reply_rules.is_planned_for(flight, piece, door))
+  }
+
+  var lines = List<Text>()
+  for compartment in compartments {
+    more = lines_about(flight, compartment)
+    proof reply_rules.more_lines_hide_nothing(lines, more, flight)
+    lines.append(more)
+  }
+
+  lines
+}
+
+pub fn lines_about(flight: Flight, compartment: Name) -> List<Text> {
+  claim reply_rules.shows_all_of(result, flight, compartment)
+  claim every line in result { reply_rules.is_true_of(line, flight, compartment) }
+  claim every piece: Name {
+    result.count(line => wording.gives_status(line, piece))
+      == Int(reply_rules.is_planned_for(flight, piece, compartment))
+  }
+
+  planned = flight.plan_for(compartment)
+  compartment_lines(reconcile(flight.plan.limits, planned, flight.stowage, compartment))
+}
+
+// No change that a flight allows, not even a revision or a limit, alters a closed compartment's
+// lines.
+pub proof fn closed_lines_are_final(before: Flight, after: Flight, door: Name) {
+  require before.stowage.closed.has(door)
+  require stowage.keeps_closed(before.stowage, after.stowage),
+    flight.keeps_closed_plans(before, after)
+  claim lines_about(after, door) == lines_about(before, door)
+
+  reconcile.closed_figures_are_final(
+    before.plan.limits,
+    after.plan.limits,
+    before.plan_for(door),
+    before.stowage,
+    after.stowage,
+    door,
+  )
+}
+
+// ## Writing its lines
 
 pub fn compartment_lines(found: Reconciliation) -> List<Text> {
   spec heading =
@@ -157,7 +303,7 @@ pub fn revision_line(line: RevisionLine) -> Text {
   "REVISION {line.number} {line.entry.piece} {change} by {line.supervisor}"
 }
 
-pub fn recall_line(number: Int, team: Str) -> Text {
+fn recall_line(number: Int, team: Str) -> Text {
   claim result == wording.recall(number, team)
 
   "RECALL {number} {team}"

@@ -2,9 +2,47 @@
 import ./cargo { Name, Placement }
 import ./flight { Change, Flight }
 import ./orders { Order, OrderBook }
+import ./protocol { Request }
 import ./reconcile { Status, is_stray, kg_at, kg_in }
 import ./revisions { RevisionLine }
+import ./staff { User }
 import ./wording { has_line }
+
+// The lines are the right reply to a request that took the flight from `before` to `after`.
+pub spec fn is_reply_to(
+  request: Request,
+  user: User,
+  lines: [Text],
+  before: Flight,
+  after: Flight,
+) -> Bool {
+  last_known_order = before.orders.last_number
+  match request.command {
+    :change(:acknowledge(number, _)) => after.orders.open.get(number) is some(order)
+      and lines.size == 1
+      and lines[0] == wording.order_line(number, order)
+    :change(change) => tells_of(change, user, lines, before, after)
+    :query(some(compartment)) => reconciles(lines, after, [compartment], last_known_order)
+    :query(none) => reconciles(lines, after, after.plan.compartments(), last_known_order)
+    :orders => lines.size == after.orders.open.size
+      and every i, entry in after.orders.open.entry_list() {
+        lines[i] == wording.order_line(entry.key, entry.value)
+      }
+    :revisions => lists_revisions(lines, after.revisions.lines)
+  }
+}
+
+// A revision's lines come first, if it's one, then the recalls, and then the figures and orders.
+spec fn tells_of(change: Change, user: User, lines: [Text], before: Flight, after: Flight) -> Bool {
+  if before.revisions.lines.size > after.revisions.lines.size { return false }
+  made = after.revisions.lines[before.revisions.lines.size..]
+  ended = recalled(before.orders, after.orders, change, user.name)
+  figures_at = made.size + ended.size
+  figures_at <= lines.size
+    and lists_revisions(lines[..made.size], made)
+    and lists_recalls(lines[made.size..figures_at], ended)
+    and reconciles(lines[figures_at..], after, before.touched_by(change), before.orders.last_number)
+}
 
 // The lines are a full and true account of these compartments, with the orders for the pieces in
 // them and any that's newer than `last_known_order`.
@@ -104,7 +142,7 @@ pub spec fn true_status(flight: Flight, piece: Name, planned: Placement) -> Stat
   if actual.spot == planned.spot { :in_place(actual) } else { :misplaced(actual) }
 }
 
-pub spec fn lists_revisions(lines: [Text], made: [RevisionLine]) -> Bool {
+spec fn lists_revisions(lines: [Text], made: [RevisionLine]) -> Bool {
   lines.size == made.size and every i, line in made { lines[i] == wording.revision_line(line) }
 }
 
