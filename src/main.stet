@@ -9,6 +9,7 @@ import tasks
 import server/config
 import server/listener
 import server/mailbox
+import ./answers
 import ./flight { Flight }
 import ./journal
 import ./owner { Requests }
@@ -17,7 +18,7 @@ import ./staff { Staff }
 import ./talk
 
 // Every change goes through the function that decides who may make it.
-claim never uses journal.Journal.commit except [owner.answer]
+claim never uses journal.Journal.commit except [answers.answer]
 
 // No flight is made from a plan unless the command line asked for a new one.
 claim before Flight.new(_) {
