@@ -39,25 +39,7 @@ pub type Flight {
   replaced_plan: Plan? = none,  // the plan that the flight began with, once it has been changed
   closed_plans: Map<Name, Pieces> = Map(),  // what was planned for each compartment as it closed
 }
-  claim every method {
-    stowage.keeps_closed(old @stowage, @stowage)
-      and keeps_closed_plans(old self, self)
-      and orders.reuses_no_number(old @orders, @orders)
-      and numbering.frees_no_number(old @numbers, @numbers)
-      and identical(@first_plan(), (old self).first_plan())
-      and (old @revisions).lines.is_prefix_of(@revisions.lines)
-  }
-
-  // **Revisions.** The plan in force stays the one that the record leads to.
-  claim every method {
-    if (old self).follows_its_revisions() { @follows_its_revisions() }
-  }
-
-  // The open orders stay the ones that are needed. It's not a claim on each value, since a restart
-  // would have to test that against its snapshot.
-  claim every method {
-    if (old self).has_right_orders() { @has_right_orders() }
-  }
+  claim every method { keeps_the_rules(old self, self) }
 
   // Every piece is at one of the plan's positions, so no weight escapes the limits.
   claim every _, placement in @stowage.pieces { @plan.limits.has(placement.spot) }
@@ -307,6 +289,21 @@ fn check_room_at(spot: Spot, revised: Plan, aboard: Stowage) {
 }
 
 // ## The terms of the claims
+
+// What no change to a flight may break. `Flight` and `Journal` both claim this of every method.
+pub spec fn keeps_the_rules(before: Flight, after: Flight) -> Bool {
+  stowage.keeps_closed(before.stowage, after.stowage)
+    and keeps_closed_plans(before, after)
+    and orders.reuses_no_number(before.orders, after.orders)
+    and numbering.frees_no_number(before.numbers, after.numbers)
+    and identical(after.first_plan(), before.first_plan())
+    and before.revisions.lines.is_prefix_of(after.revisions.lines)
+    // **Revisions.** The plan in force stays the one that the record leads to.
+    and (after.follows_its_revisions() or not before.follows_its_revisions())
+    // The open orders stay the ones that are needed. It's not a claim on each value, since a
+    // restart would have to test that against its snapshot.
+    and (after.has_right_orders() or not before.has_right_orders())
+}
 
 pub spec fn Flight.allows(self, change: Change) -> Bool {
   match change {

@@ -7,10 +7,8 @@ import server/config
 import server/wal
 import ./flight { Change, Flight }
 import ./numbering { RequestId }
-import ./orders
 import ./plan { Plan }
 import ./refusal { Refusal }
-import ./stowage
 import ./tally
 
 // A log begins with a snapshot. Replaying a change works its orders out again, so `last_order` is
@@ -40,22 +38,7 @@ pub unique type Journal {
   pub readonly flight: Flight,
 }
   // `commit` replaces the whole flight, so the rules on its methods are needed here too.
-  claim every method {
-    stowage.keeps_closed(old @flight.stowage, @flight.stowage)
-      and flight.keeps_closed_plans(old @flight, @flight)
-      and orders.reuses_no_number(old @flight.orders, @flight.orders)
-      and numbering.frees_no_number(old @flight.numbers, @flight.numbers)
-      and identical(@flight.first_plan(), (old @flight).first_plan())
-      and (old @flight).revisions.lines.is_prefix_of(@flight.revisions.lines)
-  }
-
-  claim every method {
-    if (old @flight).follows_its_revisions() { @flight.follows_its_revisions() }
-  }
-
-  claim every method {
-    if (old @flight).has_right_orders() { @flight.has_right_orders() }
-  }
+  claim every method { flight.keeps_the_rules(old @flight, @flight) }
 
 pub type SaveFailure =
   | unavailable  // Nothing was changed.
