@@ -36,7 +36,7 @@ pub type Flight {
   pub readonly orders: OrderBook = OrderBook.new(),
   pub readonly numbers: UsedNumbers = UsedNumbers.new(),
   pub readonly revisions: Revisions = Revisions.new(),
-  replaced_plan: Plan? = none,  // the plan that the flight began with, once it has been changed
+  replaced_plan: Plan? = none,              // Read this through `first_plan`.
   closed_plans: Map<Name, Pieces> = Map(),  // what was planned for each compartment as it closed
 }
   claim every method { keeps_the_rules(old self, self) }
@@ -65,6 +65,9 @@ pub fn Flight.new(take load_plan: Plan) -> Flight {
   Flight { plan: load_plan }
 }
 
+// The plan that the flight began with. Until `replace_plan` sets it aside, it's the plan in force.
+// A second copy from the start would slow every change, since each one copies the flight, and the
+// snapshots that are already saved don't have one.
 pub fn Flight.first_plan(self) -> read Plan { @replaced_plan else @plan }
 
 // The plan's pieces that a compartment is reconciled against. Other compartments' may be among
@@ -100,6 +103,16 @@ pub fn Flight.apply(edit self, change: Change, id: RequestId? = none) {
 }
 
 fn Flight.make(edit self, change: Change) {
+  // These spare the proof of `apply` from going through each kind of change again.
+  claim succeeds == (old self).allows(change)
+  claim if succeeds { took_effect(change, old self, self) }
+  claim identical(@numbers, old @numbers)
+  claim if change is not :close(_) { identical(@stowage.closed, old @stowage.closed) }
+  claim if change is not :revise(_, _) { is_unrevised(old self, self) }
+  claim if change is not :limit(_, _) { identical(@plan.limits, old @plan.limits) }
+  claim if fails { identical(self, old self) }
+
+  may_alter_orders = @may_alter_orders(change)
   match change {
     :load(piece, to) => {
       @check_spot(to.spot)
@@ -122,31 +135,73 @@ fn Flight.make(edit self, change: Change) {
 
       @stowage.close(compartment)
     }
-    :revise(entries, supervisor) => return @revise(entries, supervisor)
-    :limit(spot, kg) => return @set_limit(spot, kg)
-    // No cargo moves, so the orders needn't be worked out again.
-    :acknowledge(order, team) => return @orders.acknowledge(order, team)
-    :refusal => return
+    :revise(entries, supervisor) => revise(edit self, entries, supervisor)
+    :limit(spot, kg) => replace_plan(edit self, @checked_limit(spot, kg))
+    :acknowledge(order, team) => @orders.acknowledge(order, team)
+    :refusal => {}
   }
 
-  @orders.update(reloads.needed(@plan, @stowage))
+  if may_alter_orders { @orders.update(reloads.needed(@plan, @stowage)) }
 }
 
-fn Flight.revise(edit self, entries: Entries, supervisor: Text) {
-  claim succeeds == (old self).allows_revision(entries)
-  claim if succeeds { took_effect(:revise(entries, supervisor), old self, self) }
-  claim identical(@numbers, old @numbers)
-  claim if fails { identical(self, old self) }
+// Working the orders out is slow, so it's skipped if the cargo, the doors and the plan all stay.
+fn Flight.may_alter_orders(self, change: Change) -> Bool {
+  match change {
+    :load(_, _) | :move(_, _) | :pull(_, _) | :close(_) | :limit(_, _) => true
+    :revise(entries, _) => not @changes_among(entries).is_empty()
+    :acknowledge(_, _) | :refusal => false
+  }
+}
 
-  changes = entries.filter(entry => @plan.pieces.get(entry.piece) != entry.to)
-  revised = @checked_plan(entries, changes)
+fn Flight.changes_among(self, entries: [Entry]) -> List<Entry> {
+  entries.filter(entry => @plan.pieces.get(entry.piece) != entry.to)
+}
+
+// This and `replace_plan` leave the orders to `make`. So they can't be methods, which all have to
+// leave the orders right.
+fn revise(edit flight: Flight, entries: Entries, supervisor: Text) {
+  claim succeeds == (old flight).allows_revision(entries)
+  claim if succeeds {
+    plan.only_entries_changed(entries, old flight.plan, flight.plan)
+      and revisions.records(
+        entries,
+        old flight.plan,
+        supervisor,
+        old flight.revisions,
+        flight.revisions,
+      )
+  }
+
+  claim if (old flight).follows_its_revisions() { flight.follows_its_revisions() }
+  claim only_plan_changed(old flight, flight)
+  claim identical(flight.plan.limits, old flight.plan.limits)
+  claim if fails or revisions.changes_among(entries, old flight.plan).is_empty() {
+    identical(flight, old flight)
+  }
+
+  changes = flight.changes_among(entries)
+  revised = flight.checked_plan(entries, changes)
   if changes.is_empty() { return }
 
-  proof plan.applied_in_turn(@first_plan().pieces.entry_list(), @revisions.entries(), changes)
-  @revisions.add(changes, @plan, supervisor)
-  if @replaced_plan is none { @replaced_plan = @plan }
-  @plan = revised
-  @orders.update(reloads.needed(@plan, @stowage))
+  spec first_pieces = flight.first_plan().pieces.entry_list()
+  proof plan.applied_in_turn(first_pieces, flight.revisions.entries(), changes)
+  flight.revisions.add(changes, flight.plan, supervisor)
+  replace_plan(edit flight, revised)
+}
+
+// This is the only place where the plan in force changes, so the first plan is never lost.
+fn replace_plan(edit flight: Flight, take changed: Plan) {
+  proved require identical(changed.limits.keys(), flight.plan.limits.keys())
+  proved require reloads.has_room(changed, flight.stowage)
+  proved require every spot, limit in changed.limits {
+    flight.first_plan().limits.get(spot) is some(highest) and limit <= highest
+  }
+
+  claim identical(flight.plan, changed) and identical(flight.revisions, old flight.revisions)
+  claim only_plan_changed(old flight, flight)
+
+  if flight.replaced_plan is none { flight.replaced_plan = flight.plan }
+  flight.plan = changed
 }
 
 // The plan that a revision would leave, unless it's refused. Each kind of refusal is looked for in
@@ -183,13 +238,12 @@ fn Flight.checked_plan(self, entries: Entries, changes: [Entry]) -> Plan {
   revised
 }
 
-// A limit has to leave room for what's planned. Otherwise the orders would have to take off a piece
-// that isn't heavy, or leave the position overloaded.
-fn Flight.set_limit(edit self, spot: Spot, kg: Kg) {
-  claim succeeds == (old self).allows(:limit(spot, kg))
-  claim if succeeds { took_effect(:limit(spot, kg), old self, self) }
-  claim is_unrevised(old self, self) and identical(@numbers, old @numbers)
-  claim if fails { identical(self, old self) }
+// The plan that a new limit would leave, unless it's refused. It has to leave room for what's
+// planned. Otherwise the orders would have to take off a piece that isn't heavy, or leave the
+// position overloaded.
+fn Flight.checked_limit(self, spot: Spot, kg: Kg) -> Plan {
+  claim succeeds == @allows(:limit(spot, kg))
+  claim if succeeds { reloads.has_room(result, @stowage) }
 
   @check_spot(spot)
   if @stowage.closed.has(spot.compartment) { fail Refusal.closed(spot.compartment) }
@@ -198,10 +252,7 @@ fn Flight.set_limit(edit self, spot: Spot, kg: Kg) {
   check_room_at(spot, changed, @stowage)
   highest = @first_plan().limits.get(spot) else panic("a flight's positions never change")
   if kg > highest { fail Refusal.too_high(spot, highest) }
-
-  if @replaced_plan is none { @replaced_plan = @plan }
-  @plan = changed
-  @orders.update(reloads.needed(@plan, @stowage))
+  changed
 }
 
 // The compartments that a change would touch: the one that it takes a piece from, if that's another
@@ -375,6 +426,15 @@ pub spec fn took_effect(change: Change, before: Flight, after: Flight) -> Bool {
 
 pub spec fn is_unrevised(before: Flight, after: Flight) -> Bool {
   identical(after.plan.pieces, before.plan.pieces) and identical(after.revisions, before.revisions)
+}
+
+// The plan in force and the record of revisions may differ, but nothing else does.
+spec fn only_plan_changed(before: Flight, after: Flight) -> Bool {
+  identical(after.first_plan(), before.first_plan())
+    and identical(after.stowage, before.stowage)
+    and identical(after.orders, before.orders)
+    and identical(after.numbers, before.numbers)
+    and identical(after.closed_plans, before.closed_plans)
 }
 
 spec fn only_piece_changed(piece: Name, before: Stowage, after: Stowage) -> Bool {
