@@ -5,11 +5,11 @@ import error
 import io
 import server/config
 import server/wal
+import ./count_file
 import ./flight { Change, Flight }
 import ./numbering { RequestId }
 import ./plan { Plan }
 import ./refusal { Refusal }
-import ./tally
 
 // A log begins with a snapshot. Replaying a change works its orders out again, so `last_order` is
 // there to stop a build whose rules would give the same log other order numbers. A checkpoint
@@ -45,7 +45,7 @@ pub type SaveFailure =
   | unconfirmed  // The change wasn't made, but a restart may yet find it in the log.
 
 // Brings back the flight that `folder` holds. The log is replaced by a snapshot after it has grown
-// by `checkpoint_bytes`. With `accepts_loss`, the log is believed whatever the tally says.
+// by `checkpoint_bytes`. With `accepts_loss`, the log is believed whatever the count file says.
 pub fn open(
   folder: Path,
   load_plan: Plan,
@@ -78,27 +78,28 @@ pub fn open(
     :damaged,
     :app,
   )
-  if not accepts_loss { tally.check(folder, change_count) }
+  if not accepts_loss { count_file.check(folder, change_count) }
   if found.first_plan() != load_plan {
     fail config.invalid("--plan", "the flight in the --data folder began with another plan")
   }
 
   if accepts_loss {
     // Until the log is OK, a power cut could still take some of its changes.
-    tally.overwrite(folder, if log.is_ok() { change_count } else { 0 })
+    count_file.save(folder, if log.is_ok() { change_count } else { 0 })
     Log.line(
       "warning: --accept-loss starts on the {change_count} changes that are in the log. If it has lost any, doors may be open again and numbers may be reused"
     )
   } else if log.is_ok() {
-    // A crash may have left a change in the log that isn't in the tally, and replies will show it.
-    tally.save(folder, change_count)
+    // A crash may have left a change in the log that isn't in the count file, and replies will show
+    // it.
+    count_file.save_or_warn(folder, change_count)
   }
 
   Journal { folder, log, change_count, flight: found }
 }
 
-// Begins a flight, which counts once its snapshot is in the log. The tally comes first, so that no
-// crash can leave a log without one.
+// Begins a flight, which counts once its snapshot is in the log. The count file comes first, so
+// that no crash can leave a log without one.
 pub fn begin(folder: Path, load_plan: Plan, checkpoint_bytes: Int) -> Journal {
   proved require load_plan.overloads_nothing()
 
@@ -110,7 +111,7 @@ pub fn begin(folder: Path, load_plan: Plan, checkpoint_bytes: Int) -> Journal {
   }
 
   io.make_folders(folder)
-  tally.begin(folder)
+  count_file.begin(folder)
 
   // This refuses any record, since another server may have just begun a flight here.
   var log = wal.open_blocking(folder, "flight", _ => false)
@@ -123,11 +124,11 @@ pub fn begin(folder: Path, load_plan: Plan, checkpoint_bytes: Int) -> Journal {
 // Whether the folder has a flight, or any remains of one. What an unfinished `begin` leaves doesn't
 // count. This writes nothing.
 fn holds_flight(folder: Path) -> Bool {
-  if not tally.exists(folder) {
+  if not count_file.exists(folder) {
     return io.exists("{folder}/flight.0") or io.exists("{folder}/flight.1")
   }
 
-  if not tally.is_zero(folder) { return true }
+  if not count_file.is_zero(folder) { return true }
 
   var has_record = false
   wal.read(folder, "flight", _ => {
@@ -219,7 +220,7 @@ pub fn Journal.commit(edit self, change: Change, id: RequestId? = none) {
 
   @flight = next
   @change_count += 1
-  tally.save(@folder, @change_count)
+  count_file.save_or_warn(@folder, @change_count)
   @log.checkpoint_if_due(put => {
     put(bytes.encode(Record.snapshot_2(@flight)))
     put(bytes.encode(Record.change_count(@change_count)))

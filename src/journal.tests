@@ -24,7 +24,7 @@ fn numbered_record_of(change: Change, last_order: Int, number: Int) -> List<u8> 
 fn reopen(records: [List<u8>]) -> Journal {
   var log = wal.open_blocking("data", "flight", _ => true)
   for record in records { log.append(record) }
-  if not records.is_empty() { tally.begin("data") }
+  if not records.is_empty() { count_file.begin("data") }
   wal.ended(log)
   open("data", sample_plan(), checkpoint_bytes: 1 << 20)
 }
@@ -236,7 +236,7 @@ test "a log that has lost a number is refused, even if its request changed no pi
   expect is_refused_as_damaged([])
 }
 
-test "a change stands if its tally can't be saved, and the next start counts it" {
+test "a change stands if its count can't be saved, and the next start counts it" {
   var saved = begin("data", sample_plan(), checkpoint_bytes: 1 << 20)
   older = copy Fs.files
   Fs.denied.push("data/confirmed")
@@ -257,7 +257,7 @@ fn accept_loss(load_plan: Plan) -> Flight {
   saved.flight
 }
 
-test "a tally that's missing, damaged or ahead stops each start, until the loss is accepted" {
+test "a count that's missing, damaged or ahead stops each start, until the loss is accepted" {
   kept = confirm([load_mail()], checkpoint_bytes: 1 << 20)
   older = copy Fs.files
   _ = confirm([pull_mail()], checkpoint_bytes: 1 << 20)
@@ -273,7 +273,7 @@ test "a tally that's missing, damaged or ahead stops each start, until the loss 
   expect confirm([], checkpoint_bytes: 1 << 20) == kept
 }
 
-test "a loss isn't accepted with another plan, or if a new tally can't be saved" {
+test "a loss isn't accepted with another plan, or if a new count can't be saved" {
   _ = confirm([load_mail()], checkpoint_bytes: 1 << 20)
   io.save("data/confirmed", "2\n")
   if each(true, false) {
