@@ -44,58 +44,31 @@ pub type SaveFailure =
   | unavailable  // Nothing was changed.
   | unconfirmed  // The change wasn't made, but a restart may yet find it in the log.
 
-// Brings back the flight that `folder` holds. The log is replaced by a snapshot after it has grown
-// by `checkpoint_bytes`. With `accepts_loss`, the log is believed whatever the count file says.
-pub fn open(
-  folder: Path,
-  load_plan: Plan,
-  checkpoint_bytes: Int,
-  accepts_loss: Bool = false,
-) -> Journal {
-  if not holds_flight(folder) {
-    fail config.invalid(
-      "--data",
-      "the folder is missing or holds no flight. Check its path, or add --new to begin a flight",
-    )
-  }
+// ## Starting
 
-  var saved: Flight? = none, change_count = 0, is_outdated = false
-  var log = wal.open_blocking(folder, "flight", record => {
-    if replay(edit saved, edit change_count, record) { return true }
-    is_outdated = bytes.try_decode<Record>(record) is some(:outdated_snapshot(_))
-    false
-  }) catch e {
-    if not is_outdated { fail e }
-    fail config.invalid(
-      "--data",
-      "an earlier build began this flight, and chose overweight pieces by another rule, so its order numbers could mean other jobs here. Finish the flight with that build",
-    )
-  }
+// Brings back the flight that `folder` holds, unless its log may have lost a confirmed change. The
+// log is replaced by a snapshot after it has grown by `checkpoint_bytes`.
+pub fn open(folder: Path, load_plan: Plan, checkpoint_bytes: Int) -> Journal {
+  found = read_back(folder, checkpoint_bytes)
+  count_file.check(folder, found.change_count)
+  check_first_plan(found.flight, load_plan)
 
-  log.set_checkpoint_size(checkpoint_bytes)
-  found = saved else fail error.failed(
-    "nothing is left of the flight in the --data folder's log",
-    :damaged,
-    :app,
+  // A crash may have left a change in the log that wasn't counted, and replies will show it.
+  if found.is_ok() { count_file.save_or_warn(folder, found.change_count) }
+  found
+}
+
+// The same, but the log is believed whatever the count file says.
+pub fn open_accepting_loss(folder: Path, load_plan: Plan, checkpoint_bytes: Int) -> Journal {
+  found = read_back(folder, checkpoint_bytes)
+  check_first_plan(found.flight, load_plan)
+
+  // Until the log is OK, a power cut could still take some of its changes.
+  count_file.save(folder, if found.is_ok() { found.change_count } else { 0 })
+  Log.line(
+    "warning: --accept-loss starts on the {found.change_count} changes that are in the log. If it has lost any, doors may be open again and numbers may be reused"
   )
-  if not accepts_loss { count_file.check(folder, change_count) }
-  if found.first_plan() != load_plan {
-    fail config.invalid("--plan", "the flight in the --data folder began with another plan")
-  }
-
-  if accepts_loss {
-    // Until the log is OK, a power cut could still take some of its changes.
-    count_file.save(folder, if log.is_ok() { change_count } else { 0 })
-    Log.line(
-      "warning: --accept-loss starts on the {change_count} changes that are in the log. If it has lost any, doors may be open again and numbers may be reused"
-    )
-  } else if log.is_ok() {
-    // A crash may have left a change in the log that isn't in the count file, and replies will show
-    // it.
-    count_file.save_or_warn(folder, change_count)
-  }
-
-  Journal { folder, log, change_count, flight: found }
+  found
 }
 
 // Begins a flight, which counts once its snapshot is in the log. The count file comes first, so
@@ -141,14 +114,58 @@ fn holds_flight(folder: Path) -> Bool {
   has_record
 }
 
-// Returns false if the record can't be read, or doesn't follow from those before it.
-fn replay(edit saved: Flight?, edit change_count: Int, record: [u8]) -> Bool {
+fn check_first_plan(found: Flight, load_plan: Plan) {
+  if found.first_plan() != load_plan {
+    fail config.invalid("--plan", "the flight in the --data folder began with another plan")
+  }
+}
+
+// ## Replaying the log
+
+// What the records so far have led to.
+type Replay { found: Found = :nothing, change_count: Int = 0 }
+
+type Found =
+  | nothing
+  | flight(Flight)
+  | outdated_flight  // It began under other rules for orders, so it can't be replayed.
+
+// Locks the log and replays it. This doesn't ask whether the log is whole.
+fn read_back(folder: Path, checkpoint_bytes: Int) -> Journal {
+  if not holds_flight(folder) {
+    fail config.invalid(
+      "--data",
+      "the folder is missing or holds no flight. Check its path, or add --new to begin a flight",
+    )
+  }
+
+  var replay = Replay {}
+  var log = wal.open_blocking(folder, "flight", record => replay.add(record)) catch e {
+    if replay.found is not :outdated_flight { fail e }
+    fail config.invalid(
+      "--data",
+      "an earlier build began this flight, and chose overweight pieces by another rule, so its order numbers could mean other jobs here. Finish the flight with that build",
+    )
+  }
+
+  log.set_checkpoint_size(checkpoint_bytes)
+  :flight(found) = replay.found else fail error.failed(
+    "nothing is left of the flight in the --data folder's log",
+    :damaged,
+    :app,
+  )
+  Journal { folder, log, change_count: replay.change_count, flight: found }
+}
+
+// Returns false if the record can't be read, is outdated, or doesn't follow from those before it.
+fn Replay.add(edit self, record: [u8]) -> Bool {
   // **Restarts.** A logged change is only accepted if it leaves the last order number that was
   // logged with it. If it had a number, that's used up again.
   claim if result {
     match bytes.try_decode<Record>(record) {
-      some(:change(_, last_order)) => saved?.orders.last_number == last_order
-      some(:numbered_change(change, last_order, id)) => saved is some(found)
+      some(:change(_, last_order)) =>
+        @found is :flight(found) and found.orders.last_number == last_order
+      some(:numbered_change(change, last_order, id)) => @found is :flight(found)
         and found.orders.last_number == last_order
         and found.numbers.highest_from(id.sender) == id.number
         and found.numbers.was_refused(id.sender) == (change is :refusal)
@@ -158,30 +175,30 @@ fn replay(edit saved: Flight?, edit change_count: Int, record: [u8]) -> Bool {
 
   match bytes.try_decode<Record>(record) else return false {
     :snapshot_2(snapshot) => {
-      saved = snapshot
+      @found = :flight(snapshot)
       true
     }
     :change_count(count) => {
-      change_count = count
+      @change_count = count
       true
     }
-    :change(change, last_order) => {
-      change_count += 1
-      redo(edit saved, change, last_order, none)
+    :change(change, last_order) => @redo(change, last_order, none)
+    :numbered_change(change, last_order, id) => @redo(change, last_order, id)
+    :outdated_snapshot(_) => {
+      @found = :outdated_flight
+      false
     }
-    :numbered_change(change, last_order, id) => {
-      change_count += 1
-      redo(edit saved, change, last_order, id)
-    }
-    :outdated_snapshot(_) => false
   }
 }
 
-fn redo(edit saved: Flight?, change: Change, last_order: Int, id: RequestId?) -> Bool {
-  edit so_far = saved else return false
+fn Replay.redo(edit self, change: Change, last_order: Int, id: RequestId?) -> Bool {
+  @change_count += 1
+  :flight(so_far) = edit @found else return false
   so_far.apply(change, id) catch _ { return false }
   so_far.orders.last_number == last_order
 }
+
+// ## Saving changes
 
 // Makes a change, and returns once it's on disk.
 pub fn Journal.commit(edit self, change: Change, id: RequestId? = none) {

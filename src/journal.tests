@@ -252,7 +252,7 @@ test "a change stands if its count can't be saved, and the next start counts it"
 
 // Starts as --accept-loss does, and returns the flight that it found.
 fn accept_loss(load_plan: Plan) -> Flight {
-  saved = open("data", load_plan, checkpoint_bytes: 1 << 20, accepts_loss: true)
+  saved = open_accepting_loss("data", load_plan, checkpoint_bytes: 1 << 20)
   wal.ended(saved.log)
   saved.flight
 }

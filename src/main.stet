@@ -68,8 +68,10 @@ fn run(checkpoint_bytes: Int) {
   config.reserve_port(options.listen.host, options.listen.port)
   var saved = if options.new {
     journal.begin(options.data.path(), load_plan, checkpoint_bytes)
+  } else if options.accept_loss {
+    journal.open_accepting_loss(options.data.path(), load_plan, checkpoint_bytes)
   } else {
-    journal.open(options.data.path(), load_plan, checkpoint_bytes, options.accept_loss)
+    journal.open(options.data.path(), load_plan, checkpoint_bytes)
   }
 
   with Requests = mailbox.new() {
