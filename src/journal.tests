@@ -10,6 +10,8 @@ with Fs, Disk, FileInfo, FileControl = FakeDisk.new()
 
 fn sample_plan() -> Plan { plan.parse(samples.plan_text) }
 
+fn other_plan() -> Plan { plan.parse("POSITION FWD F1 1500") }
+
 fn first_record() -> List<u8> { bytes.encode(Record.snapshot_2(Flight.new(sample_plan()))) }
 
 fn record_of(change: Change, last_order: Int) -> List<u8> {
@@ -20,18 +22,49 @@ fn numbered_record_of(change: Change, last_order: Int, number: Int) -> List<u8> 
   bytes.encode(Record.numbered_change(change, last_order, RequestId { sender: "red", number }))
 }
 
-// Writes a log that has these records, and then opens it as a restart would.
-fn reopen(records: [List<u8>]) -> Journal {
-  var log = wal.open_blocking("data", "flight", _ => true)
-  for record in records { log.append(record) }
-  if not records.is_empty() { count_file.begin("data") }
-  wal.ended(log)
-  open("data", sample_plan(), checkpoint_bytes: 1 << 20)
+table Checkpoints | bytes: Int {
+  often           | 1
+  none_due        | 1 << 20
 }
 
-fn is_refused_as_damaged(records: [List<u8>]) -> Bool {
-  _ = reopen(records) catch error.Error(e) { return e.exit_code() == 4 }
+fn begin_flight(checkpoints: Checkpoints = :none_due) -> Journal {
+  begin("data", sample_plan(), checkpoints.bytes)
+}
+
+fn restart(checkpoints: Checkpoints = :none_due, load_plan: Plan = sample_plan()) -> Journal {
+  open("data", load_plan, checkpoints.bytes)
+}
+
+fn restart_accepting_loss(load_plan: Plan = sample_plan()) -> Journal {
+  open_accepting_loss("data", load_plan, Checkpoints.none_due.bytes)
+}
+
+// Ends the run, which frees the folder, and returns the flight as it was last confirmed.
+fn stop(take saved: Journal) -> Flight {
+  wal.ended(saved.log)
+  saved.flight
+}
+
+fn commit_and_stop(take saved: Journal, to_make: [Change]) -> Flight {
+  for change in to_make { saved.commit(change) }
+  stop(saved)
+}
+
+fn is_refused_as_damaged() -> Bool {
+  _ = restart() catch error.Error(e) { return e.exit_code() == 4 }
   false
+}
+
+fn write_log(records: [List<u8>]) {
+  var log = wal.open_blocking("data", "flight", _ => true)
+  for record in records { log.append(record) }
+  wal.ended(log)
+}
+
+// A log that has these records, with a count that doesn't ask for more.
+fn write_folder(records: [List<u8>]) {
+  write_log(records)
+  count_file.begin("data")
 }
 
 // MAIL isn't in the plan, so loading it issues an order, and pulling it ends that order.
@@ -39,8 +72,11 @@ fn load_mail() -> Change { :load("MAIL", cargo.parse_placement("AFT", "A1", "5")
 
 fn pull_mail() -> Change { :pull("MAIL", cargo.parse_spot("AFT", "A1")) }
 
+// ## Logs that another build might have left
+
 test "a log's order numbers carry on, even if its orders have all ended" {
-  var saved = reopen([first_record(), record_of(load_mail(), 1), record_of(pull_mail(), 1)])
+  write_folder([first_record(), record_of(load_mail(), 1), record_of(pull_mail(), 1)])
+  var saved = restart()
   expect saved.flight.orders.open.is_empty()
 
   saved.commit(load_mail())
@@ -50,15 +86,16 @@ test "a log's order numbers carry on, even if its orders have all ended" {
 // If the build that wrote it had issued order 2, this one would go on to issue that number again.
 test "a log is refused if its order numbers aren't the ones that this build works out" {
   (after_load, after_pull) = each((1, 2), (2, 2), (1, 0), (0, 0), (2, 1), (0, 1))
-  expect is_refused_as_damaged([
+  write_folder([
     first_record(),
     record_of(load_mail(), after_load),
     record_of(pull_mail(), after_pull),
   ])
+  expect is_refused_as_damaged()
 }
 
 test "a log is refused if a record can't be read, or doesn't follow from those before it" {
-  expect is_refused_as_damaged(
+  write_folder(
     each<List<List<u8>>>(
       [first_record(), copy "not a record".bytes],
       [record_of(:close("FWD"), 0)],
@@ -72,6 +109,7 @@ test "a log is refused if a record can't be read, or doesn't follow from those b
       [first_record(), record_of(:close("AFT"), 0), record_of(load_mail(), 0)],
     )
   )
+  expect is_refused_as_damaged()
 }
 
 // The first record of a flight whose plan was `POSITION FWD F1 1500`, as the builds wrote it that
@@ -80,16 +118,11 @@ const outdated_record =
   "c12ea183d970c392b2a482df30415f60628273b345dd4346574442463119dc0582df302bbb6060827f1097170060"
 
 test "a log from a build with other rules for orders is refused with the reason, and is kept" {
-  records: List<List<u8>> = [
-    codec.from_hex(outdated_record) else panic("it isn't hex"),
-    record_of(:close("FWD"), 0),
-  ]
-  var log = wal.open_blocking("data", "flight", _ => true)
-  for record in records { log.append(record) }
-  wal.ended(log)
+  snapshot = codec.from_hex(outdated_record) else panic("it isn't hex")
+  write_log([snapshot, record_of(:close("FWD"), 0)])
   before = copy Fs.files
 
-  _ = open("data", plan.parse("POSITION FWD F1 1500"), 1 << 20) catch error.Error(e) {
+  _ = restart(load_plan: other_plan()) catch error.Error(e) {
     expect e.exit_code() == 2 and "{e}".contains("an earlier build began this flight")
     expect Fs.files == before
     return
@@ -110,15 +143,14 @@ const unrevisable_snapshot = """
 
 test "a door that an earlier build closed keeps the first plan, through revisions and restarts" {
   snapshot = codec.from_hex(unrevisable_snapshot.replace("\n", "")) else panic("it isn't hex")
-  var saved = reopen([snapshot])
+  write_folder([snapshot])
   to = cargo.parse_placement("AFT", "A1", "300")
-  saved.commit(:revise([plan.Entry { piece: "AKE2", to }], "sue"))
-  saved.commit(:close("FWD"))
-  wal.ended(saved.log)
+  revision: Change = :revise([plan.Entry { piece: "AKE2", to }], "sue")
+  _ = commit_and_stop(restart(), [revision, :close("FWD")])
 
-  checkpoint_bytes = each(Checkpoints.all).bytes()
-  _ = confirm([load_mail(), pull_mail()], checkpoint_bytes)
-  found = confirm([], checkpoint_bytes)
+  checkpoints = each(Checkpoints.all)
+  _ = commit_and_stop(restart(checkpoints), [load_mail(), pull_mail()])
+  found = stop(restart(checkpoints))
   expect found.plan.pieces["AKE2"] == to
   expect found.plan_for("FWD").entry_list() == sample_plan().pieces.entry_list()
 }
@@ -138,21 +170,8 @@ fn changes() -> List<Change> {
   ]
 }
 
-fn begin_or_open(checkpoint_bytes: Int) -> Journal {
-  if Fs.files.is_empty() { return begin("data", sample_plan(), checkpoint_bytes) }
-  open("data", sample_plan(), checkpoint_bytes)
-}
-
-// Commits the changes in one run, and returns the flight as it was last confirmed.
-fn confirm(to_make: [Change], checkpoint_bytes: Int) -> Flight {
-  var saved = begin_or_open(checkpoint_bytes)
-  for change in to_make { saved.commit(change) }
-  wal.ended(saved.log)
-  saved.flight
-}
-
 fn expect_whole_or_refused(confirmed: Flight) {
-  saved = open("data", sample_plan(), checkpoint_bytes: 1 << 20) catch error.Error(e) {
+  saved = restart() catch error.Error(e) {
     expect e.exit_code() == 4
     return
   }
@@ -171,15 +190,10 @@ fn put_log_back(older: Map<Text, List<u8>>) {
   }
 }
 
-type Checkpoints = often | none_due
-
-fn Checkpoints.bytes(self) -> Int {
-  if self is :often { 1 } else { 1 << 20 }
-}
-
 test "whichever file loses its end, a restart has every confirmed change or is refused" {
   set_time_limit(120s)
-  confirmed = confirm(changes()[..each(1..=changes().size)], each(Checkpoints.all).bytes())
+  count = each(1..=changes().size)
+  confirmed = commit_and_stop(begin_flight(each(Checkpoints.all)), changes()[..count])
   name = each(Fs.files.keys())
   var contents = copy Fs.files[name]
   size = contents.size
@@ -192,7 +206,8 @@ test "whichever file loses its end, a restart has every confirmed change or is r
 
 // A copy may take the files in any order, and stop anywhere.
 test "whichever files a copy lacks or cuts short, a restart has every change or is refused" {
-  confirmed = confirm(changes()[..each(1, 4, changes().size)], each(Checkpoints.all).bytes())
+  count = each(1, 4, changes().size)
+  confirmed = commit_and_stop(begin_flight(each(Checkpoints.all)), changes()[..count])
   for name in Fs.files.keys() {
     used = (Fs.files[name].find_last_where(byte => byte != 0) else 0) + 1
     match each<Int?>(none, 0, used / 3, used * 2 / 3, used - 1, used) {
@@ -203,91 +218,87 @@ test "whichever files a copy lacks or cuts short, a restart has every change or 
 
   before = copy Fs.files
   if before.is_empty() {
-    expect open("data", sample_plan(), 1 << 20) fails error.Error { cause: :setting, .. }
+    expect restart() fails error.Error { cause: :setting, .. }
     return
   }
 
   // Nor is another flight begun over what's left.
-  expect begin("data", sample_plan(), 1 << 20) fails error.Error { cause: :setting, .. }
+  expect begin_flight() fails error.Error { cause: :setting, .. }
   expect Fs.files == before
   expect_whole_or_refused(confirmed)
 }
 
 test "if the log is an older copy or is gone, a restart has every confirmed change or is refused" {
-  checkpoint_bytes = each(Checkpoints.all).bytes()
+  checkpoints = each(Checkpoints.all)
   count = each(1..=changes().size)
   copied_at = each(0..count)
-  if copied_at > 0 { _ = confirm(changes()[..copied_at], checkpoint_bytes) }
+  if copied_at > 0 {
+    _ = commit_and_stop(begin_flight(checkpoints), changes()[..copied_at])
+  }
+
   older = copy Fs.files
-  confirmed = confirm(changes()[copied_at..count], checkpoint_bytes)
+  saved = if copied_at > 0 { restart(checkpoints) } else { begin_flight(checkpoints) }
+  confirmed = commit_and_stop(saved, changes()[copied_at..count])
   put_log_back(older)
   expect_whole_or_refused(confirmed)
 }
 
 test "a log that has lost a number is refused, even if its request changed no piece" {
-  var first = begin("data", sample_plan(), checkpoint_bytes: 1 << 20)
+  var first = begin_flight()
   first.commit(load_mail(), RequestId { sender: "red", number: 1 })
   older = copy Fs.files
   first.commit(each(load_mail(), :refusal), RequestId { sender: "red", number: 2 })
-  wal.ended(first.log)
+  _ = stop(first)
 
-  expect confirm([], checkpoint_bytes: 1 << 20).numbers.highest_from("red") == 2
+  expect stop(restart()).numbers.highest_from("red") == 2
   put_log_back(older)
-  expect is_refused_as_damaged([])
+  expect is_refused_as_damaged()
 }
 
 test "a change stands if its count can't be saved, and the next start counts it" {
-  var saved = begin("data", sample_plan(), checkpoint_bytes: 1 << 20)
+  saved = begin_flight()
   older = copy Fs.files
   Fs.denied.push("data/confirmed")
-  saved.commit(:close("FWD"))
-  wal.ended(saved.log)
+  _ = commit_and_stop(saved, [:close("FWD")])
   expect Fs.files["data/confirmed"] == "0\n"
 
   Fs.denied.clear()
-  expect confirm([], checkpoint_bytes: 1 << 20).stowage.closed.has("FWD")
+  expect stop(restart()).stowage.closed.has("FWD")
   put_log_back(older)
-  expect is_refused_as_damaged([])
-}
-
-// Starts as --accept-loss does, and returns the flight that it found.
-fn accept_loss(load_plan: Plan) -> Flight {
-  saved = open_accepting_loss("data", load_plan, checkpoint_bytes: 1 << 20)
-  wal.ended(saved.log)
-  saved.flight
+  expect is_refused_as_damaged()
 }
 
 test "a count that's missing, damaged or ahead stops each start, until the loss is accepted" {
-  kept = confirm([load_mail()], checkpoint_bytes: 1 << 20)
+  kept = commit_and_stop(begin_flight(), [load_mail()])
   older = copy Fs.files
-  _ = confirm([pull_mail()], checkpoint_bytes: 1 << 20)
+  _ = commit_and_stop(restart(), [pull_mail()])
   put_log_back(older)
   match each<Text?>(none, "", "1", "one\n", "2\n") {
     some(contents) => io.save("data/confirmed", contents)
     none => io.remove("data/confirmed")
   }
 
-  for _ in 0..2 { expect is_refused_as_damaged([]) }
-  expect accept_loss(sample_plan()) == kept
+  for _ in 0..2 { expect is_refused_as_damaged() }
+  expect stop(restart_accepting_loss()) == kept
   expect Fs.files["data/confirmed"] == "1\n"
-  expect confirm([], checkpoint_bytes: 1 << 20) == kept
+  expect stop(restart()) == kept
 }
 
 test "a loss isn't accepted with another plan, or if a new count can't be saved" {
-  _ = confirm([load_mail()], checkpoint_bytes: 1 << 20)
+  _ = commit_and_stop(begin_flight(), [load_mail()])
   io.save("data/confirmed", "2\n")
   if each(true, false) {
-    expect accept_loss(plan.parse("POSITION FWD F1 1500")) fails error.Error { cause: :setting, .. }
+    expect restart_accepting_loss(other_plan()) fails error.Error { cause: :setting, .. }
   } else {
     Fs.denied.push("data/confirmed")
-    expect accept_loss(sample_plan()) fails io.Error { reason: :denied, .. }
+    expect restart_accepting_loss() fails io.Error { reason: :denied, .. }
   }
 
   expect Fs.files["data/confirmed"] == "2\n"
 }
 
 test "accepting a loss doesn't begin another flight where none of the log is left" {
-  _ = confirm([load_mail()], checkpoint_bytes: 1 << 20)
+  _ = commit_and_stop(begin_flight(), [load_mail()])
   if each(true, false) {
     put_log_back(Map())
   } else {
@@ -295,7 +306,7 @@ test "accepting a loss doesn't begin another flight where none of the log is lef
     if each(true, false) { io.remove("data/confirmed") }
   }
 
-  expect accept_loss(sample_plan()) fails error.Error { cause: :damaged, .. }
+  expect restart_accepting_loss() fails error.Error { cause: :damaged, .. }
 }
 
 // ## First starts
@@ -304,8 +315,8 @@ test "accepting a loss doesn't begin another flight where none of the log is lef
 const first_start_steps = 32
 
 fn try_to_begin() {
-  saved = begin("data", sample_plan(), checkpoint_bytes: 1 << 20) catch _ { return }
-  wal.ended(saved.log)
+  saved = begin_flight() catch _ { return }
+  _ = stop(saved)
 }
 
 test "wherever a first start crashes, even twice, the folder either opens or takes a new flight" {
@@ -322,9 +333,9 @@ test "wherever a first start crashes, even twice, the folder either opens or tak
       Disk.restart(each(0..4))
     }
 
-    saved = open("data", sample_plan(), checkpoint_bytes: 1 << 20) catch error.Error(e) {
+    saved = restart() catch error.Error(e) {
       expect e.exit_code() == 2
-      begin("data", sample_plan(), checkpoint_bytes: 1 << 20)
+      begin_flight()
     }
 
     expect saved.flight == Flight.new(sample_plan())
