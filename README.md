@@ -1,39 +1,25 @@
 # Hold door close server
 
-A TCP server for loading a freighter. Hold teams report each piece from their handhelds, and the
-server reconciles its compartment against the load plan and issues numbered reload orders. A
+This is a TCP server for loading a freighter. Hold teams report each piece from their handhelds, and
+the server reconciles its compartment against the load plan and issues numbered reload orders. A
 supervisor may revise the plan during loading, and lower a position's limit if a lock is broken.
 Once a supervisor closes a compartment's door, its figures are final, even through a restart.
 
-## Running it
+## Trying it
+
+Build the server, and begin a flight with the plan in [example-plan.txt](example-plan.txt):
 
     stet build
     TOKENS=red:red-example-token,sue:sue-example-token SUPERVISORS=sue \
       tmp/main --listen 127.0.0.1:9000 --plan example-plan.txt --data data --new
 
-- `--plan` is the load plan. [example-plan.txt](example-plan.txt) shows its two kinds of line.
-  A restart needs the plan that the flight began with, however it or its limits have changed since.
-- `--data` is the folder that holds the flight. Use a new one for each flight, and finish a flight
-  before you upgrade: a folder from a build with other rules for orders is refused as a bad setting.
-  One from any later build opens if it has the file `confirmed`, but that build may not be able to
-  take it back.
-- `--new` begins a flight in that folder. **Leave it out to restart.** The server won't start without
-  it if the folder is missing or holds no flight, or with it if the folder holds one. Either is a bad
-  setting, and changes nothing.
-- `TOKENS` has a `name:token` pair for each team or person, and `SUPERVISORS` lists the names that
-  may close a door, revise the plan or change a limit. Make each real token from 16 random bytes,
-  written in hex. The server won't start with one that's under 16 bytes, or that a `HELLO` can't
-  carry, such as one with a space or over 506 bytes.
-  Connections aren't encrypted, so keep the server on a private network.
+Then connect from another terminal. Any client that sends lines over TCP will do, such as
+`nc 127.0.0.1 9000`. This one only needs bash, and ends when you press Ctrl-D:
 
-It exits with 2 for a bad setting or plan, 3 if the data is in use, and 4 if it's damaged. That
-includes a log that has lost its end, as after an unfinished copy. The server can tell that from the
-count of changes in the folder's file `confirmed`, so a flight without that file is damaged too. Put
-a whole copy back if there is one. Otherwise `--accept-loss` starts on what's left of the log and logs
-a warning, but **doors may then be open again and numbers reused.** Later starts don't need it, so take
-it out of the command again.
+    bash -c 'exec 3<>/dev/tcp/127.0.0.1/9000; cat <&3 & cat >&3; kill $!'
 
-Here `>` marks what a supervisor's handheld sends:
+Type each line that's marked with `>`, without the mark, and send the first within a minute. Sue
+loads a container at the wrong position, takes the order to move it, moves it and closes the door:
 
     > HELLO sue-example-token
     OK 1
@@ -66,6 +52,100 @@ Here `>` marks what a supervisor's handheld sends:
     > LOAD AKE1 FWD F1 1200
     ERR closed FWD
 
+Stop the server with Ctrl-C. If you start it again without `--new`, FWD is still closed. To begin
+afresh, remove the folder `data`.
+
+## What's proved
+
+The four main rules are proved for every plan and every request, down to the wording of the reply.
+
+1. **Once a door is closed, its compartment never changes.** No request reopens it, or changes its
+   pieces, positions, weights or limits, and a `QUERY` of it gets the same lines from then on.
+2. **A compartment's total is the exact sum of its pieces' weights.** Each of its positions that's
+   over its limit is listed as an overload, and no other is.
+3. **Reconciling a compartment lists each of its planned pieces exactly once,** and truly, as in
+   place, misplaced or missing.
+4. **Each reload order's number is higher than any before it,** and never comes to mean another job.
+
+These are proved too:
+
+- Every valid request gets `OK`, unless the disk is failing, and no other does. A change that gets
+  `OK` has been written to the log, and has done just what it says. Any other request changes at most
+  its sender's highest number, though one that got `unconfirmed` may take effect at a restart.
+- An `OK` reply covers each compartment that the request touched or asked about, and every line is
+  true. Whichever request ends another team's acknowledged order, its reply recalls that team.
+- Only a user whose name is in the list of supervisors can close a door, revise the plan or change
+  a limit.
+- Unless the disk is failing, a numbered request uses its number up, whether it's accepted or refused,
+  and no repeat of it takes effect. The number is logged in the same record as the change or refusal.
+- The plan in force has the plan file's pieces, with the listed revisions applied in order. No limit
+  is above the plan file's, or below the planned weight of the pieces that can still come.
+- The open orders are just those that the [rules for orders](#reload-orders) call for. None sends a
+  team through a closed door, or to a place where its piece isn't, and the planned pieces that they
+  leave at an open position fit its limit.
+- The server only makes a flight from the plan file if it's given `--new`.
+
+The proofs cover one run of the server. They assume that it starts with the right plan and orders,
+and that Stet's libraries work. They follow a request from when it reaches the task that holds the
+flight until that task replies. A connection is proved to pass requests on as it understood them, in
+the signed-in name, and to send no `OK` for them but that task's own.
+
+## What's only tested
+
+- **A restart brings back the same flight,** with its closed doors, revisions, limits, orders and used
+  numbers, after a crash, a power cut or a failing disk.
+- The server won't start on a log that has lost confirmed changes, unless it's given `--accept-loss`,
+  or on one that began with another plan or under other rules for orders. No crash leaves a folder
+  that needs `--accept-loss`, and `--new` leaves a flight alone.
+- The plan, the settings and the requests are read rightly, within the limits on their sizes.
+- A token signs in its owner, a short or unusable one stops the start, and no reply or log line gives
+  one away.
+- An `ERR` gives the right reason, a failing disk is recognized, and a reply's compartments, lines
+  and orders come in the right order.
+- A connection passes each request on exactly once, and never sends an `ERR` in place of an `OK`.
+  Every request gets its turn when handhelds act at the same time, and silent handhelds time out.
+
+One test checks every reply in a freighter's loading, replanning and changes of limit against a plain
+model, through power cuts. test/load.stet runs the built server at its largest size, with 200 handhelds.
+
+## Running a flight
+
+| Setting | What it is |
+|-|-|
+| `--listen` | The address that handhelds connect to. Connections aren't encrypted, so keep it on a private network |
+| `--plan` | The load plan. [example-plan.txt](example-plan.txt) shows its two kinds of line |
+| `--data` | The folder that holds the flight. Use a new one for each flight |
+| `--new` | Begins a flight in that folder. Leave it out to restart |
+| `--accept-loss` | Starts on what's left of a [damaged folder](#damaged-data) |
+| `TOKENS` | Each team's or person's name and token |
+| `SUPERVISORS` | The names that may close a door, revise the plan or change a limit, with commas between them |
+
+`TOKENS` is either a list of `name:token` pairs, as in the example, or a JSON object that maps each
+token to its name, as in `{"red-example-token":"red","sue-example-token":"sue"}`. Make each real token
+from 16 random bytes, written in hex. The server won't start with one that's under 16 bytes, or that
+a `HELLO` can't carry, such as one with a space or over 506 bytes.
+
+The server exits with 2 for a bad setting or plan, 3 if the data is in use, and 4 if it's damaged.
+
+### Restarts and upgrades
+
+A restart needs the plan that the flight began with, however it or its limits have changed since.
+Without `--new`, the server won't start if the folder is missing or holds no flight. With it, the
+server won't start if the folder holds one. Either is a bad setting, and changes nothing.
+
+Finish a flight before you upgrade. A folder from a build with other rules for orders is refused as a
+bad setting, since an order's number could come to mean another job, but that build can still finish
+it. A folder from any later build opens if it has the file `confirmed`, though that build may not be
+able to take it back.
+
+### Damaged data
+
+A log that has lost its end, as after an unfinished copy, counts as damaged. The server can tell that
+from the count of changes in the folder's file `confirmed`, so a flight without that file is damaged
+too. Put a whole copy back if there is one. Otherwise `--accept-loss` starts on what's left of the log
+and logs a warning, but **doors may then be open again and numbers reused.** Later starts don't need
+it, so take it out of the command again.
+
 ## The protocol
 
 A request is one line. Its reply is `OK n` followed by n lines, or one `ERR` line. A name is 1 to 32
@@ -89,7 +169,8 @@ token.
 
 The reply to a report or a `CLOSE` begins with any [recalls](#recalls), and then reconciles each
 compartment that it touched. The open orders for the pieces there follow, with any others that it
-caused. Below, *place* stands for `compartment position`.
+caused. To see the whole flight's overloads and orders, send a plain `QUERY`. Below, *place* stands
+for `compartment position`.
 
 | Line | What it means |
 |-|-|
@@ -97,7 +178,7 @@ caused. Below, *place* stands for `compartment position`.
 | `POSITION place kg limit kg` | What a position carries |
 | `IN-PLACE piece place kg planned place kg` | A planned piece is where it belongs |
 | `MISPLACED piece place kg planned place kg` | It's somewhere else aboard |
-| `MISSING piece planned place kg` | It isn't aboard, or the door closed without it |
+| `MISSING piece planned place kg` | It isn't aboard, or the door closed without it, even if it's aboard elsewhere |
 | `STRAY piece place kg` | A piece is here, but is planned for another compartment or for none |
 | `OVERLOAD place kg limit kg` | A position is over its limit |
 | `ORDER number MOVE piece place to place state` | Move the piece. The state is `waiting` or `acknowledged name` |
@@ -124,6 +205,18 @@ caused. Below, *place* stands for `compartment position`.
 After `unconfirmed` or no reply, send the same line again. Any other `ERR` means that nothing changed,
 except that it may have used the request's number up.
 
+### Reload orders
+
+Each piece that's out of place in an open compartment has exactly one open order, and a missing piece
+has none. The order moves the piece to its planned place, or takes it off if it isn't planned, if its
+planned compartment has closed, or if it's `overweight`. A piece that's in place is only ordered off
+as `overweight`. An order keeps its number and its team while it's needed. Orders come in replies,
+and aren't pushed to idle handhelds.
+
+A position keeps each of its planned pieces that weighs no more than planned. Then it keeps each
+heavier one that still fits with all those kept, in the plan's order, and the rest are `overweight`.
+A piece counts toward its planned position if it's aboard in any open compartment.
+
 ### Recalls
 
 The reply to a report, a `CLOSE`, a revision or a `LIMIT` has a `RECALL` for each acknowledged order
@@ -142,8 +235,9 @@ through any restart. A report whose number isn't higher changes nothing and gets
 if the door has closed since. Numbers may skip.
 
 A report uses its number up whether it's accepted or refused, so a corrected one needs a new number.
-Only `bad-arguments`, `bad-name`, `bad-weight` and a failing disk leave a new number free. A refusal
-that can't be saved gets `unavailable` or `unconfirmed`, as a change would.
+Only `bad-arguments`, `bad-name`, `bad-weight`, a failing disk and a line that closes the connection
+leave a new number free. A refusal that can't be saved gets `unavailable` or `unconfirmed`, as a change
+would.
 
 So a repeat of a report that was accepted or refused can't undo another team's work. But **a line that
 never reached the server is taken as new whenever it comes,** unless a higher number has been used.
@@ -165,20 +259,12 @@ the name's highest number with its reports. Without one, a late repeat can undo 
 
 The reply has the revision's lines, and then its recalls. Next is each open compartment where a named
 piece was planned, is now planned or is aboard, in `QUERY`'s order, and last are the orders, as for a
-report. Orders follow the revised plan at once.
+report. Orders follow the revised plan at once. A revised piece keeps its turn in the plan's order, and
+an added one goes last, even if it was in the plan before an `UNPLAN`.
 
 A closed compartment is always reconciled against the plan as it stood when its door closed. A piece
 that it closed without may be planned elsewhere or unplanned, but stays `MISSING` there, so a whole
 flight's `QUERY` may list it under several compartments. A piece behind a closed door can't be revised.
-
-A refusal gives the first of these that applies, for the first piece on the line that it applies to:
-1. `bad-arguments`, which includes naming a piece twice, `bad-name`, `bad-weight`, a failing disk
-   and `old-number`.
-2. `not-supervisor`.
-3. `unknown-compartment`, `unknown-position` or `not-planned`.
-4. `closed`, for the new place, or else for where the piece is.
-5. `no-room`, once the whole request is done. Pieces behind a closed door don't count.
-6. `too-many-planned`, `too-many-unplanned` and `too-many-revisions`.
 
 ### Changing a limit
 
@@ -193,106 +279,41 @@ A limit may be below what the position carries, but not below what's planned for
 `no-room`, with the planned weight and the limit that was asked for, and **the old limit stays in
 force.** `PLAN` those pieces elsewhere or `UNPLAN` them, and then send it again.
 
-Refusals come in a revision's order, as far as `no-room`, and `too-high` is last.
+### The order of refusals
 
-## What's proved
+A request that's wrong in several ways gets the first of these reasons that applies. In a `PLAN`, it's
+given for the first piece on the line that it applies to.
 
-These hold for every plan, and every request from a handheld that has signed in. For a request, they
-begin once it has reached the task that holds the flight, and end with that task's reply.
-
-**Requests**
-- Every valid request is answered with `OK`, unless the disk is failing, and no other is. That
-  includes loading a planned piece, however many unplanned ones are aboard.
-- A report, revision, `LIMIT`, `CLOSE` or `ACK` that's answered with `OK` has done what it says, and
-  has been written to the log. It changes no other piece, limit or door. No other request changes
-  anything but its sender's highest number, though one that got `unconfirmed` may take effect at a
-  restart.
-- Unless the disk is failing, a numbered request uses its number up, whether it's accepted or refused,
-  and only its own sender's. If its number isn't higher than all those that the name has used, it's
-  refused as an old number. So in a run, no repeat of it takes effect.
-- A report, a `LIMIT`, a whole revision or a refusal is written to the log with its number as one
-  record. A restart that reads that record uses the number up again, and knows whether it was refused.
-- No request reopens a door, or changes the pieces, positions, weights or limits behind a closed
-  one. A `QUERY` of that compartment gets the same lines from then on, whatever is changed elsewhere.
-- Only a supervisor's request closes a door, revises the plan or changes a limit, and a user is one
-  exactly if their name is in the list of supervisors. Reading that list and finding a token's owner
-  are only tested.
-
-**Revisions and limits**
-- The plan in force has the plan file's pieces, with the listed revisions applied in order. A revised
-  piece keeps its turn, and an added one goes last. No `REVISION` line is ever changed or removed.
-- A revision sets every piece that it names and no other, and changes nothing that's aboard. It adds
-  a true `REVISION` line for each piece whose entry changed, in the request's order, with the next
-  revision number and its sender's name.
-- Only a `LIMIT` changes a limit, and no limit is ever above the plan file's. A `LIMIT` changes no
-  planned piece and nothing that's aboard, and adds no `REVISION` line.
-- A position's limit is never below the weight that's planned for it, not counting pieces behind a
-  closed door. What's really there may weigh more.
-
-**`OK` replies,** down to their wording, however long they are
-- A report, revision, `LIMIT` or `CLOSE` is answered about each compartment that it touched, and a
-  `QUERY` about those that it asked for. Every line is true, and `OK n` is followed by all n of them.
-- Whichever request ends another team's acknowledged order, its reply recalls that team. It recalls
-  just the acknowledged orders that it ended, apart from the sender's own for the piece that it
-  reported. They come first, after a revision's own lines. `REVISIONS` lists every revision, in order.
-- A compartment's total is the exact sum of its pieces' weights, and it says `closed` exactly if its
-  door is. Each position is listed with its exact load, and each stray is listed.
-- Each of the compartment's positions that's over its limit is listed as an overload, and no other
-  is. To see the whole flight's overloads, send a plain `QUERY`.
-- Each of the compartment's planned pieces is listed exactly once, with its true status. Once the
-  door is closed, they're those that were planned as it closed, and one that's aboard in another
-  compartment counts as missing.
-- The reply lists each open order for a piece that's now in the compartment, and each that the request
-  caused. An older order to bring a piece in from elsewhere may be left out. `ORDERS` lists them all.
-
-**Orders,** by the plan and the limits in force
-- Each piece that's out of place in an open compartment has exactly one open order. A piece that's
-  in place can only be ordered off as `overweight`.
-- An order only moves a piece to its planned compartment and position, and only takes it off for a
-  reason that's true. `overweight` means that the piece is heavier than planned, and that the pieces
-  planned for its position are too heavy together, wherever they are now.
-- An open position keeps each of its planned pieces that weighs no more than planned, and then each
-  heavier one that still fits, in the plan's order. Only pieces aboard behind open doors count.
-- The planned pieces that the orders leave at an open position fit its limit.
-- No open order sends a team through a closed door, or to a place where its piece isn't.
-- A new order's number is higher than any issued before, and a number never comes to mean another
-  job. An order keeps its number and its team while it's needed.
-- As a restart reads the log, it rejects any change that would now issue more or fewer orders than
-  it first did. That the server then won't start is only tested.
-
-**Starting**
-- The server only makes a flight from the plan file if it's given `--new`.
-
-**Where the proofs stop**
-- They cover one run of the server, and assume that it starts with the right plan and orders. That a
-  restart brings back the same flight, with its doors still closed, its revisions and limits in force
-  and its order and report numbers still used, is only tested.
-- A connection is proved to pass requests on as they were understood, in the signed-in name, and any
-  `OK` that it sends back is that task's own. That it passes each request on exactly once, and never
-  sends an `ERR` in place of an `OK`, is only tested.
-- They assume that Stet's libraries work, such as its log and its mailbox.
-
-**Only tested**
-- Reading the plan, the settings and the requests, and the limits on their sizes.
-- That the server only starts if every token has 16 bytes or more, and can sign in.
-- Signing in, what an `ERR` says, and telling whether the disk is failing.
-- The order in which a reply gives compartments, their lines, orders and recalls.
-- That confirmed changes, revisions, limits, closed doors, orders, and the numbers of orders and
-  reports survive a crash, a power cut or a failing disk, and that the server won't start on a log
-  that has lost some of them, or that began with another plan or under other rules for orders.
-- That `--new` leaves a flight alone, that only `--accept-loss` starts one whose `confirmed` is
-  missing, damaged or ahead of its log, and that no crash leaves a folder that needs it.
-- That every request gets its turn when handhelds act at the same time, and the timeouts.
-- That no reply or log line gives a token away.
-
-One test checks every reply in a freighter's loading, replanning and changes of limit against a plain
-model, through power cuts. test/load.stet runs the built server at its largest size, with 200 handhelds.
+1. `bad-arguments`, which includes naming a piece twice, then `bad-name`, and then `bad-weight`.
+2. `unavailable`, while it isn't known whether an earlier change was saved.
+3. `old-number`.
+4. `not-supervisor`.
+5. `unknown-compartment`, `unknown-position` or `not-planned`.
+6. `too-many-unplanned`, for a `LOAD`.
+7. `closed`, for the place that's named, or else for where the piece is.
+8. For a report, `already-aboard`, `elsewhere` or `not-aboard`. For a revision or a `LIMIT`, `no-room`,
+   once the whole request is done. Pieces behind a closed door take up no room.
+9. For a `LIMIT`, `too-high`. For a revision, `too-many-planned`, then `too-many-unplanned`, and then
+   `too-many-revisions`.
 
 ## How it's built
 
-In src/, **talk** handles each connection, and passes its requests to **owner**, the one task that
-holds the flight. **journal** puts each change on disk before it takes effect, and **tally**
-keeps count of them. The rules never wait: **flight** joins **plan**, **revisions** (the record of
-its changes), **stowage** (pieces and doors), **orders** and **numbering** (requests' numbers),
-**reloads** decides what to order, and **reconcile** works out the figures. **replies** writes them as
-lines. Only claims use **wording** and **reply_rules**, which say what those lines have to be.
+These modules are in src/.
+
+| Modules | What they do |
+|-|-|
+| **main**, **staff** | Read the settings, and sign handhelds in |
+| **talk**, **protocol** | Handle each connection, and parse its lines into requests |
+| **owner** | Runs the one task that holds the flight, which takes requests in turn |
+| **answers** | Decides who may do what, and carries a request out |
+| **journal**, **count_file** | Put each change on disk before it takes effect, and bring the flight back at a restart |
+| **flight** | Makes each change. It joins **plan**, **revisions**, **stowage** (pieces and doors), **orders** and **numbering** (requests' numbers) |
+| **reloads**, **reconcile** | Decide what to order, and work out a compartment's figures |
+| **replies** | Puts replies together, and writes their lines |
+| **cargo**, **refusal** | Define the names, places, weights and reasons that the others share |
+| **wording**, **reply_rules** | Say what a reply has to be. Only claims use them |
+
+The tests in src/scenes/ run the whole server on a simulated network, disk and clock, with a file for
+each subject. `stet prove --thorough` checks the proofs, and `stet test --thorough --scripts` runs all
+the tests. [NOTES.md](NOTES.md) has the rules that must always hold, and the finer ones that this page
+leaves out.
